@@ -1,0 +1,92 @@
+// Whether what's in a dish suits what a person eats.
+import text_search
+import ./food { Diet, Food, rules_out }
+
+// `foods` is none until the pantry or the host has said what the ingredient contains.
+pub data Ingredient { name: Text, foods: List<Food>? = none }
+
+// `is_complete` is the cook's word that nothing has been left off the list.
+pub data Recipe { ingredients: List<Ingredient> = [], is_complete: Bool = false }
+
+// `words` are things to avoid that aren't a Food, such as kiwi. They're matched by name.
+pub data Needs { diet: Diet = :omnivore, foods: List<Food> = [], words: List<Text> = [] }
+
+// No dish is made of nothing, so an empty list isn't believed even if it's called complete.
+pub fn Recipe.is_listed(self) -> Bool {
+  @is_complete and not @ingredients.is_empty() and @ingredients.all(it => it.foods is not none)
+}
+
+// The kinds of food that the dish is known to contain.
+pub fn Recipe.foods(self) -> List<Food> {
+  Food.all.filter(food => @ingredients.any(it => it.contains(food)))
+}
+
+pub fn Ingredient.contains(self, food: Food) -> Bool { @foods is some(known) and known.has(food) }
+
+pub fn Needs.is_restricted(self) -> Bool {
+  @diet != :omnivore or not @foods.is_empty() or not @words.is_empty()
+}
+
+pub fn Needs.avoids(self, food: Food) -> Bool {
+  rules_out(@diet, food) or @foods.has(food) or (food is :pork | :beef and @foods.has(:meat))
+}
+
+pub fn Needs.objects_to(self, ingredient: Ingredient) -> Bool {
+  (ingredient.foods is some(known) and known.any(food => @avoids(food)))
+    or @words.any(word => mentions(ingredient.name, word))
+}
+
+pub fn suits(recipe: Recipe, needs: Needs) -> Bool {
+  spec has_restriction = needs.diet != :omnivore or needs.foods.size + needs.words.size > 0
+  spec has_unlisted = not recipe.is_complete
+    or recipe.ingredients.size == 0
+    or (any ingredient in recipe.ingredients { ingredient.foods is none })
+
+  // A dish with unlisted ingredients never suits someone with a restriction.
+  claim if has_restriction and has_unlisted { not result }
+
+  // Nothing is refused without a reason.
+  claim if not has_restriction { result }
+  claim if not has_unlisted {
+    result == every ingredient in recipe.ingredients { not needs.objects_to(ingredient) }
+  }
+
+  not needs.is_restricted()
+    or (recipe.is_listed() and not recipe.ingredients.any(it => needs.objects_to(it)))
+}
+
+// The harm that must never happen, written without the helpers that `suits` calls.
+pub proof fn nobody_is_offered_what_they_avoid(recipe: Recipe, needs: Needs, food: Food) {
+  require suits(recipe, needs)
+  require any it in recipe.ingredients { it.foods is some(known) and known.has(food) }
+  claim not needs.foods.has(food)
+  claim if food is :meat | :pork | :beef { needs.diet == :omnivore and not needs.foods.has(:meat) }
+  claim if food is :rennet { needs.diet == :omnivore }
+  claim if food is :fish | :shellfish { needs.diet is :omnivore | :pescatarian }
+  claim if food is :dairy | :egg | :honey { needs.diet != :vegan }
+}
+
+// This errs toward a match: "strawberries" finds "strawberry jam", and "apple" finds "pineapple".
+fn mentions(name: Str, word: Str) -> Bool {
+  spellings(word).any(spelling => plain(name).contains(spelling))
+}
+
+// A name without its capitals, accents, hyphens or spare spaces.
+pub fn plain(name: Str) -> Text {
+  text_search.fold(name).replace("-", " ").words().list().join(" ")
+}
+
+const endings: List<(Text, Text)> = [
+  ("s", ""), ("oes", "o"), ("hes", "h"), ("ies", "y"), ("ies", "i"), ("y", "ies"), ("ves", "f"),
+]
+
+// A word in its plain form, and then what its singular or plural might be.
+pub fn spellings(word: Str) -> List<Text> {
+  typed = plain(word)
+  var found: List<Text> = [typed]
+  for (ending, other) in endings {
+    if typed.strip_suffix(ending) is some(stem) and stem.size >= 2 { found.push("{stem}{other}") }
+  }
+
+  found
+}

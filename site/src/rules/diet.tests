@@ -1,0 +1,44 @@
+fn recipe_of(name: Str, foods: List<Food>) -> Recipe {
+  Recipe { ingredients: [Ingredient { name, foods }], is_complete: true }
+}
+
+test "each diet rules out more than the one before" {
+  eaters = [Food.beef, :fish, :honey, :gluten].map(food => {
+    Diet.all.count(diet => suits(recipe_of("it", [food]), Needs { diet }))
+  })
+
+  expect eaters == [1, 2, 3, 4]
+}
+
+test "an unlisted dish suits only those with no restriction" {
+  rice = recipe_of("rice", [])
+  unlisted = [
+    Recipe { ..rice, is_complete: false },
+    Recipe { ingredients: [], is_complete: true },
+    Recipe { ..rice, ingredients: rice.ingredients + [Ingredient { name: "secret sauce" }] },
+  ]
+
+  for needs in [Needs { diet: :pescatarian }, Needs { foods: [:soy] }, Needs { words: ["kiwi"] }] {
+    expect suits(rice, needs)
+    expect not unlisted.any(recipe => suits(recipe, needs))
+  }
+
+  expect unlisted.all(recipe => suits(recipe, Needs {}))
+}
+
+test "avoiding meat includes pork, but avoiding pork leaves other meat" {
+  expect not suits(recipe_of("nduja", [:pork]), Needs { foods: [:meat] })
+  expect suits(recipe_of("chicken", [:meat]), Needs { foods: [:pork] })
+}
+
+test "a word is found whatever its case, accents or number" {
+  expect mentions("Strawberry jam", "strawberries")
+  expect mentions("strawberries", " Strawberry ")
+  expect mentions("tomato paste", "tomatoes")
+  expect mentions("peach", "peaches")
+  expect mentions("chili flakes", "chilies")
+  expect mentions("jalapeño", "Jalapenos")
+  expect mentions("passion-fruit", "passion fruit")
+  expect not mentions("rice", "kiwi")
+  expect not suits(recipe_of("kiwis", []), Needs { words: ["Kiwi"] })
+}
