@@ -42,6 +42,6 @@ fn most_that_can_be_fed(fits: [List<Bool>], left: [Size]) -> Int {
 
 test "as many are fed as by trying every way" (counts: [Few; 4], rows: [[Bool; 4]; 6]) {
   buffet = Buffet { servings: counts.map(n => Size(n)), fits: rows.map(row => row.map(it => it)) }
-  fed = share(buffet, [0, 1, 2, 3, 4, 5]).count(pick => pick is not none)
-  expect fed == most_that_can_be_fed(buffet.fits, buffet.servings)
+  picks = share(buffet, [0, 1, 2, 3, 4, 5])
+  expect fed(picks) == most_that_can_be_fed(buffet.fits, buffet.servings)
 }

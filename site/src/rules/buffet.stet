@@ -1,0 +1,86 @@
+// What it means to share out a course, and why a sharing can't be bettered. Guests and dishes are
+// only positions here, and `picks` always has each guest's dish, if they have one.
+
+// `fits[guest][dish]` says whether that guest can be given that dish.
+pub data Buffet { servings: List<Size>, fits: List<List<Bool>> }
+  where fits.all(row => row.size == servings.size)
+
+pub fn taken(picks: [Size?], dish: Size) -> Size { picks.count(pick => pick == dish) }
+
+pub fn fed(picks: [Size?]) -> Size { picks.count(pick => pick is not none) }
+
+// Each guest has at most one serving, it's one that fits, and no dish gives more than it has.
+pub spec fn is_sharing(buffet: Buffet, picks: [Size?]) -> Bool {
+  picks.size == buffet.fits.size
+    and (every guest, pick in picks {
+      if pick is some(dish) { dish < buffet.servings.size and buffet.fits[guest][dish] }
+    })
+    and (every dish, servings in buffet.servings { taken(picks, dish) <= servings })
+}
+
+// From here on, `marked` is a set of dishes, with a Bool for each dish.
+pub spec fn is_among(pick: Size?, marked: [Bool]) -> Bool {
+  pick is some(dish) and dish < marked.size and marked[dish]
+}
+
+pub spec fn have_run_out(buffet: Buffet, picks: [Size?], marked: [Bool]) -> Bool {
+  marked.size == buffet.servings.size and every dish, servings in buffet.servings {
+    not marked[dish] or taken(picks, dish) == servings
+  }
+}
+
+pub spec fn is_subset(dishes: [Bool], marked: [Bool]) -> Bool {
+  dishes.size == marked.size and every dish, is_in in dishes { not is_in or marked[dish] }
+}
+
+// The marked dishes have run out, and nobody who eats one could have any other dish instead.
+pub spec fn is_bottleneck(buffet: Buffet, picks: [Size?], marked: [Bool]) -> Bool {
+  picks.size == buffet.fits.size
+    and have_run_out(buffet, picks, marked)
+    and every guest, pick in picks {
+      if is_among(pick, marked) { is_subset(buffet.fits[guest], marked) }
+    }
+}
+
+// If all who go without depend on a bottleneck, no other sharing feeds more. It can't feed more
+// from inside the bottleneck, which has run out, and all who can eat outside it do so already.
+pub proof fn none_feeds_more(buffet: Buffet, picks: [Size?], marked: [Bool], other: [Size?]) {
+  require is_sharing(buffet, picks), is_sharing(buffet, other), is_bottleneck(buffet, picks, marked)
+  require every guest, pick in picks { pick is not none or is_subset(buffet.fits[guest], marked) }
+  claim fed(other) <= fed(picks)
+
+  prove every end in 0..=marked.size {
+    fed_inside(other, marked, end) <= fed_inside(picks, marked, end)
+  } by {
+    if end > 0 {
+      add_one_dish(other, marked, Size(end - 1))
+      add_one_dish(picks, marked, Size(end - 1))
+    }
+  }
+
+  prove every end in 0..=picks.size {
+    fed_outside(other[..end], marked) <= fed_outside(picks[..end], marked)
+  }
+
+  inside_or_outside(other, marked)
+  inside_or_outside(picks, marked)
+}
+
+// How many eat a marked dish that comes before `end`.
+spec fn fed_inside(picks: [Size?], marked: [Bool], end: Int) -> Int {
+  picks.count(pick => is_among(pick, marked) and pick is some(dish) and dish < end)
+}
+
+spec fn fed_outside(picks: [Size?], marked: [Bool]) -> Int {
+  picks.count(pick => pick is not none and not is_among(pick, marked))
+}
+
+proof fn add_one_dish(picks: [Size?], marked: [Bool], dish: Size) {
+  require dish < marked.size
+  claim fed_inside(picks, marked, dish + 1)
+    == fed_inside(picks, marked, dish) + (if marked[dish] { taken(picks, dish) } else { 0 })
+}
+
+proof fn inside_or_outside(picks: [Size?], marked: [Bool]) {
+  claim fed(picks) == fed_inside(picks, marked, marked.size) + fed_outside(picks, marked)
+}
