@@ -1,0 +1,99 @@
+// The sheet that the host fills in: who's coming, and what they're bringing.
+import json { Json }
+import ./clock_time { Time, at }
+import ./diet { Needs, Recipe }
+
+pub table Course | noun: Str | title: Str {
+  starter        | "starter" | "Starters"
+  main           | "main"    | "Mains"
+  side           | "side"    | "Sides"
+  dessert        | "dessert" | "Desserts"
+}
+
+pub const max_servings = 999
+
+pub type Servings = Int where 1 <= it <= max_servings, "Enter from 1 to 999 servings."
+
+pub data Guest { key id: Text, name: Text, needs: Needs = Needs {}, arrives: Time }
+
+// `cook` is the id of the guest who brings the dish. With none, the host has it ready beforehand.
+pub data Dish {
+  key id: Text,
+  name: Text,
+  course: Course,
+  servings: Servings,
+  cook: Text? = none,
+  recipe: Recipe = Recipe {},
+}
+
+pub type Party {
+  pub title: Text,
+  times: [Time; 4],
+  pub readonly guests: List<Guest>,
+  pub readonly dishes: List<Dish>,
+}
+  // No dish can be counted twice by being on the sheet twice, and likewise for guests.
+  // allow(slow-guard): a sheet is as small as a party.
+  claim every i, dish in @dishes {
+    every j in 0..i { @dishes[j].id != dish.id }
+  }
+  // allow(slow-guard): a sheet is as small as a party.
+  claim every i, guest in @guests {
+    every j in 0..i { @guests[j].id != guest.id }
+  }
+  // No dish is expected from someone who isn't coming.
+  // allow(slow-guard): a sheet is as small as a party.
+  claim every dish in @dishes {
+    dish.cook is none or any guest in @guests { dish.cook == guest.id }
+  }
+
+pub Party is Json
+
+pub data CookIsNotComing {}
+
+pub fn Party.new(title: Str) -> Party {
+  Party { title, times: [at(18, 30), at(19, 0), at(19, 0), at(20, 0)], guests: [], dishes: [] }
+}
+
+pub fn Party.served_at(self, course: Course) -> Time { @times[Int(course)] }
+
+pub fn Party.serve_at(edit self, course: Course, time: Time) { @times[Int(course)] = time }
+
+pub fn Party.starts(self) -> Time { min(min(@times[0], @times[1]), min(@times[2], @times[3])) }
+
+pub fn Party.cook_of(self, dish: Dish) -> Guest? {
+  @guests.first_where(guest => dish.cook == guest.id)
+}
+
+pub fn Party.dishes_by(self, cook: Text?) -> List<Dish> {
+  @dishes.filter(dish => dish.cook == cook)
+}
+
+// Adds the guest, or replaces the one who has the same id.
+pub fn Party.put_guest(edit self, guest: Guest) {
+  claim @guests.has(guest)
+
+  match @guests.find_where(other => other.id == guest.id) {
+    some(position) => @guests[position] = guest
+    none => @guests.push(guest)
+  }
+}
+
+// Adds the dish, or replaces the one that has the same id.
+pub fn Party.put_dish(edit self, dish: Dish) {
+  claim if succeeds { @dishes.has(dish) } else { identical(self, old self) }
+
+  if dish.cook is not none and @cook_of(dish) is none { fail CookIsNotComing {} }
+  match @dishes.find_where(other => other.id == dish.id) {
+    some(position) => @dishes[position] = dish
+    none => @dishes.push(dish)
+  }
+}
+
+// What a guest was going to bring goes with them.
+pub fn Party.remove_guest(edit self, id: Text) {
+  @dishes.retain(dish => dish.cook != id)
+  @guests.retain(guest => guest.id != id)
+}
+
+pub fn Party.remove_dish(edit self, id: Text) { @dishes.retain(dish => dish.id != id) }
