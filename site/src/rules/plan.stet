@@ -1,0 +1,128 @@
+// Who gets which dish in a course, and whether that covers it.
+import ./buffet { Buffet, fed, is_sharing, taken }
+import ./clock_time { Time }
+import ./diet { suits }
+import ./party { Course, Dish, Guest, Party }
+import ./sharing { share }
+
+// One guest's part in a course.
+pub data Place { guest: Guest, dish: Dish? }
+
+// `places` is in the order of the party's guests.
+pub type Plan { pub readonly course: Course, pub readonly places: List<Place> }
+
+pub fn Plan.hungry(self) -> List<Guest> {
+  @places.filter(place => place.dish is none).map(place => place.guest)
+}
+
+pub fn Plan.served(self) -> Size { @places.count(place => place.dish is not none) }
+
+pub fn Plan.eaters_of(self, dish: Dish) -> List<Guest> {
+  @places.filter(place => place.dish?.id == dish.id).map(place => place.guest)
+}
+
+// A party with no guests yet hasn't earned the word.
+pub fn Plan.is_covered(self) -> Bool {
+  not @places.is_empty() and @places.all(place => place.dish is not none)
+}
+
+// A guest eats a course when it's served, or on arriving if that's later.
+pub fn eats_at(party: Party, guest: Guest, course: Course) -> Time {
+  max(party.served_at(course), guest.arrives)
+}
+
+// A dish arrives with its cook.
+pub fn is_in_time(party: Party, dish: Dish, guest: Guest) -> Bool {
+  claim result == every cook in party.guests {
+    dish.cook != cook.id
+      or cook.arrives <= guest.arrives
+      or cook.arrives <= party.served_at(dish.course)
+  }
+
+  deadline = eats_at(party, guest, dish.course)
+  not party.guests.any(cook => cook.arrives > deadline and dish.cook == cook.id)
+}
+
+fn can_serve(party: Party, course: Course, dish: Dish, guest: Guest) -> Bool {
+  dish.course == course and suits(dish.recipe, guest.needs) and is_in_time(party, dish, guest)
+}
+
+// Whether these servings could all be handed out at once. `picks` has, for each guest, a position
+// in the party's dishes.
+spec fn is_possible(party: Party, course: Course, picks: [Size?]) -> Bool {
+  picks.size == party.guests.size
+    and (every guest, pick in picks {
+      if pick is some(dish) {
+        dish < party.dishes.size
+          and can_serve(party, course, party.dishes[dish], party.guests[guest])
+      }
+    })
+    and (every position, dish in party.dishes { taken(picks, position) <= dish.servings })
+}
+
+pub fn plan_course(party: Party, course: Course) -> Plan {
+  // Every guest has a place, and what's served there is of this course, suitable and in time.
+  claim result.course == course and result.places.size == party.guests.size
+  claim every i, place in result.places { place.guest == party.guests[i] }
+  claim every place in result.places {
+    if place.dish is some(dish) {
+      party.dishes.has(dish)
+        and dish.course == course
+        and suits(dish.recipe, place.guest.needs)
+        and is_in_time(party, dish, place.guest)
+    }
+  }
+
+  // No serving is counted for two guests.
+  claim every dish in party.dishes { result.eaters_of(dish).size <= dish.servings }
+
+  // No other way of sharing feeds more guests.
+  claim every other: List<Size?> {
+    if is_possible(party, course, other) { fed(other) <= result.served() }
+  }
+
+  // The course is covered exactly when all the guests can be given a serving at once.
+  claim result.is_covered()
+    == (party.guests.size > 0 and any way: List<Size?> {
+      is_possible(party, course, way) and fed(way) == party.guests.size
+    })
+
+  picks = pick_dishes(party, course)
+  places = List.filled_by(party.guests.size, i => Place {
+    guest: party.guests[i],
+    dish: picks[i].map(dish => party.dishes[dish]),
+  })
+
+  Plan { course, places }
+}
+
+fn pick_dishes(party: Party, course: Course) -> List<Size?> {
+  claim is_possible(party, course, result)
+  claim every other: List<Size?> {
+    if is_possible(party, course, other) { fed(other) <= fed(result) }
+  }
+
+  buffet = Buffet {
+    servings: party.dishes.map(dish => Size(dish.servings)),
+    fits: party.guests.map(
+      guest => party.dishes.map(dish => can_serve(party, course, dish, guest))
+    ),
+  }
+
+  prove every picks: List<Size?> {
+    is_possible(party, course, picks) == is_sharing(buffet, picks)
+  }
+
+  share(buffet, queue(party.guests))
+}
+
+// Those with a restriction go first, so that a gap falls on those who are easiest to cook for.
+// After that it's first come, first served.
+fn queue(guests: [Guest]) -> List<Size> {
+  claim every position in result { position < guests.size }
+  claim every position, _ in guests { result.has(position) }
+
+  List
+    .filled_by(guests.size, i => Size(i))
+    .sorted_by(i => (not guests[i].needs.is_restricted(), guests[i].arrives))
+}
