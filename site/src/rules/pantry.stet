@@ -1,0 +1,139 @@
+// What common ingredients contain. Only a whole name is recognized, since a part of one misleads:
+// "peanut butter" has no dairy, and "rice wine" isn't just rice. Things that differ a lot from jar
+// to jar, such as stock and curry paste, are left out, so that the host is asked.
+import ./diet { Ingredient, plain, spellings }
+import ./food { Food }
+
+data Shelf { foods: List<Food>, names: Text }
+
+fn shelf(foods: List<Food>, names: Str) -> Shelf { Shelf { foods, names } }
+
+const shelves: List<Shelf> = [
+  shelf([], """
+    artichoke, arugula, asparagus, aubergine, avocado, beet, bell pepper, bok choy, broccoli,
+    brussels sprout, butternut squash, cabbage, carrot, cauliflower, chard, cherry tomato, chili,
+    corn, courgette, cucumber, eggplant, fennel, green bean, jalapeno, kale, lettuce, okra, olive,
+    parsnip, pea, plantain, potato, pumpkin, radish, red cabbage, red pepper, romaine, spinach,
+    squash, sweet potato, tomato, tomato paste, turnip, watercress, zucchini
+    """),
+  shelf([], """
+    apple, apricot, banana, blackberry, blueberry, cherry, cranberry, date, fig, grape, grapefruit,
+    kiwi, lemon, lemon juice, lime, lime juice, mango, melon, orange, orange juice, peach, pear,
+    pineapple, plum, pomegranate, raisin, raspberry, rhubarb, strawberry, watermelon
+    """),
+  shelf([], """
+    basmati rice, black bean, brown rice, buckwheat, chickpea, corn tortilla, cornmeal, cornstarch,
+    kidney bean, lentil, pinto bean, polenta, quinoa, red lentil, rice, rice flour, rice noodle,
+    sticky rice, white bean
+    """),
+  shelf([], """
+    basil, bay leaf, black pepper, caper, cardamom, cayenne, chili flake, cilantro, cinnamon, clove,
+    coriander, cumin, dill, ginger, mint, nutmeg, oregano, paprika, parsley, pepper, rosemary,
+    saffron, sage, salt, sea salt, smoked paprika, sumac, thyme, turmeric, vanilla bean
+    """),
+  shelf([], """
+    baking soda, brown sugar, canola oil, cider vinegar, cocoa, coconut, coconut cream, coconut milk,
+    coconut oil, coffee, maple syrup, olive oil, pumpkin seed, rice vinegar, sugar, sunflower oil,
+    sunflower seed, water, yeast
+    """),
+  shelf([:meat], "chicken, chicken breast, chicken thigh, duck, goat, lamb, turkey, venison"),
+  shelf([:meat, :pork], "bacon, ham, lard, pancetta, pork, prosciutto"),
+  shelf([:meat, :beef], "beef, brisket, steak, veal"),
+  shelf([:meat, :pork, :beef], "gelatin, gelatine, marshmallow"),
+  shelf(
+    [:fish],
+    "anchovy, cod, fish, haddock, mackerel, salmon, sardine, smoked salmon, trout, tuna",
+  ),
+  shelf([:fish, :shellfish], "fish sauce, seafood"),
+  shelf([:shellfish], "clam, crab, lobster, mussel, oyster, prawn, scallop, shrimp, squid"),
+  shelf([:dairy], """
+    butter, buttermilk, condensed milk, cream, cream cheese, creme fraiche, ghee, greek yogurt,
+    heavy cream, mascarpone, milk, paneer, sour cream, yoghurt, yogurt, vegetarian cheese
+    """),
+  shelf([:dairy, :rennet], """
+    blue cheese, brie, cheddar, cheese, feta, goat cheese, gorgonzola, gruyere, halloumi, mozzarella,
+    parmesan, pecorino, ricotta
+    """),
+  shelf([:dairy, :soy], "chocolate, chocolate chip, dark chocolate, margarine, milk chocolate"),
+  shelf([:egg], "egg, egg white, egg yolk, meringue"),
+  shelf([:egg, :mustard], "mayo, mayonnaise"),
+  shelf([:honey], "honey"),
+  shelf([:gluten], """
+    all purpose flour, baguette, baking powder, barley, bulgur, couscous, farro, flour, oat, oat milk,
+    orzo, pita, rye, seitan, semolina, sourdough, spelt, wheat
+    """),
+  shelf([:gluten, :egg], "egg noodle, lasagna sheet, macaroni, noodle, pasta, spaghetti"),
+  shelf([:gluten, :dairy], "puff pastry"),
+  shelf([:gluten, :soy], "miso, soy sauce"),
+  shelf([:soy], "edamame, soy milk, soya, soybean, tempeh, tofu"),
+  shelf([:peanuts], "groundnut, peanut, peanut butter, peanut oil"),
+  shelf([:tree_nuts], """
+    almond, almond flour, almond milk, brazil nut, cashew, hazelnut, macadamia, pecan, pine nut,
+    pistachio, walnut
+    """),
+  shelf([:peanuts, :tree_nuts], "mixed nut, nut"),
+  shelf([:sesame], "sesame, sesame oil, sesame seed, tahini"),
+  shelf([:sesame, :alliums], "hummus"),
+  shelf([:mustard], "mustard, mustard seed"),
+  shelf([:celery], "celeriac, celery"),
+  shelf(
+    [:alliums],
+    "chive, garlic, garlic powder, leek, onion, red onion, scallion, shallot, spring onion",
+  ),
+  shelf([:mushrooms], "mushroom, porcini, portobello, shiitake"),
+  shelf([:alcohol], "brandy, mirin, red wine, rum, sherry, vanilla extract, white wine, wine"),
+  shelf([:gluten, :alcohol], "beer"),
+]
+
+const contents = index_shelves()
+
+fn index_shelves() -> Map<Text, List<Food>> {
+  var index = Map<Text, List<Food>>()
+  for one in shelves {
+    for name in one.names.split(',') {
+      if index.has(name.trim()) { panic("an ingredient is on two shelves") }
+      index[name.trim()] = one.foods
+    }
+  }
+
+  index
+}
+
+// These change nothing about what an ingredient contains, unlike "fried" or "roasted".
+const harmless_words: List<Text> = [
+  "chopped", "diced", "dried", "fresh", "frozen", "grated", "ground", "large", "minced", "organic",
+  "raw", "ripe", "sliced", "small", "unsalted",
+]
+
+// What the host said about another dish isn't reused, since one cook's stock isn't another's.
+pub fn identify(name: Str) -> Ingredient { Ingredient { name, foods: look_up(plain(name)) } }
+
+fn look_up(name: Str) -> List<Food>? {
+  bare = name.words().list().filter(word => not harmless_words.has(word)).join(" ")
+  for spelling in spellings(bare) {
+    if contents.get(spelling) is some(foods) { return foods }
+  }
+
+  none
+}
+
+// Names to offer for what has been typed so far, with the closest first.
+pub fn suggestions(typed: Str) -> List<Text> {
+  wanted = plain(typed)
+  if wanted.is_empty() { return [] }
+  var names = contents.keys().filter(name => name.contains(wanted))
+  names.sort_by(name => (not name.starts_with(wanted), name.size))
+  names.truncate(6)
+  names
+}
+
+// The kinds of food that someone may mean by a word that they avoid. If "milk" were only matched by
+// name, butter would get past it.
+pub fn foods_meant_by(word: Str) -> List<Food> {
+  if plain(word) == "lactose" { return [:dairy] }
+  if Food.all.first_where(food => spellings(food.label).has(plain(word))) is some(food) {
+    return [food]
+  }
+
+  look_up(plain(word)) else []
+}
