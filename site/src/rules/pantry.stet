@@ -1,7 +1,7 @@
 // What common ingredients contain. Only a whole name is recognized, since a part of one misleads:
 // "peanut butter" has no dairy, and "rice wine" isn't just rice. Things that differ a lot from jar
 // to jar, such as stock and curry paste, are left out, so that the host is asked.
-import ./diet { Ingredient, plain, spellings }
+import ./diet { Ingredient, Recipe, plain, spellings }
 import ./food { Food }
 
 data Shelf { foods: List<Food>, names: Text }
@@ -136,4 +136,12 @@ pub fn foods_meant_by(word: Str) -> List<Food> {
   }
 
   look_up(plain(word)) else []
+}
+
+// A complete recipe, from a list of ingredients with commas between them.
+pub fn recipe_of(names: Str) -> Recipe {
+  Recipe {
+    ingredients: names.split(',').list().map(name => identify(name.trim())),
+    is_complete: true,
+  }
 }

@@ -1,0 +1,37 @@
+// Phrases that the page and its messages share.
+import ./diet { Needs }
+import ./food { rules_out }
+import ./party { Guest }
+
+// Gives "a", "a and b" or "a, b and c".
+pub fn series(items: [Text], last_word: Str = "and") -> Text {
+  last = items.last() else return ""
+  if items.size == 1 { return last }
+  "{items[..items.size - 1].join(", ")} {last_word} {last}"
+}
+
+// A long list of names is cut short.
+pub fn names(guests: [Guest]) -> Text {
+  all = guests.map(guest => guest.name)
+  if all.size <= 5 { series(all) } else { series(all[..4] + ["{all.size - 4} others"]) }
+}
+
+// What's avoided on top of the diet.
+pub fn exclusions(needs: Needs) -> List<Text> {
+  needs.foods.filter(food => not rules_out(needs.diet, food)).map(food => "{food.label}")
+    + needs.words
+}
+
+pub fn describe_needs(needs: Needs) -> Text {
+  extras = series(exclusions(needs), last_word: "or")
+  match (needs.diet, extras.is_empty()) {
+    (:omnivore, true) => "Eats anything"
+    (:omnivore, false) => "No {extras}"
+    (diet, true) => diet.label
+    (diet, false) => "{diet.label}, no {extras}"
+  }
+}
+
+expect describe_needs(Needs {}) == "Eats anything"
+expect describe_needs(Needs { foods: [:soy, :egg], words: ["kiwi"] }) == "No soy, egg or kiwi"
+expect describe_needs(Needs { diet: :vegan, foods: [:dairy, :soy] }) == "Vegan, no soy"
