@@ -90,3 +90,10 @@ pub fn spellings(word: Str) -> List<Text> {
 
   found
 }
+
+// The strictest diet that a dish suits. For an unlisted dish, that's the omnivore's.
+pub fn Recipe.strictest_diet(self) -> Diet {
+  claim suits(self, Needs { diet: result })
+
+  Diet.all.last_where(diet => suits(self, Needs { diet })) else :omnivore
+}

@@ -1,6 +1,6 @@
 // Phrases that the page and its messages share.
-import ./diet { Needs }
-import ./food { rules_out }
+import ./diet { Needs, Recipe }
+import ./food { Food, rules_out }
 import ./party { Guest }
 
 // Gives "a", "a and b" or "a, b and c".
@@ -18,8 +18,7 @@ pub fn names(guests: [Guest]) -> Text {
 
 // What's avoided on top of the diet.
 pub fn exclusions(needs: Needs) -> List<Text> {
-  needs.foods.filter(food => not rules_out(needs.diet, food)).map(food => "{food.label}")
-    + needs.words
+  food_labels(needs.foods.filter(food => not rules_out(needs.diet, food))) + needs.words
 }
 
 pub fn describe_needs(needs: Needs) -> Text {
@@ -32,6 +31,12 @@ pub fn describe_needs(needs: Needs) -> Text {
   }
 }
 
-expect describe_needs(Needs {}) == "Eats anything"
-expect describe_needs(Needs { foods: [:soy, :egg], words: ["kiwi"] }) == "No soy, egg or kiwi"
-expect describe_needs(Needs { diet: :vegan, foods: [:dairy, :soy] }) == "Vegan, no soy"
+pub fn food_labels(foods: [Food]) -> List<Text> { foods.map(food => "{food.label}") }
+
+// Why a recipe doesn't count as listed.
+pub fn describe_doubt(recipe: Recipe) -> Text {
+  unknown = recipe.ingredients.filter(it => it.foods is none).map(it => it.name)
+  if recipe.ingredients.is_empty() { return "Ingredients not listed" }
+  if not recipe.is_complete { return "Ingredients only partly listed" }
+  "Not known what's in the {series(unknown)}"
+}

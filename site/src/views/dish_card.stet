@@ -1,0 +1,45 @@
+import icons { Icon }
+import ../rules/clock_time { spoken }
+import ../rules/diet { Recipe }
+import ../rules/party { Dish }
+import ../rules/wording { describe_doubt, food_labels, series }
+import ../sheet
+
+// A larger dish has its numbers without the dots.
+const most_dots = 40
+
+pub view DishCard(dish: Dish, taken: Int) {
+  cook = sheet.party.cook_of(dish)
+
+  <li class="dish">
+    <h3>{dish.name}</h3>
+    <p class="cook">"From {cook?.name else "the host"}"</p>
+    <p class="servings">
+      if dish.servings <= most_dots {
+        <span class="dots" aria-hidden="true">
+          for serving in 0..dish.servings { <i class.taken={serving < taken}></i> }
+        </span>
+      }
+      "{taken} of {dish.servings} taken"
+    </p>
+    <Contents recipe={dish.recipe}/>
+    if cook is some(guest) and guest.arrives > sheet.party.served_at(dish.course) {
+      <p class="caution"><Icon name={icons.clock}/>"Not here until {spoken(guest.arrives)}"</p>
+    }
+  </li>
+}
+
+pub view Contents(recipe: Recipe) {
+  diet = recipe.strictest_diet()
+  foods = recipe.foods()
+
+  if diet != :omnivore or not foods.is_empty() {
+    <p class="contents">
+      if diet != :omnivore { <span class="badge success">{diet.label}</span> " " }
+      if not foods.is_empty() { "Has {series(food_labels(foods))}" }
+    </p>
+  }
+  if not recipe.is_listed() {
+    <p class="caution"><Icon name={icons.triangle_alert}/>{describe_doubt(recipe)}</p>
+  }
+}

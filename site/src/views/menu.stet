@@ -1,0 +1,45 @@
+// A column for each course, with its dishes and whether they cover it.
+import icons { Icon }
+import ../rules/clock_time { spoken }
+import ../rules/plan { Plan }
+import ../sheet
+import ./course_icon { CourseIcon }
+import ./dish_card { DishCard }
+
+pub view Menu() {
+  <div class="courses">
+    for plan in sheet.spread.plans key plan.course { <CourseColumn plan={plan}/> }
+  </div>
+}
+
+view CourseColumn(plan: Plan) {
+  course = plan.course
+  dishes = sheet.party.dishes.filter(dish => dish.course == course)
+  servings = dishes.sum(dish => Int(dish.servings))
+
+  <section class="course" data-course={course} aria-label={course.title}>
+    <header>
+      <span class="emblem"><CourseIcon course={course}/></span>
+      <div>
+        <h2>{course.title}</h2>
+        <small>
+          "{spoken(sheet.party.served_at(course))} · {servings.with_noun("serving", "servings")}"
+        </small>
+      </div>
+      <Coverage plan={plan}/>
+    </header>
+    <ul>
+      for dish in dishes {
+        <DishCard dish={dish} taken={plan.eaters_of(dish).size}/>
+      }
+    </ul>
+  </section>
+}
+
+view Coverage(plan: Plan) {
+  if plan.is_covered() {
+    <span class="coverage badge success"><Icon name={icons.check}/>"Covered"</span>
+  } else if not plan.places.is_empty() {
+    <span class="coverage badge danger">"Feeds {plan.served()} of {plan.places.size}"</span>
+  }
+}
