@@ -22,3 +22,31 @@ main.flow { max-width: 80rem }
 [data-course="main"] { --course: #c4552f }
 [data-course="side"] { --course: #4f8f4a }
 [data-course="dessert"] { --course: #9a5296 }
+
+/* Forms */
+.form-dialog { width: min(38rem, 100vw - 1.5rem); max-width: none }
+.form-dialog h2 { font-size: 1.5rem; overflow-wrap: anywhere }
+.form-dialog footer { flex-wrap: wrap }
+.apart { margin-inline-end: auto }
+
+.field { display: grid; gap: 0.35rem }
+.field-row { display: flex; flex-wrap: wrap; gap: 0.75rem }
+.field-row > * { flex: 1 1 7.5rem; min-width: 0 }
+.field-row > .grow { flex-grow: 4 }
+.field-row :is(input, select) { width: 100% }
+
+.choices { display: flex; flex-flow: row wrap; gap: 0.35rem }
+
+.choices label {
+  display: flex;
+  align-items: center;
+  gap: 0.4rem;
+  padding: 0.25rem 0.7rem 0.25rem 0.55rem;
+  border: 1px solid var(--border);
+  border-radius: 1rem;
+  font-size: 0.85rem;
+  cursor: pointer;
+}
+
+.choices input { margin: 0 }
+.choices label:has(:checked) { border-color: var(--primary); background: var(--selected) }

@@ -29,6 +29,7 @@
   text-align: center;
 }
 
+.seat:hover { background: #ffffff30 }
 .seat strong { margin-top: 0.4rem }
 .seat small { font-size: 0.72rem; color: inherit; opacity: 0.8 }
 .seat :is(strong, small) { max-width: 100%; overflow: hidden; text-overflow: ellipsis; white-space: nowrap }

@@ -1,4 +1,5 @@
 // The table from above, with a plate for each guest and a quarter of it for each course.
+import ../dialogs
 import ../rules/meal { Meal }
 import ../rules/wording { describe_needs, names, series }
 import ../sheet
@@ -43,11 +44,15 @@ view Verdict(meals: [Meal]) {
 view Seats(meals: [Meal]) {
   <div class="seats">
     for meal in meals key meal.guest.id {
-      <div class="seat" role="img" aria-label="{meal.guest.name}'s plate: {summary(meal)}">
+      <button
+        class="plain seat"
+        on.click={dialogs.open(:guest(meal.guest))}
+        aria-label="{meal.guest.name}'s plate: {summary(meal)}"
+      >
         <Plate meal={meal}/>
         <strong>{meal.guest.name}</strong>
         <small>{describe_needs(meal.guest.needs)}</small>
-      </div>
+      </button>
     }
   </div>
 }

@@ -1,0 +1,16 @@
+// Which dialog is open. A form starts from the record that's held here, which may be a new one.
+import page
+import ./rules/party { Guest }
+import ./sheet
+
+pub type Dialog = guest(Guest)
+
+pub var current: Dialog? = none
+
+pub fn open(dialog: Dialog) { @current = dialog }
+
+pub fn close() { @current = none }
+
+pub fn add_guest() {
+  open(:guest(Guest { id: page.uuid(), name: "", arrives: sheet.party.starts() }))
+}
