@@ -1,23 +1,37 @@
-import icons { Icon }
+import widgets/shortcuts
 import widgets/toasts
+import widgets/tooltips
 import ./dialogs
 import ./sheet
 import ./views/dining_table { DiningTable }
 import ./views/guest_form { GuestForm }
 import ./views/menu { Menu }
+import ./views/top_bar { TopBar }
+
+type Shortcut = undo | redo
+
+const commands = [
+  shortcuts.Command { id: Shortcut.undo, label: "Undo", keys: "mod+z" },
+  shortcuts.Command { id: Shortcut.redo, label: "Redo", keys: "mod+shift+z" },
+]
 
 view Page() {
-  <main class="flow">
-    <header>
-      <h1>{sheet.party.title}</h1>
-      <button class="primary" on.click={dialogs.add_guest()}>
-        <Icon name={icons.user_plus}/>"Add a guest"
-      </button>
-    </header>
+  var listener = shortcuts.Listener()
+
+  <main
+    class="flow"
+    on.keydown={match @listener.press(event, commands) {
+      some(:undo) => sheet.step_back()
+      some(:redo) => sheet.step_forward()
+      none => {}
+    }}
+  >
+    <TopBar/>
     <DiningTable/>
     <Menu/>
     <OpenDialog/>
     <toasts.ToastList/>
+    <tooltips.Tooltips/>
   </main>
 }
 

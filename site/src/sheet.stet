@@ -1,17 +1,58 @@
 // The open sheet, which is kept in the browser, and what follows from it.
 import storage
+import extra/undo
+import widgets/toasts
 import ./rules/example { example_party }
 import ./rules/meal { lay_out }
 import ./rules/party { Party }
 
-live store = storage.slot("party", example_party())
+var history = undo.History<Party>.new(max_steps: 100)
+
+live store = storage.slot("party", example_party(), on.outside_change: forget_history())
 
 pub live party = @store.value
 pub live spread = lay_out(@party)
+pub live can_undo = @history.can_undo()
+pub live can_redo = @history.can_redo()
 
+// Makes a change as one step of the history.
 pub fn change<E>(make_change: fn(edit Party) fails E) fails E {
+  var changed = newest()
+  @history.change(edit changed, make_change)
+  save(changed)
+}
+
+pub fn step_back() {
+  var changed = newest()
+  if @history.undo(edit changed) { save(changed) }
+}
+
+pub fn step_forward() {
+  var changed = newest()
+  if @history.redo(edit changed) { save(changed) }
+}
+
+// Says what the latest change did.
+pub action offer_undo(news: Text) {
+  restart if running
+
+  if await toasts.show_with_button(news, "Undo that") { step_back() }
+}
+
+fn newest() -> Party {
   @store.read_again()
-  var changed = copy @party
-  make_change(edit changed)
+  @party
+}
+
+fn save(changed: Party) {
   @store.set(changed)
+
+  // An offer that was left standing would undo this change, and not the one that it names.
+  offer_undo.stop()
+}
+
+// Undo would otherwise erase what another tab has saved.
+fn forget_history() {
+  @history.clear()
+  offer_undo.stop()
 }

@@ -6,6 +6,7 @@ import ../dialogs
 import ../rules/food { Diet, Food }
 import ../rules/pantry { foods_meant_by }
 import ../rules/party { Guest }
+import ../rules/wording { series }
 import ../sheet
 import ./fields { FoodChoices, Problem, TimeField, as_options }
 
@@ -26,7 +27,10 @@ pub view GuestForm(guest: Guest) {
   }
 
   fn remove() {
+    dishes = sheet.party.dishes_by(guest.id).map(dish => dish.name)
+    also = if dishes.is_empty() { "" } else { " and their {series(dishes)}" }
     sheet.change(party => party.remove_guest(guest.id))
+    sheet.offer_undo("Removed {guest.name}{also}.")
     dialogs.close()
   }
 
