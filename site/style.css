@@ -14,6 +14,8 @@
 
 html, body { background: var(--paper) }
 
+h2, h3 { font-family: var(--font-heading) }
+
 main.flow { max-width: 80rem }
 
 /* Each course has its color wherever it appears. */

@@ -4,6 +4,7 @@ import widgets/tooltips
 import ./dialogs
 import ./sheet
 import ./views/dining_table { DiningTable }
+import ./views/dish_form { DishForm }
 import ./views/guest_form { GuestForm }
 import ./views/menu { Menu }
 import ./views/top_bar { TopBar }
@@ -40,5 +41,6 @@ view OpenDialog() {
 
   match current {
     :guest(guest) => <GuestForm key={guest.id} guest={guest}/>
+    :dish(dish) => <DishForm key={dish.id} dish={dish}/>
   }
 }

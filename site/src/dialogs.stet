@@ -1,9 +1,9 @@
 // Which dialog is open. A form starts from the record that's held here, which may be a new one.
 import page
-import ./rules/party { Guest }
+import ./rules/party { Course, Dish, Guest }
 import ./sheet
 
-pub type Dialog = guest(Guest)
+pub type Dialog = guest(Guest) | dish(Dish)
 
 pub var current: Dialog? = none
 
@@ -13,4 +13,8 @@ pub fn close() { @current = none }
 
 pub fn add_guest() {
   open(:guest(Guest { id: page.uuid(), name: "", arrives: sheet.party.starts() }))
+}
+
+pub fn add_dish(course: Course) {
+  open(:dish(Dish { id: page.uuid(), name: "", course, servings: 6 }))
 }

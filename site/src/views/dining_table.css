@@ -5,9 +5,7 @@
   gap: 0.5rem;
   padding-block: 1rem 0.75rem;
   border-radius: 1.75rem;
-  background:
-    repeating-linear-gradient(transparent 0 5.4rem, #5a35141a 5.4rem 5.5rem),
-    linear-gradient(100deg, var(--wood), var(--wood-shine) 45%, var(--wood));
+  background: linear-gradient(100deg, var(--wood), var(--wood-shine) 45%, var(--wood));
   box-shadow: inset 0 -6px 0 #5a351426, 0 14px 28px -18px #3a1f0a99;
 }
 

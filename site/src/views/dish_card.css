@@ -13,6 +13,21 @@ h3 { font-size: 1.15rem; line-height: 1.2 }
 h3, p { margin: 0 }
 p { color: var(--muted-foreground); font-size: 0.82rem }
 
+button {
+  position: static;
+  display: flex;
+  justify-content: space-between;
+  gap: 0.5rem;
+  width: 100%;
+  font: inherit;
+  text-align: start;
+}
+
+/* The title's button covers the whole card. */
+button::after { content: ""; position: absolute; inset: 0 }
+button :global(svg) { flex: none; color: var(--muted-foreground); font-size: 0.75rem }
+.dish:hover { border-color: var(--course) }
+
 .cook { margin-top: -0.2rem }
 .servings, .dots { display: flex; flex-wrap: wrap; align-items: center; gap: 0.1rem 0.5rem }
 .dots { gap: 3px }

@@ -1,4 +1,5 @@
 import icons { Icon }
+import ../dialogs
 import ../rules/clock_time { spoken }
 import ../rules/diet { Recipe }
 import ../rules/party { Dish }
@@ -12,7 +13,11 @@ pub view DishCard(dish: Dish, taken: Int) {
   cook = sheet.party.cook_of(dish)
 
   <li class="dish">
-    <h3>{dish.name}</h3>
+    <h3>
+      <button class="plain" aria-label="Edit {dish.name}" on.click={dialogs.open(:dish(dish))}>
+        {dish.name}<Icon name={icons.pencil}/>
+      </button>
+    </h3>
     <p class="cook">"From {cook?.name else "the host"}"</p>
     <p class="servings">
       if dish.servings <= most_dots {

@@ -9,7 +9,7 @@
   overflow-wrap: anywhere;
 }
 
-header { display: flex; align-items: center; gap: 0.5rem; padding-block: 0.1rem 0.2rem }
+header { display: flex; align-items: center; gap: 0.5rem; margin: 0.1rem 0 0.2rem }
 header div { flex: 1; white-space: nowrap }
 header small { font-size: 0.75rem }
 h2 { margin: 0; font-size: 1.3rem; line-height: 1.05 }

@@ -1,5 +1,6 @@
 // A column for each course, with its dishes and whether they cover it.
 import icons { Icon }
+import ../dialogs
 import ../rules/clock_time { spoken }
 import ../rules/plan { Plan }
 import ../sheet
@@ -33,6 +34,9 @@ view CourseColumn(plan: Plan) {
         <DishCard dish={dish} taken={plan.eaters_of(dish).size}/>
       }
     </ul>
+    <button class="ghost" on.click={dialogs.add_dish(course)}>
+      <Icon name={icons.plus}/>"Add a {course.noun}"
+    </button>
   </section>
 }
 

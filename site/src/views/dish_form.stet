@@ -1,0 +1,103 @@
+import unicode
+import widgets/dialog
+import ../dialogs
+import ../rules/clock_time { spoken }
+import ../rules/diet { Recipe, suits }
+import ../rules/party { Course, Dish, Servings }
+import ../rules/wording { describe_doubt, names }
+import ../sheet
+import ./fields { Problem }
+import ./recipe_field { RecipeField }
+
+pub view DishForm(dish: Dish) {
+  var draft = dish
+  var servings: Servings? = dish.servings
+  var problem: Text? = none
+  live is_new = not sheet.party.dishes.any(other => other.id == dish.id)
+
+  fn save() {
+    saved = Dish { ..@draft, name: unicode.trim(@draft.name), servings: @servings else return }
+    if saved.name.is_empty() {
+      @problem = "Give the dish a name."
+      return
+    }
+
+    sheet.change(party => party.put_dish(saved)) catch _ {
+      @problem = "That cook is no longer coming. Choose another."
+      return
+    }
+
+    dialogs.close()
+  }
+
+  fn remove() {
+    sheet.change(party => party.remove_dish(dish.id))
+    sheet.offer_undo("Removed {dish.name}.")
+    dialogs.close()
+  }
+
+  <dialog.AlertDialog class="form-dialog" aria-label="Dish" on.close={dialogs.close()}>
+    <form on.submit={save()}>
+      <h2>
+        if @is_new { "Add a {@draft.course.noun}" } else { "Edit {dish.name}" }
+      </h2>
+      <div class="field-row">
+        <label class="grow">
+          "Name" <input autofocus autocomplete="off" value={edit @draft.name}/>
+        </label>
+        <label>"Servings" <input inputmode="numeric" required value={edit @servings}/></label>
+      </div>
+      <div class="field-row">
+        <CookField cook={edit @draft.cook}/>
+        <label>
+          "Course"
+          <select value={edit @draft.course}>
+            for course in Course.all { <option value={course.name}>{course.title}</option> }
+          </select>
+        </label>
+      </div>
+      <RecipeField recipe={edit @draft.recipe}/>
+      <Audience recipe={@draft.recipe}/>
+      <Problem message={@problem}/>
+      <footer>
+        if not @is_new {
+          <button type="button" class="danger ghost apart" on.click={remove()}>"Remove"</button>
+        }
+        <button type="button" on.click={dialogs.close()}>"Cancel"</button>
+        <button class="primary">"Save"</button>
+      </footer>
+    </form>
+  </dialog.AlertDialog>
+}
+
+view CookField(edit cook: Text?) {
+  <label class="grow">
+    "Brought by"
+    <select value={edit @cook}>
+      <option value="">"The host (ready beforehand)"</option>
+      for guest in sheet.party.guests {
+        <option value={guest.id}>"{guest.name} (arrives {spoken(guest.arrives)})"</option>
+      }
+    </select>
+  </label>
+}
+
+// Who could eat the dish as it stands.
+view Audience(recipe: Recipe) {
+  left_out = sheet.party.guests.filter(guest => not suits(recipe, guest.needs))
+
+  <p
+    class="audience alert"
+    class.warning={not recipe.is_listed()}
+    class.success={recipe.is_listed() and left_out.is_empty()}
+    role="status"
+  >
+    if not recipe.is_listed() {
+      "{describe_doubt(recipe)}, so it won't count for anyone with a restriction."
+    } else if left_out.is_empty() {
+      "Suits everyone on the list."
+    } else {
+      "Doesn't suit {names(left_out)}."
+    }
+  </p>
+}

@@ -1,0 +1,109 @@
+import test_tabs { BrowserTab, css, open_tab }
+
+with test_tabs
+
+fn start_dal(ingredients: Str) -> BrowserTab {
+  tab = open_tab("/")
+  tab.click("Add a main")
+  tab.type("Name", "Dal")
+  tab.type("Servings", "2")
+  tab.paste("Ingredients", "{ingredients},")
+  tab
+}
+
+fn mains(tab: BrowserTab) -> Text { tab.texts(css("[data-course=main] .coverage")).join("") }
+
+test "a dish counts for the vegan only once its list is said to be complete" {
+  tab = start_dal("lentils, onion")
+  expect tab.has_text(css(".audience"), "Ingredients only partly listed")
+  tab.click("Save")
+  expect mains(tab) == "Feeds 8 of 10"
+  tab.click("Edit Dal")
+  tab.click("That's everything in it")
+  expect tab.is_visible("Suits everyone on the list.")
+  tab.click("Save")
+  expect mains(tab) == "Covered"
+}
+
+test "an unknown ingredient holds a dish back until the host says what's in it" {
+  tab = start_dal("lentils, tadka, hing")
+  tab.click("That's everything in it")
+  expect tab.is_visible("What's in the tadka?")
+  tab.click("honey")
+  tab.click("Done")
+  tab.click("Save")
+  expect mains(tab) == "Feeds 8 of 10" and tab.is_visible("Not known what's in the hing")
+  tab.click("Edit Dal")
+  tab.click("None of these")
+  expect tab.is_visible("Doesn't suit Priya.")
+  tab.click("Save")
+  expect mains(tab) == "Feeds 9 of 10"
+}
+
+test "a tick that's taken back doesn't make an ingredient harmless" {
+  tab = start_dal("tadka")
+  tab.click("That's everything in it")
+  tab.click("egg")
+  tab.click("egg")
+  tab.click("Save")
+  expect mains(tab) == "Feeds 8 of 10"
+}
+
+test "a double click doesn't answer for the next ingredient too" {
+  tab = start_dal("hing, tadka")
+  tab.double_click("None of these")
+  expect tab.is_visible("What's in the tadka?")
+}
+
+test "a correction to the pantry is kept, even if Save comes before Done" {
+  tab = start_dal("lentils")
+  tab.click("That's everything in it")
+  tab.click("Change what's in lentils")
+  tab.click("dairy")
+  tab.paste("Ingredients", "salt,")
+  tab.click("Save")
+  expect mains(tab) == "Feeds 8 of 10" and tab.is_visible("Vegetarian Has dairy")
+}
+
+test "an ingredient that's still being typed is saved too" {
+  tab = start_dal("lentils")
+  tab.click("That's everything in it")
+  tab.type("Ingredients", "ghee")
+  tab.click("Save")
+  expect mains(tab) == "Feeds 8 of 10" and tab.is_visible("Vegetarian Has dairy")
+}
+
+test "a dish from a late cook doesn't fill the gap" {
+  tab = start_dal("lentils")
+  tab.click("That's everything in it")
+  tab.type("Brought by", "Leo (arrives 7:30 pm)")
+  tab.click("Save")
+  expect mains(tab) == "Feeds 8 of 10" and tab.is_visible("Edit Dal")
+}
+
+test "a dish needs a name and a sensible number of servings" {
+  (field, typed) = each(("Name", " "), ("Servings", ""), ("Servings", "0"), ("Servings", "lots"))
+  tab = start_dal("lentils")
+  tab.type(field, typed)
+  tab.click("Save")
+  expect tab.count(css("dialog")) == 1
+  tab.press("escape")
+  expect tab.count(css(".dish")) == 10
+}
+
+test "a dish isn't given to a cook whom another tab has removed" {
+  tab = start_dal("lentils")
+  tab.type("Brought by", "Ben (arrives 6:30 pm)")
+  other = open_tab("/")
+  other.click(css(".seat strong", text: "Ben"))
+  other.click("Remove")
+  tab.click("Save")
+  expect tab.is_visible("That cook is no longer coming. Choose another.")
+}
+
+test "removing a dish opens a gap" {
+  tab = open_tab("/")
+  tab.click("Edit Mushroom risotto")
+  tab.click("Remove")
+  expect mains(tab) == "Feeds 6 of 10"
+}

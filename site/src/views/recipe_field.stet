@@ -1,0 +1,98 @@
+// The ingredients of a dish, with a question about each one that the pantry doesn't know.
+import icons { Icon }
+import widgets/combobox
+import ../rules/diet { Ingredient, Recipe }
+import ../rules/food { Food }
+import ../rules/pantry { identify, suggestions }
+import ../rules/wording { food_labels }
+import ./fields { FoodChoices, as_options }
+
+pub view RecipeField(edit recipe: Recipe) {
+  var search = ""
+  var chosen_name: Text? = none
+  live in_question =
+    named(@chosen_name) else @recipe.ingredients.first_where(it => it.foods is none)
+
+  fn named(name: Text?) -> Ingredient? { @recipe.ingredients.first_where(it => name == it.name) }
+
+  fn set_names(names: [Text]) {
+    @recipe.ingredients = names.map(name => named(name) else identify(name))
+  }
+
+  fn set_foods(name: Text, foods: List<Food>?) {
+    for edit ingredient in @recipe.ingredients {
+      if ingredient.name == name { ingredient.foods = foods }
+    }
+  }
+
+  // Each tick counts at once, so that none is lost to an early Save. But it takes "None of these"
+  // to say that an ingredient is harmless.
+  fn tick(name: Text, foods: List<Food>) {
+    @chosen_name = name
+    set_foods(name, if foods.is_empty() { none } else { foods })
+  }
+
+  fn finish(ingredient: Ingredient) {
+    set_foods(ingredient.name, ingredient.foods else [])
+    @chosen_name = none
+  }
+
+  <div class="field">
+    <label for="ingredients">"Ingredients"</label>
+    <combobox.MultiSelect
+      id="ingredients"
+      placeholder="Type or paste, with commas between"
+      allows_custom={true}
+      no_options=""
+      options={as_options(suggestions(@search))}
+      chosen={as_options(@recipe.ingredients.map(it => it.name))}
+      on.search={@search = value}
+      on.change={set_names(value.map(option => option.value))}
+    >
+      view chip(option) {
+        <Chip name={option.label} foods={named(option.value)?.foods}/>
+      }
+      view buttons(option) {
+        <button
+          type="button"
+          class="plain"
+          aria-label="Change what's in {option.label}"
+          on.click={@chosen_name = option.value}
+        >
+          <Icon name={icons.tag}/>
+        </button>
+      }
+    </combobox.MultiSelect>
+    <small>"Brands differ. If a packet lists more, correct it with the tag button."</small>
+  </div>
+  if @in_question is some(ingredient) {
+    <div class="question">
+      <FoodChoices
+        legend="What's in the {ingredient.name}?"
+        chosen={ingredient.foods else []}
+        on.choose={tick(ingredient.name, value)}
+      >
+        // The second half of a double click would answer for the next ingredient.
+        <button
+          type="button"
+          class="small"
+          on.click={if event.click_count < 2 { finish(ingredient) }}
+        >
+          if (ingredient.foods else []).is_empty() { "None of these" } else { "Done" }
+        </button>
+      </FoodChoices>
+    </div>
+  }
+  <label>
+    <input type="checkbox" checked={edit @recipe.is_complete}/>
+    "That's everything in it"
+  </label>
+}
+
+view Chip(name: Str, foods: List<Food>?) {
+  {name}
+  match foods {
+    none => <em class="unknown">" unknown"</em>
+    some(known) => if not known.is_empty() { <em>" {food_labels(known).join(", ")}"</em> }
+  }
+}
