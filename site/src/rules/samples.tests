@@ -31,3 +31,32 @@ pub fn party_of(guests: [Guest], dishes: [Dish]) -> Party {
   for dish in dishes { made.put_dish(dish) }
   made
 }
+
+// Generated parties draw on few foods, times and servings, so that guests have to compete.
+pub type Choice = Int where 0 <= it <= 3
+pub data GuestSeed { diet: Diet, avoids: Choice, lateness: Choice }
+pub data DishSeed { has: Choice, servings: Choice, cook: Choice, is_complete: Bool }
+
+const few_foods: List<List<Food>> = [[], [:gluten], [:dairy], [:meat]]
+
+pub fn grow_party(guest_seeds: [GuestSeed], dish_seeds: [DishSeed]) -> Party {
+  var made = Party("Supper")
+  for i, seed in guest_seeds {
+    arrives = 18 * 60 + 40 * seed.lateness
+    made.put_guest(
+      guest("guest {i}", diet: seed.diet, avoids: few_foods[seed.avoids], arrives: arrives)
+    )
+  }
+
+  for i, seed in dish_seeds {
+    dish = main_dish(
+      "dish {i}",
+      seed.servings + 1,
+      has: few_foods[seed.has],
+      is_complete: seed.is_complete,
+    )
+    made.put_dish(Dish { ..dish, cook: made.guests.get(seed.cook)?.id })
+  }
+
+  made
+}

@@ -1,7 +1,7 @@
 // Phrases that the page and its messages share.
 import ./diet { Needs, Recipe }
 import ./food { Food, rules_out }
-import ./party { Guest }
+import ./party { Course, Guest }
 
 // Gives "a", "a and b" or "a, b and c".
 pub fn series(items: [Text], last_word: Str = "and") -> Text {
@@ -39,4 +39,11 @@ pub fn describe_doubt(recipe: Recipe) -> Text {
   if recipe.ingredients.is_empty() { return "Ingredients not listed" }
   if not recipe.is_complete { return "Ingredients only partly listed" }
   "Not known what's in the {series(unknown)}"
+}
+
+// Gives, for example, "vegan main without gluten".
+pub fn describe_dish(course: Course, needs: Needs) -> Text {
+  kind = if needs.diet == :omnivore { "{course.noun}" } else { "{needs.diet.name} {course.noun}" }
+  extras = series(exclusions(needs), last_word: "or")
+  if extras.is_empty() { kind } else { "{kind} without {extras}" }
 }

@@ -29,11 +29,11 @@ pub view RecipeField(edit recipe: Recipe) {
   // to say that an ingredient is harmless.
   fn tick(name: Text, foods: List<Food>) {
     @chosen_name = name
-    set_foods(name, if foods.is_empty() { none } else { foods })
+    set_foods(name, if foods.is_empty() { none } else { copy foods })
   }
 
   fn finish(ingredient: Ingredient) {
-    set_foods(ingredient.name, ingredient.foods else [])
+    set_foods(ingredient.name, copy (ingredient.foods else []))
     @chosen_name = none
   }
 
