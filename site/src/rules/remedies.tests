@@ -1,0 +1,47 @@
+import ./clock_time { at }
+import ./samples { DishSeed, GuestSeed, grow_party, guest, main_dish, party_of }
+
+fn remedies_for(party: Party) -> List<Remedy> { find_remedies(party, plan_course(party, :main)) }
+
+test "more of a dish can help someone who can't eat it, by freeing another" {
+  (dal, quiche) = (main_dish("Dal", 1), main_dish("Quiche", 1, has: [:egg]))
+  guests = [
+    guest("Ann", diet: :vegetarian),
+    guest("Bo", diet: :vegetarian),
+    guest("Cy", diet: :vegan),
+  ]
+  expect remedies_for(party_of(guests, [dal, quiche])).map(it => it.step)
+    == [:make_more(dal, 2), :make_more(quiche, 2)]
+}
+
+test "a course isn't put back further than helps" {
+  party = party_of(
+    [guest("Ann"), guest("Bo", arrives: at(21, 0)), guest("Cy", arrives: at(19, 15))],
+    [main_dish("Pie", 5, cook: "Bo"), main_dish("Dal", 5, cook: "Cy")],
+  )
+
+  expect remedies_for(party) == [Remedy { step: :serve_later(at(19, 15)), gain: 1 }]
+}
+
+test "a list is worth finishing only if what's on it so far would do" {
+  (stew, soup) = (
+    main_dish("Stew", 4, has: [:meat], is_complete: false),
+    main_dish("Soup", 4, is_complete: false),
+  )
+  expect remedies_for(party_of([guest("Ann", diet: :vegan)], [stew, soup]))
+    == [Remedy { step: :list_ingredients(soup), gain: 1 }]
+}
+
+test "a sure remedy feeds as many more as it says" (guests: [GuestSeed; 6], dishes: [DishSeed; 3]) {
+  party = grow_party(guests, dishes)
+  for remedy in remedies_for(party) {
+    var mended = copy party
+    match remedy.step {
+      :make_more(dish, servings) => mended.put_dish(Dish { ..dish, servings })
+      :serve_later(time) => mended.serve_at(:main, time)
+      :list_ingredients(_) => continue
+    }
+
+    expect plan_course(mended, :main).served() == plan_course(party, :main).served() + remedy.gain
+  }
+}
