@@ -25,6 +25,14 @@ main.flow { max-width: 80rem }
 [data-course="side"] { --course: #4f8f4a }
 [data-course="dessert"] { --course: #9a5296 }
 
+.eyebrow {
+  color: var(--primary-text);
+  font-size: 0.72rem;
+  font-weight: 700;
+  letter-spacing: 0.09em;
+  text-transform: uppercase;
+}
+
 /* Forms */
 .form-dialog { width: min(38rem, 100vw - 1.5rem); max-width: none }
 .form-dialog h2 { font-size: 1.5rem; overflow-wrap: anywhere }

@@ -15,6 +15,6 @@ pub fn add_guest() {
   open(:guest(Guest { id: page.uuid(), name: "", arrives: sheet.party.starts() }))
 }
 
-pub fn add_dish(course: Course) {
-  open(:dish(Dish { id: page.uuid(), name: "", course, servings: 6 }))
+pub fn blank_dish(course: Course) -> Dish {
+  Dish { id: page.uuid(), name: "", course, servings: 6 }
 }

@@ -3,6 +3,7 @@ import storage
 import extra/undo
 import widgets/toasts
 import ./rules/example { example_party }
+import ./rules/gaps { find_gaps }
 import ./rules/meal { lay_out }
 import ./rules/party { Party }
 
@@ -12,6 +13,7 @@ live store = storage.slot("party", example_party(), on.outside_change: forget_hi
 
 pub live party = @store.value
 pub live spread = lay_out(@party)
+pub live gaps = find_gaps(@party, @spread.plans)
 pub live can_undo = @history.can_undo()
 pub live can_redo = @history.can_redo()
 

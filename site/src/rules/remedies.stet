@@ -32,7 +32,7 @@ fn make_more(party: Party, plan: Plan, dish: Dish) -> Remedy? {
 fn serve_later(party: Party, plan: Plan, dishes: [Dish]) -> Remedy? {
   arrivals = dishes.filter_map(dish => party.cook_of(dish)?.arrives)
   later = arrivals.filter(time => time > party.served_at(plan.course))
-  best = try later.max_by(time => (served_if_at(party, plan.course, time), -time))
+  best = try later.max_by(time => (served_if_at(copy party, plan.course, time), -time))
   Remedy { step: :serve_later(best), gain: served_if_at(party, plan.course, best) - plan.served() }
 }
 

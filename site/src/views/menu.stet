@@ -6,6 +6,7 @@ import ../rules/plan { Plan }
 import ../sheet
 import ./course_icon { CourseIcon }
 import ./dish_card { DishCard }
+import ./gap_card { GapCard }
 
 pub view Menu() {
   <div class="courses">
@@ -29,12 +30,13 @@ view CourseColumn(plan: Plan) {
       </div>
       <Coverage plan={plan}/>
     </header>
+    for gap in sheet.gaps if gap.course == course { <GapCard gap={gap} plan={plan}/> }
     <ul>
       for dish in dishes {
         <DishCard dish={dish} taken={plan.eaters_of(dish).size}/>
       }
     </ul>
-    <button class="ghost" on.click={dialogs.add_dish(course)}>
+    <button class="ghost" on.click={dialogs.open(:dish(dialogs.blank_dish(course)))}>
       <Icon name={icons.plus}/>"Add a {course.noun}"
     </button>
   </section>

@@ -5,16 +5,5 @@ header { display: flex; flex-wrap: wrap; align-items: end; gap: 0.75rem; margin-
 
 h1 { margin: 0; font-size: clamp(1.8rem, 5vw, 2.4rem); line-height: 1.15; overflow-wrap: anywhere }
 
-.product {
-  display: flex;
-  align-items: center;
-  gap: 0.45rem;
-  margin: 0 0 0.15rem;
-  color: var(--primary-text);
-  font-size: 0.75rem;
-  font-weight: 700;
-  letter-spacing: 0.09em;
-  text-transform: uppercase;
-}
-
-.product img { width: 1.1rem; height: 1.1rem }
+.eyebrow { display: flex; align-items: center; gap: 0.45rem; margin: 0 0 0.15rem }
+.eyebrow img { width: 1.1rem; height: 1.1rem }

@@ -5,7 +5,7 @@ import ../sheet
 pub view TopBar() {
   <header>
     <div class="titles">
-      <p class="product"><img src="/icon.svg" alt=""/>"Potluck Without Gaps"</p>
+      <p class="eyebrow"><img src="/icon.svg" alt=""/>"Potluck Without Gaps"</p>
       <h1>{sheet.party.title}</h1>
     </div>
     <div class="tools">
