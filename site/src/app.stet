@@ -6,7 +6,7 @@ import ./sheet
 import ./views/dining_table { DiningTable }
 import ./views/dish_form { DishForm }
 import ./views/guest_form { GuestForm }
-import ./views/menu { Menu }
+import ./views/sections { Sections }
 import ./views/top_bar { TopBar }
 
 type Shortcut = undo | redo
@@ -29,7 +29,7 @@ view Page() {
   >
     <TopBar/>
     <DiningTable/>
-    <Menu/>
+    <Sections/>
     <OpenDialog/>
     <toasts.ToastList/>
     <tooltips.Tooltips/>

@@ -21,6 +21,10 @@ pub fn Recipe.foods(self) -> List<Food> {
   Food.all.filter(food => @ingredients.any(it => it.contains(food)))
 }
 
+pub fn Recipe.unknown_names(self) -> List<Text> {
+  @ingredients.filter(it => it.foods is none).map(it => it.name)
+}
+
 pub fn Ingredient.contains(self, food: Food) -> Bool { @foods is some(known) and known.has(food) }
 
 pub fn Needs.is_restricted(self) -> Bool {

@@ -35,10 +35,9 @@ pub fn food_labels(foods: [Food]) -> List<Text> { foods.map(food => "{food.label
 
 // Why a recipe doesn't count as listed.
 pub fn describe_doubt(recipe: Recipe) -> Text {
-  unknown = recipe.ingredients.filter(it => it.foods is none).map(it => it.name)
   if recipe.ingredients.is_empty() { return "Ingredients not listed" }
   if not recipe.is_complete { return "Ingredients only partly listed" }
-  "Not known what's in the {series(unknown)}"
+  "Not known what's in the {series(recipe.unknown_names())}"
 }
 
 // Gives, for example, "vegan main without gluten".

@@ -1,0 +1,45 @@
+import ./diet { Ingredient, Recipe }
+import ./example { example_party }
+import ./gaps { find_gaps }
+import ./meal { lay_out }
+import ./samples { guest, main_dish, party_of }
+
+fn request_to(name: Text?) -> List<Text> {
+  party = example_party()
+  plans = lay_out(party).plans
+  requests = write_requests(party, plans, find_gaps(party, plans))
+  text = requests.first_where(request => request.cook?.name == name)?.text else ""
+  text.lines().map(line => "{line}")
+}
+
+test "a cook hears who is counting on their dish" {
+  expect request_to("Hana") == [
+    "Hi Hana! For Harvest supper, could you bring:",
+    "• Bruschetta for 6, by 6:30 pm. Please keep it vegan and free of peanuts and tree nuts, for Priya and Jonas.",
+    "Thank you!",
+  ]
+}
+
+test "a cook is asked for a missing list, or to come earlier" {
+  expect request_to("Rosa")[1]
+    == "• Famous chili for 6, by 7:00 pm. Please tell me everything that's in it, so I know who can eat it."
+  expect request_to("Leo")[1]
+    == "• Roast potatoes for 8, by 7:30 pm. Sides go out at 7:00 pm, so tell me if you can come by then."
+}
+
+test "a guest with no dish is asked for the missing one" {
+  expect request_to("Ben")[1]
+    == "• A vegan main for 2, by 7:00 pm. Chana masala would be perfect. Please tell me everything that goes in it."
+}
+
+test "the host gets a reminder" {
+  expect request_to(none).size == 3 and request_to(none)[0] == "To have ready for Harvest supper:"
+}
+
+test "an unknown ingredient is asked about by name, and only cooks are written to" {
+  recipe = Recipe { ingredients: [Ingredient { name: "stock" }], is_complete: true }
+  party =
+    party_of([guest("Ann"), guest("Bo")], [Dish { ..main_dish("Soup", 2, cook: "Bo"), recipe }])
+  requests = write_requests(party, lay_out(party).plans, [])
+  expect requests.size == 1 and requests[0].text.contains("Please tell me what's in the stock,")
+}

@@ -1,0 +1,28 @@
+import widgets/tabs
+import ./menu { Menu }
+import ./request_notes { RequestNotes }
+
+table Section | label: Str {
+  menu        | "Menu"
+  requests    | "Requests"
+}
+
+pub view Sections() {
+  var section = Section.menu
+
+  <tabs.Tabs
+    id="sections"
+    aria-label="Sections"
+    items={Section.all}
+    selected={@section}
+    on.select={@section = value}
+  >
+    view label(tab) { {tab.label} }
+  </tabs.Tabs>
+  <tabs.Panel id="sections">
+    match @section {
+      :menu => <Menu/>
+      :requests => <RequestNotes/>
+    }
+  </tabs.Panel>
+}
