@@ -25,6 +25,18 @@ main.flow { max-width: 80rem }
 [data-course="side"] { --course: #4f8f4a }
 [data-course="dessert"] { --course: #9a5296 }
 
+.emblem {
+  display: grid;
+  flex: none;
+  place-items: center;
+  width: 2.25rem;
+  height: 2.25rem;
+  border-radius: 50%;
+  background: var(--course);
+  color: #fff;
+  font-size: 1.1rem;
+}
+
 .eyebrow {
   color: var(--primary-text);
   font-size: 0.72rem;

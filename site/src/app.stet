@@ -6,6 +6,7 @@ import ./sheet
 import ./views/dining_table { DiningTable }
 import ./views/dish_form { DishForm }
 import ./views/guest_form { GuestForm }
+import ./views/plate_dialog { PlateDialog }
 import ./views/sections { Sections }
 import ./views/top_bar { TopBar }
 
@@ -41,6 +42,7 @@ view OpenDialog() {
 
   match current {
     :guest(guest) => <GuestForm key={guest.id} guest={guest}/>
+    :plate(id) => <PlateDialog guest_id={id}/>
     :dish(dish) => <DishForm key={dish.id} dish={dish}/>
   }
 }

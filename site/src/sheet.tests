@@ -4,6 +4,7 @@ with test_tabs
 
 fn remove_guest(tab: BrowserTab, name: Str) {
   tab.click(css(".seat strong", text: name))
+  tab.click("Edit guest")
   tab.click("Remove")
 }
 

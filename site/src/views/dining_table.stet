@@ -46,7 +46,7 @@ view Seats(meals: [Meal]) {
     for meal in meals key meal.guest.id {
       <button
         class="plain seat"
-        on.click={dialogs.open(:guest(meal.guest))}
+        on.click={dialogs.open(:plate(meal.guest.id))}
         aria-label="{meal.guest.name}'s plate: {summary(meal)}"
       >
         <Plate meal={meal}/>

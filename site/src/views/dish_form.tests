@@ -96,6 +96,7 @@ test "a dish isn't given to a cook whom another tab has removed" {
   tab.type("Brought by", "Ben (arrives 6:30 pm)")
   other = open_tab("/")
   other.click(css(".seat strong", text: "Ben"))
+  other.click("Edit guest")
   other.click("Remove")
   tab.click("Save")
   expect tab.is_visible("That cook is no longer coming. Choose another.")

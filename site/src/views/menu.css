@@ -17,17 +17,5 @@ ul { display: contents; list-style: none }
 
 .coverage { align-self: start; background: var(--card); white-space: nowrap }
 
-.emblem {
-  display: grid;
-  flex: none;
-  place-items: center;
-  width: 2.25rem;
-  height: 2.25rem;
-  border-radius: 50%;
-  background: var(--course);
-  color: #fff;
-  font-size: 1.1rem;
-}
-
 @media (max-width: 76rem) { .courses { grid-template-columns: repeat(2, minmax(0, 1fr)) } }
 @media (max-width: 44rem) { .courses { grid-template-columns: minmax(0, 1fr) } }

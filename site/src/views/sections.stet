@@ -1,9 +1,11 @@
 import widgets/tabs
+import ./guest_table { GuestTable }
 import ./menu { Menu }
 import ./request_notes { RequestNotes }
 
 table Section | label: Str {
   menu        | "Menu"
+  guests      | "Guests"
   requests    | "Requests"
 }
 
@@ -22,6 +24,7 @@ pub view Sections() {
   <tabs.Panel id="sections">
     match @section {
       :menu => <Menu/>
+      :guests => <GuestTable/>
       :requests => <RequestNotes/>
     }
   </tabs.Panel>
