@@ -72,3 +72,7 @@ main.flow { max-width: 80rem }
 
 .choices input { margin: 0 }
 .choices label:has(:checked) { border-color: var(--primary); background: var(--selected) }
+
+@media print {
+  .dining-table, .tools, [role="tablist"] { display: none !important }
+}

@@ -65,6 +65,11 @@ pub fn Party.cook_of(self, dish: Dish) -> Guest? {
   @guests.first_where(guest => dish.cook == guest.id)
 }
 
+pub fn Party.on_table_at(self, dish: Dish) -> Time {
+  served = @served_at(dish.course)
+  max(served, @cook_of(dish)?.arrives else served)
+}
+
 pub fn Party.dishes_by(self, cook: Text?) -> List<Dish> {
   @dishes.filter(dish => dish.cook == cook)
 }

@@ -43,7 +43,7 @@ pub fn is_in_time(party: Party, dish: Dish, guest: Guest) -> Bool {
   not party.guests.any(cook => cook.arrives > deadline and dish.cook == cook.id)
 }
 
-fn can_serve(party: Party, course: Course, dish: Dish, guest: Guest) -> Bool {
+pub fn can_serve(party: Party, course: Course, dish: Dish, guest: Guest) -> Bool {
   dish.course == course and suits(dish.recipe, guest.needs) and is_in_time(party, dish, guest)
 }
 

@@ -27,7 +27,7 @@ fn letter(title: Str, cook: Text?, items: [Text]) -> Text {
 
 fn about_dish(party: Party, plans: [Plan], dish: Dish) -> Text {
   served = party.served_at(dish.course)
-  due = max(served, party.cook_of(dish)?.arrives else served)
+  due = party.on_table_at(dish)
   var sentences: List<Text> = ["{dish.name} for {dish.servings}, by {spoken(due)}."]
   if due > served {
     sentences.push(

@@ -1,12 +1,14 @@
 import widgets/tabs
 import ./guest_table { GuestTable }
 import ./menu { Menu }
+import ./on_the_day { OnTheDay }
 import ./request_notes { RequestNotes }
 
 table Section | label: Str {
   menu        | "Menu"
   guests      | "Guests"
   requests    | "Requests"
+  day         | "On the day"
 }
 
 pub view Sections() {
@@ -26,6 +28,7 @@ pub view Sections() {
       :menu => <Menu/>
       :guests => <GuestTable/>
       :requests => <RequestNotes/>
+      :day => <OnTheDay/>
     }
   </tabs.Panel>
 }

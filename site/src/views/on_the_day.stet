@@ -1,0 +1,65 @@
+// What the host needs on paper: the order of events, and a card to stand beside each dish.
+import icons { Icon }
+import ../rules/clock_time { spoken }
+import ../rules/party { Dish, Guest }
+import ../rules/plan { Plan }
+import ../rules/schedule { reservations, timeline }
+import ../rules/wording { series }
+import ../sheet
+import ./dish_card { Contents }
+
+pub view OnTheDay() {
+  <div class="day">
+    <section>
+      <header><h2>"Order of events"</h2></header>
+      <ol class="timeline">
+        for stop in timeline(sheet.party, sheet.spread.plans) {
+          <li>
+            <time>{spoken(stop.time)}</time>
+            <div>
+              for guest in stop.arrivals { <Arrival guest={guest}/> }
+              for plan in stop.plans key plan.course { <Serving plan={plan}/> }
+            </div>
+          </li>
+        }
+      </ol>
+    </section>
+    <section class="table-cards">
+      <header>
+        <h2>"Cards for the table"</h2>
+        <button on.click={Window.print()}><Icon name={icons.printer}/>"Print"</button>
+      </header>
+      if sheet.party.dishes.is_empty() {
+        <p class="empty">"Each dish that you add gets a card."</p>
+      }
+      <div class="cards">
+        for dish in sheet.party.dishes { <TableCard dish={dish}/> }
+      </div>
+    </section>
+  </div>
+}
+
+view Arrival(guest: Guest) {
+  dishes = sheet.party.dishes_by(guest.id).map(dish => dish.name)
+
+  <p>
+    <strong>{guest.name}</strong>" arrives" if not dishes.is_empty() { " with {series(dishes)}" }
+  </p>
+}
+
+view Serving(plan: Plan) {
+  <div class="serving" data-course={plan.course}>
+    <h3>"Serve the {plan.course.noun}s"</h3>
+    for held in reservations(sheet.party, plan) key held.dish.id {
+      <p>"Put aside {held.dish.name} for {series(held.guests.map(guest => guest.name))}"</p>
+    }
+  </div>
+}
+
+view TableCard(dish: Dish) {
+  <article class="table-card" data-course={dish.course}>
+    <h3>{dish.name}</h3>
+    <p>{dish.recipe.ingredients.map(it => it.name).join(", ")}</p>
+    <Contents recipe={dish.recipe}/>
+  </article>
+}
