@@ -1,3 +1,4 @@
+import widgets/dialog
 import widgets/shortcuts
 import widgets/toasts
 import widgets/tooltips
@@ -5,7 +6,9 @@ import ./dialogs
 import ./sheet
 import ./views/dining_table { DiningTable }
 import ./views/dish_form { DishForm }
+import ./views/file_dialog { FileDialog }
 import ./views/guest_form { GuestForm }
+import ./views/party_form { PartyForm }
 import ./views/plate_dialog { PlateDialog }
 import ./views/sections { Sections }
 import ./views/top_bar { TopBar }
@@ -29,9 +32,15 @@ view Page() {
     }}
   >
     <TopBar/>
+    if sheet.is_unreadable {
+      <p class="alert warning">
+        "The sheet in this browser couldn't be read, so this is the example."
+      </p>
+    }
     <DiningTable/>
     <Sections/>
     <OpenDialog/>
+    <dialog.ConfirmDialog/>
     <toasts.ToastList/>
     <tooltips.Tooltips/>
   </main>
@@ -42,6 +51,8 @@ view OpenDialog() {
 
   match current {
     :guest(guest) => <GuestForm key={guest.id} guest={guest}/>
+    :party(is_new) => <PartyForm is_new={is_new}/>
+    :file => <FileDialog/>
     :plate(id) => <PlateDialog guest_id={id}/>
     :dish(dish) => <DishForm key={dish.id} dish={dish}/>
   }

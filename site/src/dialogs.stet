@@ -3,7 +3,7 @@ import page
 import ./rules/party { Course, Dish, Guest }
 import ./sheet
 
-pub type Dialog = guest(Guest) | dish(Dish) | plate(guest_id: Text)
+pub type Dialog = guest(Guest) | dish(Dish) | plate(guest_id: Text) | party(is_new: Bool) | file
 
 pub var current: Dialog? = none
 

@@ -14,6 +14,8 @@ live store = storage.slot("party", example_party(), on.outside_change: forget_hi
 pub live party = @store.value
 pub live spread = lay_out(@party)
 pub live gaps = find_gaps(@party, @spread.plans)
+pub live is_example = @party == example_party()
+pub live is_unreadable = @store.is_unreadable
 pub live can_undo = @history.can_undo()
 pub live can_redo = @history.can_redo()
 

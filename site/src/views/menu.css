@@ -11,7 +11,7 @@
 
 header { display: flex; align-items: center; gap: 0.5rem; margin: 0.1rem 0 0.2rem }
 header div { flex: 1; white-space: nowrap }
-header small { font-size: 0.75rem }
+header small, header .link { font-size: 0.75rem }
 h2 { margin: 0; font-size: 1.3rem; line-height: 1.05 }
 ul { display: contents; list-style: none }
 

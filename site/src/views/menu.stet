@@ -17,6 +17,7 @@ pub view Menu() {
 view CourseColumn(plan: Plan) {
   course = plan.course
   dishes = sheet.party.dishes.filter(dish => dish.course == course)
+  time = spoken(sheet.party.served_at(course))
   servings = dishes.sum(dish => Int(dish.servings))
 
   <section class="course" data-course={course} aria-label={course.title}>
@@ -25,7 +26,14 @@ view CourseColumn(plan: Plan) {
       <div>
         <h2>{course.title}</h2>
         <small>
-          "{spoken(sheet.party.served_at(course))} · {servings.with_noun("serving", "servings")}"
+          <button
+            class="link"
+            aria-label="{course.title} are at {time}. Change the times"
+            on.click={dialogs.open(:party(is_new: false))}
+          >
+            {time}
+          </button>
+          " · {servings.with_noun("serving", "servings")}"
         </small>
       </div>
       <Coverage plan={plan}/>

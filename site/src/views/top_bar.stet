@@ -1,12 +1,15 @@
 import icons { Icon }
 import ../dialogs
 import ../sheet
+import ./sheet_menu { SheetMenu }
 
 pub view TopBar() {
   <header>
     <div class="titles">
       <p class="eyebrow"><img src="/icon.svg" alt=""/>"Potluck Without Gaps"</p>
-      <h1>{sheet.party.title}</h1>
+      <h1>
+        {sheet.party.title} if sheet.is_example { " " <span class="badge">"Example"</span> }
+      </h1>
     </div>
     <div class="tools">
       <button
@@ -27,6 +30,8 @@ pub view TopBar() {
       >
         <Icon name={icons.redo_2}/>
       </button>
+      <SheetMenu/>
+      <button on.click={dialogs.open(:party(is_new: true))}>"New potluck"</button>
       <button class="primary" on.click={dialogs.add_guest()}>
         <Icon name={icons.user_plus}/>"Add a guest"
       </button>

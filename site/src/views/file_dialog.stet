@@ -1,0 +1,42 @@
+// Opens a sheet that was saved to a file.
+import json
+import uploads
+import widgets/dialog
+import ../dialogs
+import ../rules/party { Party }
+import ../sheet
+import ./fields { Problem }
+
+// A browser has about this much room to keep a sheet in.
+const most_bytes = 2_000_000
+
+pub view FileDialog() {
+  var problem: Text? = none
+
+  action open_first(files: List<File>) {
+    restart if running
+
+    file = files.first() else return
+    text = if Files.size(file) > most_bytes { none } else { await Files.read_text(file) }
+    opened = json.try_decode<Party>(text else "") else {
+      @problem = "That isn't a sheet that this page saved. Yours is unchanged."
+      return
+    }
+
+    sheet.change(party => party = opened)
+    sheet.offer_undo("Opened {opened.title}.")
+    dialogs.close()
+  }
+
+  <dialog.Dialog class="form-dialog" aria-label="Open a file" on.close={dialogs.close()}>
+    <h2>"Open a saved sheet"</h2>
+    <uploads.DropZone class="empty" on.files={open_first(value)}>
+      <p>"Drop it here. It will replace “{sheet.party.title}”."</p>
+      <uploads.FileButton accept=".json" multiple={false} on.files={open_first(value)}>
+        "Choose a file"
+      </uploads.FileButton>
+    </uploads.DropZone>
+    <Problem message={@problem}/>
+    <footer><button on.click={dialogs.close()}>"Cancel"</button></footer>
+  </dialog.Dialog>
+}
