@@ -23,7 +23,11 @@ pub fn find_gaps(party: Party, plans: [Plan]) -> List<Gap> {
     deadline = guests.map(guest => eats_at(party, guest, course)).min() else continue
     needs = combined_needs(guests)
     cook = volunteer(party, deadline, guests, gaps)
-    gaps.push(Gap { course, guests, needs, deadline, ideas: ideas_for(party, course, needs), cook })
+
+    // People would rather cook something that they can taste.
+    ideas = ideas_for(party, course, needs)
+      .sorted_by(idea => cook is some(it) and not suits(idea.recipe, it.needs))
+    gaps.push(Gap { course, guests, needs, deadline, ideas, cook })
   }
 
   gaps

@@ -17,6 +17,10 @@ test "the example's gaps are named, and go to different cooks" {
   expect gaps.map(gap => gap.cook?.name else "host") == ["Ben", "Priya", "Tom"]
 }
 
+test "the vegan isn't asked for garlic bread with butter" {
+  expect gaps_of(example_party())[1].ideas[0].name == "Tabbouleh"
+}
+
 test "there's an idea for every course, even for someone who avoids every kind of food" {
   gaps = gaps_of(party_of([guest("Ann", diet: :vegan, avoids: Food.all)], []))
   expect gaps.size == 4 and gaps.all(gap => not gap.ideas.is_empty())

@@ -22,7 +22,7 @@ pub fn write_requests(party: Party, plans: [Plan], gaps: [Gap]) -> List<Request>
 fn letter(title: Str, cook: Text?, items: [Text]) -> Text {
   list = items.map(item => "• {item}").join("\n")
   name = cook else return "To have ready for {title}:\n{list}"
-  "Hi {name}! For {title}, could you bring:\n{list}\nThank you!"
+  "Hi {name}! For {title}, could you bring:\n{list}\nIf the ingredients change, let me know. Thank you!"
 }
 
 fn about_dish(party: Party, plans: [Plan], dish: Dish) -> Text {
@@ -42,7 +42,9 @@ fn about_dish(party: Party, plans: [Plan], dish: Dish) -> Text {
   eaters = plans.flat_map(plan => plan.eaters_of(dish))
   relying = eaters.filter(guest => guest.needs.is_restricted() and dish.cook != guest.id)
   if not relying.is_empty() {
-    sentences.push("Please keep it {promise(combined_needs(relying))}, for {names(relying)}.")
+    // The dish's card will name its diet, so the cook mustn't be told that a looser one will do.
+    needs = Needs { ..combined_needs(relying), diet: dish.recipe.strictest_diet() }
+    sentences.push("Please keep it {promise(needs)}, for {names(relying)}.")
   }
 
   sentences.join(" ")

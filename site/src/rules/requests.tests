@@ -16,8 +16,12 @@ test "a cook hears who is counting on their dish" {
   expect request_to("Hana") == [
     "Hi Hana! For Harvest supper, could you bring:",
     "• Bruschetta for 6, by 6:30 pm. Please keep it vegan and free of peanuts and tree nuts, for Priya and Jonas.",
-    "Thank you!",
+    "If the ingredients change, let me know. Thank you!",
   ]
+}
+
+test "a vegetarian dish is to stay so, even if only a pescatarian is counting on it" {
+  expect request_to("Maya")[1].ends_with("Please keep it vegetarian, for Hana.")
 }
 
 test "a cook is asked for a missing list, or to come earlier" {

@@ -12,6 +12,6 @@ test "a request follows the sheet, and can be copied" {
   expect tab.copied() == """
     Hi Ben! For Harvest supper, could you bring:
     • Chana masala for 2, by 7:00 pm. Please keep it vegan, for Priya and Sam.
-    Thank you!
+    If the ingredients change, let me know. Thank you!
     """
 }

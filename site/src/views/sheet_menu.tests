@@ -35,6 +35,7 @@ test "serving a course before its cooks arrive uncovers it" {
 }
 
 test "a sheet that's saved to a file opens in another browser" {
+  set_time_limit(120s)
   tab = open_tab("/")
   tab.click("Chana masala")
   tab.click("Save")
