@@ -127,17 +127,6 @@ pub fn suggestions(typed: Str) -> List<Text> {
   names
 }
 
-// The kinds of food that someone may mean by a word that they avoid. If "milk" were only matched by
-// name, butter would get past it.
-pub fn foods_meant_by(word: Str) -> List<Food> {
-  if plain(word) == "lactose" { return [:dairy] }
-  if Food.all.first_where(food => spellings(food.label).has(plain(word))) is some(food) {
-    return [food]
-  }
-
-  look_up(plain(word)) else []
-}
-
 // A complete recipe, from a list of ingredients with commas between them.
 pub fn recipe_of(names: Str) -> Recipe {
   Recipe {

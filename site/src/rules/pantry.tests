@@ -17,10 +17,3 @@ test "suggestions begin with what was typed" {
   expect suggestions("Butter") == ["butter", "buttermilk", "butternut squash", "peanut butter"]
   expect suggestions(" ").is_empty()
 }
-
-test "an avoided word stands for its kind of food" {
-  expect foods_meant_by(each("Milk", "dairy", "lactose")) == [:dairy]
-  expect foods_meant_by("nuts") == [:peanuts, :tree_nuts]
-  expect foods_meant_by("tree nut") == [:tree_nuts]
-  expect foods_meant_by("kiwi").is_empty()
-}

@@ -3,8 +3,8 @@ import widgets/combobox
 import widgets/dialog
 import widgets/toasts
 import ../dialogs
-import ../rules/food { Diet, Food }
-import ../rules/pantry { foods_meant_by }
+import ../rules/avoidance { with_words }
+import ../rules/food { Diet }
 import ../rules/party { Guest }
 import ../rules/wording { series }
 import ../sheet
@@ -34,14 +34,6 @@ pub view GuestForm(guest: Guest) {
     dialogs.close()
   }
 
-  // A new word also ticks the kinds of food that it stands for, which the host can untick.
-  fn set_words(words: List<Text>) {
-    meant =
-      words.filter(word => not @draft.needs.words.has(word)).flat_map(word => foods_meant_by(word))
-    @draft.needs.foods = Food.all.filter(food => meant.has(food) or @draft.needs.foods.has(food))
-    @draft.needs.words = words
-  }
-
   // An AlertDialog ignores a click outside it, which would lose what has been typed.
   <dialog.AlertDialog class="form-dialog" aria-label="Guest" on.close={dialogs.close()}>
     <form on.submit={save()}>
@@ -69,7 +61,7 @@ pub view GuestForm(guest: Guest) {
           options={[]}
           no_options=""
           chosen={as_options(@draft.needs.words)}
-          on.change={set_words(value.map(option => option.value))}
+          on.change={@draft.needs = with_words(@draft.needs, value.map(option => option.value))}
         />
         <small>"These are matched by name alone, so “tomato” won't catch ketchup."</small>
       </div>

@@ -63,7 +63,7 @@ test "a word to avoid counts even if Enter wasn't pressed after it" {
 test "typing milk ticks dairy" {
   tab = open_tab("/")
   tab.click("Add a guest")
-  tab.type("Anything else to avoid", "milk")
+  tab.type("Anything else to avoid", each("milk", "Milk allergy"))
   tab.press("enter")
   expect tab.is_checked("dairy")
 }
