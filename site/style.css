@@ -16,7 +16,13 @@ html, body { background: var(--paper) }
 
 h2, h3 { font-family: var(--font-heading) }
 
-main.flow { max-width: 80rem }
+main.flow { max-width: 80rem; padding-top: 1.25rem }
+
+[role="tab"] { font-size: 1rem; font-weight: 600 }
+[role="tabpanel"] { margin-top: 1rem; padding-top: 0 }
+[role="tablist"] { margin-bottom: 0 }
+
+.small-print { margin-top: 2rem; font-size: 0.8rem }
 
 /* Each course has its color wherever it appears. */
 [data-course] { --course-soft: color-mix(in oklab, var(--course) 13%, var(--card)) }

@@ -39,6 +39,10 @@ view Page() {
     }
     <DiningTable/>
     <Sections/>
+    <p class="muted small-print">
+      "This goes by the ingredients on the sheet, and can't know about traces or shared pans. "
+      "For a serious allergy, ask the cook. Your sheet is kept in this browser only."
+    </p>
     <OpenDialog/>
     <dialog.ConfirmDialog/>
     <toasts.ToastList/>

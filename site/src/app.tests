@@ -1,4 +1,8 @@
-import test_tabs { css, open_tab }
+import json
+import test_tabs { css, open_blank_tab, open_tab }
+import ./rules/food { Diet, Food }
+import ./rules/party { Course, Dish, Party }
+import ./rules/samples { guest, main_dish, party_of }
 
 with test_tabs
 
@@ -13,4 +17,41 @@ test "the table shows whose plates have gaps" {
   })
 
   expect missing == [0, 2, 3, 1]
+}
+
+// A quarter of the guests are vegan, and each course has 24 vegan servings and 96 with dairy.
+fn street_party() -> Party {
+  guests = List.filled_by(120, i => guest("Neighbor {i}", diet: Diet.all[i % 4]))
+  dishes = List.filled_by(60, i => {
+    has: List<Food> = if i < 12 { [] } else { [:dairy] }
+    Dish { ..main_dish("Dish {i}", 8, has: has, cook: "Neighbor {i}"), course: Course.all[i % 4] }
+  })
+
+  party_of(guests, dishes)
+}
+
+test "a serving for each of 120 guests isn't enough if the vegans' run out" {
+  tab = open_blank_tab()
+  tab.store(:local, "party", json.encode(street_party()))
+  tab.visit("/")
+  expect tab.texts(css(".coverage")) == List<Text>.filled(4, "Feeds 114 of 120")
+  expect tab.is_visible("A vegan main for 6")
+}
+
+test "every section fits a phone, even with a long name" {
+  set_time_limit(120s)
+  tab = open_tab("/")
+  tab.resize(360, 740)
+  tab.click("Add a guest")
+  tab.type("Name", "Wolfeschlegelsteinhausenbergerdorff".repeat(2))
+  tab.click("Save")
+  for section in ["Menu", "Guests", "Requests", "On the day"] {
+    tab.click(section)
+    expect not tab.overflows_horizontally(css("html"))
+  }
+}
+
+test "random use never breaks the page" {
+  set_time_limit(120s)
+  open_tab("/").run_random_steps(120)
 }

@@ -93,7 +93,7 @@
 
 /* With room to spare, names go beside the plates, which keeps the menu in sight. */
 @media (min-width: 76rem) {
-  .dining-table:not(.crowded) .seat {
+  .roomy .seat {
     display: grid;
     grid-template: 1fr 1fr / auto minmax(0, 1fr);
     justify-items: start;
@@ -103,9 +103,9 @@
     text-align: start;
   }
 
-  .seat .plate { grid-row: span 2 }
-  .dining-table:not(.crowded) .seat strong { align-self: end; margin: 0; font-size: 1.05rem }
-  .seat small { align-self: start; max-height: 2.5em; font-size: 0.8rem; white-space: normal }
+  .roomy .plate { grid-row: span 2 }
+  .roomy .seat strong { align-self: end; margin: 0; font-size: 1.05rem }
+  .roomy .seat small { align-self: start; max-height: 2.5em; font-size: 0.8rem; white-space: normal }
 }
 
 @media (max-width: 44rem) {

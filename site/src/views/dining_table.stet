@@ -5,8 +5,9 @@ import ../rules/wording { describe_needs, names, series }
 import ../sheet
 import ./course_icon { CourseIcon }
 
-// With more guests than this, the plates are drawn small.
-const roomy_size = 16
+// How many guests fit with their names beside their plates, and how many with full-size plates.
+const most_if_roomy = 10
+const most_uncrowded = 16
 
 pub view DiningTable() {
   meals = sheet.spread.meals
@@ -14,7 +15,8 @@ pub view DiningTable() {
 
   <div
     class="dining-table"
-    class.crowded={meals.size > roomy_size}
+    class.roomy={meals.size <= most_if_roomy}
+    class.crowded={meals.size > most_uncrowded}
     role="group"
     aria-label="Everyone's plates"
   >
@@ -26,6 +28,7 @@ pub view DiningTable() {
 
 view Verdict(meals: [Meal]) {
   short = meals.filter(meal => not meal.is_whole()).map(meal => meal.guest)
+  whole = meals.size - short.size
 
   <div class="verdict" class.happy={short.is_empty() and not meals.is_empty()} role="status">
     if meals.is_empty() {
@@ -35,7 +38,7 @@ view Verdict(meals: [Meal]) {
       <strong>"No gaps!"</strong>
       <span>"Everyone can put together a whole meal."</span>
     } else {
-      <strong>"{meals.size - short.size} of {meals.size} plates are whole"</strong>
+      <strong>"{whole} of {meals.size} plates {if whole == 1 { "is" } else { "are" }} whole"</strong>
       <span>"{names(short)} would miss out."</span>
     }
   </div>

@@ -1,6 +1,7 @@
 .gap {
   display: grid;
   gap: 0.35rem;
+  margin: 0;
   padding: 0.75rem 0.85rem;
   border: 2px dashed var(--course);
   border-radius: var(--radius);
@@ -10,6 +11,7 @@ h3 { font-size: 1.3rem; line-height: 1.15 }
 h3, p { margin: 0 }
 
 .hungry { font-size: 0.85rem }
+.hungry span { display: block; margin-top: 0.35rem; color: var(--muted-foreground) }
 .ideas { display: flex; flex-wrap: wrap; gap: 0.3rem; margin-bottom: 0.25rem }
 .ideas button { border: 1px solid var(--course); border-radius: 1rem; background: var(--card) }
 .ideas button:hover { background: var(--course-soft) }

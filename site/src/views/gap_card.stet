@@ -32,7 +32,8 @@ pub view GapCard(gap: Gap, plan: Plan) {
     <p class="eyebrow">"Still needed"</p>
     <h3>"A {describe_dish(gap.course, gap.needs)} for {gap.guests.size}"</h3>
     <p class="hungry">
-      "{names(gap.guests)} would go without. {gap.cook?.name else "The host"} could bring:"
+      "{names(gap.guests)} would go without. "
+      <span>"{gap.cook?.name else "The host"} could bring:"</span>
     </p>
     <div class="ideas">
       for idea in gap.ideas[..min(most_ideas, gap.ideas.size)] key idea.name {

@@ -1,4 +1,11 @@
-.guests { padding-inline: 0.75rem; border: 1px solid var(--border); border-radius: 1.1rem; background: var(--background) }
+.guests {
+  margin-inline: 0;
+  padding: 0.25rem 1rem 0;
+  border: 1px solid var(--border);
+  border-radius: 1.1rem;
+  background: var(--background);
+}
+
 .link { font-weight: 700 }
 
 .helping::before {

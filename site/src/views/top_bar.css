@@ -1,4 +1,4 @@
-header { display: flex; flex-wrap: wrap; align-items: end; gap: 0.75rem; margin-bottom: 0 }
+header { display: flex; flex-wrap: wrap; align-items: end; gap: 0.75rem; margin-bottom: 1.1rem }
 
 .titles { flex: 1 1 16rem; min-width: 0 }
 .tools { display: flex; flex-wrap: wrap; align-items: center; gap: 0.4rem }
