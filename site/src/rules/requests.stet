@@ -4,7 +4,7 @@ import ./diet { Needs }
 import ./gaps { Gap, combined_needs }
 import ./party { Dish, Guest, Party }
 import ./plan { Plan }
-import ./wording { describe_dish, exclusions, names, series }
+import ./wording { describe_dish, exclusions, ingredient_list, names, series }
 
 // `cook` is none for the host's own reminder.
 pub data Request { cook: Guest?, text: Text }
@@ -28,7 +28,10 @@ fn letter(title: Str, cook: Text?, items: [Text]) -> Text {
 fn about_dish(party: Party, plans: [Plan], dish: Dish) -> Text {
   served = party.served_at(dish.course)
   due = party.on_table_at(dish)
-  var sentences: List<Text> = ["{dish.name} for {dish.servings}, by {spoken(due)}."]
+
+  // The list may have come from the cookbook, and then the cook hasn't seen it yet.
+  listed = if dish.recipe.ingredients.is_empty() { "" } else { " ({ingredient_list(dish.recipe)})" }
+  var sentences: List<Text> = ["{dish.name}{listed} for {dish.servings}, by {spoken(due)}."]
   if due > served {
     sentences.push(
       "{dish.course.title} go out at {spoken(served)}, so tell me if you can come by then."

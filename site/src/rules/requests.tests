@@ -15,7 +15,7 @@ fn request_to(name: Text?) -> List<Text> {
 test "a cook hears who is counting on their dish" {
   expect request_to("Hana") == [
     "Hi Hana! For Harvest supper, could you bring:",
-    "• Bruschetta for 6, by 6:30 pm. Please keep it vegan and free of peanuts and tree nuts, for Priya and Jonas.",
+    "• Bruschetta (baguette, tomatoes, garlic, basil) for 6, by 6:30 pm. Please keep it vegan and free of peanuts and tree nuts, for Priya and Jonas.",
     "If the ingredients change, let me know. Thank you!",
   ]
 }
@@ -28,7 +28,7 @@ test "a cook is asked for a missing list, or to come earlier" {
   expect request_to("Rosa")[1]
     == "• Famous chili for 6, by 7:00 pm. Please tell me everything that's in it, so I know who can eat it."
   expect request_to("Leo")[1]
-    == "• Roast potatoes for 8, by 7:30 pm. Sides go out at 7:00 pm, so tell me if you can come by then."
+    == "• Roast potatoes (potatoes, olive oil, rosemary, salt) for 8, by 7:30 pm. Sides go out at 7:00 pm, so tell me if you can come by then."
 }
 
 test "a guest with no dish is asked for the missing one" {

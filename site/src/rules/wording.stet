@@ -33,6 +33,8 @@ pub fn describe_needs(needs: Needs) -> Text {
 
 pub fn food_labels(foods: [Food]) -> List<Text> { foods.map(food => "{food.label}") }
 
+pub fn ingredient_list(recipe: Recipe) -> Text { recipe.ingredients.map(it => it.name).join(", ") }
+
 // Why a recipe doesn't count as listed.
 pub fn describe_doubt(recipe: Recipe) -> Text {
   if recipe.ingredients.is_empty() { return "Ingredients not listed" }

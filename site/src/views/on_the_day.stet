@@ -4,7 +4,7 @@ import ../rules/clock_time { spoken }
 import ../rules/party { Dish, Guest }
 import ../rules/plan { Plan }
 import ../rules/schedule { reservations, timeline }
-import ../rules/wording { series }
+import ../rules/wording { ingredient_list, series }
 import ../sheet
 import ./dish_card { Contents }
 
@@ -59,7 +59,7 @@ view Serving(plan: Plan) {
 view TableCard(dish: Dish) {
   <article class="table-card" data-course={dish.course}>
     <h3>{dish.name}</h3>
-    <p>{dish.recipe.ingredients.map(it => it.name).join(", ")}</p>
+    <p>{ingredient_list(dish.recipe)}</p>
     <Contents recipe={dish.recipe}/>
   </article>
 }
