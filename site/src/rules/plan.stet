@@ -74,7 +74,9 @@ pub fn plan_course(party: Party, course: Course) -> Plan {
   }
 
   // No serving is counted for two guests.
-  claim every dish in party.dishes { result.eaters_of(dish).size <= dish.servings }
+  claim every dish in party.dishes {
+    result.places.count(place => place.dish?.id == dish.id) <= dish.servings
+  }
 
   // No other way of sharing feeds more guests.
   claim every other: List<Size?> {

@@ -38,7 +38,9 @@ view Verdict(meals: [Meal]) {
       <strong>"No gaps!"</strong>
       <span>"Everyone can put together a whole meal."</span>
     } else {
-      <strong>"{whole} of {meals.size} plates {if whole == 1 { "is" } else { "are" }} whole"</strong>
+      <strong>
+        "{whole} of {meals.size} plates {if whole == 1 { "is" } else { "are" }} whole"
+      </strong>
       <span>"{names(short)} would miss out."</span>
     }
   </div>
