@@ -49,6 +49,7 @@ pub proof fn none_feeds_more(buffet: Buffet, picks: [Size?], marked: [Bool], oth
   require every guest, pick in picks { pick is not none or is_subset(buffet.fits[guest], marked) }
   claim fed(other) <= fed(picks)
 
+  // Inside the bottleneck, the two are compared a dish at a time.
   prove every end in 0..=marked.size {
     fed_inside(other, marked, end) <= fed_inside(picks, marked, end)
   } by {
@@ -58,10 +59,12 @@ pub proof fn none_feeds_more(buffet: Buffet, picks: [Size?], marked: [Bool], oth
     }
   }
 
+  // Outside it, they're compared a guest at a time.
   prove every end in 0..=picks.size {
     fed_outside(other[..end], marked) <= fed_outside(picks[..end], marked)
   }
 
+  // In each of them, those two parts add up to all who are fed.
   inside_or_outside(other, marked)
   inside_or_outside(picks, marked)
 }

@@ -37,11 +37,7 @@ pub fn combined_needs(guests: [Guest]) -> Needs {
   claim every guest in guests { includes(result, guest.needs) }
 
   var needs = Needs {}
-  for position, guest in guests {
-    invariant every earlier in guests[..position] { includes(needs, earlier.needs) }
-
-    needs = both(needs, guest.needs)
-  }
+  for guest in guests { needs = both(needs, guest.needs) }
 
   needs
 }

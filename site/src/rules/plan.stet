@@ -111,10 +111,6 @@ fn pick_dishes(party: Party, course: Course) -> List<Size?> {
     ),
   }
 
-  prove every picks: List<Size?> {
-    is_possible(party, course, picks) == is_sharing(buffet, picks)
-  }
-
   share(buffet, queue(party.guests))
 }
 

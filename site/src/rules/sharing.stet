@@ -17,6 +17,7 @@ pub fn share(buffet: Buffet, queue: [Size]) -> List<Size?> {
   var picks = List<Size?>.filled(buffet.fits.size, none)
   var exhausted = List.filled(buffet.servings.size, false)
   for turn, guest in queue {
+    // Whoever has gone without so far could only have eaten from the exhausted dishes.
     invariant is_sharing(buffet, picks) and is_bottleneck(buffet, picks, exhausted)
     invariant every earlier in queue[..turn] {
       picks[earlier] is not none or is_subset(buffet.fits[earlier], exhausted)
@@ -97,9 +98,6 @@ fn make_room(buffet: Buffet, dish: Size, edit picks: List<Size?>, edit tried: Li
   spec at_first = tried
   for eater in 0..buffet.fits.size {
     invariant identical(picks, old picks) and is_dead_end(buffet, picks, at_first, tried)
-    invariant every earlier in 0..eater {
-      picks[earlier] != dish or is_subset(buffet.fits[earlier], tried)
-    }
 
     if picks[eater] == dish and serve(buffet, eater, edit picks, edit tried) { return true }
   }
