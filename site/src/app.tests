@@ -36,6 +36,9 @@ test "a serving for each of 120 guests isn't enough if the vegans' run out" {
   tab.visit("/")
   expect tab.texts(css(".coverage")) == List<Text>.filled(4, "Feeds 114 of 120")
   expect tab.is_visible("A vegan main for 6")
+  tab.click("Guests")
+  tab.click("Next page")
+  expect tab.is_visible("Edit Neighbor 25")
 }
 
 test "every section fits a phone, even with a long name" {

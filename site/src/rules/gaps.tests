@@ -52,3 +52,9 @@ test "the suggested dish covers the course" (guests: [GuestSeed; 6], dishes: [Di
     }
   }
 }
+
+test "someone who arrives on the dot can be asked to cook" {
+  party =
+    party_of([guest("Ann"), guest("Bo", arrives: at(19, 0))], [main_dish("Dal", 1, cook: "Ann")])
+  expect gaps_of(party).first_where(gap => gap.course == :main)?.cook?.name == "Bo"
+}

@@ -1,3 +1,10 @@
+import ./samples { guest }
+
 expect describe_needs(Needs {}) == "Eats anything"
 expect describe_needs(Needs { foods: [:soy, :egg], words: ["kiwi"] }) == "No soy, egg or kiwi"
 expect describe_needs(Needs { diet: :vegan, foods: [:dairy, :soy] }) == "Vegan, no soy"
+
+expect describe_dish(:main, Needs { diet: :vegan, foods: [:gluten, :egg], words: ["kiwi"] })
+  == "vegan main without gluten or kiwi"
+
+expect names(["A", "B", "C", "D", "E", "F"].map(name => guest(name))) == "A, B, C, D and 2 others"
