@@ -1,4 +1,4 @@
-import test_tabs { css, open_tab }
+import test_tabs { BrowserTab, css, open_tab }
 
 with test_tabs
 
@@ -66,4 +66,77 @@ test "typing milk ticks dairy" {
   tab.type("Anything else to avoid", each("milk", "Milk allergy"))
   tab.press("enter")
   expect tab.is_checked("dairy")
+}
+
+// A new potluck, with the form open for its first guest. Enter hasn't been pressed after the entry.
+fn start_ann(entry: Str) -> BrowserTab {
+  tab = open_tab("/")
+  tab.click("New potluck")
+  tab.type("Name", "Picnic")
+  tab.click("Start")
+  tab.click("Add a guest")
+  tab.type("Name", "Ann")
+  tab.type("Anything else to avoid", entry)
+  tab
+}
+
+fn add_main(tab: BrowserTab, ingredient: Str) {
+  tab.click("Add a main")
+  tab.type("Name", "Pilaf")
+  tab.type("Servings", "4")
+  tab.paste("Ingredients", "{ingredient}, rice,")
+  if tab.is_visible("None of these") { tab.click("None of these") }
+  tab.click("That's everything in it")
+  tab.click("Save")
+}
+
+fn mains(tab: BrowserTab) -> Text { tab.texts(css("[data-course=main] .coverage")).join("") }
+
+// What the mains say while the only one is of this and rice.
+fn mains_with(tab: BrowserTab, ingredient: Str) -> Text {
+  add_main(tab, ingredient)
+  verdict = mains(tab)
+  tab.click("Undo")
+  verdict
+}
+
+test "punctuation doesn't hide a food" {
+  (entry, ingredient) = each(("No peanuts!", "peanuts"), ("No nuts.", "walnuts"))
+  tab = start_ann(entry)
+  tab.press("enter")
+  expect tab.is_checked("peanuts")
+  tab.click("Save")
+  expect tab.count(css("dialog")) == 0
+  expect mains_with(tab, ingredient) == "Feeds 0 of 1"
+}
+
+test "the words around a food don't hide it" {
+  tab = start_ann(each("severe kiwi allergy", "kiwi (severe)"))
+  tab.click("Save")
+  expect mains_with(tab, "kiwi") == "Feeds 0 of 1"
+  expect mains_with(tab, "mango") == "Covered"
+}
+
+test "a food that's named in a sentence is kept out of the ideas too" {
+  tab = start_ann("can't eat tomatoes")
+
+  // A vegan's first idea would otherwise be chana masala, which has tomatoes.
+  (diet, ideas) = each(
+    ("Omnivore", ["Lemon roast chicken", "Spinach frittata", "Another…"]),
+    ("Vegan", ["Sesame tofu noodles", "Squash and lentil bake", "Another…"]),
+  )
+  tab.click(diet)
+  tab.click("Save")
+  add_main(tab, "tomato paste")
+  expect mains(tab) == "Feeds 0 of 1"
+  expect tab.texts(css("[data-course=main] .ideas button")).join(", ") == ideas.join(", ")
+}
+
+test "a longer name wins over its parts" {
+  tab = start_ann("No coconut milk!")
+  tab.press("enter")
+  expect not tab.is_checked("dairy")
+  tab.click("Save")
+  expect mains_with(tab, "butter") == "Covered"
+  expect mains_with(tab, "coconut milk") == "Feeds 0 of 1"
 }
