@@ -1,3 +1,6 @@
+import ./diet { suits }
+import ./pantry { known_names, recipe_of }
+
 fn meant(typed: Str) -> List<Food> { things_named(typed).flat_map(thing => foods_meant_by(thing)) }
 
 test "only the things themselves are kept" {
@@ -13,4 +16,97 @@ test "an avoided word stands for its kind of food" {
   expect meant("tree nut") == [:tree_nuts]
   expect meant("vegan").has(:honey)
   expect meant(each("kiwi", "coconut milk")).is_empty()
+}
+
+fn needs_of(entry: Str) -> Needs { with_words(Needs {}, ["{entry}"]) }
+
+// Generated entries are made of these. No aside is a food, or a part of one's name.
+const asides: List<Text> = [
+  "", "No", "allergy", "severe", "can't eat", "I'm told", "salak", "EpiPen", "x", "100", "花生",
+]
+
+const marks: List<Text> = [
+  "!",
+  ". ",
+  " (",
+  ")",
+  "/",
+  ", ",
+  "?!",
+  ":",
+  "'",
+  "’s ",
+  "“",
+  "\"",
+  "*",
+  "_",
+  "&",
+  "+",
+  " - ",
+  "--",
+  "—",
+  "…",
+  "。",
+  "\u{200b}",
+  "⚠️",
+  "🥜",
+  " and ",
+  " or ",
+  " no ",
+]
+
+const spaces: List<Text> = [" ", "  ", "-", "\u{a0}"]
+
+fn pick(choices: [Text], seed: u16) -> Text { choices[Int(seed) % choices.size] }
+
+fn surround(name: Str, seeds: [u16; 4]) -> Text {
+  before = pick(asides, seeds[0]) + pick(marks + spaces, seeds[1])
+  "{before}{name}{pick(marks + spaces, seeds[2])}{pick(asides, seeds[3])}"
+}
+
+fn vocabulary() -> List<Text> {
+  known_names() + Food.all.map(food => "{food.label}") + Diet.all.map(diet => "{diet.label}")
+}
+
+test "a known name counts as it does alone, whatever is around it" (seeds: [u16; 4], first: u8) {
+  for i, name in vocabulary() {
+    if i % 10 != first % 10 { continue }
+    (alone, surrounded) = (needs_of(name), needs_of(surround(name, seeds)))
+    expect surrounded.foods == alone.foods
+    expect not alone.words.is_empty() and alone.words.all(word => surrounded.words.has(word))
+    expect not suits(recipe_of(name), surrounded)
+  }
+}
+
+test "punctuation between two foods hides neither, nor the name that they make" {
+  for name in known_names() {
+    parts = name.words().list()
+    if parts.size == 1 { continue }
+    for mark in marks {
+      // "Soy and milk" doesn't name soy milk.
+      is_wording = mark is "’s " | "⚠️" | "🥜" | " and " | " or " | " no "
+      needs = needs_of(parts.join(mark))
+      expect parts.all(part => not suits(recipe_of(part), needs))
+      expect is_wording or not suits(recipe_of(name), needs)
+    }
+  }
+}
+
+// The ways to write an ingredient that the pantry takes for it, including the misspelled.
+fn forms_of(name: Str) -> List<Text> {
+  stem = name[..name.size - 1]
+  forms: List<Text> = [name, "{name}s", "{name}es", "{stem}ies", "{stem}ves"]
+  forms.filter(form => identify(form).foods is not none)
+}
+
+test "a named ingredient is refused however it's listed, even with its kind unticked" {
+  for name in known_names() {
+    for typed in forms_of(name) {
+      needs = Needs { ..needs_of(typed), foods: [] }
+      for listed in forms_of(name) {
+        expect not suits(recipe_of(listed), needs)
+        expect not suits(recipe_of("Fresh {listed.replace(" ", " dried ")}"), needs)
+      }
+    }
+  }
 }

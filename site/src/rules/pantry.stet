@@ -99,6 +99,8 @@ fn index_shelves() -> Map<Text, List<Food>> {
   index
 }
 
+pub fn known_names() -> List<Text> { contents.keys() }
+
 // These change nothing about what an ingredient contains, unlike "fried" or "roasted".
 const harmless_words: List<Text> = [
   "chopped", "diced", "dried", "fresh", "frozen", "grated", "ground", "large", "minced", "organic",
@@ -121,7 +123,7 @@ fn look_up(name: Str) -> List<Food>? {
 pub fn suggestions(typed: Str) -> List<Text> {
   wanted = plain(typed)
   if wanted.is_empty() { return [] }
-  var names = contents.keys().filter(name => name.contains(wanted))
+  var names = known_names().filter(name => name.contains(wanted))
   names.sort_by(name => (not name.starts_with(wanted), name.size))
   names.truncate(6)
   names
