@@ -51,6 +51,14 @@ What the pantry says is in each ingredient was written by hand, for typical prod
 it, and you can correct it. Nothing here knows about traces, shared pans, or whether food is halal
 or kosher.
 
+## Anything else to avoid
+
+1. **Punctuation and surrounding words never hide a food.** If an entry holds, as whole words, an
+   ingredient, kind of food or diet that the page knows, that counts as if it had been typed alone.
+   It's looked for in ingredients' names, and ticks the kinds that it stands for, which you can
+   untick. A longer known name wins over its parts, so "coconut milk" doesn't mean dairy, though
+   "coconut/milk" does.
+
 ## Where the brief was silent
 
 - Guests eat a course when it's served, or on arriving if that's later. A dish arrives with its
@@ -59,8 +67,6 @@ or kosher.
 - Guests with a restriction are served first, and then the rest in order of arrival. So a shortage
   falls on those who are easiest to cook for.
 - Removing a guest removes the dishes that they were bringing.
-- A word to avoid is matched against the ingredients' names. If it stands for a kind of food, as
-  "milk" does, that kind is ticked too.
 
 ## The code
 

@@ -1,12 +1,8 @@
 // Makes sense of what a host types as something to avoid. Taken as it stands, "nut allergy" would
 // match no ingredient, and "milk" would let butter past.
-import ./diet { Needs, plain, spellings }
-import ./food { Diet, Food, rules_out }
-import ./pantry { identify }
-
-const padding: List<Text> = [
-  "allergic", "allergies", "allergy", "free", "intolerance", "intolerant", "no", "to",
-]
+import ./diet { Needs }
+import ./entry { foods_called, things_named }
+import ./food { Food }
 
 // Replaces the words to avoid. A new one also ticks the kinds of food that it stands for, which the
 // host can then untick.
@@ -24,21 +20,4 @@ pub fn with_words(needs: Needs, typed: [Text]) -> Needs {
   }
 }
 
-// Gives "kiwi" and "figs" for "No kiwi or figs".
-fn things_named(typed: Str) -> List<Text> {
-  kept = plain(typed).words().list().filter(word => not padding.has(word))
-  marked = kept.map(word => if word is "and" | "or" | "&" { "/" } else { "{word}" }).join(" ")
-  marked.split('/').list().map(part => "{part.trim()}").filter(part => not part.is_empty())
-}
-
-fn foods_meant_by(thing: Str) -> List<Food> {
-  foods_called(thing) else thing.words().list().flat_map(word => foods_called(word) else [])
-}
-
-fn foods_called(name: Str) -> List<Food>? {
-  if name == "lactose" { return [:dairy] }
-  if name is "celiac" | "coeliac" { return [:gluten] }
-  if Diet.from_name(name) is some(diet) { return Food.all.filter(food => rules_out(diet, food)) }
-  if Food.all.first_where(food => spellings(food.label).has(name)) is some(food) { return [food] }
-  identify(name).foods
-}
+fn foods_meant_by(thing: Str) -> List<Food> { foods_called(thing) else [] }

@@ -1,5 +1,6 @@
 import ./diet { suits }
-import ./pantry { known_names, recipe_of }
+import ./food { Diet }
+import ./pantry { identify, known_names, recipe_of }
 
 fn meant(typed: Str) -> List<Food> { things_named(typed).flat_map(thing => foods_meant_by(thing)) }
 
@@ -16,6 +17,24 @@ test "an avoided word stands for its kind of food" {
   expect meant("tree nut") == [:tree_nuts]
   expect meant("vegan").has(:honey)
   expect meant(each("kiwi", "coconut milk")).is_empty()
+}
+
+test "a longer name wins over its parts, unless something stands between them" {
+  expect things_named(each("No coconut milk!", "coconut-milk-free")) == ["coconut milk"]
+  expect things_named("(all-purpose flour)") == ["all purpose flour"]
+  expect things_named("coconut milk chocolate") == ["coconut milk", "milk chocolate"]
+  expect meant("severe peanut butter allergy") == [:peanuts]
+  expect meant("No tree nuts.") == [:tree_nuts]
+  expect meant(each("coconut/milk", "no coconut no milk", "coconut - milk", "Coconut. Milk."))
+    == [:dairy]
+}
+
+test "only whole words are names, and the other wording is kept" {
+  expect things_named("eggplant or hamburger") == ["eggplant", "hamburger"]
+  expect meant("eggplant or hamburger").is_empty()
+  expect things_named("Halal, no nut(s) or 🥜") == ["halal", "nut", "🥜"]
+  expect things_named("can’t eat za’atar/M&M's") == ["za'atar", "m&m's"]
+  expect things_named("raw fish except salak jam") == ["raw", "fish", "except salak jam"]
 }
 
 fn needs_of(entry: Str) -> Needs { with_words(Needs {}, ["{entry}"]) }

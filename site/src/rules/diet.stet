@@ -95,6 +95,10 @@ pub fn spellings(word: Str) -> List<Text> {
   found
 }
 
+pub fn is_same_name(a: Str, b: Str) -> Bool {
+  spellings(a).has(plain(b)) or spellings(b).has(plain(a))
+}
+
 // The strictest diet that a dish suits. For an unlisted dish, that's the omnivore's.
 pub fn Recipe.strictest_diet(self) -> Diet {
   claim suits(self, Needs { diet: result })

@@ -111,8 +111,12 @@ const harmless_words: List<Text> = [
 pub fn identify(name: Str) -> Ingredient { Ingredient { name, foods: look_up(plain(name)) } }
 
 fn look_up(name: Str) -> List<Food>? {
-  bare = name.words().list().filter(word => not harmless_words.has(word)).join(" ")
-  for spelling in spellings(bare) {
+  foods_named(name.words().list().filter(word => not harmless_words.has(word)).join(" "))
+}
+
+// What's in the ingredient that has just this name, in the singular or the plural.
+pub fn foods_named(name: Str) -> List<Food>? {
+  for spelling in spellings(name) {
     if contents.get(spelling) is some(foods) { return foods }
   }
 

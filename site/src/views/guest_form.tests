@@ -1,4 +1,4 @@
-import test_tabs { BrowserTab, css, open_tab }
+import test_tabs { BrowserTab, css, open_tab, role }
 
 with test_tabs
 
@@ -104,7 +104,7 @@ test "punctuation doesn't hide a food" {
   (entry, ingredient) = each(("No peanuts!", "peanuts"), ("No nuts.", "walnuts"))
   tab = start_ann(entry)
   tab.press("enter")
-  expect tab.is_checked("peanuts")
+  expect tab.is_checked(role(:checkbox, "peanuts"))
   tab.click("Save")
   expect tab.count(css("dialog")) == 0
   expect mains_with(tab, ingredient) == "Feeds 0 of 1"
