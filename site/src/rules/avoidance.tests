@@ -1,6 +1,6 @@
 import ./diet { suits }
 import ./food { Diet }
-import ./pantry { identify, known_names, recipe_of }
+import ./pantry { known_names, recipe_of }
 
 fn meant(typed: Str) -> List<Food> { things_named(typed).flat_map(thing => foods_meant_by(thing)) }
 
@@ -113,9 +113,10 @@ test "punctuation between two foods hides neither, nor the name that they make" 
 
 // The ways to write an ingredient that the pantry takes for it, including the misspelled.
 fn forms_of(name: Str) -> List<Text> {
-  stem = name[..name.size - 1]
-  forms: List<Text> = [name, "{name}s", "{name}es", "{stem}ies", "{stem}ves"]
-  forms.filter(form => identify(form).foods is not none)
+  plurals = [
+    ("", ""), ("", "s"), ("o", "oes"), ("h", "hes"), ("y", "ies"), ("i", "ies"), ("f", "ves"),
+  ]
+  plurals.filter_map(((one, many)) => name.strip_suffix(one).map(stem => "{stem}{many}"))
 }
 
 test "a named ingredient is refused however it's listed, even with its kind unticked" {
@@ -123,8 +124,9 @@ test "a named ingredient is refused however it's listed, even with its kind unti
     for typed in forms_of(name) {
       needs = Needs { ..needs_of(typed), foods: [] }
       for listed in forms_of(name) {
-        expect not suits(recipe_of(listed), needs)
-        expect not suits(recipe_of("Fresh {listed.replace(" ", " dried ")}"), needs)
+        for recipe in [recipe_of(listed), recipe_of("Fresh {listed.replace(" ", " dried ")}")] {
+          expect recipe.is_listed() and not suits(recipe, needs)
+        }
       }
     }
   }

@@ -1,6 +1,7 @@
 // Whether what's in a dish suits what a person eats.
 import text_search
 import ./food { Diet, Food, rules_out }
+import ./pantry { known_name }
 
 // `foods` is none until the pantry or the host has said what the ingredient contains.
 pub data Ingredient { name: Text, foods: List<Food>? = none }
@@ -72,7 +73,10 @@ pub proof fn nobody_is_offered_what_they_avoid(recipe: Recipe, needs: Needs, foo
 
 // This errs toward a match: "strawberries" finds "strawberry jam", and "apple" finds "pineapple".
 fn mentions(name: Str, word: Str) -> Bool {
-  spellings(word).any(spelling => plain(name).contains(spelling))
+  listed = plain(name)
+  known = known_name(listed)
+  spellings(word)
+    .any(spelling => listed.contains(spelling) or (known is some(it) and it.contains(spelling)))
 }
 
 // A name without its capitals, accents, hyphens or spare spaces.

@@ -39,6 +39,9 @@ test "a word is found whatever its case, accents or number" {
   expect mentions("chili flakes", "chilies")
   expect mentions("jalapeño", "Jalapenos")
   expect mentions("passion-fruit", "passion fruit")
+  expect mentions("bay leaves", "bay leaf")
+  expect mentions("strawberries", "strawberrys")
+  expect mentions("black ground pepper", "black pepper")
   expect not mentions("rice", "kiwi")
   expect not suits(recipe_of("kiwis", []), Needs { words: ["Kiwi"] })
 }

@@ -12,8 +12,8 @@ const filler: List<Text> = [
   "please", "s", "severe", "severely", "to", "without",
 ]
 
-const most_words_in_a_name = known_names().map(name => name.words().list().size).max()
-  else panic("the pantry is empty")
+const most_words_in_a_name =
+  known_names().map(name => name.words().list().size).max() else panic("the pantry is empty")
 
 // A piece of an entry: the bytes that it lies between, and what it reads as.
 data Span { start: Int, end: Int, text: Text }

@@ -108,19 +108,23 @@ const harmless_words: List<Text> = [
 ]
 
 // What the host said about another dish isn't reused, since one cook's stock isn't another's.
-pub fn identify(name: Str) -> Ingredient { Ingredient { name, foods: look_up(plain(name)) } }
-
-fn look_up(name: Str) -> List<Food>? {
-  foods_named(name.words().list().filter(word => not harmless_words.has(word)).join(" "))
+pub fn identify(name: Str) -> Ingredient {
+  Ingredient { name, foods: foods_named(bare(plain(name))) }
 }
 
 // What's in the ingredient that has just this name, in the singular or the plural.
-pub fn foods_named(name: Str) -> List<Food>? {
-  for spelling in spellings(name) {
-    if contents.get(spelling) is some(foods) { return foods }
-  }
+pub fn foods_named(name: Str) -> List<Food>? { contents.get(try as_shelved(name)) }
 
-  none
+// The pantry's own name for a plain one, such as "bay leaf" for "dried bay leaves".
+pub fn known_name(name: Str) -> Text? { as_shelved(bare(name)) }
+
+fn as_shelved(name: Str) -> Text? {
+  if contents.has(name) { return name }
+  spellings(name).first_where(spelling => contents.has(spelling))
+}
+
+fn bare(name: Str) -> Text {
+  name.words().list().filter(word => not harmless_words.has(word)).join(" ")
 }
 
 // Names to offer for what has been typed so far, with the closest first.
