@@ -140,3 +140,59 @@ test "a longer name wins over its parts" {
   expect mains_with(tab, "butter") == "Covered"
   expect mains_with(tab, "coconut milk") == "Feeds 0 of 1"
 }
+
+fn questions(tab: BrowserTab) -> List<Text> { tab.texts(css(".question strong")) }
+
+test "a guest isn't saved with wording that the page doesn't understand" {
+  tab = start_ann("penuts")
+  tab.click(each("Save", "Save and add another"))
+  expect questions(tab) == ["The page doesn't understand “penuts”."]
+  for advice in [
+    "only be looked for in ingredients' names",
+    "Tick kinds of food",
+    "name the ingredients",
+  ] {
+    expect tab.has_text(css(".question"), advice)
+  }
+
+  tab.click("Save")
+  tab.press("enter")
+  tab.press_in("Anything else to avoid", "enter")
+  tab.press_in("Name", "enter")
+  expect questions(tab).size == 1 and tab.count(css(".seat")) == 0
+  tab.click("Remove “penuts”")
+  tab.click("peanuts")
+  tab.click("Save")
+  expect tab.texts(css(".seat small")) == ["No peanuts"]
+  expect mains_with(tab, "peanuts") == "Feeds 0 of 1"
+}
+
+test "the known part of an entry counts while the rest is asked about" {
+  tab = start_ann("halal no nuts")
+  tab.press("enter")
+  expect tab.is_checked("peanuts") and tab.is_checked("tree nuts")
+  expect questions(tab) == ["The page doesn't understand “halal”."]
+  tab.click("Remove “halal”")
+  tab.click("pork")
+  tab.click("Save")
+  expect mains_with(tab, "bacon") == "Feeds 0 of 1"
+  expect mains_with(tab, "walnuts") == "Feeds 0 of 1"
+}
+
+test "a kept name is looked for, and isn't asked about again" {
+  tab = start_ann("kiwi and salak")
+  tab.press("enter")
+  expect questions(tab) == ["The page doesn't understand “salak”."]
+  tab.click("Keep “salak” as a name to look for")
+  tab.click("Save")
+  add_main(tab, "salak jam")
+  expect mains(tab) == "Feeds 0 of 1"
+  tab.reload()
+  tab.click(css(".seat strong", text: "Ann"))
+  expect tab.is_visible("Pilaf: has salak jam")
+  tab.click("Edit guest")
+  tab.type("Arrives", "18:45")
+  tab.type("Anything else to avoid", each("", "figs", "No Salak!"))
+  tab.click("Save")
+  expect tab.count(css("dialog")) == 0 and mains(tab) == "Feeds 0 of 1"
+}
