@@ -196,3 +196,60 @@ test "a kept name is looked for, and isn't asked about again" {
   tab.click("Save")
   expect tab.count(css("dialog")) == 0 and mains(tab) == "Feeds 0 of 1"
 }
+
+table Phrase    | typed: Str    | unclear: Str? {
+  kiwi          | "Kiwi"        | none
+  nuts          | "no nuts"     | none
+  filler        | "allergy"     | none
+  typo          | "penuts"      | "penuts"
+  initials      | "GF"          | "gf"
+  two_words     | "citrus peel" | "citrus peel"
+  beside_a_food | "raw onion"   | "raw"
+  other_script  | "花生"        | "花生"
+  picture       | "🥜"          | "🥜"
+}
+
+type Move = enter(Phrase, Phrase) | keep(Phrase) | remove(Phrase) | save
+
+test "unclear wording is asked about until it's kept or removed, and holds the guest back" (
+  first: Phrase,
+  moves: [Move; 6],
+) {
+  set_time_limit(120s)
+  tab = start_ann("")
+  var waiting = List<Text>(), kept = List<Text>()
+  opening: List<Move> = [:enter(first, :filler)]
+  for move in opening + moves[..] {
+    match move {
+      :enter(one, other) => {
+        tab.type("Anything else to avoid", "{one.typed} ({other.typed})")
+        tab.press("enter")
+        for phrase in [one, other] {
+          word = phrase.unclear else continue
+          if not (waiting + kept).has(word) { waiting.push(word) }
+        }
+      }
+      :keep(phrase) | :remove(phrase) => {
+        word = phrase.unclear else continue
+        if not waiting.has(word) { continue }
+        waiting.retain(other => other != word)
+        if move is :keep(_) {
+          tab.click("Keep “{word}” as a name to look for")
+          kept.push(word)
+        } else {
+          tab.click("Remove “{word}”")
+        }
+      }
+      :save => {
+        tab.click("Save")
+        if waiting.is_empty() {
+          expect tab.count(css(".seat")) == 1 and kept.all(word => tab.has_text(css(".seat"), word))
+          return
+        }
+      }
+    }
+
+    expect tab.count(css(".seat")) == 0
+    expect questions(tab) == waiting.map(word => "The page doesn't understand “{word}”.")
+  }
+}
