@@ -58,6 +58,16 @@ or kosher.
    It's looked for in ingredients' names, and ticks the kinds that it stands for, which you can
    untick. A longer known name wins over its parts, so "coconut milk" doesn't mean dairy, though
    "coconut/milk" does.
+2. **Wording that the page doesn't understand is put to you,** such as "halal", "GF" or "penuts".
+   The guest isn't saved until you remove it, or choose to keep it as a name to look for. Pressing
+   Save or Enter again isn't that choice. Filler such as "no", "severe" or "allergy" needs no
+   question, and a kept name isn't asked about again for that guest.
+
+**Matching by name has limits.** A name is only found where its letters appear in an ingredient's
+name, allowing for capitals, accents and plurals. So "tomato" finds tomato paste but not ketchup,
+"aubergine" doesn't find eggplant, and a kept "citrus" or "penuts" finds no lemons or peanuts. Tick
+kinds of food, or name the ingredients, wherever you can. It also errs toward refusing: "apple" finds
+pineapple, and "fish is fine" counts as fish to avoid, though you're asked about the rest.
 
 ## Where the brief was silent
 

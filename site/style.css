@@ -57,6 +57,8 @@ main.flow { max-width: 80rem; padding-top: 1.25rem }
 .form-dialog footer { flex-wrap: wrap }
 .apart { margin-inline-end: auto }
 
+.question { padding: 0.75rem; border-radius: var(--radius); background: var(--warning-soft) }
+
 .field { display: grid; gap: 0.35rem }
 .field-row { display: flex; flex-wrap: wrap; gap: 0.75rem }
 .field-row > * { flex: 1 1 7.5rem; min-width: 0 }

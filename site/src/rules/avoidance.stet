@@ -16,8 +16,14 @@ pub fn with_words(needs: Needs, typed: [Text]) -> Needs {
   Needs {
     diet: needs.diet,
     foods: Food.all.filter(food => meant.has(food) or needs.foods.has(food)),
+    kept: needs.kept.filter(word => words.has(word)),
     words,
   }
+}
+
+// The wording that the page doesn't understand, and that the host has yet to keep or remove.
+pub fn unclear_words(needs: Needs) -> List<Text> {
+  needs.words.filter(word => not needs.kept.has(word) and foods_called(word) is none)
 }
 
 fn foods_meant_by(thing: Str) -> List<Food> { foods_called(thing) else [] }

@@ -9,8 +9,14 @@ pub data Ingredient { name: Text, foods: List<Food>? = none }
 // `is_complete` is the cook's word that nothing has been left off the list.
 pub data Recipe { ingredients: List<Ingredient> = [], is_complete: Bool = false }
 
-// `words` are things to avoid that aren't a Food, such as kiwi. They're matched by name.
-pub data Needs { diet: Diet = :omnivore, foods: List<Food> = [], words: List<Text> = [] }
+// `words` are things to avoid that aren't a Food, such as kiwi. They're matched by name. `kept`
+// has those that the page doesn't understand, but that the host has chosen to have looked for.
+pub data Needs {
+  diet: Diet = :omnivore,
+  foods: List<Food> = [],
+  words: List<Text> = [],
+  kept: List<Text> = [],
+}
 
 // No dish is made of nothing, so an empty list isn't believed even if it's called complete.
 pub fn Recipe.is_listed(self) -> Bool {

@@ -49,6 +49,7 @@ fn both(take a: Needs, b: Needs) -> Needs {
     diet: if Int(a.diet) > Int(b.diet) { a.diet } else { b.diet },
     foods: a.foods + b.foods.filter(food => not a.foods.has(food)),
     words: a.words + b.words.filter(word => not a.words.has(word)),
+    kept: a.kept + b.kept.filter(word => not a.kept.has(word)),
   }
 }
 

@@ -1,5 +1,5 @@
 // Phrases that the page and its messages share.
-import ./diet { Needs, Recipe }
+import ./diet { Needs, Recipe, is_same_name }
 import ./food { Food, rules_out }
 import ./party { Course, Guest }
 
@@ -10,15 +10,18 @@ pub fn series(items: [Text], last_word: Str = "and") -> Text {
   "{items[..items.size - 1].join(", ")} {last_word} {last}"
 }
 
+pub fn quoted(words: [Text]) -> Text { series(words.map(word => "“{word}”")) }
+
 // A long list of names is cut short.
 pub fn names(guests: [Guest]) -> Text {
   all = guests.map(guest => guest.name)
   if all.size <= 5 { series(all) } else { series(all[..4] + ["{all.size - 4} others"]) }
 }
 
-// What's avoided on top of the diet.
+// What's avoided on top of the diet. A word that has ticked its own kind isn't said twice.
 pub fn exclusions(needs: Needs) -> List<Text> {
-  food_labels(needs.foods.filter(food => not rules_out(needs.diet, food))) + needs.words
+  kinds = food_labels(needs.foods.filter(food => not rules_out(needs.diet, food)))
+  kinds + needs.words.filter(word => not kinds.any(kind => is_same_name(word, kind)))
 }
 
 pub fn describe_needs(needs: Needs) -> Text {

@@ -1,25 +1,28 @@
 import unicode
-import widgets/combobox
 import widgets/dialog
 import widgets/toasts
 import ../dialogs
-import ../rules/avoidance { with_words }
+import ../rules/avoidance { unclear_words }
 import ../rules/food { Diet }
 import ../rules/party { Guest }
-import ../rules/wording { series }
+import ../rules/wording { quoted, series }
 import ../sheet
-import ./fields { FoodChoices, Problem, TimeField, as_options }
+import ./avoid_field { AvoidField }
+import ./fields { FoodChoices, Problem, TimeField }
 
 pub view GuestForm(guest: Guest) {
   var draft = guest
   var problem: Text? = none
   var adds_another = false
+  var was_held_back = false
+  live unclear = unclear_words(@draft.needs)
   live is_new = not sheet.party.guests.any(other => other.id == guest.id)
 
   fn save() {
     saved = Guest { ..@draft, name: unicode.trim(@draft.name) }
     @problem = problem_with(saved, sheet.party.guests)
-    if @problem is not none { return }
+    @was_held_back = not @unclear.is_empty()
+    if @problem is not none or @was_held_back { return }
     sheet.change(party => party.put_guest(saved))
     if not @adds_another { return dialogs.close() }
     toasts.show("Added {saved.name}.", kind: :success, duration: 2s)
@@ -52,19 +55,10 @@ pub view GuestForm(guest: Guest) {
         chosen={@draft.needs.foods}
         on.choose={@draft.needs.foods = value}
       />
-      <div class="field">
-        <label for="words">"Anything else to avoid"</label>
-        <combobox.MultiSelect
-          id="words"
-          placeholder="kiwi, cilantro…"
-          allows_custom={true}
-          options={[]}
-          no_options=""
-          chosen={as_options(@draft.needs.words)}
-          on.change={@draft.needs = with_words(@draft.needs, value.map(option => option.value))}
-        />
-        <small>"These are matched by name alone, so “tomato” won't catch ketchup."</small>
-      </div>
+      <AvoidField needs={edit @draft.needs}/>
+      if @was_held_back and not @unclear.is_empty() {
+        <Problem message="Not saved yet. First remove or keep {quoted(@unclear)}."/>
+      }
       <Problem message={@problem}/>
       <footer>
         if not @is_new {

@@ -253,3 +253,30 @@ test "unclear wording is asked about until it's kept or removed, and holds the g
     expect questions(tab) == waiting.map(word => "The page doesn't understand “{word}”.")
   }
 }
+
+test "a kind stays unticked while the host goes on with the entries" {
+  tab = start_ann("No walnuts! Halal")
+  tab.click("Save")
+  tab.click("tree nuts")
+  tab.type("Anything else to avoid", "salak")
+  tab.press("enter")
+  tab.click("Remove “halal”")
+  expect tab.is_visible("Not saved yet. First remove or keep “salak”.")
+  tab.click("Keep “salak” as a name to look for")
+  expect tab.count(css("form .alert")) == 0
+  tab.click("Save")
+  expect mains_with(tab, "almonds") == "Covered"
+  expect mains_with(tab, "walnuts") == "Feeds 0 of 1"
+}
+
+test "a double click answers no question but the one that it began on" {
+  set_time_limit(120s)
+  tab = start_ann("halal/citrus/penuts")
+  tab.resize(each(360, 1200), 900)
+  tab.double_click("Save")
+  expect questions(tab).size == 3
+  tab.double_click("Remove “halal”")
+  tab.double_click("Keep “citrus” as a name to look for")
+  expect questions(tab) == ["The page doesn't understand “penuts”."]
+  expect not tab.overflows_horizontally(css("dialog"))
+}
