@@ -1,4 +1,4 @@
-import test_tabs { BrowserTab, css, open_tab }
+import test_tabs { BrowserTab, css, open_blank_tab, open_tab }
 
 with test_tabs
 
@@ -40,4 +40,52 @@ test "two tabs keep each other's work" {
   first.click("Save")
   expect second.is_visible("Noor") and not first.is_visible("Tom")
   expect second.is_disabled("Undo") and not second.is_visible("Undo that")
+}
+
+// A sheet from when an entry was saved nearly as it was typed. Its main has peanuts and rice.
+fn older_sheet(word: Str) -> Text {
+  parts: List<Text> = [
+    `{"title":"Picnic","times":[1110,1140,1140,1200],"guests":[{"id":"a","name":"Ann","needs":`,
+    `{"diet":"omnivore","foods":[],"words":["WORD"]},"arrives":1110}],"dishes":[{"id":"p",`,
+    `"name":"Pilaf","course":"main","servings":4,"recipe":{"is_complete":true,"ingredients":`,
+    `[{"name":"peanuts","foods":["peanuts"]},{"name":"rice","foods":[]}]}}]}`,
+  ]
+
+  parts.join("").replace("WORD", word)
+}
+
+fn open_older_sheet(word: Str) -> BrowserTab {
+  tab = open_blank_tab()
+  tab.store(:local, "party", older_sheet(word))
+  tab.visit("/")
+  tab
+}
+
+test "a food that's hidden in an older sheet's entry counts once the sheet is opened" {
+  (word, coverage) = each(("peanuts!", "Feeds 0 of 1"), ("i can't eat kiwi", "Covered"))
+  expect open_older_sheet(word).texts(css("[data-course=main] .coverage")) == [coverage]
+}
+
+test "an older sheet's entries count if it comes from a file too" {
+  set_time_limit(120s)
+  tab = open_tab("/")
+  tab.add_file("Picnic.json", "application/json", older_sheet("peanuts!").bytes)
+  tab.click("More")
+  tab.click("Open a file…")
+  tab.drop_files(css(".drop-zone"), ["Picnic.json"])
+  expect tab.texts(css("[data-course=main] .coverage")) == ["Feeds 0 of 1"]
+  expect tab.count(css("main > .alert")) == 0
+}
+
+test "the host is told of unclear wording in an older sheet" {
+  tab = open_older_sheet("halal nuts.")
+  expect tab.has_text(css("main > .alert"), "The page doesn't understand “halal”")
+  tab.click("Check what Ann avoids")
+  tab.click("Save")
+  tab.click("Keep “halal” as a name to look for")
+  tab.click("tree nuts")
+  tab.click("Save")
+  tab.reload()
+  expect tab.count(css("main > .alert")) == 0
+  expect tab.texts(css(".seat small")) == ["No peanuts, halal or nuts"]
 }
