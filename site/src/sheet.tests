@@ -1,4 +1,5 @@
 import test_tabs { BrowserTab, css, open_blank_tab, open_tab }
+import ./rules/pantry { known_names }
 
 with test_tabs
 
@@ -88,4 +89,15 @@ test "the host is told of unclear wording in an older sheet" {
   tab.reload()
   expect tab.count(css("main > .alert")) == 0
   expect tab.texts(css(".seat small")) == ["No peanuts, halal or nuts"]
+}
+
+test "no older sheet gives a guest an ingredient that their entry names" (seed: u16, frame: u8) {
+  set_time_limit(120s)
+  frames = ["_!", "severe _", "_ (severe)", "can't eat _.", "“_”", "halal:_?"]
+  name = known_names()[Int(seed) % known_names().size]
+  word = frames[Int(frame) % frames.size].replace("_", name)
+  tab = open_blank_tab()
+  tab.store(:local, "party", older_sheet(word).replace(`"rice"`, "\"{name}\""))
+  tab.visit("/")
+  expect tab.texts(css("[data-course=main] .coverage")) == ["Feeds 0 of 1"]
 }
