@@ -69,6 +69,9 @@ name, allowing for capitals, accents and plurals. So "tomato" finds tomato paste
 kinds of food, or name the ingredients, wherever you can. It also errs toward refusing: "apple" finds
 pineapple, and "fish is fine" counts as fish to avoid, though you're asked about the rest.
 
+An older sheet may have entries that weren't read this way. The known names in them count as soon as
+it's opened, and a notice at the top of the page leads you to any wording that's still unclear.
+
 ## Where the brief was silent
 
 - Guests eat a course when it's served, or on arriving if that's later. A dish arrives with its

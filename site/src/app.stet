@@ -12,6 +12,7 @@ import ./views/party_form { PartyForm }
 import ./views/plate_dialog { PlateDialog }
 import ./views/sections { Sections }
 import ./views/top_bar { TopBar }
+import ./views/unclear_notices { UnclearNotices }
 
 type Shortcut = undo | redo
 
@@ -37,6 +38,7 @@ view Page() {
         "The sheet in this browser couldn't be read, so this is the example."
       </p>
     }
+    <UnclearNotices/>
     <DiningTable/>
     <Sections/>
     <p class="muted small-print">

@@ -1,15 +1,18 @@
 // The open sheet, which is kept in the browser, and what follows from it.
+import json
 import storage
 import extra/undo
 import widgets/toasts
+import ./rules/avoidance { with_hidden_names }
 import ./rules/example { example_party }
 import ./rules/gaps { find_gaps }
 import ./rules/meal { lay_out }
-import ./rules/party { Party }
+import ./rules/party { Guest, Party }
 
 var history = undo.History<Party>.new(max_steps: 100)
 
-live store = storage.slot("party", example_party(), on.outside_change: forget_history())
+live store =
+  storage.slot("party", example_party(), from_text: from_text, on.outside_change: forget_history())
 
 pub live party = @store.value
 pub live spread = lay_out(@party)
@@ -18,6 +21,16 @@ pub live is_example = @party == example_party()
 pub live is_unreadable = @store.is_unreadable
 pub live can_undo = @history.can_undo()
 pub live can_redo = @history.can_redo()
+
+// Reads a sheet that was saved in the browser or to a file.
+pub fn from_text(text: Str) -> Party? {
+  var saved = try json.try_decode<Party>(text)
+  for guest in copy saved.guests {
+    saved.put_guest(Guest { ..guest, needs: with_hidden_names(guest.needs) })
+  }
+
+  saved
+}
 
 // Makes a change as one step of the history.
 pub fn change<E>(make_change: fn(edit Party) fails E) fails E {

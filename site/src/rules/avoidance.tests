@@ -131,3 +131,21 @@ test "a named ingredient is refused however it's listed, even with its kind unti
     }
   }
 }
+
+test "an older entry ticks the kinds that it hid, but not one that the host unticked" {
+  expect with_hidden_names(Needs { words: ["nuts."] })
+    == Needs { foods: [:peanuts, :tree_nuts], words: ["nuts.", "nuts"] }
+  expect with_hidden_names(Needs { words: ["cow's milk"] })
+    == Needs { words: ["cow's milk", "milk"] }
+}
+
+test "what's typed today is unchanged by opening the sheet or the form" (
+  seeds: [u16; 4],
+  first: u16,
+  noise: Text,
+) {
+  entry = surround(pick(vocabulary(), first), seeds) + noise
+  needs = Needs { ..needs_of(entry), foods: [] }
+  expect with_hidden_names(needs) == needs
+  expect taken_apart(needs) == needs
+}

@@ -1,7 +1,7 @@
 // Takes an entry under "Anything else to avoid" apart. Each of its words ends up in a name that the
 // page knows, or in some wording that it doesn't, unless it's filler.
 import unicode
-import ./diet { is_same_name, plain }
+import ./diet { plain, spellings }
 import ./food { Diet, Food, rules_out }
 import ./pantry { foods_named, known_names }
 
@@ -31,11 +31,8 @@ pub fn things_named(typed: Str) -> List<Text> {
 pub fn foods_called(name: Str) -> List<Food>? {
   if name == "lactose" { return [:dairy] }
   if name is "celiac" | "coeliac" { return [:gluten] }
-  if Diet.all.first_where(diet => is_same_name(name, diet.label)) is some(diet) {
-    return Food.all.filter(food => rules_out(diet, food))
-  }
-
-  if Food.all.first_where(food => is_same_name(name, food.label)) is some(food) { return [food] }
+  if Diet.from_name(name) is some(diet) { return Food.all.filter(food => rules_out(diet, food)) }
+  if Food.all.first_where(food => spellings(food.label).has(name)) is some(food) { return [food] }
   foods_named(name)
 }
 

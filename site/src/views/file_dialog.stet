@@ -1,9 +1,7 @@
 // Opens a sheet that was saved to a file.
-import json
 import uploads
 import widgets/dialog
 import ../dialogs
-import ../rules/party { Party }
 import ../sheet
 import ./fields { Problem }
 
@@ -18,7 +16,7 @@ pub view FileDialog() {
 
     file = files.first() else return
     text = if Files.size(file) > most_bytes { none } else { await Files.read_text(file) }
-    opened = json.try_decode<Party>(text else "") else {
+    opened = sheet.from_text(text else "") else {
       @problem = "That isn't a sheet that this page saved. Yours is unchanged."
       return
     }

@@ -2,7 +2,7 @@ import unicode
 import widgets/dialog
 import widgets/toasts
 import ../dialogs
-import ../rules/avoidance { unclear_words }
+import ../rules/avoidance { taken_apart, unclear_words }
 import ../rules/food { Diet }
 import ../rules/party { Guest }
 import ../rules/wording { quoted, series }
@@ -11,7 +11,7 @@ import ./avoid_field { AvoidField }
 import ./fields { FoodChoices, Problem, TimeField }
 
 pub view GuestForm(guest: Guest) {
-  var draft = guest
+  var draft = Guest { ..guest, needs: taken_apart(guest.needs) }
   var problem: Text? = none
   var adds_another = false
   var was_held_back = false
