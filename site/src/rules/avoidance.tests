@@ -34,6 +34,7 @@ test "only whole words are names, and the other wording is kept" {
   expect meant("eggplant or hamburger").is_empty()
   expect things_named("Halal, no nut(s) or 🥜") == ["halal", "nut", "🥜"]
   expect things_named("can’t eat za’atar/M&M's") == ["za'atar", "m&m's"]
+  expect things_named("sesame/seeds") == ["sesame seeds", "sesame", "seeds"]
   expect things_named("raw fish except salak jam") == ["raw", "fish", "except salak jam"]
 }
 

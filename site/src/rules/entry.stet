@@ -18,12 +18,15 @@ const most_words_in_a_name =
 // A piece of an entry: the bytes that it lies between, and what it reads as.
 data Span { start: Int, end: Int, text: Text }
 
+fn Span.is_unbroken_in(self, entry: Str) -> Bool { @text == entry[@start..@end] }
+
 // Gives "halal", "nuts" and "coconut milk" for "Halal, no nuts or coconut milk!".
 pub fn things_named(typed: Str) -> List<Text> {
   text = plain(without_dashes(typed))
   words = words_in(text)
   names = names_among(text, words)
-  rest = words.filter(word => not names.any(name => name.start <= word.start < name.end))
+  sure = names.filter(name => name.is_unbroken_in(text))
+  rest = words.filter(word => not sure.any(name => name.start <= word.start < name.end))
   (names + wording_among(text, rest)).sorted_by(span => span.start).map(span => span.text)
 }
 
@@ -64,11 +67,11 @@ fn names_among(text: Str, words: [Span]) -> List<Span> {
   var names = List<Span>(), hidden_until = 0
   for first, word in words {
     for last in reverse first..min(first + most_words_in_a_name, words.size) {
-      (start, end) = (word.start, words[last].end)
-      name = words[first..last + 1].map(it => it.text).join(" ")
-      if end <= hidden_until or foods_called(name) is none { continue }
-      names.push(Span { start, end, text: name })
-      if name == text[start..end] { hidden_until = end }
+      phrase = words[first..last + 1].map(it => it.text).join(" ")
+      name = Span { start: word.start, end: words[last].end, text: phrase }
+      if name.end <= hidden_until or foods_called(name.text) is none { continue }
+      if name.is_unbroken_in(text) { hidden_until = name.end }
+      names.push(name)
     }
   }
 
