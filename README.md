@@ -38,11 +38,15 @@ These are **proved** for every sheet, in site/src/rules:
 
 It's also proved that each plate holds just what that sharing gave it, that no dish is expected from
 someone who isn't coming, and that a dish which suits the hungry guests' combined needs suits each
-of them. The proofs are about the answers, and don't say that the code always gives one.
+of them. Reading an entry of things to avoid never changes the diet, unticks a kind or counts as
+keeping a name, and adding the names that an older sheet's entries hid never lets through a dish that
+was refused (avoidance.stet). The proofs are about the answers, and don't say that the code always
+gives one.
 
 These are **only tested**:
 
-- Recognizing an ingredient by its name, and making sense of a word to avoid, such as "kiwi".
+- Recognizing an ingredient by its name, and both rules under "Anything else to avoid". The first is
+  tried on the whole pantry and every kind and diet, with drawn words and punctuation around them.
 - Who goes without when there's too little, and which suitable dish each guest is likely to take.
 - The ideas, the choice of cook, the other remedies, the requests and what to put aside.
 - All that the page draws, and its forms, undo, storage and files. Printing isn't tested.
@@ -62,6 +66,10 @@ or kosher.
    The guest isn't saved until you remove it, or choose to keep it as a name to look for. Pressing
    Save or Enter again isn't that choice. Filler such as "no", "severe" or "allergy" needs no
    question, and a kept name isn't asked about again for that guest.
+
+So two things must always hold. A guest is never given a dish that's listed with a known ingredient
+that you named for them to avoid, whatever was typed around it. And wording that the page doesn't
+understand is never accepted or dropped without your being told.
 
 **Matching by name has limits.** A name is only found where its letters appear in an ingredient's
 name, allowing for capitals, accents and plurals. So "tomato" finds tomato paste but not ketchup,
