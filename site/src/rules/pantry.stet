@@ -60,11 +60,11 @@ const shelves: List<Shelf> = [
   shelf([:honey], "honey"),
   shelf([:gluten], """
     all purpose flour, baguette, baking powder, barley, bulgur, couscous, farro, flour, oat, oat milk,
-    orzo, pita, rye, seitan, semolina, sourdough, spelt, wheat
+    orzo, pita, rye, semolina, sourdough, spelt, wheat
     """),
   shelf([:gluten, :egg], "egg noodle, lasagna sheet, macaroni, noodle, pasta, spaghetti"),
   shelf([:gluten, :dairy], "puff pastry"),
-  shelf([:gluten, :soy], "miso, soy sauce"),
+  shelf([:gluten, :soy], "miso, seitan, soy sauce"),
   shelf([:soy], "edamame, soy milk, soya, soybean, tempeh, tofu"),
   shelf([:peanuts], "groundnut, peanut, peanut butter, peanut oil"),
   shelf([:tree_nuts], """
