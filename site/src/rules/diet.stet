@@ -43,6 +43,12 @@ pub fn Needs.avoids(self, food: Food) -> Bool {
 }
 
 pub fn Needs.objects_to(self, ingredient: Ingredient) -> Bool {
+  // There's no objection without a reason.
+  claim if result {
+    (any food: Food { ingredient.contains(food) and @avoids(food) })
+      or any word in @words { is_found_in(ingredient.name, word) }
+  }
+
   (ingredient.foods is some(known) and known.any(food => @avoids(food)))
     or @words.any(word => mentions(ingredient.name, word))
 }
@@ -77,8 +83,46 @@ pub proof fn nobody_is_offered_what_they_avoid(recipe: Recipe, needs: Needs, foo
   claim if food is :dairy | :egg | :honey { needs.diet != :vegan }
 }
 
+// The same harm for an ingredient that's avoided by name, such as kiwi.
+pub proof fn nobody_is_offered_what_they_named(recipe: Recipe, needs: Needs, word: Text) {
+  require suits(recipe, needs) and needs.words.has(word)
+  claim every ingredient in recipe.ingredients {
+    ingredient.name != word and not is_found_in(ingredient.name, word)
+  }
+}
+
+// The word's letters are in the name, or in what the pantry calls it. These spec functions check
+// `mentions`, `plain` and `spellings`, so they repeat that code on purpose.
+pub spec fn is_found_in(name: Str, word: Str) -> Bool {
+  has_a_form_of(letters_of(name), letters_of(word))
+    or (known_name(plain(name)) is some(known) and has_a_form_of(known, letters_of(word)))
+}
+
+spec fn letters_of(name: Str) -> [u8] {
+  text_search.fold(name).replace("-", " ").word_list().join(" ")
+}
+
+spec fn has_a_form_of(name: [u8], word: [u8]) -> Bool {
+  name.contains(word)
+    or has_respelled(name, word, "s", "")
+    or has_respelled(name, word, "oes", "o")
+    or has_respelled(name, word, "hes", "h")
+    or has_respelled(name, word, "ies", "y")
+    or has_respelled(name, word, "ies", "i")
+    or has_respelled(name, word, "y", "ies")
+    or has_respelled(name, word, "ves", "f")
+}
+
+spec fn has_respelled(name: [u8], word: [u8], ending: [u8], other: [u8]) -> Bool {
+  word.size >= ending.size + 2
+    and word.ends_with(ending)
+    and name.contains(word[..word.size - ending.size] + other)
+}
+
 // This errs toward a match: "strawberries" finds "strawberry jam", and "apple" finds "pineapple".
 fn mentions(name: Str, word: Str) -> Bool {
+  claim result == is_found_in(name, word)
+
   listed = plain(name)
   known = known_name(listed)
   spellings(word)
@@ -87,6 +131,8 @@ fn mentions(name: Str, word: Str) -> Bool {
 
 // A name without its capitals, accents, hyphens or spare spaces.
 pub fn plain(name: Str) -> Text {
+  claim result == letters_of(name)
+
   text_search.fold(name).replace("-", " ").words().list().join(" ")
 }
 

@@ -1,4 +1,5 @@
 // The same plans, read by guest: what each person's plate is likely to hold.
+import ./diet { is_found_in }
 import ./party { Course, Dish, Guest, Party }
 import ./plan { Plan, plan_course }
 
@@ -25,6 +26,17 @@ pub fn lay_out(party: Party) -> Spread {
       and every j, plan in result.plans {
         meal.helpings[j].course == plan.course and meal.helpings[j].dish == plan.places[i].dish
       }
+  }
+
+  // No plate has an ingredient that its guest avoids by name.
+  claim every meal in result.meals {
+    every helping in meal.helpings {
+      if helping.dish is some(dish) {
+        every word in meal.guest.needs.words {
+          every ingredient in dish.recipe.ingredients { not is_found_in(ingredient.name, word) }
+        }
+      }
+    }
   }
 
   plans = Course.all.map(course => plan_course(party, course))
