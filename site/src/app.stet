@@ -3,6 +3,9 @@ import widgets/shortcuts
 import widgets/toasts
 import widgets/tooltips
 import ./dialogs
+import ./rules/avoidance { is_settled }
+import ./rules/example { example_party }
+import ./rules/party { Party }
 import ./sheet
 import ./views/dining_table { DiningTable }
 import ./views/dish_form { DishForm }
@@ -13,6 +16,11 @@ import ./views/plate_dialog { PlateDialog }
 import ./views/sections { Sections }
 import ./views/top_bar { TopBar }
 import ./views/unclear_notices { UnclearNotices }
+
+// No guest is saved with wording that the host has yet to keep or remove. The only other guests are
+// those of the example, and of a sheet that was saved earlier.
+claim before sheet.save_guest(guest) { is_settled(guest.needs) }
+claim never uses Party.put_guest except [sheet.save_guest, sheet.from_text, example_party]
 
 type Shortcut = undo | redo
 

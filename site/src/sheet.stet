@@ -39,6 +39,8 @@ pub fn change<E>(make_change: fn(edit Party) fails E) fails E {
   save(changed)
 }
 
+pub fn save_guest(guest: Guest) { change(party => party.put_guest(guest)) }
+
 pub fn step_back() {
   var changed = newest()
   if @history.undo(edit changed) { save(changed) }

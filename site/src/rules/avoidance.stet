@@ -25,8 +25,15 @@ pub fn with_words(needs: Needs, typed: [Text]) -> Needs {
   }
 }
 
+// Each word is a name that the page knows, or one that the host has chosen to keep.
+pub spec fn is_settled(needs: Needs) -> Bool {
+  every word in needs.words { foods_called(word) is not none or needs.kept.has(word) }
+}
+
 // The wording that the page doesn't understand, and that the host has yet to keep or remove.
 pub fn unclear_words(needs: Needs) -> List<Text> {
+  claim result.is_empty() == is_settled(needs)
+
   needs.words.filter(word => not needs.kept.has(word) and foods_called(word) is none)
 }
 

@@ -23,7 +23,7 @@ pub view GuestForm(guest: Guest) {
     @problem = problem_with(saved, sheet.party.guests)
     @was_held_back = not @unclear.is_empty()
     if @problem is not none or @was_held_back { return }
-    sheet.change(party => party.put_guest(saved))
+    sheet.save_guest(saved)
     if not @adds_another { return dialogs.close() }
     toasts.show("Added {saved.name}.", kind: :success, duration: 2s)
     dialogs.add_guest()
