@@ -4,6 +4,7 @@ import unicode
 import ./diet { plain, spellings }
 import ./food { Diet, Food, rules_out }
 import ./pantry { foods_named, known_names }
+import ./words { Span, words_in }
 
 // Words that could turn the meaning round, such as "not", "can" and "except", don't belong here.
 const filler: List<Text> = [
@@ -14,11 +15,6 @@ const filler: List<Text> = [
 
 const most_words_in_a_name =
   known_names().map(name => name.words().list().size).max() else panic("the pantry is empty")
-
-// A piece of an entry: the bytes that it lies between, and what it reads as.
-data Span { start: Int, end: Int, text: Text }
-
-fn Span.is_unbroken_in(self, entry: Str) -> Bool { @text == entry[@start..@end] }
 
 // Gives "halal", "nuts" and "coconut milk" for "Halal, no nuts or coconut milk!".
 pub fn things_named(typed: Str) -> List<Text> {
@@ -45,20 +41,6 @@ fn without_dashes(typed: Str) -> Text {
   for dash in [" -", "- ", "--", "–", "—"] { text = text.replace(dash, "; ") }
 
   text
-}
-
-// A picture such as 🥜 is a word by itself, since it may be all that the guest said.
-fn words_in(text: Str) -> List<Span> {
-  var letters = List<Span>(), pictures = List<Span>()
-  for (start, letter) in unicode.char_indices(text) {
-    span = Span { start, end: start + "{letter}".size, text: "{letter}" }
-    if unicode.category(letter) == :other_symbol { pictures.push(span) }
-    if unicode.is_word_char(letter) and not unicode.is_default_ignorable(letter) {
-      letters.push(span)
-    }
-  }
-
-  (joined(text, letters, (_, gap) => gap.is_empty()) + pictures).sorted_by(span => span.start)
 }
 
 // The known names, apart from those inside a longer one. Two may overlap, as in "coconut milk
