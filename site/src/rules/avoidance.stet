@@ -1,7 +1,7 @@
 // Makes sense of what a host types as something to avoid. Taken as it stands, "nut allergy" would
 // match no ingredient, and "milk" would let butter past.
 import ./diet { Needs, Recipe, suits }
-import ./entry { foods_called, things_named }
+import ./entry { foods_called, holds_name, things_named }
 import ./food { Food }
 
 // Replaces the words to avoid. A new one also ticks the kinds of food that it stands for, which the
@@ -11,18 +11,65 @@ pub fn with_words(needs: Needs, typed: [Text]) -> Needs {
   claim result.diet == needs.diet and every food in needs.foods { result.foods.has(food) }
   claim every word in result.kept { needs.kept.has(word) }
 
-  var words = List<Text>()
-  for thing in typed.flat_map(it => things_named(it)) {
-    if not words.has(thing) { words.push(thing) }
+  // Each known name in an entry is looked for, and a new one ticks its kinds.
+  claim every entry in typed {
+    every name: Text {
+      if holds_name(entry, name) and foods_called(name) is some(kinds) {
+        result.words.has(name)
+          and (needs.words.has(name) or every food in kinds { result.foods.has(food) })
+      }
+    }
   }
 
-  meant = words.filter(word => not needs.words.has(word)).flat_map(word => foods_meant_by(word))
+  words = things_in(typed)
+  new_words = words.filter(word => not needs.words.has(word))
   Needs {
     diet: needs.diet,
-    foods: Food.all.filter(food => meant.has(food) or needs.foods.has(food)),
+    foods: with_kinds_of(new_words, needs.foods),
     kept: needs.kept.filter(word => words.has(word)),
     words,
   }
+}
+
+fn things_in(entries: [Text]) -> List<Text> {
+  claim has_names_in(entries, result)
+
+  var things = List<Text>()
+  for i, entry in entries {
+    invariant has_names_in(entries[..i], things)
+
+    named = things_named(entry)
+    for j, thing in named {
+      invariant has_names_in(entries[..i], things)
+      invariant every earlier in named[..j] { things.has(earlier) }
+
+      if not things.has(thing) { things.push(thing) }
+    }
+  }
+
+  things
+}
+
+fn with_kinds_of(words: [Text], ticked: [Food]) -> List<Food> {
+  claim every food in ticked { result.has(food) }
+  claim every word in words {
+    if foods_called(word) is some(kinds) {
+      every food in kinds { result.has(food) }
+    }
+  }
+
+  var meant = List<Food>()
+  for i, word in words {
+    invariant every earlier in words[..i] {
+      if foods_called(earlier) is some(kinds) {
+        every food in kinds { meant.has(food) }
+      }
+    }
+
+    meant.append(foods_meant_by(word))
+  }
+
+  Food.all.filter(food => meant.has(food) or ticked.has(food))
 }
 
 // Each word is a name that the page knows, or one that the host has chosen to keep.
@@ -46,9 +93,20 @@ pub fn with_hidden_names(needs: Needs) -> Needs {
     if suits(recipe, result) { suits(recipe, needs) }
   }
 
+  // Each known name in an older entry is looked for.
+  claim has_names_in(needs.words, result.words)
+
   var names = List<Text>(), meant = List<Food>()
-  for word in needs.words {
-    for name in things_named(word) {
+  for i, word in needs.words {
+    invariant has_names_in(needs.words[..i], needs.words + names)
+
+    things = things_named(word)
+    for j, name in things {
+      invariant has_names_in(needs.words[..i], needs.words + names)
+      invariant every thing in things[..j] {
+        foods_called(thing) is none or needs.words.has(thing) or names.has(thing)
+      }
+
       foods = foods_called(name) else continue
       if needs.words.has(name) or names.has(name) { continue }
       names.push(name)
@@ -60,6 +118,14 @@ pub fn with_hidden_names(needs: Needs) -> Needs {
 
   foods = needs.foods + Food.all.filter(food => meant.has(food) and not needs.foods.has(food))
   Needs { ..needs, foods, words: needs.words + names }
+}
+
+spec fn has_names_in(entries: [Text], words: [Text]) -> Bool {
+  every entry in entries {
+    every name: Text {
+      if holds_name(entry, name) { words.has(name) }
+    }
+  }
 }
 
 // The words as they would be if they were typed today. Only an older sheet's are any different.

@@ -1,6 +1,7 @@
 import ./diet { suits }
 import ./food { Diet }
 import ./pantry { known_names, recipe_of }
+import ./words { words_in }
 
 fn meant(typed: Str) -> List<Food> { things_named(typed).flat_map(thing => foods_meant_by(thing)) }
 
@@ -95,6 +96,15 @@ test "a known name counts as it does alone, whatever is around it" (seeds: [u16;
     expect surrounded.foods == alone.foods
     expect not alone.words.is_empty() and alone.words.all(word => surrounded.words.has(word))
     expect not suits(recipe_of(name), surrounded)
+  }
+}
+
+// The proof that a known name counts is about names of up to three words.
+test "every name that the page knows is one that the proof covers" {
+  for name in vocabulary()
+      .flat_map(label => label.lower_ascii().split('/').list().map(it => "{it}")) {
+    words = words_in(name).map(word => word.text)
+    expect foods_called(name) is not none and words.size <= 3 and words.join(" ") == name
   }
 }
 

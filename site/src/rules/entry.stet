@@ -4,7 +4,7 @@ import unicode
 import ./diet { plain, spellings }
 import ./food { Diet, Food, rules_out }
 import ./pantry { foods_named, known_names }
-import ./words { Span, words_in }
+import ./words { Span, are_pieces_of, words_in }
 
 // Words that could turn the meaning round, such as "not", "can" and "except", don't belong here.
 const filler: List<Text> = [
@@ -18,12 +18,66 @@ const most_words_in_a_name =
 
 // Gives "halal", "nuts" and "coconut milk" for "Halal, no nuts or coconut milk!".
 pub fn things_named(typed: Str) -> List<Text> {
-  text = plain(without_dashes(typed))
+  // A known name counts, whatever is typed around it.
+  claim every name: Text {
+    if holds_name(typed, name) { result.has(name) }
+  }
+
+  text = tidied(typed)
   words = words_in(text)
   names = names_among(text, words)
+  prove every name: Text {
+    if holds_name(typed, name) {
+      any span in names { span.text == name }
+    }
+  }
+
   sure = names.filter(name => name.is_unbroken_in(text))
   rest = words.filter(word => not sure.any(name => name.start <= word.start < name.end))
   (names + wording_among(text, rest)).sorted_by(span => span.start).map(span => span.text)
+}
+
+// The entry has a known name as whole words, which aren't just a part of a longer one.
+pub spec fn holds_name(typed: Str, name: Str) -> Bool {
+  text = tidied(typed)
+  words = words_in(text)
+  foods_called(name) is not none and any first, _ in words {
+    any last in first..min(first + 3, words.size) {
+      name == phrase_of(words, first, last) and not is_in_longer_name(text, words, first, last)
+    }
+  }
+}
+
+spec fn phrase_of(words: [Span], first: Int, last: Int) -> [u8] {
+  require 0 <= first <= last < words.size
+
+  words[first..last + 1].map(it => it.text).join(" ")
+}
+
+spec fn is_in_longer_name(text: Str, words: [Span], first: Int, last: Int) -> Bool {
+  any from in 0..=first {
+    any to in last..words.size {
+      to - from > last - first and is_unbroken_name(text, words, from, to)
+    }
+  }
+}
+
+// These words make a known name, and have only single spaces between them.
+spec fn is_unbroken_name(text: Str, words: [Span], first: Int, last: Int) -> Bool {
+  0 <= first <= last < words.size
+    and is_known(phrase_of(words, first, last))
+    and appears_at(text, phrase_of(words, first, last), words[first].start)
+}
+
+spec fn is_known(phrase: [u8]) -> Bool {
+  any name: Text { name == phrase and foods_called(name) is not none }
+}
+
+spec fn is_accounted_for(text: Str, words: [Span], names: [Span], first: Int, last: Int) -> Bool {
+  if 0 <= first <= last < words.size and is_known(phrase_of(words, first, last)) {
+    is_in_longer_name(text, words, first, last)
+      or any name in names { name.text == phrase_of(words, first, last) }
+  }
 }
 
 // The kinds of food that a name stands for, or none if the page doesn't know it.
@@ -36,23 +90,53 @@ pub fn foods_called(name: Str) -> List<Food>? {
 }
 
 // A hyphen joins two words, but a dash parts them, and `plain` would take one for the other.
-fn without_dashes(typed: Str) -> Text {
+fn tidied(typed: Str) -> Text {
   var text = unicode.words(typed).join(" ")
   for dash in [" -", "- ", "--", "–", "—"] { text = text.replace(dash, "; ") }
 
-  text
+  plain(text)
 }
 
 // The known names, apart from those inside a longer one. Two may overlap, as in "coconut milk
 // chocolate". One with punctuation in it doesn't hide its parts, since "soy/milk" may mean either.
 fn names_among(text: Str, words: [Span]) -> List<Span> {
+  proved require are_pieces_of(text, words)
+  claim every first, _ in words {
+    every last in first..first + 3 { is_accounted_for(text, words, result, first, last) }
+  }
+
   var names = List<Span>(), hidden_until = 0
+  spec var from = 0
+  spec var to = 0
   for first, word in words {
+    invariant hidden_until == 0
+      or (from < first
+        and is_unbroken_name(text, words, from, to)
+        and hidden_until == words[to].end)
+    invariant every i in 0..first {
+      every j in i..i + 3 { is_accounted_for(text, words, names, i, j) }
+    }
+
     for last in reverse first..min(first + most_words_in_a_name, words.size) {
+      invariant hidden_until == 0
+        or ((from < first or (from == first and last <= to))
+          and is_unbroken_name(text, words, from, to)
+          and hidden_until == words[to].end)
+      invariant every i in 0..first {
+        every j in i..i + 3 { is_accounted_for(text, words, names, i, j) }
+      }
+
+      invariant every j in last..first + 3 { is_accounted_for(text, words, names, first, j) }
+
       phrase = words[first..last + 1].map(it => it.text).join(" ")
       name = Span { start: word.start, end: words[last].end, text: phrase }
       if name.end <= hidden_until or foods_called(name.text) is none { continue }
-      if name.is_unbroken_in(text) { hidden_until = name.end }
+      if name.is_unbroken_in(text) {
+        hidden_until = name.end
+        spec from = first
+        spec to = last
+      }
+
       names.push(name)
     }
   }
