@@ -21,6 +21,9 @@ pub fn with_words(needs: Needs, typed: [Text]) -> Needs {
     }
   }
 
+  // The other wording stays too, for the host to be asked about.
+  claim has_all_of(typed, result.words)
+
   words = things_in(typed)
   new_words = words.filter(word => not needs.words.has(word))
   Needs {
@@ -32,15 +35,15 @@ pub fn with_words(needs: Needs, typed: [Text]) -> Needs {
 }
 
 fn things_in(entries: [Text]) -> List<Text> {
-  claim has_names_in(entries, result)
+  claim has_names_in(entries, result) and has_all_of(entries, result)
 
   var things = List<Text>()
   for i, entry in entries {
-    invariant has_names_in(entries[..i], things)
+    invariant has_names_in(entries[..i], things) and has_all_of(entries[..i], things)
 
     named = things_named(entry)
     for j, thing in named {
-      invariant has_names_in(entries[..i], things)
+      invariant has_names_in(entries[..i], things) and has_all_of(entries[..i], things)
       invariant every earlier in named[..j] { things.has(earlier) }
 
       if not things.has(thing) { things.push(thing) }
@@ -118,6 +121,14 @@ pub fn with_hidden_names(needs: Needs) -> Needs {
 
   foods = needs.foods + Food.all.filter(food => meant.has(food) and not needs.foods.has(food))
   Needs { ..needs, foods, words: needs.words + names }
+}
+
+spec fn has_all_of(entries: [Text], words: [Text]) -> Bool {
+  every entry in entries {
+    if things_named(entry) returns things {
+      every thing in things { words.has(thing) }
+    }
+  }
 }
 
 spec fn has_names_in(entries: [Text], words: [Text]) -> Bool {

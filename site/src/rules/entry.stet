@@ -4,7 +4,7 @@ import unicode
 import ./diet { plain, spellings }
 import ./food { Diet, Food, rules_out }
 import ./pantry { foods_named, known_names }
-import ./words { Span, are_pieces_of, words_in }
+import ./words { Span, are_pieces_of, is_piece_of, words_in }
 
 // Words that could turn the meaning round, such as "not", "can" and "except", don't belong here.
 const filler: List<Text> = [
@@ -23,6 +23,11 @@ pub fn things_named(typed: Str) -> List<Text> {
     if holds_name(typed, name) { result.has(name) }
   }
 
+  // No word is dropped, unless it's filler.
+  claim every word in words_in(tidied(typed)) {
+    is_within_one_of(result, tidied(typed), word) or is_within_one_of(filler, tidied(typed), word)
+  }
+
   text = tidied(typed)
   words = words_in(text)
   names = names_among(text, words)
@@ -33,7 +38,8 @@ pub fn things_named(typed: Str) -> List<Text> {
   }
 
   sure = names.filter(name => name.is_unbroken_in(text))
-  rest = words.filter(word => not sure.any(name => name.start <= word.start < name.end))
+  rest =
+    words.filter(word => not sure.any(name => name.start <= word.start and word.end <= name.end))
   (names + wording_among(text, rest)).sorted_by(span => span.start).map(span => span.text)
 }
 
@@ -69,6 +75,15 @@ spec fn is_unbroken_name(text: Str, words: [Span], first: Int, last: Int) -> Boo
     and appears_at(text, phrase_of(words, first, last), words[first].start)
 }
 
+// One of the phrases stands in the text where this word does, and takes in all of it.
+spec fn is_within_one_of(phrases: [Text], text: Str, word: Span) -> Bool {
+  any span: Span {
+    is_piece_of(text, span) and covers(span, word) and phrases.has(span.text)
+  }
+}
+
+spec fn covers(span: Span, word: Span) -> Bool { span.start <= word.start and word.end <= span.end }
+
 spec fn is_known(phrase: [u8]) -> Bool {
   any name: Text { name == phrase and foods_called(name) is not none }
 }
@@ -101,6 +116,7 @@ fn tidied(typed: Str) -> Text {
 // chocolate". One with punctuation in it doesn't hide its parts, since "soy/milk" may mean either.
 fn names_among(text: Str, words: [Span]) -> List<Span> {
   proved require are_pieces_of(text, words)
+  claim every name in result { 0 <= name.start < name.end <= text.size }
   claim every first, _ in words {
     every last in first..first + 3 { is_accounted_for(text, words, result, first, last) }
   }
@@ -147,6 +163,12 @@ fn names_among(text: Str, words: [Span]) -> List<Span> {
 // Words that stand side by side stay together, as "passion fruit" does. So do the parts of
 // "za'atar" and "m&m's", where a letter by itself would be found in nearly any ingredient.
 fn wording_among(text: Str, words: [Span]) -> List<Span> {
+  proved require are_pieces_of(text, words)
+  claim are_pieces_of(text, result)
+  claim every word in words {
+    (any span in result { covers(span, word) }) or is_within_one_of(filler, text, word)
+  }
+
   terms = joined(text, words, (before, gap) => {
     gap == "'" or (before.size == 1 and gap is "&" | "." | "/")
   })
@@ -156,8 +178,20 @@ fn wording_among(text: Str, words: [Span]) -> List<Span> {
 
 // Runs neighbors together where `joins` says so of the earlier one and the gap that follows it.
 fn joined(text: Str, spans: [Span], joins: fn(Str, Str) -> Bool) -> List<Span> {
+  proved require are_pieces_of(text, spans)
+  claim are_pieces_of(text, result)
+  claim every span in spans {
+    any run in result { covers(run, span) }
+  }
+
   var runs = List<Span>()
-  for span in spans {
+  for i, span in spans {
+    invariant are_pieces_of(text, runs)
+    invariant every run in runs { i > 0 and run.end <= spans[i - 1].end }
+    invariant every earlier in spans[..i] {
+      any run in runs { covers(run, earlier) }
+    }
+
     if edit runs.last() is some(run) and joins(run.text, text[run.end..span.start]) {
       run.text.add(text[run.end..span.end])
       run.end = span.end
