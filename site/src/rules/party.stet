@@ -87,12 +87,27 @@ pub fn Party.put_guest(edit self, guest: Guest) {
 // Adds the dish, or replaces the one that has the same id.
 pub fn Party.put_dish(edit self, dish: Dish) {
   claim if succeeds { @dishes.has(dish) } else { identical(self, old self) }
+  claim succeeds == (dish.cook is none or any guest in @guests { dish.cook == guest.id })
+  claim if succeeds { @is_with_dish(old self, dish) }
 
   if dish.cook is not none and @cook_of(dish) is none { fail CookIsNotComing {} }
   match @dishes.find_where(other => other.id == dish.id) {
     some(position) => @dishes[position] = dish
     none => @dishes.push(dish)
   }
+}
+
+// This is the sheet `before`, with the dish put on it and nothing else changed.
+pub spec fn Party.is_with_dish(self, before: Party, dish: Dish) -> Bool {
+  dishes = match before.dishes.find_where(other => other.id == dish.id) {
+    some(position) => before.dishes.with_item_at(position, dish)
+    none => before.dishes + [dish]
+  }
+
+  @title == before.title
+    and @times == before.times
+    and @guests == before.guests
+    and @dishes == dishes
 }
 
 // What a guest was going to bring goes with them.

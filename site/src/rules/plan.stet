@@ -49,7 +49,7 @@ pub fn can_serve(party: Party, course: Course, dish: Dish, guest: Guest) -> Bool
 
 // Whether these servings could all be handed out at once. `picks` has, for each guest, a position
 // in the party's dishes.
-spec fn is_possible(party: Party, course: Course, picks: [Size?]) -> Bool {
+pub spec fn is_possible(party: Party, course: Course, picks: [Size?]) -> Bool {
   picks.size == party.guests.size
     and (every guest, pick in picks {
       if pick is some(dish) {
@@ -58,6 +58,20 @@ spec fn is_possible(party: Party, course: Course, picks: [Size?]) -> Bool {
       }
     })
     and (every position, dish in party.dishes { taken(picks, position) <= dish.servings })
+}
+
+// A proof knows nothing of a call that may not return, so this passes on that these ones did.
+pub spec fn is_worked_out(party: Party, course: Course) -> Bool {
+  every guest in party.guests {
+    every dish in party.dishes { can_serve(party, course, dish, guest) returns _ }
+  }
+}
+
+// The plan hands out just these servings.
+pub spec fn Plan.follows(self, party: Party, picks: [Size?]) -> Bool {
+  is_possible(party, @course, picks) and @places.size == picks.size and every i, place in @places {
+    place.guest == party.guests[i] and place.dish == picks[i].map(dish => party.dishes[dish])
+  }
 }
 
 pub fn plan_course(party: Party, course: Course) -> Plan {
@@ -89,6 +103,8 @@ pub fn plan_course(party: Party, course: Course) -> Plan {
       is_possible(party, course, way) and fed(way) == party.guests.size
     })
 
+  claim is_worked_out(party, course) and any way: List<Size?> { result.follows(party, way) }
+
   picks = pick_dishes(party, course)
   places = List.filled_by(party.guests.size, i => Place {
     guest: party.guests[i],
@@ -99,7 +115,7 @@ pub fn plan_course(party: Party, course: Course) -> Plan {
 }
 
 fn pick_dishes(party: Party, course: Course) -> List<Size?> {
-  claim is_possible(party, course, result)
+  claim is_worked_out(party, course) and is_possible(party, course, result)
   claim every other: List<Size?> {
     if is_possible(party, course, other) { fed(other) <= fed(result) }
   }

@@ -20,6 +20,15 @@ pub fn names(guests: [Guest]) -> Text {
 
 // What's avoided on top of the diet. A word that has ticked its own kind isn't said twice.
 pub fn exclusions(needs: Needs) -> List<Text> {
+  // A cook isn't left in the dark about anything.
+  claim every food in needs.foods {
+    rules_out(needs.diet, food) or any said in result { said == food.label }
+  }
+
+  claim every word in needs.words {
+    any said in result { said == word or is_same_name(word, said) }
+  }
+
   kinds = food_labels(needs.foods.filter(food => not rules_out(needs.diet, food)))
   kinds + needs.words.filter(word => not kinds.any(kind => is_same_name(word, kind)))
 }
