@@ -49,11 +49,31 @@ pub proof fn none_feeds_more(buffet: Buffet, picks: [Size?], marked: [Bool], oth
   require every guest, pick in picks { pick is not none or is_subset(buffet.fits[guest], marked) }
   claim fed(other) <= fed(picks)
 
+  // In fact it feeds one fewer for each serving that it leaves of a marked dish.
+  claim every dish, servings in buffet.servings {
+    if marked[dish] { fed(other) + servings - taken(other, dish) <= fed(picks) }
+  }
+
   // Inside the bottleneck, the two are compared a dish at a time.
   prove every end in 0..=marked.size {
     fed_inside(other, marked, end) <= fed_inside(picks, marked, end)
   } by {
     if end > 0 {
+      add_one_dish(other, marked, Size(end - 1))
+      add_one_dish(picks, marked, Size(end - 1))
+    }
+  }
+
+  prove every dish, servings in buffet.servings {
+    if marked[dish] {
+      fed_inside(other, marked, marked.size) + servings - taken(other, dish)
+        <= fed_inside(picks, marked, marked.size)
+    }
+  } by {
+    prove every end in dish + 1..=marked.size {
+      fed_inside(other, marked, end) + servings - taken(other, dish)
+        <= fed_inside(picks, marked, end)
+    } by {
       add_one_dish(other, marked, Size(end - 1))
       add_one_dish(picks, marked, Size(end - 1))
     }
@@ -67,6 +87,47 @@ pub proof fn none_feeds_more(buffet: Buffet, picks: [Size?], marked: [Bool], oth
   // In each of them, those two parts add up to all who are fed.
   inside_or_outside(other, marked)
   inside_or_outside(picks, marked)
+}
+
+// A sharing, along with the bottleneck which shows that none is better.
+pub data Best { buffet: Buffet, picks: List<Size?>, marked: List<Bool> }
+
+pub spec fn is_best(buffet: Buffet, picks: [Size?], marked: [Bool]) -> Bool {
+  is_sharing(buffet, picks)
+    and is_bottleneck(buffet, picks, marked)
+    and every guest, pick in picks { pick is not none or is_subset(buffet.fits[guest], marked) }
+}
+
+// `more` differs only in that it may have more of this dish.
+pub spec fn is_stretched(less: Buffet, more: Buffet, dish: Size) -> Bool {
+  more.fits == less.fits
+    and dish < less.servings.size
+    and more.servings.size == less.servings.size
+    and every other, servings in less.servings {
+      if other == dish {
+        more.servings[other] >= servings
+      } else {
+        more.servings[other] == servings
+      }
+    }
+}
+
+// Each serving that's added to a dish feeds one more guest, until no number of them would.
+pub proof fn each_serving_helps(least: Best, middle: Best, most: Best, dish: Size) {
+  require is_sharing(least.buffet, least.picks), is_sharing(most.buffet, most.picks)
+  require is_best(middle.buffet, middle.picks, middle.marked)
+  require is_stretched(least.buffet, middle.buffet, dish),
+    is_stretched(middle.buffet, most.buffet, dish)
+  claim fed(middle.picks) >= fed(most.picks)
+    or fed(middle.picks) - fed(least.picks)
+      >= middle.buffet.servings[dish] - least.buffet.servings[dish]
+
+  // If the dish is in the bottleneck, the added servings all went. If it isn't, more won't help.
+  if middle.marked[dish] {
+    none_feeds_more(middle.buffet, middle.picks, middle.marked, least.picks)
+  } else {
+    none_feeds_more(most.buffet, middle.picks, middle.marked, most.picks)
+  }
 }
 
 // How many eat a marked dish that comes before `end`.

@@ -57,7 +57,21 @@ pub fn Party.new(title: Str) -> Party {
 
 pub fn Party.served_at(self, course: Course) -> Time { @times[Int(course)] }
 
-pub fn Party.serve_at(edit self, course: Course, time: Time) { @times[Int(course)] = time }
+pub fn Party.serve_at(edit self, course: Course, time: Time) {
+  claim @is_with_time(old self, course, time)
+
+  @times[Int(course)] = time
+}
+
+// This is the sheet `before`, with the course at that time and nothing else changed.
+pub spec fn Party.is_with_time(self, before: Party, course: Course, time: Time) -> Bool {
+  @title == before.title
+    and @guests == before.guests
+    and @dishes == before.dishes
+    and every other: Course {
+      @served_at(other) == if other == course { time } else { before.served_at(other) }
+    }
+}
 
 pub fn Party.starts(self) -> Time { min(min(@times[0], @times[1]), min(@times[2], @times[3])) }
 

@@ -1,5 +1,5 @@
 // Who gets which dish in a course, and whether that covers it.
-import ./buffet { Buffet, fed, is_sharing, taken }
+import ./buffet { Best, Buffet, fed, is_best, is_sharing, taken }
 import ./clock_time { Time }
 import ./diet { suits }
 import ./party { Course, Dish, Guest, Party }
@@ -67,6 +67,27 @@ pub spec fn is_worked_out(party: Party, course: Course) -> Bool {
   }
 }
 
+pub spec fn is_buffet_for(party: Party, course: Course, buffet: Buffet) -> Bool {
+  is_worked_out(party, course)
+    and buffet.servings.size == party.dishes.size
+    and buffet.fits.size == party.guests.size
+    and (every j, dish in party.dishes { buffet.servings[j] == dish.servings })
+    and every i, guest in party.guests {
+      every j, dish in party.dishes { buffet.fits[i][j] == can_serve(party, course, dish, guest) }
+    }
+}
+
+// `best` shows that this many can be fed, and no more.
+pub spec fn shows_most(best: Best, party: Party, course: Course, count: Int) -> Bool {
+  is_buffet_for(party, course, best.buffet)
+    and is_best(best.buffet, best.picks, best.marked)
+    and fed(best.picks) == count
+}
+
+pub spec fn feeds(party: Party, course: Course, count: Int) -> Bool {
+  any best: Best { shows_most(best, party, course, count) }
+}
+
 // The plan hands out just these servings.
 pub spec fn Plan.follows(self, party: Party, picks: [Size?]) -> Bool {
   is_possible(party, @course, picks) and @places.size == picks.size and every i, place in @places {
@@ -103,6 +124,8 @@ pub fn plan_course(party: Party, course: Course) -> Plan {
       is_possible(party, course, way) and fed(way) == party.guests.size
     })
 
+  // The proofs about gaps, remedies and what to put aside start from these.
+  claim feeds(party, course, result.served())
   claim is_worked_out(party, course) and any way: List<Size?> { result.follows(party, way) }
 
   picks = pick_dishes(party, course)
@@ -116,6 +139,7 @@ pub fn plan_course(party: Party, course: Course) -> Plan {
 
 fn pick_dishes(party: Party, course: Course) -> List<Size?> {
   claim is_worked_out(party, course) and is_possible(party, course, result)
+  claim feeds(party, course, fed(result))
   claim every other: List<Size?> {
     if is_possible(party, course, other) { fed(other) <= fed(result) }
   }
@@ -127,7 +151,15 @@ fn pick_dishes(party: Party, course: Course) -> List<Size?> {
     ),
   }
 
-  share(buffet, queue(party.guests))
+  picks = share(buffet, queue(party.guests))
+  prove is_buffet_for(party, course, buffet)
+  prove every marked: List<Bool> {
+    if is_best(buffet, picks, marked) { feeds(party, course, fed(picks)) }
+  } by {
+    prove shows_most(Best { buffet, picks, marked }, party, course, fed(picks))
+  }
+
+  picks
 }
 
 // Those with a restriction go first, so that a gap falls on those who are easiest to cook for.

@@ -3,15 +3,53 @@
 import ./clock_time { Time }
 import ./diet { Ingredient, Recipe }
 import ./party { Course, Dish, Party, Servings, max_servings }
-import ./plan { Plan, plan_course }
+import ./plan { Plan, feeds, plan_course }
+import ./what_if { less_feeds_no_more, stretching_is_enough }
 
 pub type Step = make_more(Dish, Servings) | serve_later(Time) | list_ingredients(Dish)
 
 // `gain` is how many more would be fed. For listing ingredients, that's the most to hope for.
 pub data Remedy { step: Step, gain: Int }
 
+// `served` is how many the course feeds now.
+spec fn Remedy.keeps_its_word(self, party: Party, course: Course, served: Int) -> Bool {
+  every mended: Party {
+    every count: Size {
+      if @step.leads_to(party, course, mended) and feeds(mended, course, count) {
+        count == served + @gain
+      }
+    }
+  }
+}
+
+// Nobody knows what a list will turn out to say, so that step promises nothing.
+spec fn Step.leads_to(self, party: Party, course: Course, mended: Party) -> Bool {
+  match self {
+    :make_more(dish, servings) => mended.is_with_dish(party, Dish { ..dish, servings })
+    :serve_later(time) => mended.is_with_time(party, course, time)
+    :list_ingredients(_) => false
+  }
+}
+
+pub proof fn a_remedy_feeds_as_many_as_it_says(
+  party: Party,
+  course: Course,
+  remedy: Remedy,
+  mended: Party,
+) {
+  require find_remedies(party, plan_course(party, course)).has(remedy)
+  require remedy.step.leads_to(party, course, mended)
+  claim plan_course(mended, course).served() == plan_course(party, course).served() + remedy.gain
+}
+
 // The sure ones come first, in order of how much they help.
 pub fn find_remedies(party: Party, plan: Plan) -> List<Remedy> {
+  claim if feeds(party, plan.course, plan.served()) {
+    every remedy in result {
+      remedy.gain > 0 and remedy.keeps_its_word(party, plan.course, plan.served())
+    }
+  }
+
   dishes = party.dishes.filter(dish => dish.course == plan.course)
   var found = dishes.filter_map(dish => make_more(party, plan, dish))
   if serve_later(party, plan, dishes) is some(remedy) { found.push(remedy) }
@@ -23,20 +61,65 @@ pub fn find_remedies(party: Party, plan: Plan) -> List<Remedy> {
 
 // Each extra serving feeds one more guest until none helps, so the gain is also what to add.
 fn make_more(party: Party, plan: Plan, dish: Dish) -> Remedy? {
+  claim if result is some(remedy)
+      and party.dishes.has(dish)
+      and feeds(party, dish.course, plan.served()) {
+    remedy.keeps_its_word(party, dish.course, plan.served())
+  }
+
   if plan.eaters_of(dish).size < dish.servings { return none }
   gain = served_with(party, Dish { ..dish, servings: max_servings }) - plan.served()
-  Remedy { step: :make_more(dish, dish.servings + gain), gain }
+  servings: Servings = dish.servings + gain
+  prove every mended: Party {
+    every count: Size {
+      every trial: Party {
+        if party.dishes.has(dish)
+            and feeds(party, dish.course, plan.served())
+            and mended.is_with_dish(party, Dish { ..dish, servings })
+            and feeds(mended, dish.course, count)
+            and trial.is_with_dish(party, Dish { ..dish, servings: max_servings })
+            and feeds(trial, dish.course, plan.served() + gain) {
+          count == plan.served() + gain
+        }
+      }
+    }
+  } by {
+    stretching_is_enough(party, mended, trial, dish, servings, plan.served(), count)
+  }
+
+  Remedy { step: :make_more(dish, servings), gain }
 }
 
 // Finds the shortest wait that does the most good.
 fn serve_later(party: Party, plan: Plan, dishes: [Dish]) -> Remedy? {
+  claim if result is some(remedy) { remedy.keeps_its_word(party, plan.course, plan.served()) }
+
   arrivals = dishes.filter_map(dish => party.cook_of(dish)?.arrives)
   later = arrivals.filter(time => time > party.served_at(plan.course))
   best = try later.max_by(time => (served_if_at(copy party, plan.course, time), -time))
-  Remedy { step: :serve_later(best), gain: served_if_at(party, plan.course, best) - plan.served() }
+  served = served_if_at(party, plan.course, best)
+  prove every mended: Party {
+    every count: Size {
+      every trial: Party {
+        if mended.is_with_time(party, plan.course, best)
+            and feeds(mended, plan.course, count)
+            and trial.is_with_time(party, plan.course, best)
+            and feeds(trial, plan.course, served) {
+          count == served
+        }
+      }
+    }
+  } by {
+    less_feeds_no_more(mended, trial, plan.course, count, served)
+    less_feeds_no_more(trial, mended, plan.course, served, count)
+  }
+
+  Remedy { step: :serve_later(best), gain: served - plan.served() }
 }
 
 fn list_ingredients(party: Party, plan: Plan, dish: Dish) -> Remedy? {
+  claim if result is some(remedy) { remedy.step is :list_ingredients(_) }
+
   if dish.recipe.is_listed() { return none }
   gain = served_with(party, Dish { ..dish, recipe: at_best(dish.recipe) }) - plan.served()
   Remedy { step: :list_ingredients(dish), gain }
@@ -49,11 +132,19 @@ fn at_best(recipe: Recipe) -> Recipe {
 }
 
 fn served_with(take party: Party, dish: Dish) -> Int {
+  claim any trial: Party {
+    trial.is_with_dish(old party, dish) and feeds(trial, dish.course, result)
+  }
+
   party.put_dish(dish) catch _ { panic("a dish on the sheet has lost its cook") }
   plan_course(party, dish.course).served()
 }
 
 fn served_if_at(take party: Party, course: Course, time: Time) -> Int {
+  claim any trial: Party {
+    trial.is_with_time(old party, course, time) and feeds(trial, course, result)
+  }
+
   party.serve_at(course, time)
   plan_course(party, course).served()
 }

@@ -1,4 +1,5 @@
 import ./clock_time { at }
+import ./food { Food }
 import ./samples { DishSeed, GuestSeed, grow_party, guest, main_dish, party_of }
 
 fn remedies_for(party: Party) -> List<Remedy> { find_remedies(party, plan_course(party, :main)) }
@@ -44,4 +45,50 @@ test "a sure remedy feeds as many more as it says" (guests: [GuestSeed; 6], dish
 
     expect plan_course(mended, :main).served() == plan_course(party, :main).served() + remedy.gain
   }
+}
+
+test "a finished list feeds as many more as was hoped if it's harmless, and never more" (
+  guests: [GuestSeed; 6],
+  dishes: [DishSeed; 3],
+  surprise: List<Food>,
+) {
+  party = grow_party(guests, dishes)
+  for dish in party.dishes {
+    hope = remedies_for(party).first_where(it => it.step == :list_ingredients(dish))?.gain else 0
+    expect gain_if_finished(party, dish, []) == hope
+    expect gain_if_finished(party, dish, surprise) <= hope
+  }
+}
+
+fn gain_if_finished(party: Party, dish: Dish, foods: List<Food>) -> Int {
+  ingredients = dish.recipe.ingredients + [Ingredient { name: "sauce", foods }]
+  var mended = copy party
+  mended.put_dish(Dish { ..dish, recipe: Recipe { ingredients, is_complete: true } })
+  plan_course(mended, :main).served() - plan_course(party, :main).served()
+}
+
+test "an ingredient that isn't known may turn out to be harmless" {
+  recipe = Recipe { ingredients: [Ingredient { name: "stock" }], is_complete: true }
+  soup = Dish { ..main_dish("Soup", 4), recipe }
+  expect remedies_for(party_of([guest("Ann", diet: :vegan)], [soup]))
+    == [Remedy { step: :list_ingredients(soup), gain: 1 }]
+}
+
+test "a remedy is offered wherever one more serving or a later time would help" (
+  guests: [GuestSeed; 6],
+  dishes: [DishSeed; 3],
+) {
+  party = grow_party(guests, dishes)
+  (served, steps) = (plan_course(party, :main).served(), remedies_for(party).map(it => it.step))
+  for dish in party.dishes {
+    var stretched = copy party
+    stretched.put_dish(Dish { ..dish, servings: dish.servings + 1 })
+    expect steps.any(step => step is :make_more(it, _) and it == dish)
+      == (plan_course(stretched, :main).served() > served)
+  }
+
+  var delayed = copy party
+  delayed.serve_at(:main, at(23, 0))
+  expect steps.any(step => step is :serve_later(_))
+    == (plan_course(delayed, :main).served() > served)
 }

@@ -1,7 +1,8 @@
 // Shares out one course so that as many guests as possible get a serving. This is bipartite
 // matching, by augmenting paths.
 import ./buffet {
-  Buffet, fed, is_subset, have_run_out, is_among, is_bottleneck, is_sharing, none_feeds_more, taken,
+  Buffet, fed, is_subset, have_run_out, is_among, is_best, is_bottleneck, is_sharing,
+  none_feeds_more, taken,
 }
 
 // Serves the guests in the order of `queue`. Someone who has been served may be moved to another
@@ -10,6 +11,7 @@ pub fn share(buffet: Buffet, queue: [Size]) -> List<Size?> {
   proved require every guest in queue { guest < buffet.fits.size }
   proved require every guest, _ in buffet.fits { queue.has(guest) }
   claim is_sharing(buffet, result)
+  claim any marked: List<Bool> { is_best(buffet, result, marked) }
   claim every other: List<Size?> {
     if is_sharing(buffet, other) { fed(other) <= fed(result) }
   }
@@ -30,6 +32,7 @@ pub fn share(buffet: Buffet, queue: [Size]) -> List<Size?> {
     if not serve(buffet, guest, edit picks, edit tried) { exhausted = tried }
   }
 
+  prove is_best(buffet, picks, exhausted)
   prove every other: List<Size?> {
     if is_sharing(buffet, other) { fed(other) <= fed(picks) }
   } by {
