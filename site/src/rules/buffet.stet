@@ -131,7 +131,7 @@ pub proof fn each_serving_helps(least: Best, middle: Best, most: Best, dish: Siz
 }
 
 // How many eat a marked dish that comes before `end`.
-spec fn fed_inside(picks: [Size?], marked: [Bool], end: Int) -> Int {
+pub spec fn fed_inside(picks: [Size?], marked: [Bool], end: Int) -> Int {
   picks.count(pick => is_among(pick, marked) and pick is some(dish) and dish < end)
 }
 
@@ -139,7 +139,7 @@ spec fn fed_outside(picks: [Size?], marked: [Bool]) -> Int {
   picks.count(pick => pick is not none and not is_among(pick, marked))
 }
 
-proof fn add_one_dish(picks: [Size?], marked: [Bool], dish: Size) {
+pub proof fn add_one_dish(picks: [Size?], marked: [Bool], dish: Size) {
   require dish < marked.size
   claim fed_inside(picks, marked, dish + 1)
     == fed_inside(picks, marked, dish) + (if marked[dish] { taken(picks, dish) } else { 0 })

@@ -1,5 +1,6 @@
-import ./plan { plan_course }
-import ./samples { guest, main_dish, party_of }
+import ./clock_time { at }
+import ./diet { suits }
+import ./samples { Choice, DishSeed, GuestSeed, grow_party, guest, main_dish, party_of }
 
 fn put_aside_if_dal_serves(servings: Int) -> List<Text> {
   party = party_of(
@@ -13,4 +14,57 @@ fn put_aside_if_dal_serves(servings: Int) -> List<Text> {
 test "a serving is put aside only if the others could finish the dish" {
   expect put_aside_if_dal_serves(2) == ["Ann"]
   expect put_aside_if_dal_serves(3).is_empty()
+}
+
+test "a serving is put aside for a latecomer, unless the dish comes no earlier than they do" {
+  times = [("Ann", at(19, 0)), ("Bo", at(19, 1)), ("Cy", at(19, 30)), ("Di", at(0, 30))]
+  party = party_of(times.map(((name, time)) => guest(name, arrives: time)), [
+    main_dish("Dal", 2),
+    main_dish("Pie", 9, cook: "Cy"),
+  ])
+
+  held = reservations(party, plan_course(party, :main))
+  expect held.map(it => "{it.dish.name} for {it.guests.map(one => one.name).join(", ")}")
+    == ["Dal for Bo", "Pie for Di"]
+}
+
+// Where a guest stands among those who eat at the same time, and which dish takes their fancy.
+data Whim { turn: u8, fancy: Choice }
+
+// Plays out the evening, in which guests ignore the plan but leave alone what's been put aside.
+fn left_without(party: Party, held: [Reservation], whims: [Whim]) -> List<Guest> {
+  var left = party.dishes.map(
+    dish => dish.servings - held.filter(it => it.dish == dish).sum(it => it.guests.size)
+  )
+  var unlucky = List<Guest>()
+  times = party.guests.map(one => max(one.arrives, at(19, 0)))
+  for seat in List.filled_by(times.size, i => i).sorted_by(i => (times[i], whims[i].turn)) {
+    eater = party.guests[seat]
+    if held.any(it => it.guests.has(eater)) { continue }
+    options = List.filled_by(left.size, i => i).filter(i => {
+      dish = party.dishes[i]
+      is_here = (party.cook_of(dish)?.arrives else times[seat]) <= times[seat]
+      left[i] > 0 and is_here and suits(dish.recipe, eater.needs)
+    })
+
+    if options.is_empty() {
+      unlucky.push(eater)
+    } else {
+      left[options[whims[seat].fancy % options.size]] -= 1
+    }
+  }
+
+  unlucky
+}
+
+test "what's put aside is enough, whatever the guests fancy" (
+  guests: [GuestSeed; 5],
+  dishes: [DishSeed; 3],
+  whims: [Whim; 5],
+) {
+  party = grow_party(guests, dishes)
+  plan = plan_course(party, :main)
+  unlucky = left_without(party, reservations(party, plan), whims)
+  expect unlucky.all(one => not one.needs.is_restricted() or plan.hungry().has(one))
+  if plan.is_covered() { expect unlucky == [] }
 }
