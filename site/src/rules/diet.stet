@@ -20,11 +20,19 @@ pub data Needs {
 
 // No dish is made of nothing, so an empty list isn't believed even if it's called complete.
 pub fn Recipe.is_listed(self) -> Bool {
+  // A card's warning goes by this too.
+  claim result == (@is_complete and @ingredients.size > 0 and not any it in @ingredients { it.foods is none })
+
   @is_complete and not @ingredients.is_empty() and @ingredients.all(it => it.foods is not none)
 }
 
 // The kinds of food that the dish is known to contain.
 pub fn Recipe.foods(self) -> List<Food> {
+  // A dish's card leaves out no kind that an ingredient has, and makes none up.
+  claim every food: Food {
+    result.has(food) == any it in @ingredients { it.foods is some(known) and known.has(food) }
+  }
+
   Food.all.filter(food => @ingredients.any(it => it.contains(food)))
 }
 
