@@ -21,7 +21,8 @@ pub data Needs {
 // No dish is made of nothing, so an empty list isn't believed even if it's called complete.
 pub fn Recipe.is_listed(self) -> Bool {
   // A card's warning goes by this too.
-  claim result == (@is_complete and @ingredients.size > 0 and not any it in @ingredients { it.foods is none })
+  claim result
+    == (@is_complete and @ingredients.size > 0 and not any it in @ingredients { it.foods is none })
 
   @is_complete and not @ingredients.is_empty() and @ingredients.all(it => it.foods is not none)
 }

@@ -91,6 +91,9 @@ pub fn Party.dishes_by(self, cook: Text?) -> List<Dish> {
 // Adds the guest, or replaces the one who has the same id.
 pub fn Party.put_guest(edit self, guest: Guest) {
   claim @guests.has(guest)
+  claim @dishes == old @dishes
+  claim every other in old @guests { other.id == guest.id or @guests.has(other) }
+  claim every other in @guests { other == guest or (old @guests).has(other) }
 
   match @guests.find_where(other => other.id == guest.id) {
     some(position) => @guests[position] = guest
@@ -126,6 +129,9 @@ pub spec fn Party.is_with_dish(self, before: Party, dish: Dish) -> Bool {
 
 // What a guest was going to bring goes with them.
 pub fn Party.remove_guest(edit self, id: Text) {
+  claim @guests == (old @guests).filter(guest => guest.id != id)
+  claim @dishes == (old @dishes).filter(dish => dish.cook != id)
+
   @dishes.retain(dish => dish.cook != id)
   @guests.retain(guest => guest.id != id)
 }

@@ -1,5 +1,6 @@
 import ./diet { Ingredient, Recipe }
 import ./example { example_party }
+import ./food { Diet, Food, rules_out }
 import ./gaps { find_gaps }
 import ./meal { lay_out }
 import ./samples { guest, main_dish, party_of }
@@ -46,4 +47,23 @@ test "an unknown ingredient is asked about by name, and only cooks are written t
     party_of([guest("Ann"), guest("Bo")], [Dish { ..main_dish("Soup", 2, cook: "Bo"), recipe }])
   requests = write_requests(party, lay_out(party).plans, [])
   expect requests.size == 1 and requests[0].text.contains("Please tell me what's in the stock,")
+}
+
+test "a cook is told all that the dish's eaters avoid" (
+  diet: Diet,
+  kinds: [Food; 2],
+  has: List<Food>,
+) {
+  guests = [
+    guest("Ann", diet: diet, avoids: [kinds[0]]),
+    Guest { ..guest("Bo"), needs: Needs { foods: [kinds[1]], words: ["kiwi"] } },
+  ]
+
+  foods = has.filter(food => not guests.any(one => one.needs.avoids(food)))
+  party = party_of(guests, [main_dish("Pie", 2, has: foods)])
+  text = write_requests(party, lay_out(party).plans, [])[0].text
+  plea = text.cut_text("Please keep it ").1 else ""
+  asked = Diet.all.first_where(it => plea.starts_with(it.name)) else :omnivore
+  expect Int(asked) >= Int(diet) and plea.ends_with("kiwi, for Ann and Bo.")
+  expect kinds.all(food => rules_out(asked, food) or plea.contains(food.label))
 }

@@ -45,3 +45,14 @@ test "as many are fed as by trying every way" (counts: [Few; 4], rows: [[Bool; 4
   picks = share(buffet, [0, 1, 2, 3, 4, 5])
   expect fed(picks) == most_that_can_be_fed(buffet.fits, buffet.servings)
 }
+
+test "nobody goes without for the sake of someone later in the queue" (
+  counts: [Few; 4],
+  rows: [[Bool; 4]; 6],
+) {
+  buffet = Buffet { servings: counts.map(n => Size(n)), fits: rows.map(row => row.map(it => it)) }
+  picks = share(buffet, [5, 4, 3, 2, 1, 0])
+  for last in 0..6 {
+    expect fed(picks[last..]) == most_that_can_be_fed(buffet.fits[last..], buffet.servings)
+  }
+}
