@@ -3,7 +3,7 @@ import json
 import storage
 import extra/undo
 import widgets/toasts
-import ./rules/avoidance { with_hidden_names }
+import ./rules/avoidance { brought_up_to_date }
 import ./rules/example { example_party }
 import ./rules/gaps { find_gaps }
 import ./rules/meal { lay_out }
@@ -23,14 +23,7 @@ pub live can_undo = @history.can_undo()
 pub live can_redo = @history.can_redo()
 
 // Reads a sheet that was saved in the browser or to a file.
-pub fn from_text(text: Str) -> Party? {
-  var saved = try json.try_decode<Party>(text)
-  for guest in copy saved.guests {
-    saved.put_guest(Guest { ..guest, needs: with_hidden_names(guest.needs) })
-  }
-
-  saved
-}
+pub fn from_text(text: Str) -> Party? { brought_up_to_date(try json.try_decode<Party>(text)) }
 
 // Makes a change as one step of the history.
 pub fn change<E>(make_change: fn(edit Party) fails E) fails E {

@@ -3,6 +3,7 @@
 import ./diet { Needs, Recipe, suits }
 import ./entry { foods_called, holds_name, things_named }
 import ./food { Food }
+import ./party { Guest, Party }
 
 // Replaces the words to avoid. A new one also ticks the kinds of food that it stands for, which the
 // host can then untick.
@@ -87,10 +88,32 @@ pub fn unclear_words(needs: Needs) -> List<Text> {
   needs.words.filter(word => not needs.kept.has(word) and foods_called(word) is none)
 }
 
+// Adds the hidden names for every guest of a sheet that was saved earlier.
+pub fn brought_up_to_date(saved: Party) -> Party {
+  claim result.dishes == saved.dishes
+  claim every guest in saved.guests { is_up_to_date_in(result, guest) }
+
+  var party = copy saved
+  for i, guest in saved.guests {
+    invariant party.dishes == saved.dishes
+    invariant every earlier in 0..i { is_up_to_date_in(party, saved.guests[earlier]) }
+
+    party.put_guest(Guest { ..guest, needs: with_hidden_names(guest.needs) })
+  }
+
+  party
+}
+
+spec fn is_up_to_date_in(party: Party, older: Guest) -> Bool {
+  any guest in party.guests {
+    guest.id == older.id and has_names_in(older.needs.words, guest.needs.words)
+  }
+}
+
 // An older sheet may have a whole entry as one word, such as "severe kiwi". This adds the known
 // names inside it. The rest stays whole until the host is asked, since a piece such as "i" would be
 // found in nearly any ingredient.
-pub fn with_hidden_names(needs: Needs) -> Needs {
+fn with_hidden_names(needs: Needs) -> Needs {
   // No restriction is lost.
   claim every recipe: Recipe {
     if suits(recipe, result) { suits(recipe, needs) }
