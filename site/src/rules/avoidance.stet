@@ -40,8 +40,6 @@ fn things_in(entries: [Text]) -> List<Text> {
 
   var things = List<Text>()
   for i, entry in entries {
-    invariant has_names_in(entries[..i], things) and has_all_of(entries[..i], things)
-
     named = things_named(entry)
     for j, thing in named {
       invariant has_names_in(entries[..i], things) and has_all_of(entries[..i], things)
@@ -95,7 +93,6 @@ pub fn brought_up_to_date(saved: Party) -> Party {
 
   var party = copy saved
   for i, guest in saved.guests {
-    invariant party.dishes == saved.dishes
     invariant every earlier in 0..i { is_up_to_date_in(party, saved.guests[earlier]) }
 
     party.put_guest(Guest { ..guest, needs: with_hidden_names(guest.needs) })
@@ -124,8 +121,6 @@ fn with_hidden_names(needs: Needs) -> Needs {
 
   var names = List<Text>(), meant = List<Food>()
   for i, word in needs.words {
-    invariant has_names_in(needs.words[..i], needs.words + names)
-
     things = things_named(word)
     for j, name in things {
       invariant has_names_in(needs.words[..i], needs.words + names)

@@ -64,6 +64,7 @@ pub proof fn none_feeds_more(buffet: Buffet, picks: [Size?], marked: [Bool], oth
     }
   }
 
+  // What `other` leaves of one dish isn't made up by those that come after it.
   prove every dish, servings in buffet.servings {
     if marked[dish] {
       fed_inside(other, marked, marked.size) + servings - taken(other, dish)

@@ -71,6 +71,9 @@ pub fn suits(recipe: Recipe, needs: Needs) -> Bool {
   // A dish with unlisted ingredients never suits someone with a restriction.
   claim if has_restriction and has_unlisted { not result }
 
+  // Nor does one with an ingredient that they named. This doesn't rely on `objects_to`.
+  claim if result { is_free_of_names(recipe, needs) }
+
   // Nothing is refused without a reason.
   claim if not has_restriction { result }
   claim if not has_unlisted {
@@ -92,11 +95,12 @@ pub proof fn nobody_is_offered_what_they_avoid(recipe: Recipe, needs: Needs, foo
   claim if food is :dairy | :egg | :honey { needs.diet != :vegan }
 }
 
-// The same harm for an ingredient that's avoided by name, such as kiwi.
-pub proof fn nobody_is_offered_what_they_named(recipe: Recipe, needs: Needs, word: Text) {
-  require suits(recipe, needs) and needs.words.has(word)
-  claim every ingredient in recipe.ingredients {
-    ingredient.name != word and not is_found_in(ingredient.name, word)
+// No ingredient is one that's avoided by name, such as kiwi.
+pub spec fn is_free_of_names(recipe: Recipe, needs: Needs) -> Bool {
+  every word in needs.words {
+    every ingredient in recipe.ingredients {
+      ingredient.name != word and not is_found_in(ingredient.name, word)
+    }
   }
 }
 

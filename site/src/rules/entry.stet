@@ -43,7 +43,8 @@ pub fn things_named(typed: Str) -> List<Text> {
   (names + wording_among(text, rest)).sorted_by(span => span.start).map(span => span.text)
 }
 
-// The entry has a known name as whole words, which aren't just a part of a longer one.
+// The entry has a known name as whole words, which aren't just a part of a longer one. A test
+// checks that no name has more than three words.
 pub spec fn holds_name(typed: Str, name: Str) -> Bool {
   text = tidied(typed)
   words = words_in(text)
@@ -122,26 +123,18 @@ fn names_among(text: Str, words: [Span]) -> List<Span> {
   }
 
   var names = List<Span>(), hidden_until = 0
+
+  // The first and last words of the name that's hiding its parts.
   spec var from = 0
   spec var to = 0
   for first, word in words {
-    invariant hidden_until == 0
-      or (from < first
-        and is_unbroken_name(text, words, from, to)
-        and hidden_until == words[to].end)
-    invariant every i in 0..first {
-      every j in i..i + 3 { is_accounted_for(text, words, names, i, j) }
-    }
-
     for last in reverse first..min(first + most_words_in_a_name, words.size) {
       invariant hidden_until == 0
         or ((from < first or (from == first and last <= to))
           and is_unbroken_name(text, words, from, to)
           and hidden_until == words[to].end)
-      invariant every i in 0..first {
-        every j in i..i + 3 { is_accounted_for(text, words, names, i, j) }
-      }
 
+      // Each longer name that begins at this word has been found, or is inside another.
       invariant every j in last..first + 3 { is_accounted_for(text, words, names, first, j) }
 
       phrase = words[first..last + 1].map(it => it.text).join(" ")
@@ -185,13 +178,7 @@ fn joined(text: Str, spans: [Span], joins: fn(Str, Str) -> Bool) -> List<Span> {
   }
 
   var runs = List<Span>()
-  for i, span in spans {
-    invariant are_pieces_of(text, runs)
-    invariant every run in runs { i > 0 and run.end <= spans[i - 1].end }
-    invariant every earlier in spans[..i] {
-      any run in runs { covers(run, earlier) }
-    }
-
+  for span in spans {
     if edit runs.last() is some(run) and joins(run.text, text[run.end..span.start]) {
       run.text.add(text[run.end..span.end])
       run.end = span.end

@@ -87,13 +87,11 @@ pub proof fn the_named_dish_covers_the_course(party: Party, gap: Gap, dish: Dish
   prove every picks: List<Size?> {
     if plan.follows(party, picks) { after.is_covered() }
   } by {
-    // Those who were fed keep their dishes, and the rest take the new one.
-    way = topped_up(picks, party.dishes.size)
     feeds_everyone(party, plan, picks, gap, dish, mended)
-    prove is_possible(mended, gap.course, way) and fed(way) == mended.guests.size
   }
 }
 
+// Those who were fed keep their dishes, and the rest take the new one.
 spec fn topped_up(picks: [Size?], dish: Size) -> [Size?] { picks.map(pick => some(pick else dish)) }
 
 proof fn feeds_everyone(
@@ -110,18 +108,11 @@ proof fn feeds_everyone(
   claim is_possible(mended, gap.course, topped_up(picks, party.dishes.size))
   claim fed(topped_up(picks, party.dishes.size)) == mended.guests.size
 
-  way = topped_up(picks, party.dishes.size)
-  prove mended.dishes == party.dishes + [dish]
   prove every guest, pick in picks {
     if pick is none { suits(dish.recipe, party.guests[guest].needs) }
   } by {
-    prove plan.places[guest].dish is none and mended.dishes[party.dishes.size] == dish
     wider_needs_are_safer(dish.recipe, gap.needs, party.guests[guest].needs)
   }
-
-  prove every position, _ in party.dishes { taken(way, position) == taken(picks, position) }
-  prove taken(way, party.dishes.size) == picks.count(pick => pick is none)
-  prove picks.count(pick => pick is none) == gap.guests.size
 }
 
 pub fn combined_needs(guests: [Guest]) -> Needs {

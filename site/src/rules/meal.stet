@@ -1,5 +1,5 @@
 // The same plans, read by guest: what each person's plate is likely to hold.
-import ./diet { is_found_in }
+import ./diet { is_free_of_names }
 import ./party { Course, Dish, Guest, Party }
 import ./plan { Plan, plan_course }
 
@@ -31,11 +31,7 @@ pub fn lay_out(party: Party) -> Spread {
   // No plate has an ingredient that its guest avoids by name.
   claim every meal in result.meals {
     every helping in meal.helpings {
-      if helping.dish is some(dish) {
-        every word in meal.guest.needs.words {
-          every ingredient in dish.recipe.ingredients { not is_found_in(ingredient.name, word) }
-        }
-      }
+      if helping.dish is some(dish) { is_free_of_names(dish.recipe, meal.guest.needs) }
     }
   }
 

@@ -84,6 +84,7 @@ pub spec fn shows_most(best: Best, party: Party, course: Course, count: Int) -> 
     and fed(best.picks) == count
 }
 
+// Shared out as well as it can be, the course feeds just this many.
 pub spec fn feeds(party: Party, course: Course, count: Int) -> Bool {
   any best: Best { shows_most(best, party, course, count) }
 }
@@ -151,15 +152,7 @@ fn pick_dishes(party: Party, course: Course) -> List<Size?> {
     ),
   }
 
-  picks = share(buffet, queue(party.guests))
-  prove is_buffet_for(party, course, buffet)
-  prove every marked: List<Bool> {
-    if is_best(buffet, picks, marked) { feeds(party, course, fed(picks)) }
-  } by {
-    prove shows_most(Best { buffet, picks, marked }, party, course, fed(picks))
-  }
-
-  picks
+  share(buffet, queue(party.guests))
 }
 
 // Those with a restriction go first, so that a gap falls on those who are easiest to cook for.

@@ -70,6 +70,8 @@ fn make_more(party: Party, plan: Plan, dish: Dish) -> Remedy? {
   if plan.eaters_of(dish).size < dish.servings { return none }
   gain = served_with(party, Dish { ..dish, servings: max_servings }) - plan.served()
   servings: Servings = dish.servings + gain
+
+  // The dish was only tried at its largest, and the size that's offered does as well.
   prove every mended: Party {
     every count: Size {
       every trial: Party {
@@ -98,6 +100,8 @@ fn serve_later(party: Party, plan: Plan, dishes: [Dish]) -> Remedy? {
   later = arrivals.filter(time => time > party.served_at(plan.course))
   best = try later.max_by(time => (served_if_at(copy party, plan.course, time), -time))
   served = served_if_at(party, plan.course, best)
+
+  // The sheet that the host ends up with feeds as many as the copy did.
   prove every mended: Party {
     every count: Size {
       every trial: Party {

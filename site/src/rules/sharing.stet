@@ -32,7 +32,6 @@ pub fn share(buffet: Buffet, queue: [Size]) -> List<Size?> {
     if not serve(buffet, guest, edit picks, edit tried) { exhausted = tried }
   }
 
-  prove is_best(buffet, picks, exhausted)
   prove every other: List<Size?> {
     if is_sharing(buffet, other) { fed(other) <= fed(picks) }
   } by {

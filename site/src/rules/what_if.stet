@@ -45,7 +45,6 @@ pub proof fn stretching_is_enough(
 
   (course, hoped) = (dish.course, served + servings - dish.servings)
   position = party.dishes.find_where(other => other.id == dish.id) else return
-  prove party.dishes[position] == dish
   less_feeds_no_more(party, trial, course, served, hoped)
   less_feeds_no_more(mended, trial, course, count, hoped)
   prove every least: Best {
@@ -59,6 +58,7 @@ pub proof fn stretching_is_enough(
       }
     }
   } by {
+    // The three buffets are the same, apart from the size of this dish.
     only_servings_differ(party, mended, course, least, middle, position, servings, served, count)
     only_servings_differ(mended, trial, course, middle, most, position, max_servings, count, hoped)
     each_serving_helps(least, middle, most, position)
@@ -83,10 +83,4 @@ proof fn only_servings_differ(
     == less.dishes.with_item_at(position, Dish { ..less.dishes[position], servings })
   require shows_most(a, less, course, few), shows_most(b, more, course, many)
   claim is_stretched(a.buffet, b.buffet, position)
-
-  prove every i, row in a.buffet.fits {
-    every j, fits in row { b.buffet.fits[i][j] == fits }
-  }
-
-  prove every i, row in a.buffet.fits { b.buffet.fits[i] == row }
 }
