@@ -23,4 +23,6 @@ test "a saved sheet reads back, unless it breaks the rules" {
   expect json.try_decode<Party>(saved.replace(`"cook":"Ann"`, `"cook":"Cy"`)) is none
   expect json.try_decode<Party>(saved.replace(`"id":"Dal"`, `"id":"Pie"`)) is none
   expect json.try_decode<Party>(saved.replace(`"servings":4`, `"servings":0`)) is none
+  expect json.try_decode<Party>(saved.replace(`"id":"Bo"`, `"id":"Ann"`)) is none
+  expect json.try_decode<Party>(saved.replace(`"arrives":1080`, `"arrives":0`)) is none
 }
