@@ -5,7 +5,7 @@ a starter, a main, a side and a dessert. It's a web page with no server, and kee
 browser. It's written in Stet, whose pages are experimental.
 
     stet run --watch    # serves the page, and prints its address (needs Node 22.15 or later)
-    stet test           # runs the tests, a few of them in Chromium
+    stet test           # runs the tests, a few of them in Chromium (--scripts adds test/print.mjs)
     stet prove          # proves the claims
     stet release        # writes the site to site/dist
 
@@ -20,40 +20,80 @@ It opens on an example that has three gaps to close. **New potluck** starts your
 - **Guests** lists everyone's likely plate, and **Requests** has a message to copy for each cook.
 - **On the day** has the order of events, the servings to put aside, and dish cards to print.
 
-Every change can be undone until you reload, or another tab changes the sheet. The **⋯** menu saves
-the sheet to a file, or opens one.
+The last 100 changes can be undone until you reload, or another tab changes the sheet. The **⋯** menu
+saves the sheet to a file, or opens one.
 
-## The rules
+## What's proved
 
-These are **proved** for every sheet, in site/src/rules:
+These hold for every sheet, and the files are in site/src/rules. The proofs are about the answers.
+They don't say that the code always gives one, or that the page uses and draws it rightly.
+
+**The plates**
 
 1. **No serving is counted for two guests.** A guest gets at most one serving of a course, and no
-   dish goes to more guests than it has servings (plan.stet).
+   dish goes to more guests than it has servings (plan.stet). Each plate holds just what that
+   sharing gave it (meal.stet).
 2. **A dish with unlisted ingredients never counts for someone with a restriction.** It's unlisted
-   if its list is empty, isn't ticked as complete, or has something whose contents aren't known. Nor
-   is anyone given a dish that's listed with a kind of food that they avoid (diet.stet, plan.stet).
+   if its list is empty, isn't ticked as complete, or has something whose contents aren't known
+   (diet.stet, plan.stet).
 3. **A course is covered exactly when there are guests, and all can be given a suitable serving at
    once,** from dishes that arrive in time. When it isn't, no other way of sharing would feed more of
    them (plan.stet, by way of sharing.stet and buffet.stet).
+4. **Nobody is given a dish that's listed with a kind of food that they avoid, or with a name that
+   they avoid,** such as kiwi, anywhere in an ingredient's name (diet.stet, meal.stet). The proof has
+   its own list of plural endings. It trusts Stet's library to drop capitals and accents, and the
+   pantry for what an ingredient contains and is otherwise called.
 
-It's also proved that each plate holds just what that sharing gave it, that no dish is expected from
-someone who isn't coming, and that a dish which suits the hungry guests' combined needs suits each
-of them. Reading an entry of things to avoid never changes the diet, unticks a kind or counts as
-keeping a name, and adding the names that an older sheet's entries hid never lets through a dish that
-was refused (avoidance.stet). The proofs are about the answers, and don't say that the code always
-gives one.
+**Entries of things to avoid**
 
-These are **only tested**:
+5. **A known name counts, whatever is typed around it,** unless it's part of a longer one. It's
+   looked for, and a new one ticks its kinds. **No other word is dropped,** unless it's filler
+   (words.stet, entry.stet, avoidance.stet). The proof begins once capitals, accents, spaces and
+   dashes have been tidied. That step is only tested, as are which characters are letters, which
+   words are filler, and which names are known and what kinds they stand for.
+6. **No guest is saved with wording that's neither known nor kept,** by any handler of the page
+   (site/src/app.stet). That leaves out the example, and bringing back a sheet from storage, a file
+   or Undo. Reading an entry never changes the diet, unticks a kind or keeps a name. It's only tested
+   that the question is shown, and that it takes the Keep button to keep a name.
+7. **Opening an older sheet adds the known names in every guest's entries,** and adding them never
+   lets through a dish that was refused (avoidance.stet). The kinds that they tick are only tested.
 
-- Recognizing an ingredient by its name, and both rules under "Anything else to avoid". The first is
-  tried on the whole pantry and every kind and diet, with drawn words and punctuation around them.
+**The advice**
+
+8. **Every course that falls short has a gap, and the dish that it names would cover the course,**
+   given that many servings by its deadline. Its ideas suit all who go without, and its cook comes
+   in time (gaps.stet). Putting that into a sentence, and filling in the form, are only tested.
+9. **More of a dish, or a later time, feeds exactly as many more as it says** (remedies.stet).
+   It's only tested that each is offered when it would help, and how many a finished list may feed.
+10. **A guest's serving is put aside if they come after it goes out, or if they have a restriction
+    and the others could finish all that they can have.** Only what the sharing gave them is put
+    aside (schedule.stet). This supposes that each guest takes one suitable serving, when they eat
+    that course. It's only tested that no more is put aside than that, and that those who eat
+    anything still get a serving of a covered course.
+11. **A dish's card is given just the kinds that its ingredients are listed with,** and only a diet
+    that the dish suits (diet.stet).
+
+It's also proved that no dish is expected from someone who isn't coming, and that saving a guest or
+a dish loses no other. Removing a guest removes just them and their dishes (party.stet). A sheet
+from storage or a file is **checked when it's read,** and refused if it repeats an id, has a dish
+whose cook isn't coming, or has servings or times out of range.
+
+## What's only tested
+
+Besides where each proof stops:
+
+- **The pantry,** which was written by hand, for typical products. pantry.tests has a second list,
+  also by hand, of the sources of each kind of food, and the shelves have to agree with it both
+  ways. A food that's missing from that list could still be shelved as harmless. The form shows what
+  the pantry says, and you can correct it. A saved dish keeps what it was given then.
+- **Printing,** in Chromium alone. Page tests read the printed cards, and check that a long one
+  isn't cut off. test/print.mjs presses Print, and checks in a PDF of the example that no card is
+  split between sheets, and that the ink is dark even in dark mode.
 - Who goes without when there's too little, and which suitable dish each guest is likely to take.
-- The ideas, the choice of cook, the other remedies, the requests and what to put aside.
-- All that the page draws, and its forms, undo, storage and files. Printing isn't tested.
+- The choice among ideas and cooks, the requests and the order of events.
+- All that the page draws, and its forms, undo, storage and files.
 
-What the pantry says is in each ingredient was written by hand, for typical products. The form shows
-it, and you can correct it. Nothing here knows about traces, shared pans, or whether food is halal
-or kosher.
+Nothing here knows about traces, shared pans, or whether food is halal or kosher.
 
 ## Anything else to avoid
 
