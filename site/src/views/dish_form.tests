@@ -108,3 +108,13 @@ test "removing a dish opens a gap" {
   tab.click("Remove")
   expect mains(tab) == "Feeds 6 of 10"
 }
+
+test "Enter doesn't turn a tortilla into a corn tortilla" {
+  tab = start_dal("lentils")
+  tab.click("That's everything in it")
+  tab.type("Ingredients", "tortilla")
+  tab.press("enter")
+  tab.click("Save")
+  expect mains(tab) == "Feeds 8 of 10"
+  expect tab.is_visible("Not known what's in the tortilla")
+}
