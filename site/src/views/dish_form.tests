@@ -1,4 +1,8 @@
-import test_tabs { BrowserTab, css, open_tab }
+import json
+import test_tabs { BrowserTab, css, open_tab, role }
+import ../rules/diet { Ingredient }
+import ../rules/pantry { known_names }
+import ../rules/party { Party }
 
 with test_tabs
 
@@ -117,4 +121,46 @@ test "Enter doesn't turn a tortilla into a corn tortilla" {
   tab.click("Save")
   expect mains(tab) == "Feeds 8 of 10"
   expect tab.is_visible("Not known what's in the tortilla")
+}
+
+fn save_and_read(tab: BrowserTab) -> List<Ingredient> {
+  tab.click("Save")
+  party = json.decode<Party>(tab.stored(:local, "party") else panic("nothing was saved"))
+  party.dishes[party.dishes.size - 1].recipe.ingredients
+}
+
+type Ending = enter | comma | tab | save
+
+// Each piece of a known name brings up suggestions.
+test "an ingredient is saved as it was typed, however the entry is ended" (
+  seed: u16,
+  start: u8,
+  size: u8,
+  ending: Ending,
+) {
+  set_time_limit(120s)
+  name = known_names()[Int(seed) % known_names().size]
+  typed = name[Int(start) % name.size..].first_bytes(Int(size) + 2).trim()
+  tab = start_dal("hing")
+  tab.type("Ingredients", typed)
+  match ending {
+    :enter | :tab => tab.press(ending.name)
+    :comma => tab.press(",")
+    :save => {}
+  }
+
+  expect save_and_read(tab).map(it => it.name) == ["hing", typed]
+}
+
+test "a suggestion is taken when it's chosen, by a click or by the arrows" {
+  tab = start_dal("hing")
+  tab.type("Ingredients", "tortilla")
+  if each(true, false) {
+    tab.click(role(:option, "corn tortilla"))
+  } else {
+    tab.press("down")
+    tab.press("enter")
+  }
+
+  expect save_and_read(tab).map(it => it.name) == ["hing", "corn tortilla"]
 }
