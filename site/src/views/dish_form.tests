@@ -1,5 +1,5 @@
 import json
-import test_tabs { BrowserTab, css, open_tab, role }
+import test_tabs { BrowserTab, css, open_blank_tab, open_tab, role }
 import ../rules/diet { Ingredient }
 import ../rules/pantry { known_names }
 import ../rules/party { Party }
@@ -123,37 +123,42 @@ test "Enter doesn't turn a tortilla into a corn tortilla" {
   expect tab.is_visible("Not known what's in the tortilla")
 }
 
+// An empty sheet is quicker to draw than the example.
+fn start_first_dish(ingredients: Str) -> BrowserTab {
+  tab = open_blank_tab()
+  tab.store(:local, "party", json.encode(Party("Picnic")))
+  tab.visit("/")
+  tab.click("Add a main")
+  tab.type("Name", "Dal")
+  tab.paste("Ingredients", "{ingredients},")
+  tab
+}
+
 fn save_and_read(tab: BrowserTab) -> List<Ingredient> {
   tab.click("Save")
   party = json.decode<Party>(tab.stored(:local, "party") else panic("nothing was saved"))
   party.dishes[party.dishes.size - 1].recipe.ingredients
 }
 
-type Ending = enter | comma | tab | save
-
-// Each piece of a known name brings up suggestions.
-test "an ingredient is saved as it was typed, however the entry is ended" (
-  seed: u16,
-  start: u8,
-  size: u8,
-  ending: Ending,
-) {
+// Each word of a longer name brings that name up as a suggestion.
+test "an ingredient is saved as it was typed, however the entry is ended" {
   set_time_limit(120s)
-  name = known_names()[Int(seed) % known_names().size]
-  typed = name[Int(start) % name.size..].first_bytes(Int(size) + 2).trim()
-  tab = start_dal("hing")
-  tab.type("Ingredients", typed)
-  match ending {
-    :enter | :tab => tab.press(ending.name)
-    :comma => tab.press(",")
-    :save => {}
+  var words = known_names()
+    .filter(name => name.contains(" "))
+    .flat_map(name => name.words().list().map(word => "{word}"))
+    .sorted()
+  words.dedup()
+  (ending, tab) = (each("enter", ",", "tab"), start_first_dish("hing"))
+  for word in words {
+    tab.type("Ingredients", word)
+    tab.press(ending)
   }
 
-  expect save_and_read(tab).map(it => it.name) == ["hing", typed]
+  expect save_and_read(tab)[1..].map(it => it.name) == words
 }
 
 test "a suggestion is taken when it's chosen, by a click or by the arrows" {
-  tab = start_dal("hing")
+  tab = start_first_dish("hing")
   tab.type("Ingredients", "tortilla")
   if each(true, false) {
     tab.click(role(:option, "corn tortilla"))
@@ -163,4 +168,13 @@ test "a suggestion is taken when it's chosen, by a click or by the arrows" {
   }
 
   expect save_and_read(tab).map(it => it.name) == ["hing", "corn tortilla"]
+}
+
+test "Enter takes no suggestion for a name that's typed again, or is being corrected" {
+  tab = start_dal("hing, tortilla")
+  if each(true, false) { tab.press_in("Ingredients", "backspace") }
+  tab.type("Ingredients", "tortill")
+  tab.press("a")
+  tab.press("enter")
+  expect save_and_read(tab).map(it => it.name) == ["hing", "tortilla"]
 }

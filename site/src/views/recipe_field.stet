@@ -1,5 +1,6 @@
 // The ingredients of a dish, with a question about each one that the pantry doesn't know.
 import icons { Icon }
+import unicode
 import widgets/combobox
 import ../rules/diet { Ingredient, Recipe }
 import ../rules/food { Food }
@@ -14,6 +15,13 @@ pub view RecipeField(edit recipe: Recipe) {
     named(@chosen_name) else @recipe.ingredients.first_where(it => it.foods is none)
 
   fn named(name: Text?) -> Ingredient? { @recipe.ingredients.first_where(it => name == it.name) }
+
+  // Enter takes the first option, so that has to be what was typed, and not "corn tortilla" for
+  // "tortilla". The list would leave out a name that's chosen already, so then nothing is offered.
+  fn offered(typed: Text) -> List<Text> {
+    others = suggestions(typed).filter(name => name != typed)
+    if others.is_empty() or named(typed) is not none { [] } else { [typed] + others }
+  }
 
   fn set_names(names: [Text]) {
     @recipe.ingredients = names.map(name => named(name) else identify(name))
@@ -44,7 +52,7 @@ pub view RecipeField(edit recipe: Recipe) {
       placeholder="Type or paste, with commas between"
       allows_custom={true}
       no_options=""
-      options={as_options(suggestions(@search))}
+      options={as_options(offered(unicode.trim(@search)))}
       chosen={as_options(@recipe.ingredients.map(it => it.name))}
       on.search={@search = value}
       on.change={set_names(value.map(option => option.value))}
