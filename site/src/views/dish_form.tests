@@ -178,3 +178,19 @@ test "Enter takes no suggestion for a name that's typed again, or is being corre
   tab.press("enter")
   expect save_and_read(tab).map(it => it.name) == ["hing", "tortilla"]
 }
+
+fn rename_last(tab: BrowserTab, name: Str) {
+  tab.press_in("Ingredients", "backspace")
+  tab.type("Ingredients", name)
+  tab.press("enter")
+}
+
+test "the nuts that the host ticked stay when chocolate is corrected to dark chocolate" {
+  tab = start_dal("chocolate")
+  tab.click("That's everything in it")
+  tab.click("Change what's in chocolate")
+  tab.click("tree nuts")
+  tab.click("Done")
+  rename_last(tab, "dark chocolate")
+  expect tab.texts(css(".audience")) == ["Doesn't suit Priya, Jonas and Sam."]
+}
