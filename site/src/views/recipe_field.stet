@@ -4,7 +4,8 @@ import unicode
 import widgets/combobox
 import ../rules/diet { Ingredient, Recipe }
 import ../rules/food { Food }
-import ../rules/pantry { identify, suggestions }
+import ../rules/listing { with_names }
+import ../rules/pantry { suggestions }
 import ../rules/wording { food_labels }
 import ./fields { FoodChoices, as_options }
 
@@ -23,9 +24,7 @@ pub view RecipeField(edit recipe: Recipe) {
     if others.is_empty() or named(typed) is not none { [] } else { [typed] + others }
   }
 
-  fn set_names(names: [Text]) {
-    @recipe.ingredients = names.map(name => named(name) else identify(name))
-  }
+  fn set_names(names: [Text]) { @recipe.ingredients = with_names(@recipe.ingredients, names) }
 
   fn set_foods(name: Text, foods: List<Food>?) {
     for edit ingredient in @recipe.ingredients {
