@@ -23,5 +23,38 @@ pub fn with_names(before: [Ingredient], names: [Text]) -> List<Ingredient> {
     }
   }
 
-  names.map(name => before.first_where(it => it.name == name) else identify(name))
+  var added = List<Food>()
+  for i, ingredient in before {
+    invariant every gone in before[..i] {
+      every food: Food {
+        if not names.has(gone.name) and gone.contains(food) {
+          added.has(food) or identify(gone.name).contains(food)
+        }
+      }
+    }
+
+    if not names.has(ingredient.name) { added.append(added_to(ingredient)) }
+  }
+
+  names.map(
+    name => before.first_where(it => it.name == name) else with_kinds(identify(name), added)
+  )
+}
+
+fn added_to(ingredient: Ingredient) -> List<Food> {
+  claim every food: Food {
+    result.has(food) == (ingredient.contains(food) and not identify(ingredient.name).contains(food))
+  }
+
+  typical = identify(ingredient.name)
+  Food.all.filter(food => ingredient.contains(food) and not typical.contains(food))
+}
+
+fn with_kinds(ingredient: Ingredient, added: [Food]) -> Ingredient {
+  claim result.name == ingredient.name
+  claim result.foods is none or every food in added { result.contains(food) }
+
+  if ingredient.foods is none { return ingredient }
+  foods = Food.all.filter(food => ingredient.contains(food) or added.has(food))
+  Ingredient { ..ingredient, foods }
 }
