@@ -3,9 +3,13 @@ import ./rules/pantry { known_names }
 
 with test_tabs
 
-fn remove_guest(tab: BrowserTab, name: Str) {
+fn edit_guest(tab: BrowserTab, name: Str) {
   tab.click(css(".seat strong", text: name))
   tab.click("Edit guest")
+}
+
+fn remove_guest(tab: BrowserTab, name: Str) {
+  edit_guest(tab, name)
   tab.click("Remove")
 }
 
@@ -41,6 +45,17 @@ test "two tabs keep each other's work" {
   first.click("Save")
   expect second.is_visible("Noor") and not first.is_visible("Tom")
   expect second.is_disabled("Undo") and not second.is_visible("Undo that")
+}
+
+test "a form that was left open doesn't erase an allergy that another tab has saved" {
+  (first, second) = (open_tab("/"), open_tab("/"))
+  edit_guest(first, "Tom")
+  edit_guest(second, "Tom")
+  second.click("sesame")
+  second.click("Save")
+  first.type("Arrives", "18:05")
+  first.click("Save")
+  expect second.texts(css(".seat small"))[1] == "No sesame"
 }
 
 // A sheet from when an entry was saved nearly as it was typed. Its main has peanuts and rice.
