@@ -58,6 +58,42 @@ test "a form that was left open doesn't erase an allergy that another tab has sa
   expect second.texts(css(".seat small"))[1] == "No sesame"
 }
 
+// Something that each form can change, and how that looks in storage.
+table Form | field: Str | typed: Str | saved: Str {
+  tom      | "Arrives"  | "18:31"    | "1111"
+  ben      | "Arrives"  | "18:32"    | "1112"
+  lasagna  | "Servings" | "777"      | "777"
+  pavlova  | "Servings" | "888"      | "888"
+  potluck  | "Mains at" | "19:01"    | "1141"
+}
+
+fn open_form(tab: BrowserTab, form: Form) {
+  match form {
+    :tom => edit_guest(tab, "Tom")
+    :ben => edit_guest(tab, "Ben")
+    :lasagna => tab.click("Edit Lasagna")
+    :pavlova => tab.click("Edit Pavlova")
+    :potluck => tab.click("Starters are at 6:30 pm. Change the times")
+  }
+}
+
+test "whichever two forms are open, the later Save keeps both changes or says why it can't" {
+  set_time_limit(120s)
+  (mine, theirs) = (each(Form.tom, :lasagna, :potluck), Form.all[each(0..Form.all.size)])
+  (first, second) = (open_tab("/"), open_tab("/"))
+  open_form(first, mine)
+  open_form(second, theirs)
+  first.type("Name", "Renamed")
+  second.type(theirs.field, theirs.typed)
+  second.click("Save")
+  first.click("Save")
+
+  saved = first.stored(:local, "party") else panic("nothing was saved")
+  expect saved.contains(theirs.saved)
+  expect saved.contains("Renamed") == (mine != theirs)
+  expect first.screen().contains("has been changed since you opened it") == (mine == theirs)
+}
+
 // A sheet from when an entry was saved nearly as it was typed. Its main has peanuts and rice.
 fn older_sheet(word: Str) -> Text {
   parts: List<Text> = [
