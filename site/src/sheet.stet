@@ -51,7 +51,8 @@ pub action offer_undo(news: Text) {
   if await toasts.show_with_button(news, "Undo that") { step_back() }
 }
 
-fn newest() -> Party {
+// The sheet, with anything that another tab has only just saved.
+pub fn newest() -> Party {
   @store.read_again()
   @party
 }

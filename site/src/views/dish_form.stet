@@ -6,7 +6,7 @@ import ../rules/diet { Recipe, suits }
 import ../rules/party { Course, Dish, Servings }
 import ../rules/wording { describe_doubt, names }
 import ../sheet
-import ./fields { Problem }
+import ./fields { Problem, out_of_date }
 import ./recipe_field { RecipeField }
 
 pub view DishForm(dish: Dish) {
@@ -19,6 +19,11 @@ pub view DishForm(dish: Dish) {
     saved = Dish { ..@draft, name: unicode.trim(@draft.name), servings: @servings else return }
     if saved.name.is_empty() {
       @problem = "Give the dish a name."
+      return
+    }
+
+    if sheet.newest().dishes.any(it => it.id == dish.id and it != dish) {
+      @problem = out_of_date(dish.name)
       return
     }
 

@@ -40,6 +40,11 @@ pub view FoodChoices(legend: Str, chosen: [Food], on.choose: List<Food>, childre
   </fieldset>
 }
 
+// A form saves all of its fields, so one that's out of date would erase the newer change.
+pub fn out_of_date(name: Str) -> Text {
+  "“{name}” has been changed since you opened it, perhaps in another tab. Cancel, and open it again."
+}
+
 pub view Problem(message: Text?) {
   if message is some(text) { <p class="alert danger" role="alert">{text}</p> }
 }

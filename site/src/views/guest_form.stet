@@ -8,7 +8,7 @@ import ../rules/party { Guest }
 import ../rules/wording { quoted, series }
 import ../sheet
 import ./avoid_field { AvoidField }
-import ./fields { FoodChoices, Problem, TimeField }
+import ./fields { FoodChoices, Problem, TimeField, out_of_date }
 
 pub view GuestForm(guest: Guest) {
   var draft = Guest { ..guest, needs: taken_apart(guest.needs) }
@@ -20,7 +20,7 @@ pub view GuestForm(guest: Guest) {
 
   fn save() {
     saved = Guest { ..@draft, name: unicode.trim(@draft.name) }
-    @problem = problem_with(saved, sheet.party.guests)
+    @problem = problem_with(saved, guest, sheet.newest().guests)
     @was_held_back = not @unclear.is_empty()
     if @problem is not none or @was_held_back { return }
     sheet.save_guest(saved)
@@ -86,7 +86,8 @@ view DietChoices(edit diet: Diet) {
   </fieldset>
 }
 
-fn problem_with(guest: Guest, others: [Guest]) -> Text? {
+fn problem_with(guest: Guest, opened: Guest, others: [Guest]) -> Text? {
+  if others.any(it => it.id == opened.id and it != opened) { return out_of_date(opened.name) }
   if guest.name.is_empty() { return "Give the guest a name." }
   name_key = unicode.name_key(guest.name)
   twin = try others.first_where(

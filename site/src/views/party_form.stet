@@ -5,17 +5,25 @@ import ../dialogs
 import ../rules/clock_time { Time }
 import ../rules/party { Course, Party }
 import ../sheet
-import ./fields { Problem, TimeField }
+import ./fields { Problem, TimeField, out_of_date }
 
 pub view PartyForm(is_new: Bool) {
-  var title: Text = if is_new { "" } else { sheet.party.title }
-  var times = serving_times(if is_new { Party("") } else { sheet.party })
+  var opened = if is_new { Party("") } else { sheet.party }
+  var title = @opened.title
+  var times = serving_times(@opened)
   var problem: Text? = none
 
   fn save() {
     name = unicode.trim(@title)
     if name.is_empty() {
       @problem = "Give the potluck a name."
+      return
+    }
+
+    newest = sheet.newest()
+    is_as_opened = newest.title == @opened.title and serving_times(newest) == serving_times(@opened)
+    if not is_new and not is_as_opened {
+      @problem = out_of_date(@opened.title)
       return
     }
 
