@@ -37,6 +37,27 @@ test "an offer to undo goes once something else has changed" {
   expect not tab.is_visible("Undo that")
 }
 
+fn open_file(tab: BrowserTab, text: Str) {
+  tab.add_file("Picnic.json", "application/json", text.bytes)
+  tab.click("More")
+  tab.click("Open a file…")
+  tab.drop_files(css(".drop-zone"), ["Picnic.json"])
+}
+
+fn stored_sheet(tab: BrowserTab) -> Text {
+  tab.stored(:local, "party") else panic("nothing was saved")
+}
+
+test "opening a file of the very same sheet doesn't offer to undo an earlier change" {
+  set_time_limit(120s)
+  tab = open_tab("/")
+  tab.click("Add a guest")
+  tab.type("Name", "Noor")
+  tab.click("Save")
+  open_file(tab, stored_sheet(tab))
+  expect tab.is_visible("Opened Harvest supper.") and not tab.is_visible("Undo that")
+}
+
 test "two tabs keep each other's work" {
   (first, second) = (open_tab("/"), open_tab("/"))
   first.click("Add a guest")
@@ -88,7 +109,7 @@ test "whichever two forms are open, the later Save keeps both changes or says wh
   second.click("Save")
   first.click("Save")
 
-  saved = first.stored(:local, "party") else panic("nothing was saved")
+  saved = stored_sheet(first)
   expect saved.contains(theirs.saved)
   expect saved.contains("Renamed") == (mine != theirs)
   expect first.screen().contains("has been changed since you opened it") == (mine == theirs)
@@ -121,10 +142,7 @@ test "a food that's hidden in an older sheet's entry counts once the sheet is op
 test "an older sheet's entries count if it comes from a file too" {
   set_time_limit(120s)
   tab = open_tab("/")
-  tab.add_file("Picnic.json", "application/json", older_sheet("peanuts!").bytes)
-  tab.click("More")
-  tab.click("Open a file…")
-  tab.drop_files(css(".drop-zone"), ["Picnic.json"])
+  open_file(tab, older_sheet("peanuts!"))
   expect tab.texts(css("[data-course=main] .coverage")) == ["Feeds 0 of 1"]
   expect tab.count(css("main > .alert")) == 0
 }
