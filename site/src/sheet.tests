@@ -58,6 +58,30 @@ test "opening a file of the very same sheet doesn't offer to undo an earlier cha
   expect tab.is_visible("Opened Harvest supper.") and not tab.is_visible("Undo that")
 }
 
+type Move = drop_guest | drop_dish | stretch | delay | open_another | open_the_same
+
+test "a move that changes the sheet offers to undo just that, and no other move offers to" {
+  set_time_limit(120s)
+  tab = open_tab("/")
+  remove_guest(tab, "Rosa")
+  before = stored_sheet(tab)
+  match Move.all[each(0..Move.all.size)] {
+    :drop_guest => remove_guest(tab, "Tom")
+    :drop_dish => {
+      tab.click("Edit Pavlova")
+      tab.click("Remove")
+    }
+    :stretch => tab.click(css(".remedy", showing: "Green salad"))
+    :delay => tab.click(css(".remedy", showing: "serve sides"))
+    :open_another => open_file(tab, older_sheet("kiwi"))
+    :open_the_same => open_file(tab, before)
+  }
+
+  expect tab.is_visible("Undo that") == (stored_sheet(tab) != before)
+  if tab.is_visible("Undo that") { tab.click("Undo that") }
+  expect stored_sheet(tab) == before
+}
+
 test "two tabs keep each other's work" {
   (first, second) = (open_tab("/"), open_tab("/"))
   first.click("Add a guest")
