@@ -44,8 +44,14 @@ pub fn step_forward() {
   if @history.redo(edit changed) { save(changed) }
 }
 
-// Says what the latest change did.
-pub action offer_undo(news: Text) {
+// If nothing changes, the history takes no step, and Undo would take back an earlier one.
+pub fn change_and_say<E>(news: Text, make_change: fn(edit Party) fails E) fails E {
+  before = newest()
+  change(make_change)
+  if @party == before { toasts.show(news) } else { offer_undo(news) }
+}
+
+action offer_undo(news: Text) {
   restart if running
 
   if await toasts.show_with_button(news, "Undo that") { step_back() }

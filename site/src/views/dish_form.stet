@@ -36,8 +36,7 @@ pub view DishForm(dish: Dish) {
   }
 
   fn remove() {
-    sheet.change(party => party.remove_dish(dish.id))
-    sheet.offer_undo("Removed {dish.name}.")
+    sheet.change_and_say("Removed {dish.name}.", party => party.remove_dish(dish.id))
     dialogs.close()
   }
 

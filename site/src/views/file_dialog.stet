@@ -21,8 +21,7 @@ pub view FileDialog() {
       return
     }
 
-    sheet.change(party => party = opened)
-    sheet.offer_undo("Opened {opened.title}.")
+    sheet.change_and_say("Opened {opened.title}.", party => party = opened)
     dialogs.close()
   }
 

@@ -77,12 +77,12 @@ view RemedyButton(course: Course, remedy: Remedy) {
 fn carry_out(course: Course, step: Step) {
   match step {
     :make_more(dish, servings) => {
-      sheet.change(party => party.put_dish(Dish { ..dish, servings }))
-      sheet.offer_undo("The {dish.name} now has {servings} servings.")
+      news = "The {dish.name} now has {servings} servings."
+      sheet.change_and_say(news, party => party.put_dish(Dish { ..dish, servings }))
     }
     :serve_later(time) => {
-      sheet.change(party => party.serve_at(course, time))
-      sheet.offer_undo("{course.title} are now at {spoken(time)}.")
+      news = "{course.title} are now at {spoken(time)}."
+      sheet.change_and_say(news, party => party.serve_at(course, time))
     }
     :list_ingredients(dish) => dialogs.open(:dish(dish))
   }

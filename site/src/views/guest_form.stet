@@ -32,8 +32,7 @@ pub view GuestForm(guest: Guest) {
   fn remove() {
     dishes = sheet.party.dishes_by(guest.id).map(dish => dish.name)
     also = if dishes.is_empty() { "" } else { " and their {series(dishes)}" }
-    sheet.change(party => party.remove_guest(guest.id))
-    sheet.offer_undo("Removed {guest.name}{also}.")
+    sheet.change_and_say("Removed {guest.name}{also}.", party => party.remove_guest(guest.id))
     dialogs.close()
   }
 
