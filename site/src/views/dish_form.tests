@@ -194,3 +194,11 @@ test "the nuts that the host ticked stay when chocolate is corrected to dark cho
   rename_last(tab, "dark chocolate")
   expect tab.texts(css(".audience")) == ["Doesn't suit Priya, Jonas and Sam."]
 }
+
+test "Escape in a mistyped ingredient doesn't throw the whole dish away" {
+  tab = start_dal("lentils, onion")
+  tab.type("Ingredients", "tumeric")
+  tab.press("escape")
+  tab.click("Keep editing")
+  expect save_and_read(tab).map(it => it.name)[..2] == ["lentils", "onion"]
+}
