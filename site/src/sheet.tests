@@ -139,6 +139,52 @@ test "whichever two forms are open, the later Save keeps both changes or says wh
   expect first.screen().contains("has been changed since you opened it") == (mine == theirs)
 }
 
+fn entries(form: Form) -> List<(Text, Text?)> {
+  match form {
+    :tom | :ben => [
+      ("Name", "Tim"),
+      ("Arrives", "19:00"),
+      ("Vegan", none),
+      ("soy", none),
+      ("Anything else to avoid", "kiwi,"),
+    ]
+    :lasagna | :pavlova => [
+      ("Name", "Pie"),
+      ("Servings", "3"),
+      ("Course", "Sides"),
+      ("Ingredients", "salt,"),
+      ("That's everything in it", none),
+    ]
+    :potluck => [("Name", "Picnic"), ("Sides at", "19:10")]
+  }
+}
+
+test "Escape and a reload ask before losing any entry in any form" {
+  set_time_limit(120s)
+  form = each(Form.tom, :lasagna, :potluck)
+  (field, typed) = entries(form)[each(0..entries(form).size)]
+  tab = open_tab("/")
+  open_form(tab, form)
+  if typed is some(text) { tab.type(field, text) } else { tab.click(field) }
+  tab.press("escape")
+  tab.click("Keep editing")
+  expect tab.count(css("dialog form")) == 1
+  tab.reload()
+  expect tab.browser_messages() == ["Leave site?"]
+}
+
+test "Escape closes a form that's untouched, or that the host agrees to discard" {
+  tab = open_tab("/")
+  open_form(tab, each(Form.tom, :lasagna, :potluck))
+  is_touched = each(false, true)
+  if is_touched { tab.type("Name", "Renamed") }
+  tab.press("escape")
+  if is_touched { tab.click("Discard") }
+  expect tab.count(css("dialog")) == 0 and tab.is_disabled("Undo")
+  tab.reload()
+  expect tab.browser_messages() == []
+}
+
 // A sheet from when an entry was saved nearly as it was typed. Its main has peanuts and rice.
 fn older_sheet(word: Str) -> Text {
   parts: List<Text> = [
