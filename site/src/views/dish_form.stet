@@ -1,5 +1,4 @@
 import unicode
-import widgets/dialog
 import ../dialogs
 import ../rules/clock_time { spoken }
 import ../rules/diet { Recipe, suits }
@@ -7,6 +6,7 @@ import ../rules/party { Course, Dish, Servings }
 import ../rules/wording { describe_doubt, names }
 import ../sheet
 import ./fields { Problem, out_of_date }
+import ./form_dialog { FormDialog }
 import ./recipe_field { RecipeField }
 
 pub view DishForm(dish: Dish) {
@@ -40,7 +40,7 @@ pub view DishForm(dish: Dish) {
     dialogs.close()
   }
 
-  <dialog.AlertDialog class="form-dialog" aria-label="Dish" on.close={dialogs.close()}>
+  <FormDialog label="Dish" is_changed={@draft != dish or @servings != dish.servings}>
     <form on.submit={save()}>
       <h2>
         if @is_new { "Add a {@draft.course.noun}" } else { "Edit {dish.name}" }
@@ -71,7 +71,7 @@ pub view DishForm(dish: Dish) {
         <button class="primary">"Save"</button>
       </footer>
     </form>
-  </dialog.AlertDialog>
+  </FormDialog>
 }
 
 view CookField(edit cook: Text?) {

@@ -198,7 +198,10 @@ test "the nuts that the host ticked stay when chocolate is corrected to dark cho
 test "Escape in a mistyped ingredient doesn't throw the whole dish away" {
   tab = start_dal("lentils, onion")
   tab.type("Ingredients", "tumeric")
-  tab.press("escape")
+
+  // The second press answers the question, and the third asks it again.
+  for _ in 0..each(1, 3) { tab.press("escape") }
+
   tab.click("Keep editing")
   expect save_and_read(tab).map(it => it.name)[..2] == ["lentils", "onion"]
 }

@@ -1,5 +1,4 @@
 import unicode
-import widgets/dialog
 import widgets/toasts
 import ../dialogs
 import ../rules/avoidance { taken_apart, unclear_words }
@@ -9,9 +8,11 @@ import ../rules/wording { quoted, series }
 import ../sheet
 import ./avoid_field { AvoidField }
 import ./fields { FoodChoices, Problem, TimeField, out_of_date }
+import ./form_dialog { FormDialog }
 
 pub view GuestForm(guest: Guest) {
-  var draft = Guest { ..guest, needs: taken_apart(guest.needs) }
+  live untouched = Guest { ..guest, needs: taken_apart(guest.needs) }
+  var draft = @untouched
   var problem: Text? = none
   var adds_another = false
   var was_held_back = false
@@ -36,8 +37,7 @@ pub view GuestForm(guest: Guest) {
     dialogs.close()
   }
 
-  // An AlertDialog ignores a click outside it, which would lose what has been typed.
-  <dialog.AlertDialog class="form-dialog" aria-label="Guest" on.close={dialogs.close()}>
+  <FormDialog label="Guest" is_changed={@draft != @untouched}>
     <form on.submit={save()}>
       <h2>
         if @is_new { "Add a guest" } else { "Edit {guest.name}" }
@@ -70,7 +70,7 @@ pub view GuestForm(guest: Guest) {
         }
       </footer>
     </form>
-  </dialog.AlertDialog>
+  </FormDialog>
 }
 
 view DietChoices(edit diet: Diet) {

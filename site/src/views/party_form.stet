@@ -1,11 +1,11 @@
 // The potluck's name and serving times, for this sheet or for a new one.
 import unicode
-import widgets/dialog
 import ../dialogs
 import ../rules/clock_time { Time }
 import ../rules/party { Course, Party }
 import ../sheet
 import ./fields { Problem, TimeField, out_of_date }
+import ./form_dialog { FormDialog }
 
 pub view PartyForm(is_new: Bool) {
   var opened = if is_new { Party("") } else { sheet.party }
@@ -35,7 +35,7 @@ pub view PartyForm(is_new: Bool) {
     dialogs.close()
   }
 
-  <dialog.AlertDialog class="form-dialog" aria-label="Potluck" on.close={dialogs.close()}>
+  <FormDialog label="Potluck" is_changed={@title != @opened.title or @times != serving_times(@opened)}>
     <form on.submit={save()}>
       <h2>
         if is_new { "Start a new potluck" } else { "Name and serving times" }
@@ -64,7 +64,7 @@ pub view PartyForm(is_new: Bool) {
         </button>
       </footer>
     </form>
-  </dialog.AlertDialog>
+  </FormDialog>
 }
 
 fn serving_times(party: Party) -> List<Time> { Course.all.map(course => party.served_at(course)) }
