@@ -28,6 +28,16 @@ test "a serving is put aside for a latecomer, unless the dish comes no earlier t
     == ["Dal for Bo", "Pie for Di"]
 }
 
+test "a late vegan's only serving is kept from a guest who has been waiting with nothing" {
+  party = party_of(
+    [guest("Ann"), guest("Cy", diet: :vegan, arrives: at(19, 30))],
+    [main_dish("Dal", 1, cook: "Cy")],
+  )
+
+  held = reservations(party, plan_course(party, :main))
+  expect held.flat_map(it => it.guests.map(one => one.name)) == ["Cy"]
+}
+
 // Where a guest stands among those who eat at the same time, and which dish takes their fancy.
 data Whim { turn: u8, fancy: Choice }
 
