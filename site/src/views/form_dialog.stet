@@ -9,7 +9,13 @@ pub view FormDialog(label: Str, is_changed: Bool, children: view()) {
   action dismiss() {
     skip if running
 
-    if not is_changed or await dialog.confirm(question, accept: "Discard", decline: "Keep editing", is_destructive: true) {
+    if not is_changed
+        or await dialog.confirm(
+          question,
+          accept: "Discard",
+          decline: "Keep editing",
+          is_destructive: true,
+        ) {
       dialogs.close()
     }
   }

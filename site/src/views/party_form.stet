@@ -35,7 +35,10 @@ pub view PartyForm(is_new: Bool) {
     dialogs.close()
   }
 
-  <FormDialog label="Potluck" is_changed={@title != @opened.title or @times != serving_times(@opened)}>
+  <FormDialog
+    label="Potluck"
+    is_changed={@title != @opened.title or @times != serving_times(@opened)}
+  >
     <form on.submit={save()}>
       <h2>
         if is_new { "Start a new potluck" } else { "Name and serving times" }
