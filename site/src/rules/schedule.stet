@@ -2,8 +2,9 @@
 // also says which to put aside before the rest help themselves.
 import ./buffet { add_one_dish, fed_inside, is_among, taken }
 import ./clock_time { Time }
+import ./diet { suits }
 import ./party { Course, Dish, Guest, Party }
-import ./plan { Place, Plan, can_serve, is_possible, is_worked_out, plan_course }
+import ./plan { Place, Plan, can_serve, is_worked_out, plan_course }
 
 pub data Reservation { dish: Dish, guests: List<Guest> }
 pub data Stop { key time: Time, arrivals: List<Guest>, plans: List<Plan> }
@@ -56,9 +57,20 @@ spec fn is_safe_on_the_table(party: Party, dish: Dish, guest: Guest) -> Bool {
 spec fn always_finds_something(party: Party, course: Course, guest: Guest) -> Bool {
   every picks: List<Size?> {
     every seat, other in party.guests {
-      if other == guest and is_possible(party, course, picks) and picks[seat] is none {
+      if other == guest and might_be_taken(party, course, picks) and picks[seat] is none {
         has_something_left(party, course, picks, guest)
       }
+    }
+  }
+}
+
+// Each guest takes at most one suitable serving. They may wait for a dish that comes late.
+spec fn might_be_taken(party: Party, course: Course, picks: [Size?]) -> Bool {
+  picks.size == party.guests.size and every seat, pick in picks {
+    if pick is some(dish) {
+      dish < party.dishes.size
+        and party.dishes[dish].course == course
+        and suits(party.dishes[dish].recipe, party.guests[seat].needs)
     }
   }
 }
@@ -121,7 +133,7 @@ fn could_be_crowded_out(party: Party, course: Course, guest: Guest) -> Bool {
       if is_worked_out(party, course)
           and choices.size > 0
           and other == guest
-          and is_possible(party, course, picks)
+          and might_be_taken(party, course, picks)
           and picks[seat] is none
           and not has_something_left(party, course, picks, guest) {
         takers > servings
@@ -142,7 +154,7 @@ proof fn it_takes_a_crowd(
   seat: Size,
   choices: [Dish],
 ) {
-  require is_worked_out(party, course), is_possible(party, course, picks)
+  require is_worked_out(party, course), might_be_taken(party, course, picks)
   require seat < picks.size
     and picks[seat] is none
     and not has_something_left(party, course, picks, party.guests[seat])
