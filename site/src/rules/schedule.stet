@@ -126,7 +126,7 @@ fn could_be_crowded_out(party: Party, course: Course, guest: Guest) -> Bool {
   }
 
   choices = party.dishes.filter(dish => can_serve(party, course, dish, guest))
-  takers = party.guests.count(other => choices.any(dish => can_serve(party, course, dish, other)))
+  takers = party.guests.count(other => choices.any(dish => suits(dish.recipe, other.needs)))
   servings = choices.sum(dish => Int(dish.servings))
   prove every picks: List<Size?> {
     every seat, other in party.guests {
@@ -160,7 +160,7 @@ proof fn it_takes_a_crowd(
     and not has_something_left(party, course, picks, party.guests[seat])
   require choices.size > 0
     and choices == party.dishes.filter(dish => can_serve(party, course, dish, party.guests[seat]))
-  claim party.guests.count(other => choices.any(dish => can_serve(party, course, dish, other)))
+  claim party.guests.count(other => choices.any(dish => suits(dish.recipe, other.needs)))
     > choices.sum(dish => Int(dish.servings))
 
   guest = party.guests[seat]
@@ -179,12 +179,12 @@ proof fn it_takes_a_crowd(
   prove choices.any(dish => can_serve(party, course, dish, guest))
   prove every i, pick in picks {
     if is_among(pick, marked) {
-      choices.any(dish => can_serve(party, course, dish, party.guests[i]))
+      choices.any(dish => suits(dish.recipe, party.guests[i].needs))
     }
   }
 
   prove every end in 0..=picks.size {
-    party.guests[..end].count(other => choices.any(dish => can_serve(party, course, dish, other)))
+    party.guests[..end].count(other => choices.any(dish => suits(dish.recipe, other.needs)))
       >= fed_inside(picks[..end], marked, marked.size) + Int(seat < end)
   }
 }
