@@ -7,9 +7,21 @@ import ./party { Course, Dish, Guest, Party }
 import ./plan { Place, Plan, can_serve, is_worked_out, plan_course }
 
 pub data Reservation { dish: Dish, guests: List<Guest> }
-pub data Stop { key time: Time, arrivals: List<Guest>, plans: List<Plan> }
+
+pub data Stop {
+  key time: Time,
+  arrivals: List<Guest>,
+  courses: List<Course>,
+  held: List<Reservation>,
+}
 
 pub fn timeline(party: Party, plans: [Plan]) -> List<Stop> {
+  // A serving is put aside just as its dish goes out: not before it has come, and not afterward.
+  claim every stop in result {
+    every held in stop.held { party.on_table_at(held.dish) == stop.time }
+  }
+
+  all_held = plans.flat_map(plan => reservations(party, plan))
   var times =
     party.guests.map(guest => guest.arrives) + plans.map(plan => party.served_at(plan.course))
   times.sort()
@@ -17,7 +29,8 @@ pub fn timeline(party: Party, plans: [Plan]) -> List<Stop> {
   times.map(time => Stop {
     time,
     arrivals: party.guests.filter(guest => guest.arrives == time),
-    plans: plans.filter(plan => party.served_at(plan.course) == time),
+    courses: plans.map(plan => plan.course).filter(course => party.served_at(course) == time),
+    held: all_held.filter(held => party.served_at(held.dish.course) == time),
   })
 }
 

@@ -78,3 +78,16 @@ test "what's put aside is enough, whatever the guests fancy" (
   expect unlucky.all(one => not one.needs.is_restricted() or plan.hungry().has(one))
   if plan.is_covered() { expect unlucky == [] }
 }
+
+test "each serving to put aside is in the order of events once, as soon as its dish can go out" (
+  guests: [GuestSeed; 5],
+  dishes: [DishSeed; 3],
+) {
+  party = grow_party(guests, dishes)
+  plan = plan_course(party, :main)
+  for held in reservations(party, plan) {
+    arrives = party.cook_of(held.dish)?.arrives else at(19, 0)
+    times = timeline(party, [plan]).filter(stop => stop.held.has(held)).map(stop => stop.time)
+    expect times == [max(arrives, at(19, 0))]
+  }
+}

@@ -1,9 +1,8 @@
 // What the host needs on paper: the order of events, and a card to stand beside each dish.
 import icons { Icon }
 import ../rules/clock_time { spoken }
-import ../rules/party { Dish, Guest }
-import ../rules/plan { Plan }
-import ../rules/schedule { reservations, timeline }
+import ../rules/party { Course, Dish, Guest }
+import ../rules/schedule { Stop, timeline }
 import ../rules/wording { ingredient_list, series }
 import ../sheet
 import ./dish_card { Contents }
@@ -18,7 +17,7 @@ pub view OnTheDay() {
             <time>{spoken(stop.time)}</time>
             <div>
               for guest in stop.arrivals { <Arrival guest={guest}/> }
-              for plan in stop.plans key plan.course { <Serving plan={plan}/> }
+              for course in Course.all { <Serving stop={stop} course={course}/> }
             </div>
           </li>
         }
@@ -47,10 +46,14 @@ view Arrival(guest: Guest) {
   </p>
 }
 
-view Serving(plan: Plan) {
-  <div class="serving" data-course={plan.course}>
-    <h3>"Serve the {plan.course.noun}s"</h3>
-    for held in reservations(sheet.party, plan) key held.dish.id {
+view Serving(stop: Stop, course: Course) {
+  all_held = stop.held.filter(held => held.dish.course == course)
+
+  if not stop.courses.has(course) { return }
+
+  <div class="serving" data-course={course}>
+    <h3>"Serve the {course.noun}s"</h3>
+    for held in all_held key held.dish.id {
       <p>"Put aside {held.dish.name} for {series(held.guests.map(guest => guest.name))}"</p>
     }
   </div>
