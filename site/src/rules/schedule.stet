@@ -30,7 +30,7 @@ pub fn timeline(party: Party, plans: [Plan]) -> List<Stop> {
     time,
     arrivals: party.guests.filter(guest => guest.arrives == time),
     courses: plans.map(plan => plan.course).filter(course => party.served_at(course) == time),
-    held: all_held.filter(held => party.served_at(held.dish.course) == time),
+    held: all_held.filter(held => party.on_table_at(held.dish) == time),
   })
 }
 

@@ -49,10 +49,12 @@ view Arrival(guest: Guest) {
 view Serving(stop: Stop, course: Course) {
   all_held = stop.held.filter(held => held.dish.course == course)
 
-  if not stop.courses.has(course) { return }
+  is_late = not stop.courses.has(course)
+
+  if is_late and all_held.is_empty() { return }
 
   <div class="serving" data-course={course}>
-    <h3>"Serve the {course.noun}s"</h3>
+    <h3>"Serve the {if is_late { "late " } else { "" }}{course.noun}s"</h3>
     for held in all_held key held.dish.id {
       <p>"Put aside {held.dish.name} for {series(held.guests.map(guest => guest.name))}"</p>
     }
