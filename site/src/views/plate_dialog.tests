@@ -24,3 +24,13 @@ test "a dish that has run out isn't offered as a second choice" {
   expect tab.is_visible("Green salad: fine, but every serving is spoken for")
   expect tab.is_visible("Honeyed pears: also fine")
 }
+
+test "a plate says whose brownies it has, if another cook's have walnuts" {
+  tab = open_tab("/")
+  tab.click("Edit Honeyed pears")
+  tab.type("Name", "Brownies")
+  tab.click("Save")
+  tab.click("Jonas's plate: a whole meal")
+  expect tab.texts(css("dialog h3"))[3] == "Brownies (from Jonas)"
+  expect tab.is_visible("Brownies (from Sam): has walnuts")
+}
