@@ -1,5 +1,6 @@
 import json
 import test_tabs { css, open_blank_tab, open_tab }
+import ./rules/diet { plain }
 import ./rules/food { Diet, Food }
 import ./rules/party { Course, Dish, Party }
 import ./rules/samples { guest, main_dish, party_of }
@@ -39,6 +40,34 @@ test "a serving for each of 120 guests isn't enough if the vegans' run out" {
   tab.click("Guests")
   tab.click("Next page")
   expect tab.is_visible("Edit Neighbor 25")
+}
+
+test "wherever the page names a guest's dish, the name leads to that dish's card alone" {
+  set_time_limit(120s)
+  cooks: List<Text?> = [none, "Bo", "Cy"]
+  other_name = each("Pie", "PIE", "Stew")
+  (safe, other) = (cooks[each(0, 1)], cooks[each(0..3)])
+  dishes = [
+    Dish { ..main_dish(other_name, 1, has: [:tree_nuts], cook: other), id: "other" },
+    main_dish("Pie", 1, cook: safe),
+  ]
+
+  party = party_of([guest("Ann", avoids: [:tree_nuts]), guest("Bo"), guest("Cy")], dishes)
+  tab = open_blank_tab()
+  tab.store(:local, "party", json.encode(party))
+  tab.visit("/")
+  [nutty, hers] = tab.texts(css(".dish h3")) else panic("there are two dishes")
+  expect plain(nutty) != plain(hers) and (hers == "Pie") == (other_name == "Stew")
+  expect tab.texts(css(".remedy"))
+    == [nutty, hers].map(it => "Or stretch the {it} to 2 Feeds 1 more")
+  tab.click(css(".seat strong", text: "Ann"))
+  expect tab.texts(css("dialog h3"))[1] == hers and tab.is_visible("{nutty}: has filling")
+  tab.click("Close")
+  tab.click("Guests")
+  expect tab.texts(css(".helping")) == [hers, nutty]
+  tab.click("On the day")
+  expect tab.texts(css(".serving p")) == ["Put aside {hers} for Ann"]
+  expect tab.texts(css(".table-card h3")) == [nutty, hers]
 }
 
 test "every section fits a phone, even with a long name" {
