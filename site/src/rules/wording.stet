@@ -1,7 +1,7 @@
 // Phrases that the page and its messages share.
-import ./diet { Needs, Recipe, is_same_name }
+import ./diet { Needs, Recipe, is_same_name, plain }
 import ./food { Food, rules_out }
-import ./party { Course, Guest }
+import ./party { Course, Dish, Guest, Party }
 
 // Gives "a", "a and b" or "a, b and c".
 pub fn series(items: [Text], last_word: Str = "and") -> Text {
@@ -16,6 +16,20 @@ pub fn quoted(words: [Text]) -> Text { series(words.map(word => "“{word}”"))
 pub fn names(guests: [Guest]) -> Text {
   all = guests.map(guest => guest.name)
   if all.size <= 5 { series(all) } else { series(all[..4] + ["{all.size - 4} others"]) }
+}
+
+// Two cooks may both bring "Brownies", and only one batch may be safe for a guest.
+pub fn dish_label(party: Party, dish: Dish) -> Text {
+  name = plain(dish.name)
+  namesakes = party.dishes.filter(other => plain(other.name) == name)
+  if namesakes.size < 2 { return dish.name }
+  cook = party.cook_of(dish)?.name else "the host"
+  batches = namesakes.filter(other => other.cook == dish.cook)
+  if batches.size > 1 and batches.find_where(other => other.id == dish.id) is some(position) {
+    "{dish.name} (no. {position + 1} from {cook})"
+  } else {
+    "{dish.name} (from {cook})"
+  }
 }
 
 // What's avoided on top of the diet. A word that has ticked its own kind isn't said twice.

@@ -3,7 +3,7 @@ import ../dialogs
 import ../rules/clock_time { spoken }
 import ../rules/diet { Recipe }
 import ../rules/party { Dish }
-import ../rules/wording { describe_doubt, food_labels, series }
+import ../rules/wording { describe_doubt, dish_label, food_labels, series }
 import ../sheet
 
 // A larger dish has its numbers without the dots.
@@ -11,11 +11,12 @@ const most_dots = 40
 
 pub view DishCard(dish: Dish, taken: Int) {
   cook = sheet.party.cook_of(dish)
+  label = dish_label(sheet.party, dish)
 
   <li class="dish">
     <h3>
-      <button class="plain" aria-label="Edit {dish.name}" on.click={dialogs.open(:dish(dish))}>
-        {dish.name}<Icon name={icons.pencil}/>
+      <button class="plain" aria-label="Edit {label}" on.click={dialogs.open(:dish(dish))}>
+        {label}<Icon name={icons.pencil}/>
       </button>
     </h3>
     <p class="cook">"From {cook?.name else "the host"}"</p>

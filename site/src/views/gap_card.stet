@@ -7,7 +7,7 @@ import ../rules/gaps { Gap }
 import ../rules/party { Course, Dish, max_servings }
 import ../rules/plan { Plan }
 import ../rules/remedies { Remedy, Step, find_remedies }
-import ../rules/wording { describe_dish, names }
+import ../rules/wording { describe_dish, dish_label, names }
 import ../sheet
 
 const most_ideas = 2
@@ -61,9 +61,9 @@ view RemedyButton(course: Course, remedy: Remedy) {
   >
     <span>
       match remedy.step {
-        :make_more(dish, servings) => "Or stretch the {dish.name} to {servings}"
+        :make_more(dish, servings) => "Or stretch the {dish_label(sheet.party, dish)} to {servings}"
         :serve_later(time) => "Or serve {course.noun}s at {spoken(time)}"
-        :list_ingredients(dish) => "Or list what's in the {dish.name}"
+        :list_ingredients(dish) => "Or list what's in the {dish_label(sheet.party, dish)}"
       }
       <small>
         if remedy.step is :list_ingredients(_) { " May feed up to" } else { " Feeds" }
@@ -77,7 +77,7 @@ view RemedyButton(course: Course, remedy: Remedy) {
 fn carry_out(course: Course, step: Step) {
   match step {
     :make_more(dish, servings) => {
-      news = "The {dish.name} now has {servings} servings."
+      news = "The {dish_label(sheet.party, dish)} now has {servings} servings."
       sheet.change_and_say(news, party => party.put_dish(Dish { ..dish, servings }))
     }
     :serve_later(time) => {

@@ -6,7 +6,7 @@ import ../dialogs
 import ../rules/clock_time { Time, spoken }
 import ../rules/meal { Meal }
 import ../rules/party { Course }
-import ../rules/wording { describe_needs }
+import ../rules/wording { describe_needs, dish_label }
 import ../sheet
 
 // A course's field has the name of the dish, or is empty if there's none.
@@ -26,8 +26,8 @@ pub Row is fields.Fields
 
 fn row_for(meal: Meal, brings: Str) -> Row {
   guest = meal.guest
-  [starter, main, side, dessert] =
-    meal.helpings.map(helping => helping.dish?.name else "") else panic("a meal has four courses")
+  labels = meal.helpings.map(it => it.dish.map(dish => dish_label(sheet.party, dish)) else "")
+  [starter, main, side, dessert] = labels else panic("a meal has four courses")
   Row {
     id: guest.id,
     name: guest.name,

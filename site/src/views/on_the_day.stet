@@ -3,7 +3,7 @@ import icons { Icon }
 import ../rules/clock_time { spoken }
 import ../rules/party { Course, Dish, Guest }
 import ../rules/schedule { Stop, timeline }
-import ../rules/wording { ingredient_list, series }
+import ../rules/wording { dish_label, ingredient_list, series }
 import ../sheet
 import ./dish_card { Contents }
 
@@ -56,14 +56,15 @@ view Serving(stop: Stop, course: Course) {
   <div class="serving" data-course={course}>
     <h3>"Serve the {if is_late { "late " } else { "" }}{course.noun}s"</h3>
     for held in all_held key held.dish.id {
-      <p>"Put aside {held.dish.name} for {series(held.guests.map(guest => guest.name))}"</p>
+      label = dish_label(sheet.party, held.dish)
+      <p>"Put aside {label} for {series(held.guests.map(guest => guest.name))}"</p>
     }
   </div>
 }
 
 view TableCard(dish: Dish) {
   <article class="table-card" data-course={dish.course}>
-    <h3>{dish.name}</h3>
+    <h3>{dish_label(sheet.party, dish)}</h3>
     <p>{ingredient_list(dish.recipe)}</p>
     <Contents recipe={dish.recipe}/>
   </article>

@@ -5,7 +5,7 @@ import ../rules/clock_time { spoken }
 import ../rules/party { Guest }
 import ../rules/plan { Plan }
 import ../rules/reasons { Reason, reason_for }
-import ../rules/wording { describe_needs, series }
+import ../rules/wording { describe_needs, dish_label, series }
 import ../sheet
 import ./course_icon { CourseIcon }
 import ./dining_table { Plate }
@@ -25,7 +25,10 @@ pub view PlateDialog(guest_id: Str) {
         <section data-course={helping.course}>
           <span class="emblem"><CourseIcon course={helping.course}/></span>
           <h3 class.danger={helping.dish is none}>
-            {helping.dish?.name else "No {helping.course.noun}"}
+            {
+              helping.dish.map(dish => dish_label(sheet.party, dish))
+                else "No {helping.course.noun}"
+            }
           </h3>
           <OtherDishes plan={sheet.spread.plans[position]} guest={guest}/>
         </section>
@@ -45,7 +48,7 @@ view OtherDishes(plan: Plan, guest: Guest) {
   <ul>
     for dish in sheet.party.dishes if dish.course == plan.course {
       why = explain(reason_for(sheet.party, plan, dish, guest)) else continue
-      <li>"{dish.name}: {why}"</li>
+      <li>"{dish_label(sheet.party, dish)}: {why}"</li>
     }
   </ul>
 }
