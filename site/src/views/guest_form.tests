@@ -141,6 +141,13 @@ test "a longer name wins over its parts" {
   expect mains_with(tab, "coconut milk") == "Feeds 0 of 1"
 }
 
+test "a pasted dash or line break doesn't turn soy and milk into soy milk" {
+  tab = start_ann("")
+  tab.paste("Anything else to avoid", each("soy \u{2212} milk", "soy\u{b}milk"))
+  tab.click("Save")
+  expect mains_with(tab, "butter") == "Feeds 0 of 1"
+}
+
 fn questions(tab: BrowserTab) -> List<Text> { tab.texts(css(".question strong")) }
 
 test "a guest isn't saved with wording that the page doesn't understand" {
