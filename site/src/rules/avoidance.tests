@@ -1,3 +1,4 @@
+import unicode
 import ./diet { suits }
 import ./food { Diet }
 import ./pantry { known_names, recipe_of }
@@ -118,6 +119,20 @@ test "punctuation between two foods hides neither, nor the name that they make" 
       needs = needs_of(parts.join(mark))
       expect parts.all(part => not suits(recipe_of(part), needs))
       expect is_wording or not suits(recipe_of(name), needs)
+    }
+  }
+}
+
+test "of all Unicode's marks and breaks, only a hyphen with no spaces joins two foods into one" {
+  set_time_limit(120s)
+  for code in 0..0x20000 {
+    mark = Char.of(code) else continue
+    category = unicode.category(mark).label
+    if not ["P", "Sm", "Sc", "Cc", "Zl", "Zp"].any(it => category.starts_with(it)) { continue }
+    is_hyphen = mark is '-' | '\u{2010}' | '\u{2011}' | '\u{ff0d}'
+    gaps: List<Text> = ["{mark}", " {mark} ", "{mark} ", " {mark}", "{mark}{mark}"]
+    for gap in gaps[Int(is_hyphen)..] {
+      expect (code, gap, meant("soy{gap}milk").has(:dairy)) == (code, gap, true)
     }
   }
 }
