@@ -1,5 +1,6 @@
 // Takes an entry under "Anything else to avoid" apart. Each of its words ends up in a name that the
 // page knows, or in some wording that it doesn't, unless it's filler.
+import text_search
 import unicode
 import ./diet { plain, spellings }
 import ./food { Diet, Food, rules_out }
@@ -105,12 +106,20 @@ pub fn foods_called(name: Str) -> List<Food>? {
   foods_named(name)
 }
 
-// A hyphen joins two words, but a dash parts them, and `plain` would take one for the other.
+// A hyphen or a space joins two words, but a dash or a line break parts them, and `plain` would
+// take one for the other. Folding turns every other hyphen into "-".
 fn tidied(typed: Str) -> Text {
-  var text = unicode.words(typed).join(" ")
-  for dash in [" -", "- ", "--", "–", "—"] { text = text.replace(dash, "; ") }
+  parted = typed.chars.list().map(it => if is_dash_or_break(it) { "; " } else { "{it}" }).join("")
+  var text = text_search.fold(unicode.words(parted).join(" "))
+  for dash in [" -", "- ", "--"] { text = text.replace(dash, "; ") }
 
   plain(text)
+}
+
+// These are the figure, en and em dashes, and the minus sign.
+fn is_dash_or_break(character: Char) -> Bool {
+  character is '\u{2012}'..='\u{2014}' | '\u{2212}'
+    or unicode.category(character) is :control | :line_separator | :paragraph_separator
 }
 
 // The known names, apart from those inside a longer one. Two may overlap, as in "coconut milk
