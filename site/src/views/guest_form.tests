@@ -148,6 +148,13 @@ test "a pasted dash or line break doesn't turn soy and milk into soy milk" {
   expect mains_with(tab, "butter") == "Feeds 0 of 1"
 }
 
+test "a guest who avoids cilantro isn't served fresh coriander" {
+  tab = start_ann("cilantro")
+  tab.click("Save")
+  expect mains_with(tab, "fresh coriander") == "Feeds 0 of 1"
+  expect mains_with(tab, "parsley") == "Covered"
+}
+
 fn questions(tab: BrowserTab) -> List<Text> { tab.texts(css(".question strong")) }
 
 test "a guest isn't saved with wording that the page doesn't understand" {
