@@ -1,5 +1,5 @@
 import unicode
-import ./diet { suits }
+import ./diet { Ingredient, suits }
 import ./food { Diet }
 import ./pantry { known_names, recipe_of }
 import ./words { words_in }
@@ -156,6 +156,39 @@ test "a named ingredient is refused however it's listed, even with its kind unti
       }
     }
   }
+}
+
+// The names on the pantry's shelves that are one food.
+const twins: List<(Text, Text)> = [
+  ("aubergine", "eggplant"), ("cilantro", "coriander"), ("cornmeal", "polenta"),
+  ("courgette", "zucchini"), ("gelatin", "gelatine"), ("groundnut", "peanut"),
+  ("mayo", "mayonnaise"), ("prawn", "shrimp"), ("scallion", "spring onion"), ("soya", "soybean"),
+  ("yoghurt", "yogurt"),
+]
+
+fn is_refused(listed: Str, typed: Str) -> Bool {
+  recipe = Recipe { ingredients: [Ingredient { name: listed, foods: [] }], is_complete: true }
+  not suits(recipe, needs_of(typed))
+}
+
+test "a food is refused under its other name, in any form, and no other food is" {
+  for (one, other) in twins + twins.map(((a, b)) => (b, a)) {
+    for typed in forms_of(one) {
+      for listed in forms_of(other) {
+        expect is_refused(listed, typed) and is_refused("Grilled {listed} dip", typed)
+      }
+    }
+
+    refused = known_names().filter(name => is_refused(name, one))
+    expect refused == known_names().filter(name => name.contains(one) or name.contains(other))
+  }
+}
+
+test "a list that just says pepper may mean any pepper, but black pepper isn't a bell pepper" {
+  peppers: List<Text> = ["peppers", "black pepper", "bell pepper", "red peppers"]
+  expect peppers.filter(it => not is_refused(it, "black pepper")) == ["bell pepper", "red peppers"]
+  sweet = each("bell peppers", "red pepper")
+  expect peppers.filter(it => not is_refused(it, sweet)) == ["black pepper"]
 }
 
 test "an older entry ticks the kinds that it hid, but not one that the host unticked" {
