@@ -1,7 +1,7 @@
 // Whether what's in a dish suits what a person eats.
 import text_search
 import ./food { Diet, Food, rules_out }
-import ./pantry { known_name }
+import ./pantry { has_by_another_name, known_name }
 
 // `foods` is none until the pantry or the host has said what the ingredient contains.
 pub data Ingredient { name: Text, foods: List<Food>? = none }
@@ -109,6 +109,7 @@ pub spec fn is_free_of_names(recipe: Recipe, needs: Needs) -> Bool {
 pub spec fn is_found_in(name: Str, word: Str) -> Bool {
   has_a_form_of(letters_of(name), letters_of(word))
     or (known_name(plain(name)) is some(known) and has_a_form_of(known, letters_of(word)))
+    or any spelling in spellings(word) { has_by_another_name(plain(name), spelling) }
 }
 
 spec fn letters_of(name: Str) -> [u8] {
@@ -138,8 +139,9 @@ fn mentions(name: Str, word: Str) -> Bool {
 
   listed = plain(name)
   known = known_name(listed)
-  spellings(word)
-    .any(spelling => listed.contains(spelling) or (known is some(it) and it.contains(spelling)))
+  forms = spellings(word)
+  forms.any(form => listed.contains(form) or (known is some(it) and it.contains(form)))
+    or forms.any(form => has_by_another_name(listed, form))
 }
 
 // A name without its capitals, accents, hyphens or spare spaces.

@@ -42,6 +42,8 @@ test "a word is found whatever its case, accents or number" {
   expect mentions("bay leaves", "bay leaf")
   expect mentions("strawberries", "strawberrys")
   expect mentions("black ground pepper", "black pepper")
+  expect mentions("green chillies", "chili") and mentions("chick-peas", "chickpeas")
+  expect not mentions("aubergine", "egg")
   expect not mentions("rice", "kiwi")
   expect not suits(recipe_of("kiwis", []), Needs { words: ["Kiwi"] })
 }

@@ -118,6 +118,30 @@ pub fn foods_named(name: Str) -> List<Food>? { contents.get(try as_shelved(name)
 // The pantry's own name for a plain one, such as "bay leaf" for "dried bay leaves".
 pub fn known_name(name: Str) -> Text? { as_shelved(bare(name)) }
 
+const synonyms: List<List<Text>> = [
+  ["arugula", "rocket"],
+  ["aubergine", "eggplant"],
+  ["bell pepper", "red pepper", "capsicum"],
+  ["chickpea", "chick pea", "garbanzo"],
+  ["chili", "chilli", "chile"],
+  ["cilantro", "coriander"],
+  ["cornmeal", "polenta"],
+  ["courgette", "zucchini"],
+  ["gelatin", "gelatine"],
+  ["groundnut", "peanut"],
+  ["mayo", "mayonnaise"],
+  ["prawn", "shrimp"],
+  ["scallion", "spring onion", "green onion"],
+  ["soya", "soybean"],
+  ["yoghurt", "yogurt"],
+]
+
+// Whether an ingredient with this plain name may have that food in it, under another name.
+pub fn has_by_another_name(listed: Str, food: Str) -> Bool {
+  synonyms.any(names => names.has(food) and names.any(name => listed.contains(name)))
+    or (food.ends_with(" pepper") and known_name(listed) == "pepper")
+}
+
 fn as_shelved(name: Str) -> Text? {
   if contents.has(name) { return name }
   spellings(name).first_where(spelling => contents.has(spelling))
