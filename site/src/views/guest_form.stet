@@ -20,8 +20,9 @@ pub view GuestForm(guest: Guest) {
   live is_new = not sheet.party.guests.any(other => other.id == guest.id)
 
   fn save() {
+    guests = sheet.newest().guests
     saved = Guest { ..@draft, name: unicode.trim(@draft.name) }
-    @problem = problem_with(saved, guest, sheet.newest().guests)
+    @problem = problem_with(saved, guest, guests)
     @was_held_back = not @unclear.is_empty()
     if @problem is not none or @was_held_back { return }
     sheet.save_guest(saved)
