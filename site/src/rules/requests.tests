@@ -1,3 +1,4 @@
+import ./avoidance { with_words }
 import ./diet { Ingredient, Recipe }
 import ./example { example_party }
 import ./food { Diet, Food, rules_out }
@@ -66,4 +67,14 @@ test "a cook is told all that the dish's eaters avoid" (
   asked = Diet.all.first_where(it => plea.starts_with(it.name)) else :omnivore
   expect Int(asked) >= Int(diet) and plea.ends_with("kiwi, for Ann and Bo.")
   expect kinds.all(food => rules_out(asked, food) or plea.contains(food.label))
+}
+
+fn request_for(needs: Needs) -> Text {
+  party = party_of([Guest { ..guest("Ann"), needs }], [main_dish("Dal", 1)])
+  plans = lay_out(party).plans
+  write_requests(party, plans, find_gaps(party, plans)).map(it => it.text).join("\n")
+}
+
+test "a cook isn't asked to keep a dish free of vegan" {
+  expect request_for(with_words(Needs {}, ["vegan"])).ends_with("Please keep it vegan, for Ann.")
 }
