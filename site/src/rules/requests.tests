@@ -78,3 +78,10 @@ fn request_for(needs: Needs) -> Text {
 test "a cook isn't asked to keep a dish free of vegan" {
   expect request_for(with_words(Needs {}, ["vegan"])).ends_with("Please keep it vegan, for Ann.")
 }
+
+test "a diet that's typed reads to a cook just as its kinds of food do" (diet: Diet, extra: Food) {
+  for name in Diet.all.map(it => "{it.label}") + ["celiac", "coeliac"] {
+    typed = with_words(Needs { diet, foods: [extra] }, ["{name}, no kiwi"])
+    expect request_for(typed) == request_for(Needs { ..typed, words: ["kiwi"] })
+  }
+}
