@@ -1,6 +1,6 @@
 // Phrases that the page and its messages share.
 import ./diet { Needs, Recipe, is_same_name, plain }
-import ./food { Food, rules_out }
+import ./food { Diet, Food, rules_out }
 import ./party { Course, Dish, Guest, Party }
 
 // Gives "a", "a and b" or "a, b and c".
@@ -40,11 +40,20 @@ pub fn exclusions(needs: Needs) -> List<Text> {
   }
 
   claim every word in needs.words {
-    any said in result { said == word or is_same_name(word, said) }
+    is_a_diet(word) or any said in result { said == word or is_same_name(word, said) }
   }
 
   kinds = food_labels(needs.foods.filter(food => not rules_out(needs.diet, food)))
-  kinds + needs.words.filter(word => not kinds.any(kind => is_same_name(word, kind)))
+  others = needs.words.filter(word => not kinds.any(kind => is_same_name(word, kind)))
+  foods = kinds + others.filter(word => not is_a_diet(word))
+
+  // With all of its kinds unticked, a typed diet is still looked for by name.
+  if foods.is_empty() and needs.diet == :omnivore { others } else { foods }
+}
+
+// The kinds that such a word ticks speak for it, since no dish can be "free of vegan".
+fn is_a_diet(word: Str) -> Bool {
+  Diet.from_name(word) is not none or word is "celiac" | "coeliac"
 }
 
 pub fn describe_needs(needs: Needs) -> Text {
