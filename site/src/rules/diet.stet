@@ -174,5 +174,10 @@ pub fn is_same_name(a: Str, b: Str) -> Bool {
 pub fn Recipe.strictest_diet(self) -> Diet {
   claim suits(self, Needs { diet: result })
 
+  // The cook is asked to keep to this, so it's no looser than any eater's diet.
+  claim every diet: Diet {
+    if suits(self, Needs { diet }) { Int(diet) <= Int(result) }
+  }
+
   Diet.all.last_where(diet => suits(self, Needs { diet })) else :omnivore
 }

@@ -136,4 +136,8 @@ pub fn Party.remove_guest(edit self, id: Text) {
   @guests.retain(guest => guest.id != id)
 }
 
-pub fn Party.remove_dish(edit self, id: Text) { @dishes.retain(dish => dish.id != id) }
+pub fn Party.remove_dish(edit self, id: Text) {
+  claim @guests == old @guests and @dishes == (old @dishes).filter(dish => dish.id != id)
+
+  @dishes.retain(dish => dish.id != id)
+}
