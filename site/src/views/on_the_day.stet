@@ -48,7 +48,6 @@ view Arrival(guest: Guest) {
 
 view Serving(stop: Stop, course: Course) {
   all_held = stop.held.filter(held => held.dish.course == course)
-
   is_late = not stop.courses.has(course)
 
   if is_late and all_held.is_empty() { return }

@@ -22,14 +22,10 @@ pub view PlateDialog(guest_id: Str) {
         </div>
       </header>
       for position, helping in meal.helpings {
+        label = helping.dish.map(dish => dish_label(sheet.party, dish))
         <section data-course={helping.course}>
           <span class="emblem"><CourseIcon course={helping.course}/></span>
-          <h3 class.danger={helping.dish is none}>
-            {
-              helping.dish.map(dish => dish_label(sheet.party, dish))
-                else "No {helping.course.noun}"
-            }
-          </h3>
+          <h3 class.danger={label is none}>{label else "No {helping.course.noun}"}</h3>
           <OtherDishes plan={sheet.spread.plans[position]} guest={guest}/>
         </section>
       }
