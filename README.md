@@ -9,6 +9,26 @@ browser. It's written in Stet, whose pages are experimental.
     stet prove          # proves the claims
     stet release        # writes the site to site/dist
 
+## Open questions
+
+In the first four, a guest can be given what they avoid while every claim holds.
+
+1. **Should an ingredient's name overrule the host's ticks?** The ticks are believed, so "peanut
+   sauce" with only soy ticked suits a guest who has peanuts ticked. The form could start with the
+   kinds of the names inside it, to be unticked for "vegan butter".
+2. **Might plain "meat" be pork or beef?** It's taken to be neither, so a sausage with only meat
+   ticked suits a guest who avoids pork. The form could ask which meat it is.
+3. **Should a name find what's made from it, or a more general name?** "Tomato" doesn't find
+   ketchup, "chickpea" hummus, or "red lentils" lentils. That would take another list by hand.
+4. **Should saved dishes follow corrections to the pantry?** They don't, so seitan that was saved
+   without soy still suits a guest who avoids soy. Following would undo a host's own unticking.
+5. **Should a kind or a diet that's typed also be looked for by name?** It is, so "gluten" refuses
+   gluten-free flour, "vegetarian" vegetarian cheese, and "eggs" eggplant. Ticking alone doesn't.
+6. **May advice put a course after a later one?** It may, as in "Or serve starters at 10:00 pm".
+7. **Should a sheet that can't be read be offered as a file?** The host is told, and at the next
+   change its text moves to the storage key `party.unread`, which the page never shows. Also, a
+   browser that's killed can lose its last minute of saves, which another storage area would keep.
+
 ## Using it
 
 It opens on an example that has three gaps to close. **New potluck** starts your own.
@@ -21,7 +41,11 @@ It opens on an example that has three gaps to close. **New potluck** starts your
 - **On the day** has the order of events, the servings to put aside, and dish cards to print.
 
 The last 100 changes can be undone until you reload, or another tab changes the sheet. The **⋯** menu
-saves the sheet to a file, or opens one.
+saves the sheet to a file, or opens one. Escape or a reload asks before discarding a changed form. A
+form won't save if its guest, dish or times have been changed elsewhere since it opened.
+
+A change takes about 0.1 s with 30 guests and 20 dishes, 1 s with 120 and 60, and 6 s with 200 and
+120, where every course falls short.
 
 ## What's proved
 
@@ -42,7 +66,7 @@ They don't say that the code always gives one, or that the page uses and draws i
 4. **Nobody is given a dish that's listed with a kind of food that they avoid, or with a name that
    they avoid,** such as kiwi, anywhere in an ingredient's name (diet.stet, meal.stet). The proof has
    its own list of plural endings. It trusts Stet's library to drop capitals and accents, and the
-   pantry for what an ingredient contains and is otherwise called.
+   pantry for what an ingredient contains. Finding a food by another name is only tested.
 
 **Entries of things to avoid**
 
@@ -67,16 +91,19 @@ They don't say that the code always gives one, or that the page uses and draws i
    It's only tested that each is offered when it would help, and how many a finished list may feed.
 10. **A guest's serving is put aside if they come after it goes out, or if they have a restriction
     and the others could finish all that they can have.** Only what the sharing gave them is put
-    aside (schedule.stet). This supposes that each guest takes one suitable serving, when they eat
-    that course. It's only tested that no more is put aside than that, and that those who eat
-    anything still get a serving of a covered course.
-11. **A dish's card is given just the kinds that its ingredients are listed with,** and only a diet
-    that the dish suits (diet.stet).
+    aside, and the order of events says so only when the dish goes out (schedule.stet). This
+    supposes that each guest takes one suitable serving, though they may wait for a late dish. It's
+    only tested that the order of events leaves none out, that no more is put aside than that, and
+    that those who eat anything still get a serving of a covered course, if all eat on time.
+11. **A dish's card is given just the kinds that its ingredients are listed with,** and the
+    strictest diet that the dish suits (diet.stet).
 
 It's also proved that no dish is expected from someone who isn't coming, and that saving a guest or
-a dish loses no other. Removing a guest removes just them and their dishes (party.stet). A sheet
-from storage or a file is **checked when it's read,** and refused if it repeats an id, has a dish
-whose cook isn't coming, or has servings or times out of range.
+a dish loses no other. Removing a guest removes just them and their dishes, and removing a dish just
+that (party.stet). Correcting an ingredient's name keeps the kinds that you added to it, or else
+leaves its contents unknown, so that you're asked again (listing.stet). A sheet from storage or a
+file is **checked when it's read,** and refused if it repeats an id, has a dish whose cook isn't
+coming, or has servings or times out of range.
 
 ## What's only tested
 
@@ -101,7 +128,7 @@ Nothing here knows about traces, shared pans, or whether food is halal or kosher
    ingredient, kind of food or diet that the page knows, that counts as if it had been typed alone.
    It's looked for in ingredients' names, and ticks the kinds that it stands for, which you can
    untick. A longer known name wins over its parts, so "coconut milk" doesn't mean dairy, though
-   "coconut/milk" does.
+   "coconut/milk" does. Only spaces or a hyphen join a name's words in that way.
 2. **Wording that the page doesn't understand is put to you,** such as "halal", "GF" or "penuts".
    The guest isn't saved until you remove it, or choose to keep it as a name to look for. Pressing
    Save or Enter again isn't that choice. Filler such as "no", "severe" or "allergy" needs no
@@ -112,10 +139,11 @@ that you named for them to avoid, whatever was typed around it. And wording that
 understand is never accepted or dropped without your being told.
 
 **Matching by name has limits.** A name is only found where its letters appear in an ingredient's
-name, allowing for capitals, accents and plurals. So "tomato" finds tomato paste but not ketchup,
-"aubergine" doesn't find eggplant, and a kept "citrus" or "penuts" finds no lemons or peanuts. Tick
-kinds of food, or name the ingredients, wherever you can. It also errs toward refusing: "apple" finds
-pineapple, and "fish is fine" counts as fish to avoid, though you're asked about the rest.
+name, allowing for capitals, accents, plurals and the pantry's short list of other names, such as
+aubergine for eggplant. So "tomato" finds tomato paste but not ketchup, and a kept "citrus" or
+"penuts" finds no lemons or peanuts. Tick kinds of food, or name the ingredients, wherever you can.
+It also errs toward refusing: "apple" finds pineapple, a plain "pepper" may be any pepper, and "fish
+is fine" counts as fish to avoid, though you're asked about the rest.
 
 An older sheet may have entries that weren't read this way. The known names in them count as soon as
 it's opened, and a notice at the top of the page leads you to any wording that's still unclear.
@@ -128,6 +156,8 @@ it's opened, and a notice at the top of the page leads you to any wording that's
 - Guests with a restriction are served first, and then the rest in order of arrival. So a shortage
   falls on those who are easiest to cook for.
 - Removing a guest removes the dishes that they were bringing.
+- Dishes that have the same name are shown with their cooks, as in "Brownies (from Sam)".
+- An ingredient is saved as it's typed. A suggestion counts only if it's clicked or moved to.
 
 ## The code
 
