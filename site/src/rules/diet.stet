@@ -140,8 +140,8 @@ fn mentions(name: Str, word: Str) -> Bool {
   listed = plain(name)
   known = known_name(listed)
   forms = spellings(word)
+  if forms.any(form => has_by_another_name(listed, form)) { return true }
   forms.any(form => listed.contains(form) or (known is some(it) and it.contains(form)))
-    or forms.any(form => has_by_another_name(listed, form))
 }
 
 // A name without its capitals, accents, hyphens or spare spaces.
