@@ -1,4 +1,5 @@
 import test_tabs { BrowserTab, css, open_tab, role }
+import ./picnic { mains, start_ann, start_main }
 
 with test_tabs
 
@@ -68,29 +69,11 @@ test "typing milk ticks dairy" {
   expect tab.is_checked("dairy")
 }
 
-// A new potluck, with the form open for its first guest. Enter hasn't been pressed after the entry.
-fn start_ann(entry: Str) -> BrowserTab {
-  tab = open_tab("/")
-  tab.click("New potluck")
-  tab.type("Name", "Picnic")
-  tab.click("Start")
-  tab.click("Add a guest")
-  tab.type("Name", "Ann")
-  tab.type("Anything else to avoid", entry)
-  tab
-}
-
 fn add_main(tab: BrowserTab, ingredient: Str) {
-  tab.click("Add a main")
-  tab.type("Name", "Pilaf")
-  tab.type("Servings", "4")
-  tab.paste("Ingredients", "{ingredient}, rice,")
+  start_main(tab, ingredient)
   if tab.is_visible("None of these") { tab.click("None of these") }
-  tab.click("That's everything in it")
   tab.click("Save")
 }
-
-fn mains(tab: BrowserTab) -> Text { tab.texts(css("[data-course=main] .coverage")).join("") }
 
 // What the mains say while the only one is of this and rice.
 fn mains_with(tab: BrowserTab, ingredient: Str) -> Text {
