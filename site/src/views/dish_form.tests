@@ -1,8 +1,6 @@
-import json
-import test_tabs { BrowserTab, css, open_blank_tab, open_tab, role }
-import ../rules/diet { Ingredient }
+import test_tabs { BrowserTab, css, open_tab, role }
 import ../rules/pantry { known_names }
-import ../rules/party { Party }
+import ./picnic { mains, save_and_read, start_first_dish }
 
 with test_tabs
 
@@ -14,8 +12,6 @@ fn start_dal(ingredients: Str) -> BrowserTab {
   tab.paste("Ingredients", "{ingredients},")
   tab
 }
-
-fn mains(tab: BrowserTab) -> Text { tab.texts(css("[data-course=main] .coverage")).join("") }
 
 test "a dish counts for the vegan only once its list is said to be complete" {
   tab = start_dal("lentils, onion")
@@ -121,23 +117,6 @@ test "Enter doesn't turn a tortilla into a corn tortilla" {
   tab.click("Save")
   expect mains(tab) == "Feeds 8 of 10"
   expect tab.is_visible("Not known what's in the tortilla")
-}
-
-// An empty sheet is quicker to draw than the example.
-fn start_first_dish(ingredients: Str) -> BrowserTab {
-  tab = open_blank_tab()
-  tab.store(:local, "party", json.encode(Party("Picnic")))
-  tab.visit("/")
-  tab.click("Add a main")
-  tab.type("Name", "Dal")
-  tab.paste("Ingredients", "{ingredients},")
-  tab
-}
-
-fn save_and_read(tab: BrowserTab) -> List<Ingredient> {
-  tab.click("Save")
-  party = json.decode<Party>(tab.stored(:local, "party") else panic("nothing was saved"))
-  party.dishes[party.dishes.size - 1].recipe.ingredients
 }
 
 // Each word of a longer name brings that name up as a suggestion.

@@ -1,5 +1,8 @@
-// Steps for page tests in which Ann is the only guest, and the host brings one main.
-import test_tabs { BrowserTab, css, open_tab }
+// Steps for page tests of a new potluck, to which the host brings one main.
+import json
+import test_tabs { BrowserTab, css, open_blank_tab, open_tab }
+import ../rules/diet { Ingredient }
+import ../rules/party { Party }
 
 // A new potluck, with the form open for its first guest. Enter hasn't been pressed after the entry.
 pub fn start_ann(entry: Str) -> BrowserTab {
@@ -23,3 +26,20 @@ pub fn start_main(tab: BrowserTab, ingredient: Str) {
 }
 
 pub fn mains(tab: BrowserTab) -> Text { tab.texts(css("[data-course=main] .coverage")).join("") }
+
+// An empty sheet is quicker to draw than the example.
+pub fn start_first_dish(ingredients: Str) -> BrowserTab {
+  tab = open_blank_tab()
+  tab.store(:local, "party", json.encode(Party("Picnic")))
+  tab.visit("/")
+  tab.click("Add a main")
+  tab.type("Name", "Dal")
+  tab.paste("Ingredients", "{ingredients},")
+  tab
+}
+
+pub fn save_and_read(tab: BrowserTab) -> List<Ingredient> {
+  tab.click("Save")
+  party = json.decode<Party>(tab.stored(:local, "party") else panic("nothing was saved"))
+  party.dishes[party.dishes.size - 1].recipe.ingredients
+}
