@@ -122,6 +122,18 @@ Besides where each proof stops:
 
 Nothing here knows about traces, shared pans, or whether food is halal or kosher.
 
+## What's in an ingredient
+
+You're asked about each ingredient that the pantry doesn't know. Until you've answered, its dish
+counts for nobody with a restriction.
+
+- **The question opens with the kinds that the name shows,** and says so. Those are the kinds of
+  each known ingredient or kind of food that it holds as whole words, read as a guest's entry is. So
+  "peanut sauce" starts with peanuts, and "light coconut milk" with nothing. A diet's name ticks
+  nothing, and nor does "celiac".
+- **Those ticks aren't an answer** until you confirm or change them. You may untick any, and are
+  then believed. It takes **None of these** to say that an ingredient has no kinds.
+
 ## Anything else to avoid
 
 1. **Punctuation and surrounding words never hide a food.** If an entry holds, as whole words, an

@@ -106,6 +106,10 @@ pub fn foods_called(name: Str) -> List<Food>? {
   foods_named(name)
 }
 
+pub fn is_a_diet(word: Str) -> Bool {
+  Diet.from_name(word) is not none or word is "celiac" | "coeliac"
+}
+
 // A hyphen or a space joins two words, but a dash or a line break parts them, and `plain` would
 // take one for the other. Folding turns every other hyphen into "-".
 fn tidied(typed: Str) -> Text {

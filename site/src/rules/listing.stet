@@ -11,6 +11,11 @@ pub fn with_names(before: [Ingredient], names: [Text]) -> List<Ingredient> {
     before.has(it) or not any other in before { other.name == it.name }
   }
 
+  // A new one that the pantry doesn't know is unknown, whatever its words show.
+  claim every it in result {
+    before.has(it) or (it.foods is none) == (identify(it.name).foods is none)
+  }
+
   // A name that comes as another goes is a correction of it. Unless the host is to be asked what's
   // in it, it has each kind that they had added.
   claim every it in result {
@@ -51,7 +56,7 @@ fn added_to(ingredient: Ingredient) -> List<Food> {
 }
 
 fn with_kinds(ingredient: Ingredient, added: [Food]) -> Ingredient {
-  claim result.name == ingredient.name
+  claim result.name == ingredient.name and (result.foods is none) == (ingredient.foods is none)
   claim result.foods is none or every food in added { result.contains(food) }
 
   if ingredient.foods is none { return ingredient }

@@ -1,6 +1,7 @@
 // Phrases that the page and its messages share.
 import ./diet { Needs, Recipe, is_same_name, plain }
-import ./food { Diet, Food, rules_out }
+import ./entry { is_a_diet }
+import ./food { Food, rules_out }
 import ./party { Course, Dish, Guest, Party }
 
 // Gives "a", "a and b" or "a, b and c".
@@ -49,11 +50,6 @@ pub fn exclusions(needs: Needs) -> List<Text> {
 
   // With all of its kinds unticked, a typed diet is still looked for by name.
   if foods.is_empty() and needs.diet == :omnivore { others } else { foods }
-}
-
-// The kinds that such a word ticks speak for it, since no dish can be "free of vegan".
-fn is_a_diet(word: Str) -> Bool {
-  Diet.from_name(word) is not none or word is "celiac" | "coeliac"
 }
 
 pub fn describe_needs(needs: Needs) -> Text {

@@ -6,14 +6,17 @@ import ../rules/diet { Ingredient, Recipe }
 import ../rules/food { Food }
 import ../rules/listing { with_names }
 import ../rules/pantry { suggestions }
-import ../rules/wording { food_labels }
+import ../rules/question { Question, ask_about }
+import ../rules/wording { food_labels, series }
 import ./fields { FoodChoices, as_options }
 
 pub view RecipeField(edit recipe: Recipe) {
   var search = ""
-  var chosen_name: Text? = none
+
+  // The question that the host has opened or begun to answer.
+  var begun: Question? = none
   live in_question =
-    named(@chosen_name) else @recipe.ingredients.first_where(it => it.foods is none)
+    @begun else @recipe.ingredients.first_where(it => it.foods is none).map(it => ask_about(it))
 
   fn named(name: Text?) -> Ingredient? { @recipe.ingredients.first_where(it => name == it.name) }
 
@@ -24,7 +27,10 @@ pub view RecipeField(edit recipe: Recipe) {
     if others.is_empty() or named(typed) is not none { [] } else { [typed] + others }
   }
 
-  fn set_names(names: [Text]) { @recipe.ingredients = with_names(@recipe.ingredients, names) }
+  fn set_names(names: [Text]) {
+    @recipe.ingredients = with_names(@recipe.ingredients, names)
+    if named(@begun?.name) is none { @begun = none }
+  }
 
   fn set_foods(name: Text, foods: List<Food>?) {
     for edit ingredient in @recipe.ingredients {
@@ -34,14 +40,14 @@ pub view RecipeField(edit recipe: Recipe) {
 
   // Each tick counts at once, so that none is lost to an early Save. But it takes "None of these"
   // to say that an ingredient is harmless.
-  fn tick(name: Text, foods: List<Food>) {
-    @chosen_name = name
-    set_foods(name, if foods.is_empty() { none } else { copy foods })
+  fn tick(question: Question, ticks: List<Food>) {
+    @begun = Question { ..question, ticks }
+    set_foods(question.name, if ticks.is_empty() { none } else { copy ticks })
   }
 
-  fn finish(ingredient: Ingredient) {
-    set_foods(ingredient.name, copy (ingredient.foods else []))
-    @chosen_name = none
+  fn finish(question: Question) {
+    set_foods(question.name, copy question.ticks)
+    @begun = none
   }
 
   <div class="field">
@@ -64,7 +70,7 @@ pub view RecipeField(edit recipe: Recipe) {
           type="button"
           class="plain"
           aria-label="Change what's in {option.label}"
-          on.click={@chosen_name = option.value}
+          on.click={@begun = named(option.value).map(it => ask_about(it))}
         >
           <Icon name={icons.tag}/>
         </button>
@@ -72,22 +78,28 @@ pub view RecipeField(edit recipe: Recipe) {
     </combobox.MultiSelect>
     <small>"Brands differ. If a packet lists more, correct it with the tag button."</small>
   </div>
-  if @in_question is some(ingredient) {
+  if @in_question is some(question) {
     <div class="question">
       <FoodChoices
-        legend="What's in the {ingredient.name}?"
-        chosen={ingredient.foods else []}
-        on.choose={tick(ingredient.name, value)}
+        legend="What's in the {question.name}?"
+        chosen={question.ticks}
+        on.choose={tick(question, value)}
       >
         // The second half of a double click would answer for the next ingredient.
         <button
           type="button"
           class="small"
-          on.click={if event.click_count < 2 { finish(ingredient) }}
+          on.click={if event.click_count < 2 { finish(question) }}
         >
-          if (ingredient.foods else []).is_empty() { "None of these" } else { "Done" }
+          if question.ticks.is_empty() { "None of these" } else { "Done" }
         </button>
       </FoodChoices>
+      if not question.from_name.is_empty() {
+        <p class="from-name">
+          "Ticked from the name to start with: {series(food_labels(question.from_name))}. "
+          "That isn't an answer until you confirm or change it."
+        </p>
+      }
     </div>
   }
   <label>

@@ -1,4 +1,4 @@
-import test_tabs { BrowserTab, css, role }
+import test_tabs { BrowserTab, css }
 import ../rules/pantry { identify, known_names }
 import ./picnic { mains, save_and_read, start_ann, start_first_dish, start_main }
 
@@ -12,7 +12,8 @@ fn ann_avoiding(kind: Str) -> BrowserTab {
 }
 
 fn ticked(tab: BrowserTab) -> List<Food> {
-  Food.all.filter(food => tab.is_checked(role(:checkbox, food.label)))
+  labels = tab.texts(css(".question label:has(:checked)"))
+  Food.all.filter(food => labels.has(food.label))
 }
 
 test "peanut sauce has peanuts, though the host only ticks soy" {
@@ -24,6 +25,37 @@ test "peanut sauce has peanuts, though the host only ticks soy" {
   tab.click("Save")
   expect mains(tab) == "Feeds 0 of 1" and tab.has_text(css(".dish"), "Has peanuts and soy")
   expect at_first == [:peanuts]
+}
+
+test "ticks that come from the name aren't an answer until they're confirmed" {
+  tab = ann_avoiding("sesame")
+  start_main(tab, "peanut sauce")
+  expect tab.has_text(css(".question"), "Ticked from the name to start with: peanuts.")
+  tab.click("Save")
+  expect tab.is_visible("Not known what's in the peanut sauce") and mains(tab) == "Feeds 0 of 1"
+  tab.click("Edit Pilaf")
+  expect ticked(tab) == [:peanuts]
+  tab.click("Done")
+  tab.click("Save")
+  expect mains(tab) == "Covered"
+}
+
+test "a host who unticks a kind is believed, and the next question has its own ticks" {
+  tab = start_first_dish("vegan butter, herb butter")
+  tab.click("dairy")
+  tab.click("None of these")
+  expect tab.is_visible("What's in the herb butter?") and ticked(tab) == [:dairy]
+  tab.click("Change what's in vegan butter")
+  expect ticked(tab) == [] and not tab.has_text(css(".question"), "from the name")
+  expect save_and_read(tab).map(it => it.foods) == [some([]), none]
+}
+
+test "an ingredient that's removed and entered again starts from its name again" {
+  tab = start_first_dish("peanut sauce")
+  tab.click("peanuts")
+  tab.click("Remove: peanut sauce")
+  tab.paste("Ingredients", "peanut sauce,")
+  expect ticked(tab) == [:peanuts]
 }
 
 // Each known ingredient, kind of food and diet, with the kinds that it shows in a longer name.
@@ -55,7 +87,7 @@ test "an ingredient is unknown until it's answered, and then has all that its na
   expect tab.has_text(css(".question"), "from the name") == not shown.is_empty()
 
   clicked = clicks.filter_map(it => it)
-  for food in clicked { tab.click(role(:checkbox, food.label)) }
+  for food in clicked { tab.click(css(".question label", text: food.label)) }
 
   ticks = ticked(tab)
   expect shown.all(food => ticks.has(food) or clicked.has(food))
