@@ -58,6 +58,21 @@ test "an ingredient that's removed and entered again starts from its name again"
   expect ticked(tab) == [:peanuts]
 }
 
+test "a sausage that's ticked as meat has pork, unless the host unticks that" {
+  tab = ann_avoiding("pork")
+  start_main(tab, "sausage")
+  expect ticked(tab) == []
+  tab.click("meat")
+  with_meat = ticked(tab)
+  (unticks_pork, coverage) = each((false, "Feeds 0 of 1"), (true, "Covered"))
+  if unticks_pork { tab.click("pork") }
+  tab.click("Done")
+  tab.click("Save")
+  expect mains(tab) == coverage and with_meat == [:meat, :pork, :beef]
+  tab.reload()
+  expect mains(tab) == coverage
+}
+
 // Each known ingredient, kind of food and diet, with the kinds that it shows in a longer name.
 fn parts_of_names() -> List<(Text, List<Food>)> {
   var parts = known_names().map(name => (name, identify(name).foods else panic("it's known")))
