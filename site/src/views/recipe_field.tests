@@ -73,11 +73,27 @@ test "a sausage that's ticked as meat has pork, unless the host unticks that" {
   expect mains(tab) == coverage
 }
 
+test "whatever was ticked before, ticking meat names a meat, and no other click changes two kinds" {
+  set_time_limit(120s)
+  kinds = [Food.meat, :pork, :beef, :soy]
+  tab = start_first_dish(each("sausage", "chicken stock", "meat sauce", "bacon bits"))
+  for _ in 0..2 {
+    (food, before) = (kinds[each(0..kinds.size)], ticked(tab))
+    tab.click(css(".question label", text: food.label))
+    after = ticked(tab)
+    changed = Food.all.filter(it => before.has(it) != after.has(it))
+    is_any_meat = food == :meat and not before.any(it => it is :meat | :pork | :beef)
+    expected: List<Food> = if is_any_meat { [:meat, :pork, :beef] } else { [food] }
+    expect changed == expected
+  }
+}
+
 // Each known ingredient, kind of food and diet, with the kinds that it shows in a longer name.
 fn parts_of_names() -> List<(Text, List<Food>)> {
   var parts = known_names().map(name => (name, identify(name).foods else panic("it's known")))
   for food in Food.all {
-    if not known_names().has(food.label) { parts.push((food.label, [food])) }
+    kinds: List<Food> = if food == :meat { [:meat, :pork, :beef] } else { [food] }
+    if not known_names().has(food.label) { parts.push((food.label, kinds)) }
   }
 
   for diet in ["vegan", "vegetarian", "pescatarian", "celiac"] { parts.push((diet, [])) }
