@@ -133,6 +133,12 @@ counts for nobody with a restriction.
   nothing, and nor does "celiac".
 - **Those ticks aren't an answer** until you confirm or change them. You may untick any, and are
   then believed. It takes **None of these** to say that an ingredient has no kinds.
+- **Ticking meat ticks pork and beef too,** unless one of them is ticked already, and the word "meat"
+  in a name starts with all three. You may untick either. The pantry's chicken, lamb and the like
+  are just meat, also inside a longer name.
+- **A saved dish keeps the kinds that it was saved with.** Neither these rules nor corrections to the
+  pantry change an ingredient that's already answered. So an older sausage with only meat still
+  suits a guest who avoids pork.
 
 ## Anything else to avoid
 

@@ -240,3 +240,21 @@ test "no older sheet gives a guest an ingredient that their entry names" (seed: 
   tab.visit("/")
   expect tab.texts(css("[data-course=main] .coverage")) == ["Feeds 0 of 1"]
 }
+
+test "an older sheet's sausage stays just meat, even when its dish is edited" {
+  saved = older_sheet("")
+    .replace(`"foods":[],"words":[""]`, `"foods":["pork"],"words":[]`)
+    .replace(`"peanuts","foods":["peanuts"]`, `"sausage","foods":["meat"]`)
+  tab = open_blank_tab()
+  tab.store(:local, "party", saved)
+  tab.visit("/")
+  if each(false, true) {
+    tab.click("Edit Pilaf")
+    tab.click("Change what's in sausage")
+    tab.click("Done")
+    tab.click("Save")
+  }
+
+  expect tab.is_visible("No pork") and tab.texts(css(".dish .contents")) == ["Has meat"]
+  expect tab.texts(css("[data-course=main] .coverage")) == ["Covered"]
+}

@@ -7,6 +7,9 @@ import ./pantry { foods_named }
 // `from_name` has the kinds that were ticked for the host, who has to confirm or change them.
 pub data Question { name: Text, ticks: List<Food>, from_name: List<Food> = [] }
 
+// Meat may be pork or beef, until the host says that it isn't.
+const any_meat: List<Food> = [:meat, :pork, :beef]
+
 pub fn ask_about(ingredient: Ingredient) -> Question {
   claim result.name == ingredient.name
 
@@ -24,16 +27,33 @@ pub fn ask_about(ingredient: Ingredient) -> Question {
 
   name = ingredient.name
   if ingredient.foods is some(ticks) { return Question { name, ticks } }
-  parts = things_named(name)
-  from_name = Food.all.filter(food => parts.any(part => kinds_shown_by(part).has(food)))
+  from_name = kinds_among(things_named(name))
   Question { name, ticks: from_name, from_name }
+}
+
+fn kinds_among(parts: [Text]) -> List<Food> {
+  claim every food: Food {
+    result.has(food) == any part in parts { shows(part, food) }
+  }
+
+  var shown = List<Food>()
+  for i, part in parts {
+    invariant every food: Food {
+      shown.has(food) == any earlier in parts[..i] { shows(earlier, food) }
+    }
+
+    shown.append(kinds_shown_by(part))
+  }
+
+  Food.all.filter(food => shown.has(food))
 }
 
 spec fn shows(part: Str, food: Food) -> Bool {
   Diet.from_name(part) is none
     and part is not "celiac" | "coeliac"
     and ((foods_called(part) is some(kinds) and kinds.has(food))
-      or (foods_named(part) is some(shelved) and shelved.has(food)))
+      or (foods_named(part) is some(shelved) and shelved.has(food))
+      or (part == "meat" and food is :meat | :pork | :beef))
 }
 
 // To avoid pork isn't to avoid all meat, but what's made of pork has meat, as its shelf says.
@@ -41,5 +61,26 @@ fn kinds_shown_by(part: Str) -> List<Food> {
   claim every food: Food { result.has(food) == shows(part, food) }
 
   if is_a_diet(part) { return [] }
-  (foods_called(part) else []) + (foods_named(part) else [])
+  kinds = (foods_called(part) else []) + (foods_named(part) else [])
+  if part == "meat" { kinds + any_meat } else { kinds }
+}
+
+// The question once the host has changed its ticks to these.
+pub fn Question.with_ticks(self, chosen: [Food]) -> Question {
+  claim result.name == @name and every food in chosen { result.ticks.has(food) }
+
+  // Ticking meat is never taken to mean that it's neither pork nor beef.
+  spec ticks_meat = chosen.has(:meat) and not @ticks.has(:meat)
+  spec names_no_meat = not chosen.has(:pork) and not chosen.has(:beef)
+  claim if ticks_meat and names_no_meat { result.ticks.has(:pork) and result.ticks.has(:beef) }
+
+  // In all else the host is believed.
+  claim every food in result.ticks {
+    chosen.has(food) or (ticks_meat and names_no_meat and food is :pork | :beef)
+  }
+
+  is_any_meat =
+    chosen.has(:meat) and not @ticks.has(:meat) and not chosen.any(it => it is :pork | :beef)
+  ticks = Food.all.filter(food => chosen.has(food) or (is_any_meat and any_meat.has(food)))
+  Question { ..self, ticks }
 }

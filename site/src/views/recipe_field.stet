@@ -40,9 +40,9 @@ pub view RecipeField(edit recipe: Recipe) {
 
   // Each tick counts at once, so that none is lost to an early Save. But it takes "None of these"
   // to say that an ingredient is harmless.
-  fn tick(question: Question, ticks: List<Food>) {
-    @begun = Question { ..question, ticks }
-    set_foods(question.name, if ticks.is_empty() { none } else { copy ticks })
+  fn tick(question: Question) {
+    @begun = question
+    set_foods(question.name, if question.ticks.is_empty() { none } else { copy question.ticks })
   }
 
   fn finish(question: Question) {
@@ -83,7 +83,7 @@ pub view RecipeField(edit recipe: Recipe) {
       <FoodChoices
         legend="What's in the {question.name}?"
         chosen={question.ticks}
-        on.choose={tick(question, value)}
+        on.choose={tick(question.with_ticks(value))}
       >
         // The second half of a double click would answer for the next ingredient.
         <button
