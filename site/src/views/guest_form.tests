@@ -138,6 +138,21 @@ test "a guest who avoids cilantro isn't served fresh coriander" {
   expect mains_with(tab, "parsley") == "Covered"
 }
 
+test "a typed diet or gluten isn't looked for in an ingredient's name" {
+  (entry, safe, kind, unsafe) = each(
+    ("vegan", "vegan butter", "dairy", "butter"),
+    ("gluten", "gluten-free flour", "gluten", "flour"),
+  )
+  tab = start_ann(entry)
+  tab.click("Save")
+  expect mains_with(tab, unsafe) == "Feeds 0 of 1"
+  start_main(tab, safe)
+  tab.click(role(:checkbox, kind))
+  tab.click("None of these")
+  tab.click("Save")
+  expect mains(tab) == "Covered"
+}
+
 fn questions(tab: BrowserTab) -> List<Text> { tab.texts(css(".question strong")) }
 
 test "a guest isn't saved with wording that the page doesn't understand" {
