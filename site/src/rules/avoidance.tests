@@ -2,6 +2,8 @@ import unicode
 import ./diet { Ingredient, suits }
 import ./food { Diet }
 import ./pantry { known_names, recipe_of }
+import ./samples { guest, party_of }
+import ./wording { describe_needs }
 import ./words { words_in }
 
 fn meant(typed: Str) -> List<Food> { things_named(typed).flat_map(thing => foods_meant_by(thing)) }
@@ -207,4 +209,33 @@ test "what's typed today is unchanged by opening the sheet or the form" (
   needs = Needs { ..needs_of(entry), foods: [] }
   expect with_hidden_names(needs) == needs
   expect taken_apart(needs) == needs
+}
+
+test "a typed diet, gluten or dairy counts just as the kinds that are left ticked do" (
+  diet: Diet,
+  ticked: [Food?; 2],
+  has: List<Food>?,
+  is_complete: Bool,
+) {
+  bare = Needs { diet, foods: ticked.filter_map(it => it) }
+  for word in Diet.all.map(it => "{it.name}")
+      + ["gluten", "dairy", "lactose", "celiac", "coeliac"] {
+    typed = Needs { ..bare, words: needs_of(word).words }
+    expect describe_needs(typed) == describe_needs(bare)
+    expect typed.is_restricted() == bare.is_restricted()
+    for name in ["{word}", "{word}-free spread", "non{word} cream", "rice"] {
+      recipe = Recipe { ingredients: [Ingredient { name, foods: has }], is_complete }
+      expect (name, suits(recipe, typed)) == (name, suits(recipe, bare))
+    }
+  }
+}
+
+fn reopened(needs: Needs) -> Needs {
+  brought_up_to_date(party_of([Guest { ..guest("Ann"), needs }], [])).guests[0].needs
+}
+
+test "such an entry on an older sheet counts as it would if it were typed today" {
+  entry = each("vegan!", "(vegetarian)", "gluten/dairy", "lactose.", "celiac?")
+  expect reopened(Needs { words: [entry] }) == needs_of(entry)
+  expect reopened(Needs { foods: [:gluten], words: ["gluten free!"] }) == needs_of("gluten")
 }
