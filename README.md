@@ -144,13 +144,16 @@ counts for nobody with a restriction.
 
 1. **Punctuation and surrounding words never hide a food.** If an entry holds, as whole words, an
    ingredient, kind of food or diet that the page knows, that counts as if it had been typed alone.
-   It's looked for in ingredients' names, and ticks the kinds that it stands for, which you can
-   untick. A longer known name wins over its parts, so "coconut milk" doesn't mean dairy, though
-   "coconut/milk" does. Only spaces or a hyphen join a name's words in that way.
+   It ticks the kinds that it stands for, which you can untick, and is looked for in ingredients'
+   names, except as below. A longer known name wins over its parts, so "coconut milk" doesn't mean
+   dairy, though "coconut/milk" does. Only spaces or a hyphen join a name's words in that way.
 2. **Wording that the page doesn't understand is put to you,** such as "halal", "GF" or "penuts".
    The guest isn't saved until you remove it, or choose to keep it as a name to look for. Pressing
    Save or Enter again isn't that choice. Filler such as "no", "severe" or "allergy" needs no
    question, and a kept name isn't asked about again for that guest.
+3. **A diet counts only by the kinds that it ticks,** and so do "gluten", "dairy", "lactose",
+   "celiac" and "coeliac". They aren't looked for in names, so vegan butter can suit "vegan". With
+   all its kinds unticked, such a word restricts nothing.
 
 So two things must always hold. A guest is never given a dish that's listed with a known ingredient
 that you named for them to avoid, whatever was typed around it. And wording that the page doesn't

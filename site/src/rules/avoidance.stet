@@ -1,7 +1,7 @@
 // Makes sense of what a host types as something to avoid. Taken as it stands, "nut allergy" would
 // match no ingredient, and "milk" would let butter past.
 import ./diet { Needs, Recipe, suits }
-import ./entry { foods_called, holds_name, things_named }
+import ./entry { foods_called, holds_name, is_looked_for, things_named }
 import ./food { Food }
 import ./party { Guest, Party }
 
@@ -95,7 +95,7 @@ pub fn brought_up_to_date(saved: Party) -> Party {
   for i, guest in saved.guests {
     invariant every earlier in 0..i { is_up_to_date_in(party, saved.guests[earlier]) }
 
-    party.put_guest(Guest { ..guest, needs: with_hidden_names(guest.needs) })
+    party.put_guest(Guest { ..guest, needs: without_spent_entries(with_hidden_names(guest.needs)) })
   }
 
   party
@@ -139,6 +139,28 @@ fn with_hidden_names(needs: Needs) -> Needs {
 
   foods = needs.foods + Food.all.filter(food => meant.has(food) and not needs.foods.has(food))
   Needs { ..needs, foods, words: needs.words + names }
+}
+
+// Once its name has been added, an older entry such as "vegan!" has nothing left to look for.
+fn without_spent_entries(needs: Needs) -> Needs {
+  claim result.diet == needs.diet and result.foods == needs.foods
+
+  // No known name is dropped, and nor is an entry with anything in it that's looked for.
+  claim every word in needs.words {
+    result.words.has(word)
+      or (foods_called(word) is none
+        and if things_named(word) returns things {
+          not any thing in things { is_looked_for(thing) }
+        })
+  }
+
+  Needs { ..needs, words: needs.words.filter(word => not is_spent(word)) }
+}
+
+fn is_spent(entry: Str) -> Bool {
+  if foods_called(entry) is not none { return false }
+  things = things_named(entry)
+  not things.is_empty() and not things.any(thing => is_looked_for(thing))
 }
 
 spec fn has_all_of(entries: [Text], words: [Text]) -> Bool {

@@ -1,5 +1,6 @@
 // Whether what's in a dish suits what a person eats.
 import text_search
+import ./entry { is_looked_for }
 import ./food { Diet, Food, rules_out }
 import ./pantry { has_by_another_name, known_name }
 
@@ -9,7 +10,7 @@ pub data Ingredient { name: Text, foods: List<Food>? = none }
 // `is_complete` is the cook's word that nothing has been left off the list.
 pub data Recipe { ingredients: List<Ingredient> = [], is_complete: Bool = false }
 
-// `words` are things to avoid that aren't a Food, such as kiwi. They're matched by name. `kept`
+// `words` are the things to avoid that were typed, such as kiwi. Most are matched by name. `kept`
 // has those that the page doesn't understand, but that the host has chosen to have looked for.
 pub data Needs {
   diet: Diet = :omnivore,
@@ -44,7 +45,7 @@ pub fn Recipe.unknown_names(self) -> List<Text> {
 pub fn Ingredient.contains(self, food: Food) -> Bool { @foods is some(known) and known.has(food) }
 
 pub fn Needs.is_restricted(self) -> Bool {
-  @diet != :omnivore or not @foods.is_empty() or not @words.is_empty()
+  @diet != :omnivore or not @foods.is_empty() or @words.any(word => is_looked_for(word))
 }
 
 pub fn Needs.avoids(self, food: Food) -> Bool {
@@ -55,15 +56,17 @@ pub fn Needs.objects_to(self, ingredient: Ingredient) -> Bool {
   // There's no objection without a reason.
   claim if result {
     (any food: Food { ingredient.contains(food) and @avoids(food) })
-      or any word in @words { is_found_in(ingredient.name, word) }
+      or any word in @words { is_looked_for(word) and is_found_in(ingredient.name, word) }
   }
 
   (ingredient.foods is some(known) and known.any(food => @avoids(food)))
-    or @words.any(word => mentions(ingredient.name, word))
+    or @words.any(word => is_looked_for(word) and mentions(ingredient.name, word))
 }
 
 pub fn suits(recipe: Recipe, needs: Needs) -> Bool {
-  spec has_restriction = needs.diet != :omnivore or needs.foods.size + needs.words.size > 0
+  spec has_restriction = needs.diet != :omnivore
+    or needs.foods.size > 0
+    or (any word in needs.words { is_looked_for(word) })
   spec has_unlisted = not recipe.is_complete
     or recipe.ingredients.size == 0
     or (any ingredient in recipe.ingredients { ingredient.foods is none })
@@ -99,7 +102,9 @@ pub proof fn nobody_is_offered_what_they_avoid(recipe: Recipe, needs: Needs, foo
 pub spec fn is_free_of_names(recipe: Recipe, needs: Needs) -> Bool {
   every word in needs.words {
     every ingredient in recipe.ingredients {
-      ingredient.name != word and not is_found_in(ingredient.name, word)
+      if is_looked_for(word) {
+        ingredient.name != word and not is_found_in(ingredient.name, word)
+      }
     }
   }
 }

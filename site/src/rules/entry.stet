@@ -110,6 +110,16 @@ pub fn is_a_diet(word: Str) -> Bool {
   Diet.from_name(word) is not none or word is "celiac" | "coeliac"
 }
 
+// The other words count only by the kinds that they tick, since a name that has one is likely to be
+// the safe sort, such as "vegan butter" or "gluten-free flour".
+pub fn is_looked_for(word: Str) -> Bool {
+  claim result
+    == (word is not "omnivore" | "pescatarian" | "vegetarian" | "vegan"
+      and word is not "gluten" | "dairy" | "lactose" | "celiac" | "coeliac")
+
+  not is_a_diet(word) and word is not "gluten" | "dairy" | "lactose"
+}
+
 // A hyphen or a space joins two words, but a dash or a line break parts them, and `plain` would
 // take one for the other. Folding turns every other hyphen into "-".
 fn tidied(typed: Str) -> Text {

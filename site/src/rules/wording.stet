@@ -1,6 +1,6 @@
 // Phrases that the page and its messages share.
 import ./diet { Needs, Recipe, is_same_name, plain }
-import ./entry { is_a_diet }
+import ./entry { is_looked_for }
 import ./food { Food, rules_out }
 import ./party { Course, Dish, Guest, Party }
 
@@ -41,15 +41,12 @@ pub fn exclusions(needs: Needs) -> List<Text> {
   }
 
   claim every word in needs.words {
-    is_a_diet(word) or any said in result { said == word or is_same_name(word, said) }
+    not is_looked_for(word) or any said in result { said == word or is_same_name(word, said) }
   }
 
   kinds = food_labels(needs.foods.filter(food => not rules_out(needs.diet, food)))
   others = needs.words.filter(word => not kinds.any(kind => is_same_name(word, kind)))
-  foods = kinds + others.filter(word => not is_a_diet(word))
-
-  // With all of its kinds unticked, a typed diet is still looked for by name.
-  if foods.is_empty() and needs.diet == :omnivore { others } else { foods }
+  kinds + others.filter(word => is_looked_for(word))
 }
 
 pub fn describe_needs(needs: Needs) -> Text {

@@ -9,7 +9,7 @@ expect describe_needs(Needs { foods: [:egg, :peanuts], words: ["peanuts", "eggs"
 expect describe_needs(Needs { diet: :vegan, foods: [:dairy, :soy] }) == "Vegan, no soy"
 
 expect describe_needs(Needs { foods: [:gluten], words: ["celiac"] }) == "No gluten"
-expect describe_needs(Needs { words: ["vegan"] }) != "Eats anything"
+expect describe_needs(Needs { words: ["vegan"] }) == "Eats anything"
 
 expect describe_dish(:main, Needs { diet: :vegan, foods: [:gluten, :egg], words: ["kiwi"] })
   == "vegan main without gluten or kiwi"
