@@ -153,6 +153,29 @@ test "a typed diet or gluten isn't looked for in an ingredient's name" {
   expect mains(tab) == "Covered"
 }
 
+test "a nut allergy passes nutmeg, unless the dish says that it has nuts" {
+  tab = start_ann("nut allergy")
+  tab.click("Save")
+  for safe in ["nutmeg", "butternut squash", "coconut milk"] {
+    expect mains_with(tab, safe) == "Covered"
+  }
+
+  for nutty in ["walnuts", "nutty granola"] { expect mains_with(tab, nutty) == "Feeds 0 of 1" }
+
+  start_main(tab, "nutmeg")
+  tab.click("Change what's in nutmeg")
+  tab.click("tree nuts")
+  tab.click("Save")
+  expect mains(tab) == "Feeds 0 of 1"
+}
+
+test "an egg allergy passes eggplant, but not eggnog" {
+  tab = start_ann("egg allergy")
+  tab.click("Save")
+  expect mains_with(tab, "eggplant") == "Covered"
+  expect mains_with(tab, "eggnog") == "Feeds 0 of 1"
+}
+
 fn questions(tab: BrowserTab) -> List<Text> { tab.texts(css(".question strong")) }
 
 test "a guest isn't saved with wording that the page doesn't understand" {
