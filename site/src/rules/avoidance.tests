@@ -1,7 +1,7 @@
 import unicode
 import ./diet { Ingredient, suits }
 import ./food { Diet }
-import ./pantry { known_names, recipe_of }
+import ./pantry { identify, known_names, recipe_of }
 import ./samples { guest, party_of }
 import ./wording { describe_needs }
 import ./words { words_in }
@@ -226,6 +226,31 @@ test "a typed diet, gluten or dairy counts just as the kinds that are left ticke
     for name in ["{word}", "{word}-free spread", "non{word} cream", "rice"] {
       recipe = Recipe { ingredients: [Ingredient { name, foods: has }], is_complete }
       expect (name, suits(recipe, typed)) == (name, suits(recipe, bare))
+    }
+  }
+}
+
+// The word's kinds are unticked here, so that each refusal is by name.
+fn finds(word: Str, name: Str, foods: List<Food>) -> Bool {
+  recipe = Recipe { ingredients: [Ingredient { name, foods }], is_complete: true }
+  not suits(recipe, Needs { words: [word] })
+}
+
+test "a known word is found in any name that has it, unless it's part of a word that's known to be safe" {
+  for word in known_names() + ["soy", "meat"] {
+    kinds = foods_meant_by(word)
+    for name in known_names().filter(it => it.contains(word)) {
+      is_whole = " {name} ".contains(" {word} ")
+      is_safe = not (kinds.is_empty() or is_whole or kinds.any(it => identify(name).contains(it)))
+      others = Food.all.filter(food => not kinds.has(food))
+      for typed in forms_of(word) {
+        for listed in forms_of(name) + ["Fresh {name.replace(" ", "-")}"] {
+          expect (typed, listed, finds(typed, listed, others)) == (typed, listed, not is_safe)
+          expect kinds.all(kind => finds(typed, listed, [kind]))
+        }
+
+        expect finds(typed, "{name} surprise", [])
+      }
     }
   }
 }
