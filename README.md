@@ -154,6 +154,9 @@ counts for nobody with a restriction.
 3. **A diet counts only by the kinds that it ticks,** and so do "gluten", "dairy", "lactose",
    "celiac" and "coeliac". They aren't looked for in names, so vegan butter can suit "vegan". With
    all its kinds unticked, such a word restricts nothing.
+4. **Any other word that stands for kinds isn't found as just part of a word,** in an ingredient
+   that the pantry knows, if neither the pantry nor the dish gives it any of those kinds. So "egg"
+   passes eggplant. It still refuses eggnog, whatever was ticked, and "milk" refuses coconut milk.
 
 So two things must always hold. A guest is never given a dish that's listed with a known ingredient
 that you named for them to avoid, whatever was typed around it. And wording that the page doesn't

@@ -1,8 +1,8 @@
 // Whether what's in a dish suits what a person eats.
 import text_search
-import ./entry { is_looked_for }
+import ./entry { foods_called, is_looked_for }
 import ./food { Diet, Food, rules_out }
-import ./pantry { has_by_another_name, known_name }
+import ./pantry { has_by_another_name, identify, known_name }
 
 // `foods` is none until the pantry or the host has said what the ingredient contains.
 pub data Ingredient { name: Text, foods: List<Food>? = none }
@@ -56,11 +56,11 @@ pub fn Needs.objects_to(self, ingredient: Ingredient) -> Bool {
   // There's no objection without a reason.
   claim if result {
     (any food: Food { ingredient.contains(food) and @avoids(food) })
-      or any word in @words { is_looked_for(word) and is_found_in(ingredient.name, word) }
+      or any word in @words { is_named_by(ingredient, word) }
   }
 
   (ingredient.foods is some(known) and known.any(food => @avoids(food)))
-    or @words.any(word => is_looked_for(word) and mentions(ingredient.name, word))
+    or @words.any(word => refuses(word, ingredient))
 }
 
 pub fn suits(recipe: Recipe, needs: Needs) -> Bool {
@@ -102,11 +102,28 @@ pub proof fn nobody_is_offered_what_they_avoid(recipe: Recipe, needs: Needs, foo
 pub spec fn is_free_of_names(recipe: Recipe, needs: Needs) -> Bool {
   every word in needs.words {
     every ingredient in recipe.ingredients {
-      if is_looked_for(word) {
-        ingredient.name != word and not is_found_in(ingredient.name, word)
-      }
+      not is_named_by(ingredient, word) and (ingredient.name != word or not is_looked_for(word))
     }
   }
+}
+
+spec fn is_named_by(ingredient: Ingredient, word: Str) -> Bool {
+  opaque
+
+  is_looked_for(word) and is_found_in(ingredient.name, word) and not is_let_off(ingredient, word)
+}
+
+// The word stands for kinds that neither the pantry nor the dish gives this known ingredient, and
+// isn't a whole word of its name.
+spec fn is_let_off(ingredient: Ingredient, word: Str) -> Bool {
+  listed = plain(ingredient.name)
+  known_name(listed) is some(known)
+    and foods_called(word) is some(kinds)
+    and kinds.size > 0
+    and (every food in kinds {
+      not identify(ingredient.name).contains(food) and not ingredient.contains(food)
+    })
+    and every form in spellings(word) { not has_whole(listed, form) and not has_whole(known, form) }
 }
 
 // The word's letters are in the name, or in what the pantry calls it. These spec functions check
@@ -138,6 +155,35 @@ spec fn has_respelled(name: [u8], word: [u8], ending: [u8], other: [u8]) -> Bool
     and name.contains(word[..word.size - ending.size] + other)
 }
 
+fn refuses(word: Str, ingredient: Ingredient) -> Bool {
+  claim result == is_named_by(ingredient, word)
+
+  // The very thing that was named is never let off.
+  claim if is_looked_for(word) and ingredient.name == word { result }
+
+  proof unfold is_named_by(ingredient, word)
+  is_looked_for(word) and mentions(ingredient.name, word) and not is_lookalike(ingredient, word)
+}
+
+// Eggplant only looks like "egg". Eggnog doesn't count, since the pantry can't vouch for it.
+fn is_lookalike(ingredient: Ingredient, word: Str) -> Bool {
+  claim result == is_let_off(ingredient, word)
+
+  listed = plain(ingredient.name)
+  known = known_name(listed) else return false
+  (kinds, typical) = (foods_called(word) else [], identify(ingredient.name))
+  not kinds.is_empty()
+    and not kinds.any(food => typical.contains(food) or ingredient.contains(food))
+    and not spellings(word).any(form => has_whole(listed, form) or has_whole(known, form))
+}
+
+// A name that the pantry knows has only single spaces between its words, once it's made plain.
+fn has_whole(name: Str, phrase: Str) -> Bool {
+  claim if name == phrase { result }
+
+  " {name} ".contains(" {phrase} ")
+}
+
 // This errs toward a match: "strawberries" finds "strawberry jam", and "apple" finds "pineapple".
 fn mentions(name: Str, word: Str) -> Bool {
   claim result == is_found_in(name, word)
@@ -162,6 +208,8 @@ const endings: List<(Text, Text)> = [
 
 // A word in its plain form, and then what its singular or plural might be.
 pub fn spellings(word: Str) -> List<Text> {
+  claim result.size > 0 and result[0] == plain(word)
+
   typed = plain(word)
   var found: List<Text> = [typed]
   for (ending, other) in endings {
