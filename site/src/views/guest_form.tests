@@ -169,6 +169,17 @@ test "a nut allergy passes nutmeg, unless the dish says that it has nuts" {
   expect mains(tab) == "Feeds 0 of 1"
 }
 
+test "a nut allergy reads as peanuts and tree nuts, at the table, in gaps and in requests" {
+  tab = start_ann("nut allergy")
+  tab.click("Save")
+  add_main(tab, "nutmeg")
+  expect tab.texts(css(".seat small")) == ["No peanuts or tree nuts"]
+  expect tab.is_visible("A starter without peanuts or tree nuts for 1")
+  tab.click("Requests")
+  expect tab.screen().contains("A side without peanuts or tree nuts for 1,")
+  expect tab.screen().contains("free of peanuts and tree nuts, for Ann.")
+}
+
 test "an egg allergy passes eggplant, but not eggnog" {
   tab = start_ann("egg allergy")
   tab.click("Save")
