@@ -1,4 +1,4 @@
-import ./avoidance { with_words }
+import ./avoidance { brought_up_to_date, with_words }
 import ./diet { Ingredient, Recipe }
 import ./example { example_party }
 import ./food { Diet, Food, rules_out }
@@ -83,5 +83,20 @@ test "a diet that's typed reads to a cook just as its kinds of food do" (diet: D
   for name in Diet.all.map(it => "{it.label}") + ["celiac", "coeliac"] {
     typed = with_words(Needs { diet, foods: [extra] }, ["{name}, no kiwi"])
     expect request_for(typed) == request_for(Needs { ..typed, words: ["kiwi"] })
+  }
+}
+
+test "nuts go unsaid just while both of their kinds are ticked, on an older sheet too" (
+  diet: Diet,
+  others: List<Food>,
+) {
+  (word, mark) = (each("nut", "nuts"), each("", "!"))
+  rest = others.filter(food => food is not :peanuts | :tree_nuts)
+  nuts: List<List<Food>> = [[], [:peanuts], [:tree_nuts], [:peanuts, :tree_nuts]]
+  for ticked in nuts {
+    needs = Needs { diet, foods: rest + ticked, words: ["walnuts"] }
+    ann = Guest { ..guest("Ann"), needs: Needs { ..needs, words: ["walnuts", word, word + mark] } }
+    opened = brought_up_to_date(party_of([ann], [])).guests[0].needs
+    expect (request_for(opened) == request_for(needs)) == (ticked.size == 2)
   }
 }
