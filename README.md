@@ -157,6 +157,8 @@ counts for nobody with a restriction.
 4. **Any other word that stands for kinds isn't found as just part of a word,** in an ingredient
    that the pantry knows, if neither the pantry nor the dish gives it any of those kinds. So "egg"
    passes eggplant. It still refuses eggnog, whatever was ticked, and "milk" refuses coconut milk.
+5. **"Nut" and "nuts" go unsaid** while peanuts and tree nuts are both ticked, in gaps and requests
+   too. The words of rule 3 are never said, since their kinds speak for them.
 
 So two things must always hold. A guest is never given a dish that's listed with a known ingredient
 that you named for them to avoid, whatever was typed around it. And wording that the page doesn't

@@ -1,6 +1,6 @@
 // Phrases that the page and its messages share.
 import ./diet { Needs, Recipe, is_same_name, plain }
-import ./entry { is_looked_for }
+import ./entry { is_looked_for, things_named }
 import ./food { Food, rules_out }
 import ./party { Course, Dish, Guest, Party }
 
@@ -41,13 +41,19 @@ pub fn exclusions(needs: Needs) -> List<Text> {
   }
 
   claim every word in needs.words {
-    not is_looked_for(word) or any said in result { said == word or is_same_name(word, said) }
+    not is_looked_for(word)
+      or (needs.foods.has(:peanuts) and needs.foods.has(:tree_nuts) and is_just_nuts(word))
+      or any said in result { said == word or is_same_name(word, said) }
   }
 
   kinds = food_labels(needs.foods.filter(food => not rules_out(needs.diet, food)))
   others = needs.words.filter(word => not kinds.any(kind => is_same_name(word, kind)))
-  kinds + others.filter(word => is_looked_for(word))
+  has_both_nuts = needs.foods.has(:peanuts) and needs.foods.has(:tree_nuts)
+  kinds + others.filter(word => is_looked_for(word) and not (has_both_nuts and is_just_nuts(word)))
 }
+
+// An older sheet may have the word as it was typed, such as "nuts!".
+fn is_just_nuts(word: Str) -> Bool { things_named(word) is ["nut"] | ["nuts"] }
 
 pub fn describe_needs(needs: Needs) -> Text {
   extras = series(exclusions(needs), last_word: "or")
