@@ -1,4 +1,7 @@
-import test_tabs { css, open_tab }
+import json
+import test_tabs { css, open_blank_tab, open_tab }
+import ../rules/clock_time { at }
+import ../rules/samples { guest, main_dish, party_of }
 
 with test_tabs
 
@@ -40,4 +43,30 @@ test "an idea that's canceled adds nothing" {
   tab.click("Chana masala")
   tab.click("Cancel")
   expect tab.is_visible("A vegan main for 2") and tab.is_disabled("Undo")
+}
+
+test "starters may be put back as far as the mains, but no further" {
+  minute = each(0, 15)
+  guests = [
+    guest("Ann"),
+    guest("Bo"),
+    guest("Cy", arrives: at(19, minute)),
+    guest("Di", arrives: at(22, 0)),
+  ]
+  starters = [main_dish("Soup", 2, cook: "Cy"), main_dish("Dip", 4, cook: "Di")].map(dish => Dish {
+    ..dish,
+    course: :starter,
+  })
+
+  tab = open_blank_tab()
+  tab.store(:local, "party", json.encode(party_of(guests, starters)))
+  tab.visit("/")
+  expect tab.texts(css("[data-course=starter] .coverage")) == ["Feeds 2 of 4"]
+  if minute == 15 {
+    expect tab.texts(css(".remedy")) == []
+  } else {
+    expect tab.texts(css(".remedy")) == ["Or serve starters at 7:00 pm Feeds 1 more"]
+    tab.click(css(".remedy"))
+    expect tab.texts(css("[data-course=starter] .coverage")) == ["Feeds 3 of 4"]
+  }
 }
