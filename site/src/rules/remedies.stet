@@ -31,6 +31,11 @@ spec fn Step.leads_to(self, party: Party, course: Course, mended: Party) -> Bool
   }
 }
 
+spec fn keeps_order(party: Party, course: Course, time: Time) -> Bool {
+  (course != :starter or time <= party.served_at(:main))
+    and (course == :dessert or time <= party.served_at(:dessert))
+}
+
 pub proof fn a_remedy_feeds_as_many_as_it_says(
   party: Party,
   course: Course,
@@ -48,6 +53,11 @@ pub fn find_remedies(party: Party, plan: Plan) -> List<Remedy> {
     every remedy in result {
       remedy.gain > 0 and remedy.keeps_its_word(party, plan.course, plan.served())
     }
+  }
+
+  // Advice never moves starters to after the mains, or a course to after the desserts.
+  claim every remedy in result {
+    if remedy.step is :serve_later(time) { keeps_order(party, plan.course, time) }
   }
 
   dishes = party.dishes.filter(dish => dish.course == plan.course)

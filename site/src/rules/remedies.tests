@@ -1,6 +1,6 @@
 import ./clock_time { at }
 import ./food { Food }
-import ./samples { DishSeed, GuestSeed, grow_party, guest, main_dish, party_of }
+import ./samples { Choice, DishSeed, GuestSeed, grow_party, guest, main_dish, party_of }
 
 fn remedies_for(party: Party) -> List<Remedy> { find_remedies(party, plan_course(party, :main)) }
 
@@ -91,4 +91,33 @@ test "a remedy is offered wherever one more serving or a later time would help" 
   delayed.serve_at(:main, at(23, 0))
   expect steps.any(step => step is :serve_later(_))
     == (plan_course(delayed, :main).served() > served)
+}
+
+test "the later time is the shortest wait that does the most good, of those that keep the order" (
+  guests: [GuestSeed; 6],
+  dishes: [DishSeed; 3],
+  times: [Choice; 4],
+) {
+  for course in Course.all {
+    var party = grow_party(guests, dishes)
+    for dish in copy party.dishes { party.put_dish(Dish { ..dish, course }) }
+
+    // The host may have set the courses in any order.
+    for i, other in Course.all {
+      party.serve_at(other, at(18, 0) + [0, 20, 80, 120][times[i]])
+    }
+
+    (mains, desserts) = (party.served_at(:main), party.served_at(:dessert))
+    var best: Remedy? = none
+    for time in party.served_at(course)..at(21, 0) by 10 {
+      if (course == :starter and time > mains) or (course != :dessert and time > desserts) { break }
+      var delayed = copy party
+      delayed.serve_at(course, time)
+      gain = plan_course(delayed, course).served() - plan_course(party, course).served()
+      if gain > (best?.gain else 0) { best = Remedy { step: :serve_later(time), gain } }
+    }
+
+    offered = find_remedies(party, plan_course(party, course))
+    expect offered.first_where(it => it.step is :serve_later(_)) == best
+  }
 }
