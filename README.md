@@ -181,6 +181,9 @@ it's opened, and a notice at the top of the page leads you to any wording that's
 - The day runs from 4 am to 4 am, so half past midnight comes after dinner.
 - Guests with a restriction are served first, and then the rest in order of arrival. So a shortage
   falls on those who are easiest to cook for.
+- Advice never moves starters to later than mains, or any course to later than desserts, though the
+  same time is fine. Of the times that are left, it offers the shortest wait that does the most good,
+  or nothing if none helps. You can still set any times by hand.
 - Removing a guest removes the dishes that they were bringing.
 - Dishes that have the same name are shown with their cooks, as in "Brownies (from Sam)".
 - An ingredient is saved as it's typed. A suggestion counts only if it's clicked or moved to.

@@ -102,12 +102,15 @@ fn make_more(party: Party, plan: Plan, dish: Dish) -> Remedy? {
   Remedy { step: :make_more(dish, servings), gain }
 }
 
-// Finds the shortest wait that does the most good.
+// Finds the shortest wait that does the most good, of those that keep the courses in order.
 fn serve_later(party: Party, plan: Plan, dishes: [Dish]) -> Remedy? {
   claim if result is some(remedy) { remedy.keeps_its_word(party, plan.course, plan.served()) }
+  claim if result?.step is some(:serve_later(time)) { keeps_order(party, plan.course, time) }
 
   arrivals = dishes.filter_map(dish => party.cook_of(dish)?.arrives)
-  later = arrivals.filter(time => time > party.served_at(plan.course))
+  later = arrivals.filter(
+    time => time > party.served_at(plan.course) and not is_too_late(party, plan.course, time)
+  )
   best = try later.max_by(time => (served_if_at(copy party, plan.course, time), -time))
   served = served_if_at(party, plan.course, best)
 
@@ -129,6 +132,14 @@ fn serve_later(party: Party, plan: Plan, dishes: [Dish]) -> Remedy? {
   }
 
   Remedy { step: :serve_later(best), gain: served - plan.served() }
+}
+
+fn is_too_late(party: Party, course: Course, time: Time) -> Bool {
+  match course {
+    :starter => time > min(party.served_at(:main), party.served_at(:dessert))
+    :main | :side => time > party.served_at(:dessert)
+    :dessert => false
+  }
 }
 
 fn list_ingredients(party: Party, plan: Plan, dish: Dish) -> Remedy? {

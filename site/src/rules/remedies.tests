@@ -88,7 +88,7 @@ test "a remedy is offered wherever one more serving or a later time would help" 
   }
 
   var delayed = copy party
-  delayed.serve_at(:main, at(23, 0))
+  delayed.serve_at(:main, party.served_at(:dessert))
   expect steps.any(step => step is :serve_later(_))
     == (plan_course(delayed, :main).served() > served)
 }
