@@ -17,6 +17,9 @@ const filler: List<Text> = [
 const most_words_in_a_name =
   known_names().map(name => name.words().list().size).max() else panic("the pantry is empty")
 
+// The ways to spell each kind of food.
+const labels = Food.all.map(food => spellings(food.label))
+
 // Gives "halal", "nuts" and "coconut milk" for "Halal, no nuts or coconut milk!".
 pub fn things_named(typed: Str) -> List<Text> {
   // A known name counts, whatever is typed around it.
@@ -102,7 +105,7 @@ pub fn foods_called(name: Str) -> List<Food>? {
   if name == "lactose" { return [:dairy] }
   if name is "celiac" | "coeliac" { return [:gluten] }
   if Diet.from_name(name) is some(diet) { return Food.all.filter(food => rules_out(diet, food)) }
-  if Food.all.first_where(food => spellings(food.label).has(name)) is some(food) { return [food] }
+  if Food.all.first_where(food => labels[Int(food)].has(name)) is some(food) { return [food] }
   foods_named(name)
 }
 
