@@ -9,25 +9,20 @@ browser. It's written in Stet, whose pages are experimental.
     stet prove          # proves the claims
     stet release        # writes the site to site/dist
 
-## Open questions
+## Limits
 
-In the first four, a guest can be given what they avoid while every claim holds.
+In the first three, a guest can be given what they avoid while every claim holds.
 
-1. **Should an ingredient's name overrule the host's ticks?** The ticks are believed, so "peanut
-   sauce" with only soy ticked suits a guest who has peanuts ticked. The form could start with the
-   kinds of the names inside it, to be unticked for "vegan butter".
-2. **Might plain "meat" be pork or beef?** It's taken to be neither, so a sausage with only meat
-   ticked suits a guest who avoids pork. The form could ask which meat it is.
-3. **Should a name find what's made from it, or a more general name?** "Tomato" doesn't find
-   ketchup, "chickpea" hummus, or "red lentils" lentils. That would take another list by hand.
-4. **Should saved dishes follow corrections to the pantry?** They don't, so seitan that was saved
-   without soy still suits a guest who avoids soy. Following would undo a host's own unticking.
-5. **Should a kind or a diet that's typed also be looked for by name?** It is, so "gluten" refuses
-   gluten-free flour, "vegetarian" vegetarian cheese, and "eggs" eggplant. Ticking alone doesn't.
-6. **May advice put a course after a later one?** It may, as in "Or serve starters at 10:00 pm".
-7. **Should a sheet that can't be read be offered as a file?** The host is told, and at the next
-   change its text moves to the storage key `party.unread`, which the page never shows. Also, a
-   browser that's killed can lose its last minute of saves, which another storage area would keep.
+1. **Your answer about an ingredient is believed.** "Peanut sauce" starts with peanuts ticked, and
+   meat with pork and beef, but a kind that you untick is taken not to be there.
+2. **A name doesn't find what's made from it, or a more general name.** "Tomato" doesn't find
+   ketchup, or "red lentils" lentils. No list would be complete, and the guest's form says so.
+3. **A saved dish keeps the kinds that it was saved with.** Neither a correction to the pantry nor
+   the rules for an ingredient's question change one that's already answered. So an older sausage
+   with only meat still suits a guest who avoids pork.
+4. **A sheet that can't be read isn't offered as a file.** You're told, and at the next change its
+   text moves to the storage key `party.unread`, which the page never shows. A browser that's killed
+   can also lose its last minute of saves.
 
 ## Using it
 
@@ -45,7 +40,7 @@ saves the sheet to a file, or opens one. Escape or a reload asks before discardi
 form won't save if its guest, dish or times have been changed elsewhere since it opened.
 
 A change takes about 0.1 s with 30 guests and 20 dishes, 1 s with 120 and 60, and 6 s with 200 and
-120, where every course falls short.
+120, where every course falls short. It's about twice that if most guests have typed entries.
 
 ## What's proved
 
@@ -59,36 +54,41 @@ They don't say that the code always gives one, or that the page uses and draws i
    sharing gave it (meal.stet).
 2. **A dish with unlisted ingredients never counts for someone with a restriction.** It's unlisted
    if its list is empty, isn't ticked as complete, or has something whose contents aren't known
-   (diet.stet, plan.stet).
+   (diet.stet, plan.stet). A restriction is a diet, a ticked kind, or a word that's looked for.
 3. **A course is covered exactly when there are guests, and all can be given a suitable serving at
    once,** from dishes that arrive in time. When it isn't, no other way of sharing would feed more of
    them (plan.stet, by way of sharing.stet and buffet.stet).
-4. **Nobody is given a dish that's listed with a kind of food that they avoid, or with a name that
-   they avoid,** such as kiwi, anywhere in an ingredient's name (diet.stet, meal.stet). The proof has
-   its own list of plural endings. It trusts Stet's library to drop capitals and accents, and the
-   pantry for what an ingredient contains. Finding a food by another name is only tested.
+4. **Nobody is given a dish that's listed with a kind of food that they avoid.** Nor are they given
+   one with a word that they avoid, such as kiwi, anywhere in an ingredient's name, apart from just
+   what rules 3 and 4 of "Anything else to avoid" let through (diet.stet, entry.stet, meal.stet). The
+   proof has its own list of plural endings. It trusts Stet's library to drop capitals and accents,
+   and the pantry for which names it knows and what they contain. Finding a food by another name is
+   only tested, as are the kinds that a word stands for, and telling a whole word from a part of one.
 
 **Entries of things to avoid**
 
-5. **A known name counts, whatever is typed around it,** unless it's part of a longer one. It's
-   looked for, and a new one ticks its kinds. **No other word is dropped,** unless it's filler
-   (words.stet, entry.stet, avoidance.stet). The proof begins once capitals, accents, spaces and
-   dashes have been tidied. That step is only tested, as are which characters are letters, which
+5. **A known name counts, whatever is typed around it,** unless it's part of a longer one. It joins
+   the guest's words, and a new one ticks its kinds. **No other word is dropped,** unless it's
+   filler (words.stet, entry.stet, avoidance.stet). The proof begins once capitals, accents, spaces
+   and dashes have been tidied. That step is only tested, as are which characters are letters, which
    words are filler, and which names are known and what kinds they stand for.
 6. **No guest is saved with wording that's neither known nor kept,** by any handler of the page
    (site/src/app.stet). That leaves out the example, and bringing back a sheet from storage, a file
    or Undo. Reading an entry never changes the diet, unticks a kind or keeps a name. It's only tested
    that the question is shown, and that it takes the Keep button to keep a name.
 7. **Opening an older sheet adds the known names in every guest's entries,** and adding them never
-   lets through a dish that was refused (avoidance.stet). The kinds that they tick are only tested.
+   lets through a dish that was refused (avoidance.stet). An entry is then dropped only if it has
+   nothing that's looked for, as with "vegan!". The kinds that the names tick are only tested.
 
 **The advice**
 
 8. **Every course that falls short has a gap, and the dish that it names would cover the course,**
    given that many servings by its deadline. Its ideas suit all who go without, and its cook comes
    in time (gaps.stet). Putting that into a sentence, and filling in the form, are only tested.
-9. **More of a dish, or a later time, feeds exactly as many more as it says** (remedies.stet).
-   It's only tested that each is offered when it would help, and how many a finished list may feed.
+9. **More of a dish, or a later time, feeds exactly as many more as it says** (remedies.stet). **No
+   advice moves starters to later than mains, or a course to later than desserts.** It's only tested
+   that each is offered when it would help, that the wait is the shortest that does the most good,
+   and how many a finished list may feed.
 10. **A guest's serving is put aside if they come after it goes out, or if they have a restriction
     and the others could finish all that they can have.** Only what the sharing gave them is put
     aside, and the order of events says so only when the dish goes out (schedule.stet). This
@@ -97,6 +97,14 @@ They don't say that the code always gives one, or that the page uses and draws i
     that those who eat anything still get a serving of a covered course, if all eat on time.
 11. **A dish's card is given just the kinds that its ingredients are listed with,** and the
     strictest diet that the dish suits (diet.stet).
+
+**An ingredient's question**
+
+12. **A new ingredient that the pantry doesn't know starts out unknown** (listing.stet). **Its
+    question opens with every kind that its name shows,** as far as 5 covers reading a name, and an
+    answered one opens with just its answer. A change of ticks keeps all that were chosen, and adds
+    only pork and beef, just when meat is ticked without either (question.stet). It's only tested
+    that the form keeps the ingredient unknown until you answer, and then saves what's ticked.
 
 It's also proved that no dish is expected from someone who isn't coming, and that saving a guest or
 a dish loses no other. Removing a guest removes just them and their dishes, and removing a dish just
@@ -112,7 +120,7 @@ Besides where each proof stops:
 - **The pantry,** which was written by hand, for typical products. pantry.tests has a second list,
   also by hand, of the sources of each kind of food, and the shelves have to agree with it both
   ways. A food that's missing from that list could still be shelved as harmless. The form shows what
-  the pantry says, and you can correct it. A saved dish keeps what it was given then.
+  the pantry says, and you can correct it.
 - **Printing,** in Chromium alone. Page tests read the printed cards, and check that a long one
   isn't cut off. test/print.mjs presses Print, and checks in a PDF of the example that no card is
   split between sheets, and that the ink is dark even in dark mode.
@@ -136,9 +144,6 @@ counts for nobody with a restriction.
 - **Ticking meat ticks pork and beef too,** unless one of them is ticked already, and the word "meat"
   in a name starts with all three. You may untick either. The pantry's chicken, lamb and the like
   are just meat, also inside a longer name.
-- **A saved dish keeps the kinds that it was saved with.** Neither these rules nor corrections to the
-  pantry change an ingredient that's already answered. So an older sausage with only meat still
-  suits a guest who avoids pork.
 
 ## Anything else to avoid
 
