@@ -107,6 +107,8 @@ pub spec fn is_free_of_names(recipe: Recipe, needs: Needs) -> Bool {
   }
 }
 
+// This is opaque since the proofs about plates only pass it along, and get lost if they look
+// inside.
 spec fn is_named_by(ingredient: Ingredient, word: Str) -> Bool {
   opaque
 

@@ -113,8 +113,8 @@ pub fn is_a_diet(word: Str) -> Bool {
   Diet.from_name(word) is not none or word is "celiac" | "coeliac"
 }
 
-// The other words count only by the kinds that they tick, since a name that has one is likely to be
-// the safe sort, such as "vegan butter" or "gluten-free flour".
+// A diet, gluten or dairy counts only by the kinds that it ticks, since an ingredient with that
+// word in its name is likely to be the safe sort, such as "vegan butter" or "gluten-free flour".
 pub fn is_looked_for(word: Str) -> Bool {
   claim result
     == (word is not "omnivore" | "pescatarian" | "vegetarian" | "vegan"
