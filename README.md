@@ -130,6 +130,48 @@ Besides where each proof stops:
 
 Nothing here knows about traces, shared pans, or whether food is halal or kosher.
 
+## Sharing out the cooking
+
+**Limits.** Each guest, and the host, can have a limit on the servings that they cook in all: 0 to
+999, or blank for none. 0 shows as "Not cooking". Their dishes on the menu count toward it. You may
+save a dish that goes past it, with a warning, and it still counts as food. The potluck also has a
+largest dish to ask for, from 1 to 999. Older sheets and new ones start with 10, and no limits.
+
+**Asks.** A gap becomes one or more asks, each for one dish from one cook. The missing servings of
+all courses are taken in order of when they'd be eaten, then by course, then guests with a
+restriction first, then by the guest list. Each goes to the first of these that's possible:
+
+1. An ask of that course that's smaller than the largest dish, and whose cook has a serving to
+   spare, counting all their dishes and asks.
+2. A new ask, from a guest who's there in time and has a serving to spare. That's whoever has fewest
+   dishes and asks, then one who isn't going without that course, then the first on the list.
+3. A new ask from the host, if they have a serving to spare.
+4. The course's one ask that says nobody is free to bring it, however large. It's in no request, and
+   its ideas open the form with the host as cook.
+
+An ask has the needs of just its own guests, and is due when the first of them eats. It shows on the
+menu, in the order in which the asks were made, and goes in its cook's request. An idea that's on
+the menu, or that leads an earlier ask, is offered only if no other suits. Asks aren't food, and
+cover nothing.
+
+**Advice** is for the whole course, and is shown once, with its last ask. It stretches a dish no
+further than the largest dish, or than its cook's limit allows, counting just their dishes. It
+offers what fits.
+
+**Put these on the menu** turns every ask that has a cook and an idea into a dish: its first idea,
+with that cook and that many servings. It says which asks it left, and one Undo takes it all back.
+The button shows while there's such an ask. Those dishes count like any other, but each is marked
+"Not yet agreed", on its printed card too, until you save its form. Stretching one doesn't agree it.
+The table's verdict says how many there are, even beside "No gaps!".
+
+So these must always hold:
+
+- No ask or advice takes anyone past their limit, or wants a dish before its cook arrives. No other
+  way of asking within those bounds would leave fewer servings with nobody to bring them.
+- Everyone who'd go without a course is in exactly one of its asks. If every ask is brought as
+  asked, the course is covered.
+- No ask that has a cook is larger than the largest dish.
+
 ## What's in an ingredient
 
 You're asked about each ingredient that the pantry doesn't know. Until you've answered, its dish
