@@ -147,6 +147,7 @@ fn entries(form: Form) -> List<(Text, Text?)> {
       ("Vegan", none),
       ("soy", none),
       ("Anything else to avoid", "kiwi,"),
+      ("Most servings to cook", "lots"),
     ]
     :lasagna | :pavlova => [
       ("Name", "Pie"),
@@ -155,7 +156,12 @@ fn entries(form: Form) -> List<(Text, Text?)> {
       ("Ingredients", "salt,"),
       ("That's everything in it", none),
     ]
-    :potluck => [("Name", "Picnic"), ("Sides at", "19:10")]
+    :potluck => [
+      ("Name", "Picnic"),
+      ("Sides at", "19:10"),
+      ("Largest dish to ask for", "12"),
+      ("Most the host will cook", "0"),
+    ]
   }
 }
 

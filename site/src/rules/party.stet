@@ -14,7 +14,16 @@ pub const max_servings = 999
 
 pub type Servings = Int where 1 <= it <= max_servings, "Enter from 1 to 999 servings."
 
-pub data Guest { key id: Text, name: Text, needs: Needs = Needs {}, arrives: Time }
+// The most servings that someone will cook, over all their dishes.
+pub type Limit = Int where 0 <= it <= max_servings
+
+pub data Guest {
+  key id: Text,
+  name: Text,
+  needs: Needs = Needs {},
+  arrives: Time,
+  limit: Limit? = none,
+}
 
 // `cook` is the id of the guest who brings the dish. With none, the host has it ready beforehand.
 pub data Dish {
@@ -31,6 +40,8 @@ pub type Party {
   times: [Time; 4],
   pub readonly guests: List<Guest>,
   pub readonly dishes: List<Dish>,
+  pub host_limit: Limit? = none,
+  pub largest_dish: Servings = 10,
 }
   // No dish can be counted twice by being on the sheet twice, and likewise for guests.
   // allow(slow-guard): a sheet is as small as a party.
@@ -68,6 +79,8 @@ pub spec fn Party.is_with_time(self, before: Party, course: Course, time: Time) 
   @title == before.title
     and @guests == before.guests
     and @dishes == before.dishes
+    and @host_limit == before.host_limit
+    and @largest_dish == before.largest_dish
     and every other: Course {
       @served_at(other) == if other == course { time } else { before.served_at(other) }
     }
@@ -86,6 +99,10 @@ pub fn Party.on_table_at(self, dish: Dish) -> Time {
 
 pub fn Party.dishes_by(self, cook: Text?) -> List<Dish> {
   @dishes.filter(dish => dish.cook == cook)
+}
+
+pub fn Party.servings_by(self, cook: Text?) -> Int {
+  @dishes.sum(dish => if dish.cook == cook { Int(dish.servings) } else { 0 })
 }
 
 // Adds the guest, or replaces the one who has the same id.
@@ -125,6 +142,8 @@ pub spec fn Party.is_with_dish(self, before: Party, dish: Dish) -> Bool {
     and @times == before.times
     and @guests == before.guests
     and @dishes == dishes
+    and @host_limit == before.host_limit
+    and @largest_dish == before.largest_dish
 }
 
 // What a guest was going to bring goes with them.

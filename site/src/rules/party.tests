@@ -26,3 +26,27 @@ test "a saved sheet reads back, unless it breaks the rules" {
   expect json.try_decode<Party>(saved.replace(`"id":"Bo"`, `"id":"Ann"`)) is none
   expect json.try_decode<Party>(saved.replace(`"arrives":1080`, `"arrives":0`)) is none
 }
+
+test "limits are saved, and a sheet is refused if one is out of range" {
+  var party = supper()
+  party.put_guest(Guest { ..guest("Bo"), limit: 0 })
+  party.host_limit = 999
+  party.largest_dish = 1
+  saved = json.encode(party)
+  expect json.try_decode<Party>(saved) == party
+  expect json.try_decode<Party>(saved.replace(`"limit":0`, `"limit":-1`)) is none
+  expect json.try_decode<Party>(saved.replace(`"host_limit":999`, `"host_limit":1000`)) is none
+  expect json.try_decode<Party>(saved.replace(`"largest_dish":1`, `"largest_dish":0`)) is none
+}
+
+test "an older sheet and a new one have a largest dish of 10, and no limits" {
+  older = json.decode<Party>(
+    `{"title":"Picnic","times":[1110,1140,1140,1200],"dishes":[],`
+      + `"guests":[{"id":"a","name":"Ann","arrives":1110}]}`
+  )
+
+  expect older.guests[0].limit is none
+  expect [older, Party("Picnic")].all(
+    party => party.largest_dish == 10 and party.host_limit is none
+  )
+}

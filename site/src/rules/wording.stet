@@ -2,7 +2,7 @@
 import ./diet { Needs, Recipe, is_same_name, plain }
 import ./entry { is_looked_for, things_named }
 import ./food { Food, rules_out }
-import ./party { Course, Dish, Guest, Party }
+import ./party { Course, Dish, Guest, Limit, Party }
 
 // Gives "a", "a and b" or "a, b and c".
 pub fn series(items: [Text], last_word: Str = "and") -> Text {
@@ -62,6 +62,16 @@ pub fn describe_needs(needs: Needs) -> Text {
     (:omnivore, false) => "No {extras}"
     (diet, true) => diet.label
     (diet, false) => "{diet.label}, no {extras}"
+  }
+}
+
+// Someone's servings on the menu, against their limit.
+pub fn describe_cooking(servings: Int, limit: Limit?) -> Text {
+  amount = servings.with_noun("serving", "servings")
+  match limit {
+    none => "{amount}, no limit"
+    some(0) => if servings == 0 { "Not cooking" } else { "Not cooking, but down for {amount}" }
+    some(most) => "{amount}, {if servings > most { "over the " } else { "" }}limit of {most}"
   }
 }
 

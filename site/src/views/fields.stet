@@ -1,8 +1,10 @@
 // Fields that several forms share.
 import time { TimeOfDay }
+import unicode
 import widgets/combobox
 import ../rules/clock_time { Time, at }
 import ../rules/food { Food }
+import ../rules/party { Limit }
 
 pub view TimeField(label: Str, edit chosen: Time) {
   // This is none while the time is half typed, and `required` then holds the form back.
@@ -17,6 +19,23 @@ pub view TimeField(label: Str, edit chosen: Time) {
       on.input={if @typed is some(it) { @chosen = at(it.hour, it.minute) }}
     />
   </label>
+}
+
+// This holds text, so that its form can tell a blank from a mistake, and say what's wrong.
+pub view LimitField(label: Str, edit typed: Text) {
+  <label>
+    {label}
+    <input inputmode="numeric" autocomplete="off" placeholder="No limit" value={edit @typed}/>
+  </label>
+}
+
+pub fn limit_text(limit: Limit?) -> Text { limit.map(it => "{it}") else "" }
+
+pub fn read_limit(typed: Str) -> Limit? { Limit.of(try unicode.trim(typed).to_int()) }
+
+pub fn problem_with_limit(typed: Str) -> Text? {
+  if unicode.trim(typed).is_empty() or read_limit(typed) is not none { return none }
+  "A limit is a whole number of servings from 0 to 999, or blank for none."
 }
 
 pub view FoodChoices(legend: Str, chosen: [Food], on.choose: List<Food>, children: view()) {

@@ -7,12 +7,16 @@ import ../rules/party { Guest }
 import ../rules/wording { quoted, series }
 import ../sheet
 import ./avoid_field { AvoidField }
-import ./fields { FoodChoices, Problem, TimeField, out_of_date }
+import ./fields {
+  FoodChoices, LimitField, Problem, TimeField, limit_text, out_of_date, problem_with_limit,
+  read_limit,
+}
 import ./form_dialog { FormDialog }
 
 pub view GuestForm(guest: Guest) {
   live untouched = Guest { ..guest, needs: taken_apart(guest.needs) }
   var draft = @untouched
+  var limit = limit_text(guest.limit)
   var problem: Text? = none
   var adds_another = false
   var was_held_back = false
@@ -21,8 +25,8 @@ pub view GuestForm(guest: Guest) {
 
   fn save() {
     guests = sheet.newest().guests
-    saved = Guest { ..@draft, name: unicode.trim(@draft.name) }
-    @problem = problem_with(saved, guest, guests)
+    saved = Guest { ..@draft, name: unicode.trim(@draft.name), limit: read_limit(@limit) }
+    @problem = problem_with(saved, guest, guests) else problem_with_limit(@limit)
     @was_held_back = not @unclear.is_empty()
     if @problem is not none or @was_held_back { return }
     sheet.save_guest(saved)
@@ -38,7 +42,7 @@ pub view GuestForm(guest: Guest) {
     dialogs.close()
   }
 
-  <FormDialog label="Guest" is_changed={@draft != @untouched}>
+  <FormDialog label="Guest" is_changed={@draft != @untouched or @limit != limit_text(guest.limit)}>
     <form on.submit={save()}>
       <h2>
         if @is_new { "Add a guest" } else { "Edit {guest.name}" }
@@ -56,6 +60,8 @@ pub view GuestForm(guest: Guest) {
         on.choose={@draft.needs.foods = value}
       />
       <AvoidField needs={edit @draft.needs}/>
+      <LimitField label="Most servings to cook" typed={edit @limit}/>
+      <small class="muted">"That's over all their dishes. Enter 0 if they aren't cooking."</small>
       if @was_held_back and not @unclear.is_empty() {
         <Problem message="Not saved yet. First remove or keep {quoted(@unclear)}."/>
       }

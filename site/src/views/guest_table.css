@@ -17,3 +17,5 @@
   border-radius: 50%;
   background: var(--course);
 }
+
+.host-cooking { margin: 0.75rem 1rem 0 }

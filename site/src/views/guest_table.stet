@@ -5,8 +5,8 @@ import extra/data_table
 import ../dialogs
 import ../rules/clock_time { Time, spoken }
 import ../rules/meal { Meal }
-import ../rules/party { Course }
-import ../rules/wording { describe_needs, dish_label }
+import ../rules/party { Course, Limit }
+import ../rules/wording { describe_cooking, describe_needs, dish_label }
 import ../sheet
 
 // A course's field has the name of the dish, or is empty if there's none.
@@ -16,6 +16,8 @@ data Row {
   diet: Text,
   arrives: Time,
   brings: Text,
+  servings: Int,
+  limit: Limit?,
   starter: Text,
   main: Text,
   side: Text,
@@ -34,6 +36,8 @@ fn row_for(meal: Meal, brings: Str) -> Row {
     diet: describe_needs(guest.needs),
     arrives: guest.arrives,
     brings,
+    servings: sheet.party.servings_by(guest.id),
+    limit: guest.limit,
     starter,
     main,
     side,
@@ -47,6 +51,7 @@ fn columns() -> List<data_table.Column> {
     data_table.column("diet", "Diet", cell_class: "wrap"),
     data_table.column("arrives", "Arrives"),
     data_table.column("brings", "Brings", cell_class: "wrap"),
+    data_table.column("servings", "Cooking", cell_class: "wrap"),
   ]
 
   for course in Course.all {
@@ -69,12 +74,29 @@ pub view GuestTable() {
     }
   </data_table.Table>
   if @rows.size > @table.page.size { <data_table.Footer table={@table}/> }
+  <p class="host-cooking">
+    <button
+      class="link"
+      aria-label="Change the host's limit"
+      on.click={dialogs.open(:party(is_new: false))}
+    >
+      "The host"
+    </button>
+    ": " <Cooking servings={sheet.party.servings_by(none)} limit={sheet.party.host_limit}/>
+  </p>
+}
+
+view Cooking(servings: Int, limit: Limit?) {
+  <span class.warning={limit is some(most) and servings > most}>
+    {describe_cooking(servings, limit)}
+  </span>
 }
 
 view Cell(row: Row, field: Str, text: Str) {
   match field {
     "name" => <button class="link" on.click={dialogs.open(:plate(row.id))}>{row.name}</button>
     "arrives" => "{spoken(row.arrives)}"
+    "servings" => <Cooking servings={row.servings} limit={row.limit}/>
     "diet" | "brings" => "{text}"
     "actions" => <button
       class="ghost icon small"

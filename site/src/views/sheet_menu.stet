@@ -12,7 +12,7 @@ pub view SheetMenu() {
   <menus.Menu class="ghost icon" aria-label="More">
     view label() { <Icon name={icons.ellipsis}/> }
     <menus.MenuItem on.click={dialogs.open(:party(is_new: false))}>
-      "Name and serving times…"
+      "Name, times and limits…"
     </menus.MenuItem>
     <menus.MenuItem on.click={download()}>"Save to a file"</menus.MenuItem>
     <menus.MenuItem on.click={dialogs.open(:file)}>"Open a file…"</menus.MenuItem>

@@ -1,0 +1,106 @@
+// Page tests of the limits on cooking, across the forms and the Guests tab.
+import test_tabs { BrowserTab, css, open_tab }
+
+with test_tabs
+
+const bad_limit = "A limit is a whole number of servings from 0 to 999, or blank for none."
+
+fn set_limit(tab: BrowserTab, name: Str, typed: Str) {
+  tab.click("Guests")
+  tab.click("Edit {name}")
+  tab.type("Most servings to cook", typed)
+  tab.click("Save")
+}
+
+fn open_settings(tab: BrowserTab) {
+  tab.click("More")
+  tab.click("Name, times and limits…")
+}
+
+fn cooking(tab: BrowserTab) -> List<Text> { tab.texts(css("tbody td:nth-child(5)")) }
+
+test "the Guests tab shows each guest's servings against their limit, after a reload too" {
+  tab = open_tab("/")
+  for (name, typed) in [
+    ("Priya", "0"), ("Tom", "6"), ("Maya", " 4 "), ("Jonas", "0"), ("Farah", "999"),
+  ] {
+    set_limit(tab, name, typed)
+  }
+
+  tab.reload()
+  tab.click("Guests")
+  expect cooking(tab)[..6] == [
+    "Not cooking",
+    "8 servings, over the limit of 6",
+    "4 servings, limit of 4",
+    "Not cooking, but down for 12 servings",
+    "6 servings, limit of 999",
+    "6 servings, no limit",
+  ]
+
+  expect tab.texts(css("tbody .warning")) == [cooking(tab)[1], cooking(tab)[3]]
+}
+
+test "a limit stays when its guest is edited, until it's made blank" {
+  tab = open_tab("/")
+  set_limit(tab, "Tom", "9")
+  tab.click("Edit Tom")
+  tab.click("soy")
+  tab.click("Save")
+  expect cooking(tab)[1] == "8 servings, limit of 9"
+  set_limit(tab, "Tom", "")
+  expect cooking(tab)[1] == "8 servings, no limit"
+}
+
+test "the host's limit and the largest dish are kept, and a new potluck starts without them" {
+  tab = open_tab("/")
+  tab.click("Guests")
+  expect tab.texts(css(".host-cooking")) == ["The host: 14 servings, no limit"]
+  tab.click("Change the host's limit")
+  tab.type("Most the host will cook", "20")
+  tab.type("Largest dish to ask for", "999")
+  tab.click("Save")
+  expect tab.texts(css(".host-cooking")) == ["The host: 14 servings, limit of 20"]
+  tab.reload()
+  open_settings(tab)
+  expect tab.value("Most the host will cook") == "20"
+    and tab.value("Largest dish to ask for") == "999"
+  tab.click("Cancel")
+  tab.click("New potluck")
+  expect tab.value("Most the host will cook") == "" and tab.value("Largest dish to ask for") == "10"
+}
+
+test "a limit that's out of range is refused with a sentence" {
+  typed = each("-1", "2.5", "1000", "lots")
+  tab = open_tab("/")
+  if each(false, true) {
+    set_limit(tab, "Tom", typed)
+  } else {
+    open_settings(tab)
+    tab.type("Most the host will cook", typed)
+    tab.click("Save")
+  }
+
+  expect tab.texts(css("dialog .danger.alert")) == [bad_limit]
+  expect tab.stored(:local, "party") is none
+}
+
+test "so is a largest dish that's out of range" {
+  tab = open_tab("/")
+  open_settings(tab)
+  tab.type("Largest dish to ask for", each("0", "", "2.5", "1000"))
+  tab.click("Save")
+  expect tab.is_visible("The largest dish is a whole number of servings from 1 to 999.")
+  expect tab.stored(:local, "party") is none
+}
+
+test "a form that was left open doesn't erase a limit that another tab has saved" {
+  (first, second) = (open_tab("/"), open_tab("/"))
+  open_settings(first)
+  open_settings(second)
+  second.type(each("Most the host will cook", "Largest dish to ask for"), "777")
+  second.click("Save")
+  first.click("Save")
+  expect first.screen().contains("has been changed since you opened it")
+  expect (first.stored(:local, "party") else "").contains("777")
+}
