@@ -105,6 +105,14 @@ pub fn Party.servings_by(self, cook: Text?) -> Int {
   @dishes.sum(dish => if dish.cook == cook { Int(dish.servings) } else { 0 })
 }
 
+pub fn Party.limit_of(self, cook: Text?) -> Limit? {
+  claim if cook is none { result == @host_limit }
+  claim every guest in @guests { if cook == guest.id { result == guest.limit } }
+
+  if cook is none { return @host_limit }
+  (try @guests.first_where(guest => cook == guest.id)).limit
+}
+
 // Adds the guest, or replaces the one who has the same id.
 pub fn Party.put_guest(edit self, guest: Guest) {
   claim @guests.has(guest)

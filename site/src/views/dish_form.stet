@@ -60,6 +60,7 @@ pub view DishForm(dish: Dish) {
           </select>
         </label>
       </div>
+      if @servings is some(servings) { <LimitWarning dish={Dish { ..@draft, servings }}/> }
       <RecipeField recipe={edit @draft.recipe}/>
       <Audience recipe={@draft.recipe}/>
       <Problem message={@problem}/>
@@ -84,6 +85,21 @@ view CookField(edit cook: Text?) {
       }
     </select>
   </label>
+}
+
+view LimitWarning(dish: Dish) {
+  limit = sheet.party.limit_of(dish.cook) else return
+  others = sheet.party.dishes_by(dish.cook).filter(other => other.id != dish.id)
+  total = others.sum(other => Int(other.servings)) + dish.servings
+  name = sheet.party.cook_of(dish)?.name else "the host"
+
+  if total > limit {
+    <p class="over-limit alert warning" role="status">
+      "This puts {name} at {total.with_noun("serving", "servings")}, "
+      if limit == 0 { "though they aren't cooking. " } else { "over their limit of {limit}. " }
+      "You can still save it, and it will count."
+    </p>
+  }
 }
 
 // Who could eat the dish as it stands.

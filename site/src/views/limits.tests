@@ -104,3 +104,39 @@ test "a form that was left open doesn't erase a limit that another tab has saved
   expect first.screen().contains("has been changed since you opened it")
   expect (first.stored(:local, "party") else "").contains("777")
 }
+
+fn warnings(tab: BrowserTab) -> List<Text> { tab.texts(css(".over-limit")) }
+
+test "a dish that goes past its cook's limit is saved with a warning, and still counts" {
+  tab = open_tab("/")
+  set_limit(tab, "Tom", "9")
+  tab.click("Menu")
+  tab.click("Mango sticky rice")
+  tab.type("Brought by", "Tom (arrives 6:00 pm)")
+  expect warnings(tab) == []
+  tab.type("Servings", "2")
+  expect warnings(tab) == [
+    "This puts Tom at 10 servings, over their limit of 9. You can still save it, and it will count.",
+  ]
+  tab.click("Save")
+  expect tab.texts(css("[data-course=dessert] .coverage")) == ["Covered"]
+
+  // A dish that's being edited isn't counted twice.
+  tab.click("Edit Lasagna")
+  expect warnings(tab).size == 1
+  tab.type("Servings", "7")
+  expect warnings(tab) == []
+}
+
+test "the warning follows the choice of cook, who may be the host" {
+  tab = open_tab("/")
+  open_settings(tab)
+  tab.type("Most the host will cook", "0")
+  tab.click("Save")
+  tab.click("Add a main")
+  expect warnings(tab) == [
+    "This puts the host at 20 servings, though they aren't cooking. You can still save it, and it will count.",
+  ]
+  tab.type("Brought by", "Ben (arrives 6:30 pm)")
+  expect warnings(tab) == []
+}
