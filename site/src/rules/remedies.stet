@@ -2,7 +2,7 @@
 // only if it feeds more guests there.
 import ./clock_time { Time }
 import ./diet { Ingredient, Recipe }
-import ./party { Course, Dish, Party, Servings, max_servings }
+import ./party { Course, Dish, Party, Servings }
 import ./plan { Plan, feeds, plan_course }
 import ./what_if { less_feeds_no_more, stretching_is_enough }
 
@@ -36,6 +36,13 @@ spec fn keeps_order(party: Party, course: Course, time: Time) -> Bool {
     and (course == :dessert or time <= party.served_at(:dessert))
 }
 
+// The dish grows, but not past the largest dish, and its cook stays within their limit.
+spec fn is_fair_stretch(party: Party, dish: Dish, servings: Servings) -> Bool {
+  total = party.servings_by(dish.cook) - dish.servings + servings
+  dish.servings < servings <= party.largest_dish
+    and if party.limit_of(dish.cook) is some(limit) { total <= limit }
+}
+
 pub proof fn a_remedy_feeds_as_many_as_it_says(
   party: Party,
   course: Course,
@@ -60,6 +67,10 @@ pub fn find_remedies(party: Party, plan: Plan) -> List<Remedy> {
     if remedy.step is :serve_later(time) { keeps_order(party, plan.course, time) }
   }
 
+  claim every remedy in result {
+    if remedy.step is :make_more(dish, servings) { is_fair_stretch(party, dish, servings) }
+  }
+
   dishes = party.dishes.filter(dish => dish.course == plan.course)
   var found = dishes.filter_map(dish => make_more(party, plan, dish))
   if serve_later(party, plan, dishes) is some(remedy) { found.push(remedy) }
@@ -77,8 +88,13 @@ fn make_more(party: Party, plan: Plan, dish: Dish) -> Remedy? {
     remedy.keeps_its_word(party, dish.course, plan.served())
   }
 
+  claim if result is some(remedy) and remedy.gain > 0 {
+    remedy.step is :make_more(it, servings) and is_fair_stretch(party, it, servings)
+  }
+
   if plan.eaters_of(dish).size < dish.servings { return none }
-  gain = served_with(party, Dish { ..dish, servings: max_servings }) - plan.served()
+  most = try furthest_stretch(party, dish)
+  gain = served_with(party, Dish { ..dish, servings: most }) - plan.served()
   servings: Servings = dish.servings + gain
 
   // The dish was only tried at its largest, and the size that's offered does as well.
@@ -89,17 +105,27 @@ fn make_more(party: Party, plan: Plan, dish: Dish) -> Remedy? {
             and feeds(party, dish.course, plan.served())
             and mended.is_with_dish(party, Dish { ..dish, servings })
             and feeds(mended, dish.course, count)
-            and trial.is_with_dish(party, Dish { ..dish, servings: max_servings })
+            and trial.is_with_dish(party, Dish { ..dish, servings: most })
             and feeds(trial, dish.course, plan.served() + gain) {
           count == plan.served() + gain
         }
       }
     }
   } by {
-    stretching_is_enough(party, mended, trial, dish, servings, plan.served(), count)
+    stretching_is_enough(party, mended, trial, dish, servings, most, plan.served(), count)
   }
 
   Remedy { step: :make_more(dish, servings), gain }
+}
+
+// This is none if there's no room for another serving.
+fn furthest_stretch(party: Party, dish: Dish) -> Servings? {
+  most = match party.limit_of(dish.cook) {
+    some(limit) => min(party.largest_dish, dish.servings + limit - party.servings_by(dish.cook))
+    none => party.largest_dish
+  }
+
+  if most > dish.servings { most } else { none }
 }
 
 // Finds the shortest wait that does the most good, of those that keep the courses in order.

@@ -1,6 +1,10 @@
 import ./clock_time { at }
 import ./food { Food }
-import ./samples { Choice, DishSeed, GuestSeed, grow_party, guest, main_dish, party_of }
+import ./party { Limit }
+import ./samples {
+  Choice, DishSeed, GuestSeed, LimitSeed, grow_party, guest, main_dish, numbered_guests, party_of,
+  with_limits,
+}
 
 fn remedies_for(party: Party) -> List<Remedy> { find_remedies(party, plan_course(party, :main)) }
 
@@ -119,5 +123,48 @@ test "the later time is the shortest wait that does the most good, of those that
 
     offered = find_remedies(party, plan_course(party, course))
     expect offered.first_where(it => it.step is :serve_later(_)) == best
+  }
+}
+
+fn lasagna_advice(largest_dish: Servings, limit: Limit?) -> List<(Int, Int)> {
+  var party = party_of(numbered_guests(14), [main_dish("Lasagna", 8, cook: "G1")])
+  party.largest_dish = largest_dish
+  party.put_guest(guest("G1", limit: limit))
+  remedies_for(party).map(remedy => match remedy.step {
+    :make_more(_, servings) => (Int(servings), remedy.gain)
+    else => panic("only a stretch can help")
+  })
+}
+
+test "a stretch goes no further than the largest dish, or its cook's limit" {
+  expect lasagna_advice(10, none) == [(10, 2)]
+  expect lasagna_advice(20, none) == [(14, 6)]
+  expect lasagna_advice(10, 9) == [(9, 1)]
+  expect lasagna_advice(10, each(0, 6, 8)) == []
+  expect lasagna_advice(each(1, 8), none) == []
+}
+
+test "a stretch is the least that does the most good, of those within the limits" (
+  guests: [GuestSeed; 6],
+  dishes: [DishSeed; 3],
+  limits: LimitSeed,
+  is_by_host: Bool,
+) {
+  var party = with_limits(grow_party(guests, dishes), limits)
+  if is_by_host { party.put_dish(Dish { ..party.dishes[0], cook: none }) }
+  for dish in party.dishes {
+    limit = if party.cook_of(dish) is some(cook) { cook.limit } else { party.host_limit }
+    var best: Remedy? = none
+    for servings in dish.servings + 1..=party.largest_dish {
+      var stretched = copy party
+      stretched.put_dish(Dish { ..dish, servings })
+      total = stretched.dishes_by(dish.cook).sum(it => Int(it.servings))
+      if limit is some(most) and total > most { break }
+      gain = plan_course(stretched, :main).served() - plan_course(party, :main).served()
+      if gain > (best?.gain else 0) { best = Remedy { step: :make_more(dish, servings), gain } }
+    }
+
+    expect remedies_for(party).first_where(it => it.step is :make_more(of, _) and of == dish)
+      == best
   }
 }

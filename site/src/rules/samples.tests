@@ -2,15 +2,16 @@
 import ./clock_time { Time, at }
 import ./diet { Ingredient, Needs, Recipe }
 import ./food { Diet, Food }
-import ./party { Dish, Guest, Party, Servings }
+import ./party { Dish, Guest, Limit, Party, Servings }
 
 pub fn guest(
   name: Str,
   diet: Diet = :omnivore,
   avoids: List<Food> = [],
   arrives: Time = 18 * 60,
+  limit: Limit? = none,
 ) -> Guest {
-  Guest { id: name, name, needs: Needs { diet, foods: avoids }, arrives }
+  Guest { id: name, name, needs: Needs { diet, foods: avoids }, arrives, limit }
 }
 
 pub fn main_dish(
@@ -31,6 +32,9 @@ pub fn party_of(guests: [Guest], dishes: [Dish]) -> Party {
   for dish in dishes { made.put_dish(dish) }
   made
 }
+
+// G1, G2 and so on.
+pub fn numbered_guests(count: Size) -> List<Guest> { List.filled_by(count, i => guest("G{i + 1}")) }
 
 // Generated parties draw on few foods, times and servings, so that guests have to compete.
 pub type Choice = Int where 0 <= it <= 3
@@ -59,4 +63,16 @@ pub fn grow_party(guest_seeds: [GuestSeed], dish_seeds: [DishSeed]) -> Party {
   }
 
   made
+}
+
+pub data LimitSeed { guests: [Choice?; 6], host: Choice?, largest_dish: Choice }
+
+pub fn with_limits(take party: Party, seed: LimitSeed) -> Party {
+  for i, one in copy party.guests {
+    party.put_guest(Guest { ..one, limit: seed.guests[i].map(it => it * it) })
+  }
+
+  party.host_limit = seed.host.map(it => it * it)
+  party.largest_dish = seed.largest_dish + 1
+  party
 }

@@ -1,6 +1,6 @@
 // Lemmas that compare how many a course feeds on two sheets, for the proofs in remedies.stet.
 import ./buffet { Best, each_serving_helps, is_stretched, none_feeds_more }
-import ./party { Course, Dish, Party, Servings, max_servings }
+import ./party { Course, Dish, Party, Servings }
 import ./plan { can_serve, feeds, shows_most }
 
 pub spec fn offers_no_more(less: Party, more: Party, course: Course) -> Bool {
@@ -26,7 +26,7 @@ pub proof fn less_feeds_no_more(less: Party, more: Party, course: Course, few: I
   }
 }
 
-// If a dish of the largest size feeds so many more guests in `trial`, then adding just that many
+// If a dish of `largest` servings feeds so many more guests in `trial`, then adding just that many
 // servings feeds them too.
 pub proof fn stretching_is_enough(
   party: Party,
@@ -34,12 +34,13 @@ pub proof fn stretching_is_enough(
   trial: Party,
   dish: Dish,
   servings: Servings,
+  largest: Servings,
   served: Int,
   count: Int,
 ) {
   require party.dishes.has(dish), feeds(party, dish.course, served)
   require mended.is_with_dish(party, Dish { ..dish, servings }), feeds(mended, dish.course, count)
-  require trial.is_with_dish(party, Dish { ..dish, servings: max_servings })
+  require trial.is_with_dish(party, Dish { ..dish, servings: largest }), dish.servings <= largest
   require feeds(trial, dish.course, served + servings - dish.servings)
   claim count == served + servings - dish.servings
 
@@ -60,7 +61,7 @@ pub proof fn stretching_is_enough(
   } by {
     // The three buffets are the same, apart from the size of this dish.
     only_servings_differ(party, mended, course, least, middle, position, servings, served, count)
-    only_servings_differ(mended, trial, course, middle, most, position, max_servings, count, hoped)
+    only_servings_differ(mended, trial, course, middle, most, position, largest, count, hoped)
     each_serving_helps(least, middle, most, position)
   }
 }
