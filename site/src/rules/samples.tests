@@ -2,7 +2,8 @@
 import ./clock_time { Time, at }
 import ./diet { Ingredient, Needs, Recipe }
 import ./food { Diet, Food }
-import ./party { Dish, Guest, Limit, Party, Servings }
+import ./pantry { recipe_of }
+import ./party { Course, Dish, Guest, Limit, Party, Servings }
 
 pub fn guest(
   name: Str,
@@ -75,4 +76,53 @@ pub fn with_limits(take party: Party, seed: LimitSeed) -> Party {
   party.host_limit = seed.host.map(it => it * it)
   party.largest_dish = seed.largest_dish + 1
   party
+}
+
+// The host brings plenty of everything but a main.
+pub fn party_without_mains(guests: [Guest]) -> Party {
+  courses: List<Course> = [:starter, :side, :dessert]
+  party_of(guests, courses.map(course => Dish { ..main_dish("Rice {course.noun}", 30), course, recipe: recipe_of("rice") }))
+}
+
+// G1 isn't cooking, G12 is vegan and G23 avoids gluten.
+pub fn party_of_23() -> Party {
+  var party = party_without_mains(numbered_guests(23))
+  party.put_guest(guest("G1", limit: 0))
+  party.put_guest(guest("G12", diet: :vegan))
+  party.put_guest(guest("G23", avoids: [:gluten]))
+  party
+}
+
+// Ann and the host can each cook 2 more, and the rest aren't cooking.
+pub fn party_short_of_cooks() -> Party {
+  others = ["Bo", "Cy", "Di", "Ed"].map(name => guest(name, limit: 0))
+  var party = party_without_mains([guest("Ann", limit: 2)] + others)
+  party.host_limit = 92
+  party
+}
+
+// Ann can cook 1, Bo comes at 7:30, and Cy and the host aren't cooking.
+pub fn party_with_late_cook() -> Party {
+  var party = party_without_mains([guest("Ann", limit: 1), guest("Bo", arrives: at(19, 30)), guest("Cy", limit: 0)])
+  party.host_limit = 0
+  party
+}
+
+// The dishes are of any course, and the courses are in any order.
+pub data FeastSeed {
+  guests: [GuestSeed; 6],
+  dishes: [(DishSeed, Course); 4],
+  times: [Choice; 4],
+  limits: LimitSeed,
+}
+
+pub fn grow_feast(seed: FeastSeed) -> Party {
+  var party = grow_party(seed.guests, seed.dishes.map(it => it.0))
+  for i, dish in copy party.dishes {
+    party.put_dish(Dish { ..dish, course: seed.dishes[i].1, cook: if i == 0 { none } else { dish.cook } })
+  }
+
+  for i, course in Course.all { party.serve_at(course, at(18, 0) + 40 * seed.times[i]) }
+
+  with_limits(party, seed.limits)
 }

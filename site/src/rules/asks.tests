@@ -1,0 +1,154 @@
+import ./buffet { Buffet, fed }
+import ./clock_time { at, spoken }
+import ./meal { lay_out }
+import ./samples {
+  FeastSeed, grow_feast, guest, main_dish, numbered_guests, party_of, party_of_23,
+  party_short_of_cooks, party_with_late_cook, party_without_mains,
+}
+import ./sharing { share }
+
+fn asks_of(party: Party) -> List<Ask> {
+  divide(party, missing_servings(party, lay_out(party).plans))
+}
+
+fn name_of(cook: Cook) -> Text {
+  match cook {
+    :guest(guest) => guest.name
+    :host => "host"
+    :nobody => "nobody"
+  }
+}
+
+fn summary(party: Party) -> List<Text> {
+  asks_of(party).map(ask => {
+    eaters = ask.guests.map(guest => guest.name).join(" ")
+    "{name_of(ask.cook)}: {ask.course.noun} by {spoken(ask.deadline)} for {eaters}"
+  })
+}
+
+test "a large gap is split up, with the restricted guests first" {
+  expect summary(party_of_23()) == [
+    "G2: main by 7:00 pm for G12 G23 G1 G2 G3 G4 G5 G6 G7 G8",
+    "G3: main by 7:00 pm for G9 G10 G11 G13 G14 G15 G16 G17 G18 G19",
+    "G4: main by 7:00 pm for G20 G21 G22",
+  ]
+}
+
+test "the host is asked once the guests are at their limits, and then nobody is" {
+  expect summary(party_short_of_cooks()) == [
+    "Ann: main by 7:00 pm for Ann Bo",
+    "host: main by 7:00 pm for Cy Di",
+    "nobody: main by 7:00 pm for Ed",
+  ]
+}
+
+test "a late cook is asked only for those who eat as late" {
+  expect summary(party_with_late_cook()) == [
+    "Ann: main by 7:00 pm for Ann",
+    "nobody: main by 7:00 pm for Cy",
+    "Bo: main by 7:30 pm for Bo",
+  ]
+}
+
+test "an early cook's servings aren't spent on what a late one could bring" {
+  var party = party_of([guest("Ann", limit: 3), guest("Bo", arrives: at(19, 45), limit: 5)], [])
+  party.host_limit = 0
+  expect summary(party) == [
+    "Ann: starter by 6:30 pm for Ann",
+    "Ann: main by 7:00 pm for Ann",
+    "Ann: side by 7:00 pm for Ann",
+    "Bo: starter by 7:45 pm for Bo",
+    "Bo: main by 7:45 pm for Bo",
+    "Bo: side by 7:45 pm for Bo",
+    "Bo: dessert by 8:00 pm for Ann Bo",
+  ]
+}
+
+test "what nobody can bring is one ask, however large" {
+  var party = party_without_mains(numbered_guests(25).map(it => Guest { ..it, limit: 0 }))
+  party.host_limit = 0
+  expect asks_of(party).map(ask => (ask.cook, ask.guests.size)) == [(Cook.nobody, 25)]
+}
+
+test "a guest who has a main is asked before one who hasn't, unless they have more to cook" {
+  var party = party_without_mains([guest("Ann", diet: :vegan), guest("Bo")])
+  party.put_dish(main_dish("Pie", 2, has: [:meat]))
+  expect summary(party) == ["Bo: main by 7:00 pm for Ann"]
+  party.put_dish(main_dish("Pie", 2, has: [:meat], cook: "Bo"))
+  expect summary(party) == ["Ann: main by 7:00 pm for Ann"]
+}
+
+test "a sheet with no guests has no asks" { expect summary(party_of([], [])) == [] }
+
+// How many more servings each guest may be asked for, and last the host.
+fn spare_servings(party: Party) -> List<Int> {
+  cooks = party.guests.map(it => (some(it.id), it.limit)) + [(none, party.host_limit)]
+  cooks.map(
+    ((id, limit)) => max(0, (limit else 999) - party.dishes_by(id).sum(dish => Int(dish.servings)))
+  )
+}
+
+// README.md's steps, with a tally for each cook and a walk through the evening in place of a sort.
+fn model(party: Party) -> List<Ask> {
+  cooks = party.guests.map(it => Cook.guest(it)) + [Cook.host]
+  var spare = spare_servings(party), asks = List<Ask>()
+  var jobs = party.guests.map(it => Int(party.dishes_by(it.id).size))
+  plans = lay_out(party).plans
+  for time in at(18, 0)..=at(20, 0) by 40 {
+    for plan in plans {
+      course = plan.course
+      due = plan.hungry().filter(it => max(it.arrives, party.served_at(course)) == time)
+      for eater in due.filter(it => it.needs.is_restricted())
+          + due.filter(it => not it.needs.is_restricted()) {
+        var found = asks.find_where(
+          ask => ask.course == course
+            and ask.guests.size < party.largest_dish
+            and cooks.find(ask.cook) is some(i)
+            and spare[i] > 0
+        )
+        if found is none {
+          var cook = if spare[party.guests.size] > 0 { Cook.host } else { Cook.nobody }
+          var lowest = 999
+          for i, other in party.guests {
+            rank = 2 * jobs[i] + Int(plan.hungry().has(other))
+            if other.arrives <= time and spare[i] > 0 and rank < lowest {
+              (cook, lowest) = (:guest(other), rank)
+            }
+          }
+
+          if cook is :guest(it) and party.guests.find(it) is some(i) { jobs[i] += 1 }
+          if cook is not :nobody or not asks.any(ask => ask.course == course and ask.cook == cook) {
+            asks.push(Ask { course, cook, guests: [], deadline: time })
+          }
+
+          found = asks.find_last_where(ask => ask.course == course and ask.cook == cook)
+        }
+
+        edit ask = asks[found else panic("every serving has an ask")]
+        ask.guests.push(eater)
+        if cooks.find(ask.cook) is some(i) { spare[i] -= 1 }
+      }
+    }
+  }
+
+  asks
+}
+
+test "the asks are those of a plain model" (seed: FeastSeed) {
+  party = grow_feast(seed)
+  expect asks_of(party) == model(party)
+}
+
+test "as many servings have a cook as in the best matching of servings to cooks" (seed: FeastSeed) {
+  party = grow_feast(seed)
+  times =
+    lay_out(party).plans.flat_map(plan => plan.hungry().map(it => eats_at(party, it, plan.course)))
+  buffet = Buffet {
+    servings: spare_servings(party).map(it => Size(it)),
+    fits: times.map(time => party.guests.map(it => it.arrives <= time) + [true]),
+  }
+
+  best = share(buffet, List.filled_by(times.size, i => Size(i)))
+  expect asks_of(party).filter(ask => ask.cook is not :nobody).sum(ask => Int(ask.guests.size))
+    == fed(best)
+}
