@@ -5,7 +5,7 @@ import extra/undo
 import widgets/toasts
 import ./rules/avoidance { brought_up_to_date }
 import ./rules/example { example_party }
-import ./rules/gaps { find_gaps }
+import ./rules/gaps { find_asks }
 import ./rules/meal { lay_out }
 import ./rules/party { Guest, Party }
 
@@ -16,7 +16,7 @@ live store =
 
 pub live party = @store.value
 pub live spread = lay_out(@party)
-pub live gaps = find_gaps(@party, @spread.plans)
+pub live asks = find_asks(@party, @spread.plans)
 pub live is_example = @party == example_party()
 pub live is_unreadable = @store.is_unreadable
 pub live can_undo = @history.can_undo()

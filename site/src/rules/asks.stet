@@ -1,12 +1,19 @@
 // Shares out the missing servings among those who could cook them.
 import ./clock_time { Time }
+import ./cookbook { Idea }
 import ./party { Course, Guest, Party }
 import ./plan { Plan, eats_at }
 
 pub type Cook = guest(Guest) | host | nobody
 
-// One dish from one cook, with a serving for each of `guests`.
-pub data Ask { course: Course, cook: Cook, guests: List<Guest>, deadline: Time }
+// One dish from one cook, with a serving for each of `guests`. gaps.stet fills in the ideas.
+pub data Ask {
+  course: Course,
+  cook: Cook,
+  guests: List<Guest>,
+  deadline: Time,
+  ideas: List<Idea> = [],
+}
 
 // A serving that a guest would go without, and when they'd eat it.
 pub data Missing { course: Course, guest: Guest, time: Time }
@@ -14,6 +21,24 @@ pub data Missing { course: Course, guest: Guest, time: Time }
 // The cook as a dish records it. What nobody is free to bring falls to the host.
 pub fn Cook.id(self) -> Text? {
   if self is :guest(guest) { guest.id } else { none }
+}
+
+// The ask is due when the first of its guests eats, its cook is there by then, and it isn't too
+// large.
+pub spec fn Ask.is_fair(self, party: Party) -> Bool {
+  0 < @guests.size
+    and @deadline == max(party.served_at(@course), @guests[0].arrives)
+    and (every guest in @guests { @deadline <= max(party.served_at(@course), guest.arrives) })
+    and is_in_time(party, @cook, @deadline)
+    and (@cook is :nobody or @guests.size <= party.largest_dish)
+}
+
+pub spec fn is_in_time(party: Party, cook: Cook, time: Time) -> Bool {
+  if cook is :guest(guest) { party.guests.has(guest) and guest.arrives <= time }
+}
+
+pub spec fn times_listed(asks: [Ask], course: Course, guest: Guest) -> Int {
+  asks.sum(ask => if ask.course == course { ask.guests.count(it => it == guest) } else { 0 })
 }
 
 // The sort keeps ties in the order of the guest list.

@@ -1,118 +1,62 @@
-// The dish that each course still needs, and who might bring it.
-import ./buffet { fed, taken }
-import ./clock_time { Time }
+// The dishes that each course still needs, with ideas for them.
+import ./asks { Ask, divide, missing_servings, times_listed }
 import ./cookbook { Idea, cookbook }
 import ./diet { Needs, Recipe, plain, suits }
 import ./party { Course, Dish, Guest, Party }
-import ./plan { Plan, eats_at, is_possible, is_worked_out, plan_course }
+import ./plan { Plan, plan_course }
 
-// One dish that suits `needs`, is there by `deadline` and has a serving for each of `guests` would
-// cover the course. `cook` is none if it's left to the host, since no guest comes in time.
-pub data Gap {
-  key course: Course,
-  guests: List<Guest>,
-  needs: Needs,
-  deadline: Time,
-  ideas: List<Idea>,
-  cook: Guest?,
-}
+pub fn find_asks(party: Party, plans: [Plan]) -> List<Ask> {
+  claim every ask in result { ask.is_fair(party) and has_suitable_ideas(ask) }
 
-pub fn find_gaps(party: Party, plans: [Plan]) -> List<Gap> {
-  claim every gap in result {
-    any plan in plans { gap.is_left_by(party, plan) }
-  }
-
-  // No course goes short without a gap to show for it.
-  claim every plan in plans {
-    plan.places.all(place => place.dish is not none)
-      or any gap in result { gap.course == plan.course }
-  }
-
-  var gaps = List<Gap>()
-  for plan in plans {
-    if gap_in(party, plan, gaps) is some(gap) { gaps.push(gap) }
-  }
-
-  gaps
-}
-
-fn gap_in(party: Party, plan: Plan, earlier: [Gap]) -> Gap? {
-  claim match result {
-    some(gap) => gap.is_left_by(party, plan)
-    none => plan.places.all(place => place.dish is not none)
-  }
-
-  (course, guests) = (plan.course, plan.hungry())
-  deadline = try guests.map(guest => eats_at(party, guest, course)).min()
-  needs = combined_needs(guests)
-  cook = volunteer(party, deadline, guests, earlier)
-
-  // People would rather cook something that they can taste.
-  ideas = ideas_for(party, course, needs)
-    .sorted_by(idea => cook is some(it) and not suits(idea.recipe, it.needs))
-  Gap { course, guests, needs, deadline, ideas, cook }
-}
-
-// The gap is for just those who go without, its ideas suit them all, and its cook comes in time.
-spec fn Gap.is_left_by(self, party: Party, plan: Plan) -> Bool {
-  @course == plan.course
-    and 0 < @guests.size
-    and @guests.size == plan.places.count(place => place.dish is none)
-    and (every place in plan.places {
-      if place.dish is none {
-        @guests.has(place.guest)
-          and includes(@needs, place.guest.needs)
-          and @deadline <= max(party.served_at(@course), place.guest.arrives)
+  // Everyone who'd go without a course is in exactly one of its asks, and nobody else is in any.
+  claim if plans == Course.all.map(course => plan_course(party, course)) {
+    every plan in plans {
+      every guest: Guest {
+        times_listed(result, plan.course, guest) == Int(plan.hungry().has(guest))
       }
-    })
-    and (every idea in @ideas { idea.course == @course and suits(idea.recipe, @needs) })
-    and if @cook is some(cook) { party.guests.has(cook) and cook.arrives <= @deadline }
+    }
+  }
+
+  var asks = divide(party, missing_servings(party, plans))
+  var used = party.dishes.map(dish => plain(dish.name))
+  for edit ask in asks {
+    ask.ideas = ideas_for(ask, used)
+    if ask.ideas.first() is some(idea) { used.push(plain(idea.name)) }
+  }
+
+  asks
 }
 
-// A new dish that's all that the gap asks for, as any of its ideas is if its cook brings enough.
-spec fn Gap.is_filled_by(self, party: Party, dish: Dish) -> Bool {
-  dish.course == @course
-    and dish.servings >= @guests.size
-    and suits(dish.recipe, @needs)
-    and (every cook in party.guests { dish.cook != cook.id or cook.arrives <= @deadline })
-    and every other in party.dishes { other.id != dish.id }
-}
-
-pub proof fn the_named_dish_covers_the_course(party: Party, gap: Gap, dish: Dish, mended: Party) {
-  require gap.is_left_by(party, plan_course(party, gap.course))
-  require gap.is_filled_by(party, dish) and mended.is_with_dish(party, dish)
-  claim plan_course(mended, gap.course).is_covered()
-
-  (plan, after) = (plan_course(party, gap.course), plan_course(mended, gap.course))
-  prove every picks: List<Size?> {
-    if plan.follows(party, picks) { after.is_covered() }
-  } by {
-    feeds_everyone(party, plan, picks, gap, dish, mended)
+spec fn has_suitable_ideas(ask: Ask) -> Bool {
+  every idea in ask.ideas {
+    idea.course == ask.course and suits(idea.recipe, combined_needs(ask.guests))
   }
 }
 
-// Those who were fed keep their dishes, and the rest take the new one.
-spec fn topped_up(picks: [Size?], dish: Size) -> [Size?] { picks.map(pick => some(pick else dish)) }
+// The dish is all that was asked for, as any of the ideas is if its cook brings enough.
+spec fn fills(party: Party, dish: Dish, ask: Ask) -> Bool {
+  dish.course == ask.course
+    and dish.servings >= ask.guests.size
+    and suits(dish.recipe, combined_needs(ask.guests))
+    and every cook in party.guests { dish.cook != cook.id or cook.arrives <= ask.deadline }
+}
 
-proof fn feeds_everyone(
+// `brought` has a dish for each of the course's asks.
+pub proof fn the_asks_cover_the_course(
   party: Party,
-  plan: Plan,
-  picks: List<Size?>,
-  gap: Gap,
-  dish: Dish,
+  course: Course,
+  brought: List<Dish>,
   mended: Party,
 ) {
-  require plan.follows(party, picks) and gap.is_left_by(party, plan)
-  require gap.is_filled_by(party, dish) and mended.is_with_dish(party, dish)
-  require is_worked_out(mended, gap.course)
-  claim is_possible(mended, gap.course, topped_up(picks, party.dishes.size))
-  claim fed(topped_up(picks, party.dishes.size)) == mended.guests.size
+  plans = Course.all.map(it => plan_course(party, it))
+  asks = find_asks(party, plans).filter(ask => ask.course == course)
 
-  prove every guest, pick in picks {
-    if pick is none { suits(dish.recipe, party.guests[guest].needs) }
-  } by {
-    wider_needs_are_safer(dish.recipe, gap.needs, party.guests[guest].needs)
-  }
+  require party.guests.size > 0 and brought.size == asks.size
+  require every i, ask in asks { fills(party, brought[i], ask) }
+  require mended.guests == party.guests and mended.dishes == party.dishes + brought
+  require mended.served_at(course) == party.served_at(course)
+
+  claim plan_course(mended, course).is_covered()
 }
 
 pub fn combined_needs(guests: [Guest]) -> Needs {
@@ -146,28 +90,17 @@ pub proof fn wider_needs_are_safer(recipe: Recipe, wide: Needs, narrow: Needs) {
   claim if includes(wide, narrow) and suits(recipe, wide) { suits(recipe, narrow) }
 }
 
-fn ideas_for(party: Party, course: Course, needs: Needs) -> List<Idea> {
-  claim every idea in result { idea.course == course and suits(idea.recipe, needs) }
-
-  on_menu = party.dishes.map(dish => plain(dish.name))
-  cookbook.filter(
-    idea => idea.course == course
-      and suits(idea.recipe, needs)
-      and not on_menu.has(plain(idea.name))
-  )
-}
-
-// Picks whoever has least to cook, of those who come in time. Between equals, it spares the hungry
-// from having to bring their own dinner.
-fn volunteer(party: Party, deadline: Time, hungry: [Guest], asked: [Gap]) -> Guest? {
-  claim match result {
-    some(cook) => party.guests.has(cook) and cook.arrives <= deadline
-    none => every guest in party.guests { guest.arrives > deadline }
+// `used` has the names that are on the menu, or that lead an earlier ask.
+fn ideas_for(ask: Ask, used: [Text]) -> List<Idea> {
+  claim every idea in result {
+    idea.course == ask.course and suits(idea.recipe, combined_needs(ask.guests))
   }
 
-  in_time = party.guests.filter(guest => guest.arrives <= deadline)
-  in_time.min_by(guest => {
-    workload = party.dishes_by(guest.id).size + asked.count(gap => gap.cook?.id == guest.id)
-    (workload, hungry.any(other => other.id == guest.id))
-  })
+  needs = combined_needs(ask.guests)
+  suitable = cookbook.filter(idea => idea.course == ask.course and suits(idea.recipe, needs))
+  fresh = suitable.filter(idea => not used.has(plain(idea.name)))
+  offered = if fresh.is_empty() { suitable } else { fresh }
+
+  // People would rather cook something that they can taste.
+  offered.sorted_by(idea => ask.cook is :guest(cook) and not suits(idea.recipe, cook.needs))
 }

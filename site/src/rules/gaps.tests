@@ -2,19 +2,22 @@ import ./clock_time { at }
 import ./example { example_party }
 import ./food { Food }
 import ./meal { lay_out }
-import ./party { Dish }
+import ./party { Course, Dish }
 import ./plan { plan_course }
-import ./samples { DishSeed, GuestSeed, grow_party, guest, main_dish, party_of }
+import ./samples {
+  DishSeed, FeastSeed, GuestSeed, grow_feast, grow_party, guest, main_dish, numbered_guests,
+  party_of, party_without_mains,
+}
 import ./wording { describe_dish, names }
 
-fn gaps_of(party: Party) -> List<Gap> { find_gaps(party, lay_out(party).plans) }
+fn gaps_of(party: Party) -> List<Ask> { find_asks(party, lay_out(party).plans) }
 
 test "the example's gaps are named, and go to different cooks" {
   gaps = gaps_of(example_party())
-  expect gaps.map(gap => describe_dish(gap.course, gap.needs))
+  expect gaps.map(gap => describe_dish(gap.course, combined_needs(gap.guests)))
     == ["vegan main", "side", "vegan dessert"]
   expect gaps.map(gap => names(gap.guests)) == ["Priya and Sam", "Tom, Rosa and Ben", "Priya"]
-  expect gaps.map(gap => gap.cook?.name else "host") == ["Ben", "Priya", "Tom"]
+  expect gaps.map(gap => gap.cook.id() else "host") == ["Ben", "Priya", "Tom"]
 }
 
 test "the vegan isn't asked for garlic bread with butter" {
@@ -33,18 +36,18 @@ test "a dish that's on the menu isn't suggested again" {
 
 test "a dish for a latecomer can come late too" {
   party = party_of([guest("Ann"), guest("Bo", arrives: at(21, 0))], [main_dish("Dal", 1)])
-  expect gaps_of(party)[1].deadline == at(21, 0)
+  expect gaps_of(party).first_where(gap => gap.course == :main)?.deadline == at(21, 0)
 }
 
 test "the suggested dish covers the course" (guests: [GuestSeed; 6], dishes: [DishSeed; 3]) {
   party = grow_party(guests, dishes)
-  gaps = find_gaps(party, [plan_course(party, :main)])
+  gaps = find_asks(party, [plan_course(party, :main)])
   expect gaps.is_empty() == plan_course(party, :main).is_covered()
   for gap in gaps {
     for idea in gap.ideas {
       var mended = copy party
       mended.put_dish(Dish {
-        ..main_dish("new", gap.guests.size, cook: gap.cook?.id),
+        ..main_dish("new", gap.guests.size, cook: gap.cook.id()),
         recipe: idea.recipe,
       })
 
@@ -56,5 +59,35 @@ test "the suggested dish covers the course" (guests: [GuestSeed; 6], dishes: [Di
 test "someone who arrives on the dot can be asked to cook" {
   party =
     party_of([guest("Ann"), guest("Bo", arrives: at(19, 0))], [main_dish("Dal", 1, cook: "Ann")])
-  expect gaps_of(party).first_where(gap => gap.course == :main)?.cook?.name == "Bo"
+  expect gaps_of(party).first_where(gap => gap.course == :main)?.cook.id() == "Bo"
+}
+
+test "an idea that's on the menu or leads an earlier ask is offered only if no other suits" {
+  var party =
+    party_without_mains(numbered_guests(4).map(it => Guest { ..it, needs: Needs { diet: :vegan } }))
+  party.put_dish(main_dish("Stuffed peppers", 1, has: [:dairy]))
+  party.largest_dish = 1
+  expect gaps_of(party).map(ask => ask.ideas.map(idea => idea.name)) == [
+    ["Chana masala", "Sesame tofu noodles", "Squash and lentil bake"],
+    ["Sesame tofu noodles", "Squash and lentil bake"],
+    ["Squash and lentil bake"],
+    ["Chana masala", "Sesame tofu noodles", "Stuffed peppers", "Squash and lentil bake"],
+  ]
+}
+
+test "if every ask is brought, with any of its ideas, every course is covered" (
+  seed: FeastSeed,
+  choice: u8,
+) {
+  var party = grow_feast(seed)
+  for i, ask in gaps_of(party) {
+    recipe = ask.ideas[Int(choice) % ask.ideas.size].recipe
+    party.put_dish(Dish {
+      ..main_dish("new {i}", ask.guests.size, cook: ask.cook.id()),
+      course: ask.course,
+      recipe,
+    })
+  }
+
+  expect Course.all.all(course => plan_course(party, course).is_covered())
 }

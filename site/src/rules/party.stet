@@ -107,7 +107,9 @@ pub fn Party.servings_by(self, cook: Text?) -> Int {
 
 pub fn Party.limit_of(self, cook: Text?) -> Limit? {
   claim if cook is none { result == @host_limit }
-  claim every guest in @guests { if cook == guest.id { result == guest.limit } }
+  claim every guest in @guests {
+    if cook == guest.id { result == guest.limit }
+  }
 
   if cook is none { return @host_limit }
   (try @guests.first_where(guest => cook == guest.id)).limit

@@ -1,19 +1,22 @@
 // A short message for each cook: what to bring, who is counting on it, and what's still needed.
+import ./asks { Ask }
 import ./clock_time { spoken }
 import ./diet { Needs }
-import ./gaps { Gap, combined_needs }
+import ./gaps { combined_needs }
 import ./party { Dish, Guest, Party }
 import ./plan { Plan }
-import ./wording { describe_dish, exclusions, ingredient_list, names, series }
+import ./wording { describe_ask, exclusions, ingredient_list, names, series }
 
 // `cook` is none for the host's own reminder.
 pub data Request { cook: Guest?, text: Text }
 
-pub fn write_requests(party: Party, plans: [Plan], gaps: [Gap]) -> List<Request> {
+pub fn write_requests(party: Party, plans: [Plan], asks: [Ask]) -> List<Request> {
   cooks = party.guests.map(guest => some(guest)) + [none]
   cooks.filter_map(cook => {
     planned = party.dishes_by(cook?.id).map(dish => about_dish(party, plans, dish))
-    wanted = gaps.filter(gap => gap.cook?.id == cook?.id).map(gap => about_gap(gap))
+    wanted = asks
+      .filter(ask => ask.cook is not :nobody and ask.cook.id() == cook?.id)
+      .map(ask => about_ask(ask))
     if planned.is_empty() and wanted.is_empty() { return none }
     some(Request { cook, text: letter(party.title, cook?.name, planned + wanted) })
   })
@@ -72,10 +75,14 @@ fn promise(needs: Needs) -> Text {
   }
 }
 
-fn about_gap(gap: Gap) -> Text {
-  wanted =
-    "A {describe_dish(gap.course, gap.needs)} for {gap.guests.size}, by {spoken(gap.deadline)}."
-  hint = if gap.ideas.first() is some(idea) { " {idea.name} would be perfect." } else { "" }
-  plea = if gap.needs.is_restricted() { " Please tell me everything that goes in it." } else { "" }
+fn about_ask(ask: Ask) -> Text {
+  wanted = "A {describe_ask(ask)}, by {spoken(ask.deadline)}."
+  hint = if ask.ideas.first() is some(idea) { " {idea.name} would be perfect." } else { "" }
+  plea = if ask.guests.any(guest => guest.needs.is_restricted()) {
+    " Please tell me everything that goes in it."
+  } else {
+    ""
+  }
+
   "{wanted}{hint}{plea}"
 }

@@ -2,14 +2,16 @@ import ./avoidance { brought_up_to_date, with_words }
 import ./diet { Ingredient, Recipe }
 import ./example { example_party }
 import ./food { Diet, Food, rules_out }
-import ./gaps { find_gaps }
+import ./gaps { find_asks }
 import ./meal { lay_out }
-import ./samples { guest, main_dish, party_of }
+import ./samples {
+  guest, main_dish, party_of, party_of_23, party_with_late_cook, party_short_of_cooks,
+}
 
 fn request_to(name: Text?) -> List<Text> {
   party = example_party()
   plans = lay_out(party).plans
-  requests = write_requests(party, plans, find_gaps(party, plans))
+  requests = write_requests(party, plans, find_asks(party, plans))
   text = requests.first_where(request => request.cook?.name == name)?.text else ""
   text.lines().map(line => "{line}")
 }
@@ -72,7 +74,7 @@ test "a cook is told all that the dish's eaters avoid" (
 fn request_for(needs: Needs) -> Text {
   party = party_of([Guest { ..guest("Ann"), needs }], [main_dish("Dal", 1)])
   plans = lay_out(party).plans
-  write_requests(party, plans, find_gaps(party, plans)).map(it => it.text).join("\n")
+  write_requests(party, plans, find_asks(party, plans)).map(it => it.text).join("\n")
 }
 
 test "a cook isn't asked to keep a dish free of vegan" {
@@ -99,4 +101,34 @@ test "nuts go unsaid just while both of their kinds are ticked, on an older shee
     opened = brought_up_to_date(party_of([ann], [])).guests[0].needs
     expect (request_for(opened) == request_for(needs)) == (ticked.size == 2)
   }
+}
+
+// Each line that asks for a main, after its cook's name.
+fn mains_asked(party: Party) -> List<Text> {
+  plans = lay_out(party).plans
+  write_requests(party, plans, find_asks(party, plans)).flat_map(request => {
+    request.text.lines()
+      .filter(line => line.starts_with("• A "))
+      .map(line => "{request.cook?.name else "host"} {line}")
+  })
+}
+
+test "each ask is in its cook's request, with its own needs and its own idea" {
+  expect mains_asked(party_of_23()) == [
+    "G2 • A vegan main without gluten for 10, by 7:00 pm. Chana masala would be perfect. Please tell me everything that goes in it.",
+    "G3 • A main for 10, by 7:00 pm. Lemon roast chicken would be perfect.",
+    "G4 • A main for 3, by 7:00 pm. Spinach frittata would be perfect.",
+  ]
+}
+
+test "what nobody is free to bring is in no request, not even the host's" {
+  expect mains_asked(party_short_of_cooks()) == [
+    "Ann • A main for 2, by 7:00 pm. Lemon roast chicken would be perfect.",
+    "host • A main for 2, by 7:00 pm. Spinach frittata would be perfect.",
+  ]
+
+  expect mains_asked(party_with_late_cook()) == [
+    "Ann • A main for 1, by 7:00 pm. Lemon roast chicken would be perfect.",
+    "Bo • A main for 1, by 7:30 pm. Chana masala would be perfect.",
+  ]
 }

@@ -81,7 +81,11 @@ pub fn with_limits(take party: Party, seed: LimitSeed) -> Party {
 // The host brings plenty of everything but a main.
 pub fn party_without_mains(guests: [Guest]) -> Party {
   courses: List<Course> = [:starter, :side, :dessert]
-  party_of(guests, courses.map(course => Dish { ..main_dish("Rice {course.noun}", 30), course, recipe: recipe_of("rice") }))
+  party_of(guests, courses.map(course => Dish {
+    ..main_dish("Rice {course.noun}", 30),
+    course,
+    recipe: recipe_of("rice"),
+  }))
 }
 
 // G1 isn't cooking, G12 is vegan and G23 avoids gluten.
@@ -103,7 +107,11 @@ pub fn party_short_of_cooks() -> Party {
 
 // Ann can cook 1, Bo comes at 7:30, and Cy and the host aren't cooking.
 pub fn party_with_late_cook() -> Party {
-  var party = party_without_mains([guest("Ann", limit: 1), guest("Bo", arrives: at(19, 30)), guest("Cy", limit: 0)])
+  var party = party_without_mains([
+    guest("Ann", limit: 1),
+    guest("Bo", arrives: at(19, 30)),
+    guest("Cy", limit: 0),
+  ])
   party.host_limit = 0
   party
 }
@@ -119,7 +127,11 @@ pub data FeastSeed {
 pub fn grow_feast(seed: FeastSeed) -> Party {
   var party = grow_party(seed.guests, seed.dishes.map(it => it.0))
   for i, dish in copy party.dishes {
-    party.put_dish(Dish { ..dish, course: seed.dishes[i].1, cook: if i == 0 { none } else { dish.cook } })
+    party.put_dish(Dish {
+      ..dish,
+      course: seed.dishes[i].1,
+      cook: if i == 0 { none } else { dish.cook },
+    })
   }
 
   for i, course in Course.all { party.serve_at(course, at(18, 0) + 40 * seed.times[i]) }

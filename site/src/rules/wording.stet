@@ -1,7 +1,9 @@
 // Phrases that the page and its messages share.
+import ./asks { Ask }
 import ./diet { Needs, Recipe, is_same_name, plain }
 import ./entry { is_looked_for, things_named }
 import ./food { Food, rules_out }
+import ./gaps { combined_needs }
 import ./party { Course, Dish, Guest, Limit, Party }
 
 // Gives "a", "a and b" or "a, b and c".
@@ -91,4 +93,9 @@ pub fn describe_dish(course: Course, needs: Needs) -> Text {
   kind = if needs.diet == :omnivore { "{course.noun}" } else { "{needs.diet.name} {course.noun}" }
   extras = series(exclusions(needs), last_word: "or")
   if extras.is_empty() { kind } else { "{kind} without {extras}" }
+}
+
+// Gives, for example, "vegan main without gluten for 10".
+pub fn describe_ask(ask: Ask) -> Text {
+  "{describe_dish(ask.course, combined_needs(ask.guests))} for {ask.guests.size}"
 }

@@ -12,6 +12,7 @@ h3, p { margin: 0 }
 
 .hungry { font-size: 0.85rem }
 .hungry span { display: block; margin-top: 0.35rem; color: var(--muted-foreground) }
+.hungry .nobody { color: var(--warning); font-weight: 600 }
 .ideas { display: flex; flex-wrap: wrap; gap: 0.3rem; margin-bottom: 0.25rem }
 .ideas button { border: 1px solid var(--course); border-radius: 1rem; background: var(--card) }
 .ideas button:hover { background: var(--course-soft) }

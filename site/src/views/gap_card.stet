@@ -1,56 +1,75 @@
-// The empty slot in a course: what's still needed, and the ways to get it.
+// The empty slots in a course: what's still needed, and the ways to get it.
 import icons { Icon }
 import ../dialogs
+import ../rules/asks { Ask }
 import ../rules/clock_time { spoken }
 import ../rules/diet { Recipe }
-import ../rules/gaps { Gap }
 import ../rules/party { Course, Dish, max_servings }
 import ../rules/plan { Plan }
 import ../rules/remedies { Remedy, Step, find_remedies }
-import ../rules/wording { describe_dish, dish_label, names }
+import ../rules/wording { describe_ask, dish_label, names }
 import ../sheet
 
 const most_ideas = 2
 const most_remedies = 3
 
-pub view GapCard(gap: Gap, plan: Plan) {
-  live remedies = find_remedies(sheet.party, plan)
+// The advice is for the whole course, so it's given once.
+pub view GapCards(plan: Plan) {
+  asks = sheet.asks.filter(ask => ask.course == plan.course)
 
+  for position, ask in asks key position {
+    <AskCard ask={ask}>
+      if position == asks.size - 1 { <Remedies plan={plan}/> }
+    </AskCard>
+  }
+}
+
+view AskCard(ask: Ask, children: view()) {
   // The form opens first, since the host has to agree the dish and its ingredients with the cook.
   fn propose(name: Str, recipe: Recipe) {
-    servings = gap.guests.size.clamp(1, max_servings)
+    servings = ask.guests.size.clamp(1, max_servings)
     dialogs.open(:dish(Dish {
-      ..dialogs.blank_dish(gap.course),
+      ..dialogs.blank_dish(ask.course),
       name,
       recipe,
       servings,
-      cook: gap.cook?.id,
+      cook: ask.cook.id(),
     }))
   }
 
   <div class="gap">
     <p class="eyebrow">"Still needed"</p>
-    <h3>"A {describe_dish(gap.course, gap.needs)} for {gap.guests.size}"</h3>
+    <h3>"A {describe_ask(ask)}"</h3>
     <p class="hungry">
-      "{names(gap.guests)} would go without. "
-      <span>"{gap.cook?.name else "The host"} could bring:"</span>
+      "{names(ask.guests)} would go without. "
+      match ask.cook {
+        :guest(cook) => <span>"{cook.name} could bring:"</span>
+        :host => <span>"The host could bring:"</span>
+        :nobody => <span class="nobody">"Nobody is free to bring it."</span>
+      }
     </p>
     <div class="ideas">
-      for idea in gap.ideas[..min(most_ideas, gap.ideas.size)] key idea.name {
+      for idea in ask.ideas[..min(most_ideas, ask.ideas.size)] key idea.name {
         <button class="small" on.click={propose(idea.name, idea.recipe)}>{idea.name}</button>
       }
       <button
         class="small"
-        aria-label="Another {gap.course.noun}"
+        aria-label="Another {ask.course.noun}"
         on.click={propose("", Recipe {})}
       >
         "Another…"
       </button>
     </div>
-    for position, remedy in @remedies[..min(most_remedies, @remedies.size)] key position {
-      <RemedyButton course={gap.course} remedy={remedy}/>
-    }
+    children()
   </div>
+}
+
+view Remedies(plan: Plan) {
+  live remedies = find_remedies(sheet.party, plan)
+
+  for position, remedy in @remedies[..min(most_remedies, @remedies.size)] key position {
+    <RemedyButton course={plan.course} remedy={remedy}/>
+  }
 }
 
 view RemedyButton(course: Course, remedy: Remedy) {

@@ -1,7 +1,11 @@
 import json
 import test_tabs { css, open_blank_tab, open_tab }
 import ../rules/clock_time { at }
-import ../rules/samples { guest, main_dish, party_of }
+import ../rules/samples {
+  guest, main_dish, numbered_guests, party_of, party_of_23, party_short_of_cooks,
+  party_with_late_cook, party_without_mains,
+}
+import ./picnic { mains, open_party }
 
 with test_tabs
 
@@ -69,4 +73,55 @@ test "starters may be put back as far as the mains, but no further" {
     tab.click(css(".remedy"))
     expect tab.texts(css("[data-course=starter] .coverage")) == ["Feeds 3 of 4"]
   }
+}
+
+test "a large gap shows as several asks, which cover nothing" {
+  tab = open_party(party_of_23())
+  expect mains(tab) == "Feeds 0 of 23"
+  expect tab.texts(css(".gap h3"))
+    == ["A vegan main without gluten for 10", "A main for 10", "A main for 3"]
+  expect tab.texts(css(".hungry")) == [
+    "G12, G23, G1, G2 and 6 others would go without. G2 could bring:",
+    "G9, G10, G11, G13 and 6 others would go without. G3 could bring:",
+    "G20, G21 and G22 would go without. G4 could bring:",
+  ]
+
+  expect tab.texts(css(".ideas button:first-child"))
+    == ["Chana masala", "Lemon roast chicken", "Spinach frittata"]
+  tab.click("Requests")
+  expect tab.texts(css(".note h2")) == ["G2", "G3", "G4", "The host"]
+}
+
+test "the host can be asked, and an ask that nobody is free for says so" {
+  expect open_party(party_short_of_cooks()).texts(css(".hungry")) == [
+    "Ann and Bo would go without. Ann could bring:",
+    "Cy and Di would go without. The host could bring:",
+    "Ed would go without. Nobody is free to bring it.",
+  ]
+}
+
+test "an idea that nobody is free to bring opens the form with the host as cook" {
+  tab = open_party(party_with_late_cook())
+  expect tab.texts(css(".coverage")) == ["Covered", "Feeds 0 of 3", "Covered", "Covered"]
+  tab.click(css(".gap:has(.nobody) button", text: "Spinach frittata"))
+  expect tab.value("Brought by") == "" and tab.value("Servings") == "1"
+  expect tab.has_text(css(".over-limit"), "This puts the host at 91 servings")
+}
+
+test "a stretch offers what fits, and is given once however many asks there are" {
+  var party = party_without_mains(numbered_guests(14))
+  party.put_dish(main_dish("Lasagna", 8, cook: "G1"))
+  tab = open_party(party)
+  expect tab.texts(css(".gap h3")) == ["A main for 6"] and tab.is_visible("G2 could bring:")
+  expect tab.texts(css(".remedy")) == ["Or stretch the Lasagna to 10 Feeds 2 more"]
+  party.put_guest(guest("G2", limit: 1))
+  party.put_guest(guest("G1", limit: 9))
+  tab.store(:local, "party", json.encode(party))
+  expect tab.texts(css(".gap h3")) == ["A main for 1", "A main for 5"]
+  expect tab.texts(css(".remedy")) == ["Or stretch the Lasagna to 9 Feeds 1 more"]
+  party.put_guest(guest("G1", limit: 6))
+  tab.store(:local, "party", json.encode(party))
+  expect tab.texts(css(".remedy")) == [] and mains(tab) == "Feeds 8 of 14"
+  tab.click("Guests")
+  expect tab.is_visible("8 servings, over the limit of 6")
 }

@@ -6,7 +6,7 @@ import ../rules/plan { Plan }
 import ../sheet
 import ./course_icon { CourseIcon }
 import ./dish_card { DishCard }
-import ./gap_card { GapCard }
+import ./gap_card { GapCards }
 
 pub view Menu() {
   <div class="courses">
@@ -38,7 +38,7 @@ view CourseColumn(plan: Plan) {
       </div>
       <Coverage plan={plan}/>
     </header>
-    for gap in sheet.gaps if gap.course == course { <GapCard gap={gap} plan={plan}/> }
+    <GapCards plan={plan}/>
     <ul>
       for dish in dishes {
         <DishCard dish={dish} taken={plan.eaters_of(dish).size}/>

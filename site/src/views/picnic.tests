@@ -27,11 +27,16 @@ pub fn start_main(tab: BrowserTab, ingredient: Str) {
 
 pub fn mains(tab: BrowserTab) -> Text { tab.texts(css("[data-course=main] .coverage")).join("") }
 
+pub fn open_party(party: Party) -> BrowserTab {
+  tab = open_blank_tab()
+  tab.store(:local, "party", json.encode(party))
+  tab.visit("/")
+  tab
+}
+
 // An empty sheet is quicker to draw than the example.
 pub fn start_first_dish(ingredients: Str) -> BrowserTab {
-  tab = open_blank_tab()
-  tab.store(:local, "party", json.encode(Party("Picnic")))
-  tab.visit("/")
+  tab = open_party(Party("Picnic"))
   tab.click("Add a main")
   tab.type("Name", "Dal")
   tab.paste("Ingredients", "{ingredients},")

@@ -5,7 +5,7 @@ import ../rules/requests { Request, write_requests }
 import ../sheet
 
 pub view RequestNotes() {
-  live requests = write_requests(sheet.party, sheet.spread.plans, sheet.gaps)
+  live requests = write_requests(sheet.party, sheet.spread.plans, sheet.asks)
 
   if @requests.is_empty() {
     <p class="empty">"Add guests and dishes, and there'll be a message here for each cook."</p>
