@@ -26,6 +26,7 @@ pub data Guest {
 }
 
 // `cook` is the id of the guest who brings the dish. With none, the host has it ready beforehand.
+// `is_agreed` is false for a dish that was made from an ask, until the host saves its form.
 pub data Dish {
   key id: Text,
   name: Text,
@@ -33,6 +34,7 @@ pub data Dish {
   servings: Servings,
   cook: Text? = none,
   recipe: Recipe = Recipe {},
+  is_agreed: Bool = true,
 }
 
 pub type Party {

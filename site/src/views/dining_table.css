@@ -55,6 +55,7 @@
 
 .verdict strong { font: 700 1.55rem/1.25 var(--font-heading) }
 .verdict span { color: var(--muted-foreground) }
+.verdict .unagreed { color: var(--warning); font-weight: 600 }
 .happy strong { color: var(--success) }
 .runner:has(.happy) { --gingham: #3f8f4f59 }
 

@@ -29,6 +29,7 @@ pub view DiningTable() {
 view Verdict(meals: [Meal]) {
   short = meals.filter(meal => not meal.is_whole()).map(meal => meal.guest)
   whole = meals.size - short.size
+  unagreed = sheet.party.dishes.count(dish => not dish.is_agreed)
 
   <div class="verdict" class.happy={short.is_empty() and not meals.is_empty()} role="status">
     if meals.is_empty() {
@@ -42,6 +43,11 @@ view Verdict(meals: [Meal]) {
         "{whole} of {meals.size} plates {if whole == 1 { "is" } else { "are" }} whole"
       </strong>
       <span>"{names(short)} would miss out."</span>
+    }
+    if unagreed > 0 {
+      <span class="unagreed">
+        "{unagreed.with_noun("dish isn't", "dishes aren't")} yet agreed."
+      </span>
     }
   </div>
 }

@@ -29,10 +29,17 @@ pub view DishCard(dish: Dish, taken: Int) {
       "{taken} of {dish.servings} taken"
     </p>
     <Contents recipe={dish.recipe}/>
+    <Agreement dish={dish}/>
     if cook is some(guest) and guest.arrives > sheet.party.served_at(dish.course) {
       <p class="caution"><Icon name={icons.clock}/>"Not here until {spoken(guest.arrives)}"</p>
     }
   </li>
+}
+
+pub view Agreement(dish: Dish) {
+  if not dish.is_agreed {
+    <p class="caution unagreed"><Icon name={icons.message_circle}/>"Not yet agreed"</p>
+  }
 }
 
 pub view Contents(recipe: Recipe) {

@@ -16,7 +16,13 @@ pub view DishForm(dish: Dish) {
   live is_new = not sheet.party.dishes.any(other => other.id == dish.id)
 
   fn save() {
-    saved = Dish { ..@draft, name: unicode.trim(@draft.name), servings: @servings else return }
+    saved = Dish {
+      ..@draft,
+      name: unicode.trim(@draft.name),
+      servings: @servings else return,
+      is_agreed: true,
+    }
+
     if saved.name.is_empty() {
       @problem = "Give the dish a name."
       return
@@ -45,6 +51,9 @@ pub view DishForm(dish: Dish) {
       <h2>
         if @is_new { "Add a {@draft.course.noun}" } else { "Edit {dish.name}" }
       </h2>
+      if not dish.is_agreed {
+        <p class="alert">"Not yet agreed. Save it once its cook has agreed to this recipe."</p>
+      }
       <div class="field-row">
         <label class="grow">
           "Name" <input autofocus autocomplete="off" value={edit @draft.name}/>

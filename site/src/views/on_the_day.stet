@@ -5,7 +5,7 @@ import ../rules/party { Course, Dish, Guest }
 import ../rules/schedule { Stop, timeline }
 import ../rules/wording { dish_label, ingredient_list, series }
 import ../sheet
-import ./dish_card { Contents }
+import ./dish_card { Agreement, Contents }
 
 pub view OnTheDay() {
   <div class="day">
@@ -66,5 +66,6 @@ view TableCard(dish: Dish) {
     <h3>{dish_label(sheet.party, dish)}</h3>
     <p>{ingredient_list(dish.recipe)}</p>
     <Contents recipe={dish.recipe}/>
+    <Agreement dish={dish}/>
   </article>
 }
