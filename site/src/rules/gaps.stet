@@ -41,6 +41,26 @@ spec fn fills(party: Party, dish: Dish, ask: Ask) -> Bool {
     and every cook in party.guests { dish.cook != cook.id or cook.arrives <= ask.deadline }
 }
 
+// The ask's first idea, as a dish that its cook has yet to agree to.
+pub fn dish_for(ask: Ask, id: Str) -> Dish? {
+  claim (result is none) == (ask.cook is :nobody or ask.ideas.size == 0)
+  claim if result is some(dish) {
+    dish.servings == ask.guests.size and dish.cook == ask.cook.id() and not dish.is_agreed
+  }
+
+  if ask.cook is :nobody { return none }
+  idea = try ask.ideas.first()
+  Dish {
+    id,
+    name: idea.name,
+    course: ask.course,
+    servings: ask.guests.size,
+    cook: ask.cook.id(),
+    recipe: idea.recipe,
+    is_agreed: false,
+  }
+}
+
 // `brought` has a dish for each of the course's asks.
 pub proof fn the_asks_cover_the_course(
   party: Party,

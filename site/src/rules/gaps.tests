@@ -75,6 +75,28 @@ test "an idea that's on the menu or leads an earlier ask is offered only if no o
   ]
 }
 
+test "putting the asks on the menu feeds their guests, and takes nobody past their limit" (
+  seed: FeastSeed,
+) {
+  before = grow_feast(seed)
+  var party = copy before
+  asks = gaps_of(party)
+  for i, ask in asks {
+    if dish_for(ask, "new {i}") is some(dish) { party.put_dish(dish) }
+  }
+
+  for course in Course.all {
+    left = asks
+      .filter(ask => ask.course == course and ask.cook is :nobody)
+      .sum(ask => Int(ask.guests.size))
+    expect plan_course(party, course).hungry().size <= left
+  }
+
+  for cook in party.guests.map(guest => some(guest.id)) + [none] {
+    expect party.servings_by(cook) <= max(before.servings_by(cook), party.limit_of(cook) else 999)
+  }
+}
+
 test "if every ask is brought, with any of its ideas, every course is covered" (
   seed: FeastSeed,
   choice: u8,

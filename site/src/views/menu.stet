@@ -4,11 +4,13 @@ import ../dialogs
 import ../rules/clock_time { spoken }
 import ../rules/plan { Plan }
 import ../sheet
+import ./ask_bar { AskBar }
 import ./course_icon { CourseIcon }
 import ./dish_card { DishCard }
 import ./gap_card { GapCards }
 
 pub view Menu() {
+  <AskBar/>
   <div class="courses">
     for plan in sheet.spread.plans key plan.course { <CourseColumn plan={plan}/> }
   </div>
