@@ -18,4 +18,5 @@
   background: var(--course);
 }
 
-.host-cooking { margin: 0.75rem 1rem 0 }
+.cooking { display: block; color: var(--muted-foreground) }
+.host-cooking { margin-top: 0.75rem }

@@ -51,7 +51,6 @@ fn columns() -> List<data_table.Column> {
     data_table.column("diet", "Diet", cell_class: "wrap"),
     data_table.column("arrives", "Arrives"),
     data_table.column("brings", "Brings", cell_class: "wrap"),
-    data_table.column("servings", "Cooking", cell_class: "wrap"),
   ]
 
   for course in Course.all {
@@ -96,8 +95,10 @@ view Cell(row: Row, field: Str, text: Str) {
   match field {
     "name" => <button class="link" on.click={dialogs.open(:plate(row.id))}>{row.name}</button>
     "arrives" => "{spoken(row.arrives)}"
-    "servings" => <Cooking servings={row.servings} limit={row.limit}/>
-    "diet" | "brings" => "{text}"
+    "diet" => "{text}"
+    "brings" => <div>
+      "{text}" <small class="cooking"><Cooking servings={row.servings} limit={row.limit}/></small>
+    </div>
     "actions" => <button
       class="ghost icon small"
       aria-label="Edit {row.name}"

@@ -17,7 +17,7 @@ fn open_settings(tab: BrowserTab) {
   tab.click("Name, times and limits…")
 }
 
-fn cooking(tab: BrowserTab) -> List<Text> { tab.texts(css("tbody td:nth-child(5)")) }
+fn cooking(tab: BrowserTab) -> List<Text> { tab.texts(css(".cooking")) }
 
 test "the Guests tab shows each guest's servings against their limit, after a reload too" {
   tab = open_tab("/")
