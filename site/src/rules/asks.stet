@@ -1,17 +1,20 @@
 // Shares out the missing servings among those who could cook them.
 import ./clock_time { Time }
 import ./cookbook { Idea }
+import ./diet { Needs }
 import ./party { Course, Guest, Party }
 import ./plan { Plan, eats_at }
 
 pub type Cook = guest(Guest) | host | nobody
 
-// One dish from one cook, with a serving for each of `guests`. gaps.stet fills in the ideas.
+// One dish from one cook, with a serving for each of `guests`. gaps.stet fills in their needs,
+// and the ideas.
 pub data Ask {
   course: Course,
   cook: Cook,
   guests: List<Guest>,
   deadline: Time,
+  needs: Needs = Needs {},
   ideas: List<Idea> = [],
 }
 
@@ -37,29 +40,149 @@ pub spec fn is_in_time(party: Party, cook: Cook, time: Time) -> Bool {
   if cook is :guest(guest) { party.guests.has(guest) and guest.arrives <= time }
 }
 
+pub spec fn asked_of(asks: [Ask], cook: Cook) -> Int {
+  asks.sum(ask => if ask.cook == cook { Int(ask.guests.size) } else { 0 })
+}
+
 pub spec fn times_listed(asks: [Ask], course: Course, guest: Guest) -> Int {
   asks.sum(ask => if ask.course == course { ask.guests.count(it => it == guest) } else { 0 })
 }
 
+// Someone who's past their limit already may be asked for nothing.
+pub spec fn is_within_limit(party: Party, cook: Cook, asked: Int) -> Bool {
+  asked == 0 or match cook {
+    :guest(guest) => if guest.limit is some(limit) { party.servings_by(guest.id) + asked <= limit }
+    :host => if party.host_limit is some(limit) { party.servings_by(none) + asked <= limit }
+    :nobody => true
+  }
+}
+
+// `way` has a cook for each missing serving, who's there in time and stays within their limit. It
+// needn't heed the largest dish, since a cook can be asked for several.
+pub spec fn is_way_to_ask(party: Party, missing: [Missing], way: [Cook]) -> Bool {
+  way.size == missing.size
+    and (every i, cook in way { is_in_time(party, cook, missing[i].time) })
+    and every cook: Cook { is_within_limit(party, cook, way.count(it => it == cook)) }
+}
+
+spec fn is_in_order(party: Party, missing: [Missing]) -> Bool {
+  every i, serving in missing {
+    serving.time == max(party.served_at(serving.course), serving.guest.arrives)
+      and every earlier in 0..i { missing[earlier].time <= serving.time }
+  }
+}
+
+pub spec fn times_missing(missing: [Missing], course: Course, guest: Guest) -> Int {
+  missing.count(it => it.course == course and it.guest == guest)
+}
+
+pub spec fn times_unfed(plans: [Plan], course: Course, guest: Guest) -> Int {
+  plans.sum(plan => if plan.course == course {
+    plan.places.count(place => place.dish is none and place.guest == guest)
+  } else {
+    0
+  })
+}
+
 // The sort keeps ties in the order of the guest list.
 pub fn missing_servings(party: Party, plans: [Plan]) -> List<Missing> {
-  plans
-    .flat_map(plan => plan.hungry().map(guest => Missing {
+  claim is_in_order(party, result)
+  claim every course: Course {
+    every guest: Guest {
+      times_missing(result, course, guest) == times_unfed(plans, course, guest)
+    }
+  }
+
+  var missing = List<Missing>()
+  for i, plan in plans {
+    invariant every course: Course {
+      every guest: Guest {
+        times_missing(missing, course, guest) == times_unfed(plans[..i], course, guest)
+      }
+    }
+
+    missing.append(plan.hungry().map(guest => Missing {
       course: plan.course,
       guest,
       time: eats_at(party, guest, plan.course),
     }))
-    .sorted_by(it => (it.time, Int(it.course), not it.guest.needs.is_restricted()))
+  }
+
+  missing.sorted_by(it => (it.time, Int(it.course), not it.guest.needs.is_restricted()))
 }
 
 pub fn divide(party: Party, missing: [Missing]) -> List<Ask> {
+  proved require is_in_order(party, missing)
+  claim every ask in result { ask.is_fair(party) }
+  claim every cook: Cook { is_within_limit(party, cook, asked_of(result, cook)) }
+  claim every course: Course {
+    every guest: Guest {
+      times_listed(result, course, guest) == times_missing(missing, course, guest)
+    }
+  }
+
+  claim every way: List<Cook> {
+    if is_way_to_ask(party, missing, way) {
+      asked_of(result, :nobody) <= way.count(it => it == :nobody)
+    }
+  }
+
   var asks = List<Ask>()
-  for serving in missing { ask_for(party, missing, serving, edit asks) }
+  spec var cooks = List<Cook>()
+  for i, serving in missing {
+    invariant every ask in asks {
+      ask.is_fair(party) and (i == missing.size or ask.deadline <= missing[i].time)
+    }
+
+    invariant every cook: Cook { is_within_limit(party, cook, asked_of(asks, cook)) }
+    invariant every course: Course {
+      every guest: Guest {
+        times_listed(asks, course, guest) == times_missing(missing[..i], course, guest)
+      }
+    }
+
+    invariant cooks.size == i
+      and every cook: Cook { cooks.count(it => it == cook) == asked_of(asks, cook) }
+    invariant every way: List<Cook> {
+      if is_way_to_ask(party, missing, way) {
+        asked_of(asks, :nobody) <= way[..i].count(it => it == :nobody)
+      }
+    }
+
+    cook = ask_for(party, missing, serving, edit asks)
+    prove every way: List<Cook> {
+      if cook is :nobody and is_way_to_ask(party, missing, way) {
+        cooks.count(it => it == :nobody) < way[..i + 1].count(it => it == :nobody)
+      }
+    } by {
+      no_way_does_better(party, missing, way, cooks)
+    }
+
+    spec cooks.push(cook)
+  }
 
   asks
 }
 
-fn ask_for(party: Party, missing: [Missing], serving: Missing, edit asks: List<Ask>) {
+// Adds the serving to an ask, and returns that ask's cook.
+fn ask_for(party: Party, missing: [Missing], serving: Missing, edit asks: List<Ask>) -> Cook {
+  proved require serving.time == max(party.served_at(serving.course), serving.guest.arrives)
+  proved require every ask in asks { ask.is_fair(party) and ask.deadline <= serving.time }
+  claim every ask in asks { ask.is_fair(party) and ask.deadline <= serving.time }
+  claim is_within_limit(party, result, asked_of(asks, result))
+  claim if result is :nobody { is_nobody_free(party, old asks, serving.time) }
+  claim every cook: Cook {
+    asked_of(asks, cook) == asked_of(old asks, cook) + Int(cook == result)
+  }
+
+  claim every course: Course {
+    every guest: Guest {
+      times_listed(asks, course, guest)
+        == times_listed(old asks, course, guest)
+          + Int(course == serving.course and guest == serving.guest)
+    }
+  }
+
   Missing { course, guest, time } = serving
   with_room = asks.find_where(
     ask => ask.course == course
@@ -67,19 +190,37 @@ fn ask_for(party: Party, missing: [Missing], serving: Missing, edit asks: List<A
       and has_spare(party, asks, ask.cook)
   )
 
-  if with_room is some(position) { return asks[position].guests.push(guest) }
+  if with_room is some(position) {
+    asks[position].guests.push(guest)
+    return asks[position].cook
+  }
+
   cook = volunteer(party, missing, serving, asks)
   if cook is :nobody
       and asks.find_where(ask => ask.course == course and ask.cook is :nobody) is some(position) {
-    return asks[position].guests.push(guest)
+    asks[position].guests.push(guest)
+  } else {
+    asks.push(Ask { course, cook, guests: [guest], deadline: time })
   }
 
-  asks.push(Ask { course, cook, guests: [guest], deadline: time })
+  cook
+}
+
+spec fn is_nobody_free(party: Party, asks: [Ask], time: Time) -> Bool {
+  every cook: Cook {
+    cook is :nobody
+      or not is_in_time(party, cook, time)
+      or not is_within_limit(party, cook, asked_of(asks, cook) + 1)
+  }
 }
 
 // Picks whoever has least to cook, of those who are free. Between equals, it spares the hungry from
 // having to bring their own dinner.
 fn volunteer(party: Party, missing: [Missing], serving: Missing, asks: [Ask]) -> Cook {
+  claim is_in_time(party, result, serving.time)
+    and is_within_limit(party, result, asked_of(asks, result) + 1)
+  claim if result is :nobody { is_nobody_free(party, asks, serving.time) }
+
   free = party.guests.filter(
     guest => guest.arrives <= serving.time and has_spare(party, asks, :guest(guest))
   )
@@ -97,6 +238,8 @@ fn volunteer(party: Party, missing: [Missing], serving: Missing, asks: [Ask]) ->
 }
 
 fn has_spare(party: Party, asks: [Ask], cook: Cook) -> Bool {
+  claim result == (cook is not :nobody and is_within_limit(party, cook, asked_of(asks, cook) + 1))
+
   limit = match cook {
     :guest(guest) => guest.limit
     :host => party.host_limit
@@ -104,9 +247,37 @@ fn has_spare(party: Party, asks: [Ask], cook: Cook) -> Bool {
   }
 
   most = limit else return true
-  party.servings_by(cook.id()) + asked_of(asks, cook) < most
+  asked = asks.sum(ask => if ask.cook == cook { Int(ask.guests.size) } else { 0 })
+  party.servings_by(cook.id()) + asked < most
 }
 
-fn asked_of(asks: [Ask], cook: Cook) -> Int {
-  asks.sum(ask => if ask.cook == cook { Int(ask.guests.size) } else { 0 })
+// `cooks` has those of the servings so far, and nobody is free for the next. Another way has only
+// the same cooks for all of these, and can't ask any of them for more.
+proof fn no_way_does_better(party: Party, missing: [Missing], way: [Cook], cooks: [Cook]) {
+  require is_in_order(party, missing), is_way_to_ask(party, missing, way), cooks.size < way.size
+  require every cook: Cook {
+    cook is :nobody
+      or not is_in_time(party, cook, missing[cooks.size].time)
+      or not is_within_limit(party, cook, cooks.count(it => it == cook) + 1)
+  }
+
+  claim cooks.count(it => it == :nobody) < way[..cooks.size + 1].count(it => it == :nobody)
+
+  fewer_of_each(way[..cooks.size + 1], cooks)
+}
+
+proof fn fewer_of_each(few: [Cook], many: [Cook]) {
+  require every cook: Cook {
+    cook is :nobody or few.count(it => it == cook) <= many.count(it => it == cook)
+  }
+
+  claim few.size - few.count(it => it == :nobody) <= many.size - many.count(it => it == :nobody)
+
+  last = few.last() else return
+  rest = few[..few.size - 1]
+  if last is not :nobody and many.find(last) is some(position) {
+    fewer_of_each(rest, many.without(position))
+  } else {
+    fewer_of_each(rest, many)
+  }
 }

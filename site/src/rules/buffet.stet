@@ -131,6 +131,34 @@ pub proof fn each_serving_helps(least: Best, middle: Best, most: Best, dish: Siz
   }
 }
 
+// No serving that's added feeds more than one. As in `none_feeds_more`, the two sharings are
+// compared inside the bottleneck and outside it.
+pub proof fn no_serving_helps_twice(least: Best, most: Best, dish: Size) {
+  require is_best(least.buffet, least.picks, least.marked), is_sharing(most.buffet, most.picks)
+  require is_stretched(least.buffet, most.buffet, dish)
+
+  added = most.buffet.servings[dish] - least.buffet.servings[dish]
+  claim fed(most.picks) <= fed(least.picks) + added
+
+  marked = least.marked
+  prove every end in 0..=marked.size {
+    fed_inside(most.picks, marked, end)
+      <= fed_inside(least.picks, marked, end) + (if dish < end { added } else { 0 })
+  } by {
+    if end > 0 {
+      add_one_dish(most.picks, marked, Size(end - 1))
+      add_one_dish(least.picks, marked, Size(end - 1))
+    }
+  }
+
+  prove every end in 0..=least.picks.size {
+    fed_outside(most.picks[..end], marked) <= fed_outside(least.picks[..end], marked)
+  }
+
+  inside_or_outside(most.picks, marked)
+  inside_or_outside(least.picks, marked)
+}
+
 // How many eat a marked dish that comes before `end`.
 pub spec fn fed_inside(picks: [Size?], marked: [Bool], end: Int) -> Int {
   picks.count(pick => is_among(pick, marked) and pick is some(dish) and dish < end)

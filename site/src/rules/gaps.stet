@@ -1,25 +1,38 @@
 // The dishes that each course still needs, with ideas for them.
-import ./asks { Ask, divide, missing_servings, times_listed }
+import ./asks {
+  Ask, Cook, asked_of, divide, is_way_to_ask, is_within_limit, missing_servings, times_listed,
+  times_unfed,
+}
+import ./buffet { fed, taken }
 import ./cookbook { Idea, cookbook }
 import ./diet { Needs, Recipe, plain, suits }
+import ./meal { lay_out }
 import ./party { Course, Dish, Guest, Party }
-import ./plan { Plan, plan_course }
+import ./plan { Plan, can_serve, is_possible, is_worked_out, plan_course }
+
+part gap_lemmas
 
 pub fn find_asks(party: Party, plans: [Plan]) -> List<Ask> {
-  claim every ask in result { ask.is_fair(party) and has_suitable_ideas(ask) }
+  claim every ask in result { ask.is_fair(party) and suits_its_guests(ask) }
 
-  // Everyone who'd go without a course is in exactly one of its asks, and nobody else is in any.
-  claim if plans == Course.all.map(course => plan_course(party, course)) {
-    every plan in plans {
-      every guest: Guest {
-        times_listed(result, plan.course, guest) == Int(plan.hungry().has(guest))
-      }
+  claim every course: Course {
+    every guest: Guest {
+      times_listed(result, course, guest) == times_unfed(plans, course, guest)
+    }
+  }
+
+  // Nobody is asked to go past their limit, and no other way leaves fewer servings without a cook.
+  claim every cook: Cook { is_within_limit(party, cook, asked_of(result, cook)) }
+  claim every way: List<Cook> {
+    if is_way_to_ask(party, missing_servings(party, plans), way) {
+      asked_of(result, :nobody) <= way.count(it => it == :nobody)
     }
   }
 
   var asks = divide(party, missing_servings(party, plans))
   var used = party.dishes.map(dish => plain(dish.name))
   for edit ask in asks {
+    ask.needs = combined_needs(ask.guests)
     ask.ideas = ideas_for(ask, used)
     if ask.ideas.first() is some(idea) { used.push(plain(idea.name)) }
   }
@@ -27,17 +40,16 @@ pub fn find_asks(party: Party, plans: [Plan]) -> List<Ask> {
   asks
 }
 
-spec fn has_suitable_ideas(ask: Ask) -> Bool {
-  every idea in ask.ideas {
-    idea.course == ask.course and suits(idea.recipe, combined_needs(ask.guests))
-  }
+spec fn suits_its_guests(ask: Ask) -> Bool {
+  (every guest in ask.guests { includes(ask.needs, guest.needs) })
+    and every idea in ask.ideas { idea.course == ask.course and suits(idea.recipe, ask.needs) }
 }
 
 // The dish is all that was asked for, as any of the ideas is if its cook brings enough.
 spec fn fills(party: Party, dish: Dish, ask: Ask) -> Bool {
   dish.course == ask.course
     and dish.servings >= ask.guests.size
-    and suits(dish.recipe, combined_needs(ask.guests))
+    and suits(dish.recipe, ask.needs)
     and every cook in party.guests { dish.cook != cook.id or cook.arrives <= ask.deadline }
 }
 
@@ -45,7 +57,11 @@ spec fn fills(party: Party, dish: Dish, ask: Ask) -> Bool {
 pub fn dish_for(ask: Ask, id: Str) -> Dish? {
   claim (result is none) == (ask.cook is :nobody or ask.ideas.size == 0)
   claim if result is some(dish) {
-    dish.servings == ask.guests.size and dish.cook == ask.cook.id() and not dish.is_agreed
+    dish.servings == ask.guests.size
+      and dish.cook == ask.cook.id()
+      and not dish.is_agreed
+      and dish.course == ask.course
+      and dish.recipe == ask.ideas[0].recipe
   }
 
   if ask.cook is :nobody { return none }
@@ -61,6 +77,19 @@ pub fn dish_for(ask: Ask, id: Str) -> Dish? {
   }
 }
 
+// Everyone who'd go without a course is in exactly one of its asks, and nobody else is in any.
+pub proof fn the_hungry_are_asked_for_once(party: Party, course: Course, guest: Guest) {
+  plans = lay_out(party).plans
+  claim times_listed(find_asks(party, plans), course, guest)
+    == Int(goes_without(plan_course(party, course), guest))
+
+  unfed_once(party, plans, course, guest)
+}
+
+spec fn goes_without(plan: Plan, guest: Guest) -> Bool {
+  any place in plan.places { place.dish is none and place.guest == guest }
+}
+
 // `brought` has a dish for each of the course's asks.
 pub proof fn the_asks_cover_the_course(
   party: Party,
@@ -68,15 +97,49 @@ pub proof fn the_asks_cover_the_course(
   brought: List<Dish>,
   mended: Party,
 ) {
-  plans = Course.all.map(it => plan_course(party, it))
-  asks = find_asks(party, plans).filter(ask => ask.course == course)
+  all = find_asks(party, lay_out(party).plans)
+  asks = all.filter(ask => ask.course == course)
 
-  require party.guests.size > 0 and brought.size == asks.size
-  require every i, ask in asks { fills(party, brought[i], ask) }
-  require mended.guests == party.guests and mended.dishes == party.dishes + brought
+  require party.guests.size > 0 and is_brought(party, asks, brought, mended)
   require mended.served_at(course) == party.served_at(course)
 
   claim plan_course(mended, course).is_covered()
+
+  (plan, after) = (plan_course(party, course), plan_course(mended, course))
+  prove every place in plan.places {
+    if place.dish is none {
+      any ask in asks { ask.guests.has(place.guest) }
+    }
+  } by {
+    the_hungry_are_asked_for_once(party, course, place.guest)
+    is_in_an_ask(all, course, place.guest)
+  }
+
+  prove every ask in asks {
+    ask.course == course and ask.is_fair(party) and suits_its_guests(ask)
+  }
+
+  prove every picks: List<Size?> {
+    if plan.follows(party, picks) { after.is_covered() }
+  } by {
+    prove plan.course == course and is_worked_out(mended, course)
+    prove every i, pick in picks {
+      if pick is none {
+        any ask in asks { ask.guests.has(party.guests[i]) }
+      }
+    } by {
+      prove plan.places[i].dish is none and plan.places[i].guest == party.guests[i]
+    }
+
+    feeds_everyone(party, course, picks, asks, brought, mended)
+  }
+}
+
+spec fn is_brought(party: Party, asks: [Ask], brought: [Dish], mended: Party) -> Bool {
+  brought.size == asks.size
+    and (every i, ask in asks { fills(party, brought[i], ask) })
+    and mended.guests == party.guests
+    and mended.dishes == party.dishes + brought
 }
 
 pub fn combined_needs(guests: [Guest]) -> Needs {
@@ -112,12 +175,9 @@ pub proof fn wider_needs_are_safer(recipe: Recipe, wide: Needs, narrow: Needs) {
 
 // `used` has the names that are on the menu, or that lead an earlier ask.
 fn ideas_for(ask: Ask, used: [Text]) -> List<Idea> {
-  claim every idea in result {
-    idea.course == ask.course and suits(idea.recipe, combined_needs(ask.guests))
-  }
+  claim every idea in result { idea.course == ask.course and suits(idea.recipe, ask.needs) }
 
-  needs = combined_needs(ask.guests)
-  suitable = cookbook.filter(idea => idea.course == ask.course and suits(idea.recipe, needs))
+  suitable = cookbook.filter(idea => idea.course == ask.course and suits(idea.recipe, ask.needs))
   fresh = suitable.filter(idea => not used.has(plain(idea.name)))
   offered = if fresh.is_empty() { suitable } else { fresh }
 

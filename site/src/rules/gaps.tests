@@ -14,7 +14,7 @@ fn gaps_of(party: Party) -> List<Ask> { find_asks(party, lay_out(party).plans) }
 
 test "the example's gaps are named, and go to different cooks" {
   gaps = gaps_of(example_party())
-  expect gaps.map(gap => describe_dish(gap.course, combined_needs(gap.guests)))
+  expect gaps.map(gap => describe_dish(gap.course, gap.needs))
     == ["vegan main", "side", "vegan dessert"]
   expect gaps.map(gap => names(gap.guests)) == ["Priya and Sam", "Tom, Rosa and Ben", "Priya"]
   expect gaps.map(gap => gap.cook.id() else "host") == ["Ben", "Priya", "Tom"]

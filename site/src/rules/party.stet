@@ -104,6 +104,8 @@ pub fn Party.dishes_by(self, cook: Text?) -> List<Dish> {
 }
 
 pub fn Party.servings_by(self, cook: Text?) -> Int {
+  claim result == @dishes.filter(dish => dish.cook == cook).sum(dish => Int(dish.servings))
+
   @dishes.sum(dish => if dish.cook == cook { Int(dish.servings) } else { 0 })
 }
 

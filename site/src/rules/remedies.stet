@@ -4,7 +4,7 @@ import ./clock_time { Time }
 import ./diet { Ingredient, Recipe }
 import ./party { Course, Dish, Party, Servings }
 import ./plan { Plan, feeds, plan_course }
-import ./what_if { less_feeds_no_more, stretching_is_enough }
+import ./what_if { gain_fits, less_feeds_no_more, stretching_is_enough }
 
 pub type Step = make_more(Dish, Servings) | serve_later(Time) | list_ingredients(Dish)
 
@@ -36,8 +36,9 @@ spec fn keeps_order(party: Party, course: Course, time: Time) -> Bool {
     and (course == :dessert or time <= party.served_at(:dessert))
 }
 
-// The dish grows, but not past the largest dish, and its cook stays within their limit.
-spec fn is_fair_stretch(party: Party, dish: Dish, servings: Servings) -> Bool {
+// A dish may grow, but not past the largest dish, and its cook stays within their limit.
+spec fn Step.is_within_limits(self, party: Party) -> Bool {
+  :make_more(dish, servings) = self else return true
   total = party.servings_by(dish.cook) - dish.servings + servings
   dish.servings < servings <= party.largest_dish
     and if party.limit_of(dish.cook) is some(limit) { total <= limit }
@@ -54,6 +55,11 @@ pub proof fn a_remedy_feeds_as_many_as_it_says(
   claim plan_course(mended, course).served() == plan_course(party, course).served() + remedy.gain
 }
 
+pub proof fn advice_keeps_to_the_limits(party: Party, course: Course, remedy: Remedy) {
+  require find_remedies(party, plan_course(party, course)).has(remedy)
+  claim remedy.step.is_within_limits(party)
+}
+
 // The sure ones come first, in order of how much they help.
 pub fn find_remedies(party: Party, plan: Plan) -> List<Remedy> {
   claim if feeds(party, plan.course, plan.served()) {
@@ -67,8 +73,8 @@ pub fn find_remedies(party: Party, plan: Plan) -> List<Remedy> {
     if remedy.step is :serve_later(time) { keeps_order(party, plan.course, time) }
   }
 
-  claim every remedy in result {
-    if remedy.step is :make_more(dish, servings) { is_fair_stretch(party, dish, servings) }
+  claim if feeds(party, plan.course, plan.served()) {
+    every remedy in result { remedy.step.is_within_limits(party) }
   }
 
   dishes = party.dishes.filter(dish => dish.course == plan.course)
@@ -86,16 +92,26 @@ fn make_more(party: Party, plan: Plan, dish: Dish) -> Remedy? {
       and party.dishes.has(dish)
       and feeds(party, dish.course, plan.served()) {
     remedy.keeps_its_word(party, dish.course, plan.served())
+      and (remedy.gain <= 0 or remedy.step.is_within_limits(party))
   }
 
-  claim if result is some(remedy) and remedy.gain > 0 {
-    remedy.step is :make_more(it, servings) and is_fair_stretch(party, it, servings)
-  }
+  claim if result is some(remedy) { remedy.step is :make_more(_, _) }
 
   if plan.eaters_of(dish).size < dish.servings { return none }
   most = try furthest_stretch(party, dish)
   gain = served_with(party, Dish { ..dish, servings: most }) - plan.served()
   servings: Servings = dish.servings + gain
+
+  prove every trial: Party {
+    if party.dishes.has(dish)
+        and feeds(party, dish.course, plan.served())
+        and trial.is_with_dish(party, Dish { ..dish, servings: most })
+        and feeds(trial, dish.course, plan.served() + gain) {
+      servings <= most
+    }
+  } by {
+    gain_fits(party, trial, dish, most, plan.served(), plan.served() + gain)
+  }
 
   // The dish was only tried at its largest, and the size that's offered does as well.
   prove every mended: Party {

@@ -78,11 +78,7 @@ fn promise(needs: Needs) -> Text {
 fn about_ask(ask: Ask) -> Text {
   wanted = "A {describe_ask(ask)}, by {spoken(ask.deadline)}."
   hint = if ask.ideas.first() is some(idea) { " {idea.name} would be perfect." } else { "" }
-  plea = if ask.guests.any(guest => guest.needs.is_restricted()) {
-    " Please tell me everything that goes in it."
-  } else {
-    ""
-  }
+  plea = if ask.needs.is_restricted() { " Please tell me everything that goes in it." } else { "" }
 
   "{wanted}{hint}{plea}"
 }

@@ -1,5 +1,5 @@
 // Lemmas that compare how many a course feeds on two sheets, for the proofs in remedies.stet.
-import ./buffet { Best, each_serving_helps, is_stretched, none_feeds_more }
+import ./buffet { Best, each_serving_helps, is_stretched, no_serving_helps_twice, none_feeds_more }
 import ./party { Course, Dish, Party, Servings }
 import ./plan { can_serve, feeds, shows_most }
 
@@ -26,6 +26,34 @@ pub proof fn less_feeds_no_more(less: Party, more: Party, course: Course, few: I
   }
 }
 
+// A stretch feeds no more extra guests than it adds servings.
+pub proof fn gain_fits(
+  party: Party,
+  trial: Party,
+  dish: Dish,
+  largest: Servings,
+  served: Int,
+  count: Int,
+) {
+  require party.dishes.has(dish), feeds(party, dish.course, served), dish.servings <= largest
+  require trial.is_with_dish(party, Dish { ..dish, servings: largest }),
+    feeds(trial, dish.course, count)
+  claim count - served <= largest - dish.servings
+
+  position = party.dishes.find_where(other => other.id == dish.id) else return
+  prove every least: Best {
+    every most: Best {
+      if shows_most(least, party, dish.course, served)
+          and shows_most(most, trial, dish.course, count) {
+        count - served <= largest - dish.servings
+      }
+    }
+  } by {
+    only_servings_differ(party, trial, dish.course, least, most, position, largest, served, count)
+    no_serving_helps_twice(least, most, position)
+  }
+}
+
 // If a dish of `largest` servings feeds so many more guests in `trial`, then adding just that many
 // servings feeds them too.
 pub proof fn stretching_is_enough(
@@ -46,6 +74,7 @@ pub proof fn stretching_is_enough(
 
   (course, hoped) = (dish.course, served + servings - dish.servings)
   position = party.dishes.find_where(other => other.id == dish.id) else return
+  gain_fits(party, trial, dish, largest, served, hoped)
   less_feeds_no_more(party, trial, course, served, hoped)
   less_feeds_no_more(mended, trial, course, count, hoped)
   prove every least: Best {

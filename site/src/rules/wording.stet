@@ -3,7 +3,6 @@ import ./asks { Ask }
 import ./diet { Needs, Recipe, is_same_name, plain }
 import ./entry { is_looked_for, things_named }
 import ./food { Food, rules_out }
-import ./gaps { combined_needs }
 import ./party { Course, Dish, Guest, Limit, Party }
 
 // Gives "a", "a and b" or "a, b and c".
@@ -97,5 +96,5 @@ pub fn describe_dish(course: Course, needs: Needs) -> Text {
 
 // Gives, for example, "vegan main without gluten for 10".
 pub fn describe_ask(ask: Ask) -> Text {
-  "{describe_dish(ask.course, combined_needs(ask.guests))} for {ask.guests.size}"
+  "{describe_dish(ask.course, ask.needs)} for {ask.guests.size}"
 }
