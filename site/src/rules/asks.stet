@@ -84,7 +84,8 @@ pub spec fn times_unfed(plans: [Plan], course: Course, guest: Guest) -> Int {
   })
 }
 
-// The sort keeps ties in the order of the guest list.
+// These are in the order in which they're asked for. The sort leaves ties in the guest list's
+// order.
 pub fn missing_servings(party: Party, plans: [Plan]) -> List<Missing> {
   claim is_in_order(party, result)
   claim every course: Course {
@@ -94,13 +95,7 @@ pub fn missing_servings(party: Party, plans: [Plan]) -> List<Missing> {
   }
 
   var missing = List<Missing>()
-  for i, plan in plans {
-    invariant every course: Course {
-      every guest: Guest {
-        times_missing(missing, course, guest) == times_unfed(plans[..i], course, guest)
-      }
-    }
-
+  for plan in plans {
     missing.append(plan.hungry().map(guest => Missing {
       course: plan.course,
       guest,
@@ -111,6 +106,8 @@ pub fn missing_servings(party: Party, plans: [Plan]) -> List<Missing> {
   missing.sorted_by(it => (it.time, Int(it.course), not it.guest.needs.is_restricted()))
 }
 
+// Whoever is there for one serving is there for all the later ones, so taking them in order of time
+// leaves the fewest without a cook.
 pub fn divide(party: Party, missing: [Missing]) -> List<Ask> {
   proved require is_in_order(party, missing)
   claim every ask in result { ask.is_fair(party) }
@@ -130,11 +127,11 @@ pub fn divide(party: Party, missing: [Missing]) -> List<Ask> {
   var asks = List<Ask>()
   spec var cooks = List<Cook>()
   for i, serving in missing {
+    // The servings come in order of time, so an earlier ask is in time for any that joins it.
     invariant every ask in asks {
       ask.is_fair(party) and (i == missing.size or ask.deadline <= missing[i].time)
     }
 
-    invariant every cook: Cook { is_within_limit(party, cook, asked_of(asks, cook)) }
     invariant every course: Course {
       every guest: Guest {
         times_listed(asks, course, guest) == times_missing(missing[..i], course, guest)
@@ -143,6 +140,8 @@ pub fn divide(party: Party, missing: [Missing]) -> List<Ask> {
 
     invariant cooks.size == i
       and every cook: Cook { cooks.count(it => it == cook) == asked_of(asks, cook) }
+
+    // No other way has done better with the servings so far.
     invariant every way: List<Cook> {
       if is_way_to_ask(party, missing, way) {
         asked_of(asks, :nobody) <= way[..i].count(it => it == :nobody)

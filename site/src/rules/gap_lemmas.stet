@@ -10,19 +10,6 @@ proof fn unfed_once(party: Party, plans: [Plan], course: Course, guest: Guest) {
   require every i, place in plan.places { place.guest == party.guests[i] }
 
   claim times_unfed(plans, course, guest) == Int(goes_without(plan, guest))
-
-  prove every end in 0..=plan.places.size {
-    plan.places[..end].count(place => place.dish is none and place.guest == guest) <= 1
-  }
-
-  prove every end in 0..=plans.size {
-    times_unfed(plans[..end], course, guest)
-      == if end > Int(course) {
-        plan.places.count(place => place.dish is none and place.guest == guest)
-      } else {
-        0
-      }
-  }
 }
 
 proof fn is_in_an_ask(asks: [Ask], course: Course, guest: Guest) {
@@ -81,7 +68,6 @@ proof fn feeds_everyone(
   way = topped_up(party, picks, asks)
   claim is_possible(mended, course, way) and fed(way) == mended.guests.size
 
-  prove party.dishes.size + asks.size == mended.dishes.size
   prove is_topped_up(party, picks, asks, way)
   prove every i, pick in way {
     pick is some(dish)
@@ -108,15 +94,8 @@ proof fn none_runs_out(party: Party, picks: [Size?], asks: [Ask], way: [Size?], 
       asks[dish - party.dishes.size].guests.size
     }
 
-  if dish < party.dishes.size {
-    prove every end in 0..=way.size { taken(way[..end], dish) <= taken(picks[..end], dish) }
-  } else {
-    listed = asks[dish - party.dishes.size].guests
-    prove every end in 0..=way.size {
-      taken(way[..end], dish) <= party.guests[..end].count(guest => listed.has(guest))
-    }
-
-    no_more_than_listed(party, listed)
+  if dish >= party.dishes.size {
+    no_more_than_listed(party, asks[dish - party.dishes.size].guests)
   }
 }
 

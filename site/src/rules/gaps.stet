@@ -115,22 +115,10 @@ pub proof fn the_asks_cover_the_course(
     is_in_an_ask(all, course, place.guest)
   }
 
-  prove every ask in asks {
-    ask.course == course and ask.is_fair(party) and suits_its_guests(ask)
-  }
-
   prove every picks: List<Size?> {
     if plan.follows(party, picks) { after.is_covered() }
   } by {
     prove plan.course == course and is_worked_out(mended, course)
-    prove every i, pick in picks {
-      if pick is none {
-        any ask in asks { ask.guests.has(party.guests[i]) }
-      }
-    } by {
-      prove plan.places[i].dish is none and plan.places[i].guest == party.guests[i]
-    }
-
     feeds_everyone(party, course, picks, asks, brought, mended)
   }
 }

@@ -49,7 +49,6 @@ pub proof fn gain_fits(
       }
     }
   } by {
-    only_servings_differ(party, trial, dish.course, least, most, position, largest, served, count)
     no_serving_helps_twice(least, most, position)
   }
 }
