@@ -4,7 +4,7 @@ import ../rules/avoidance { with_words }
 import ../rules/diet { Needs }
 import ../rules/example { example_party }
 import ../rules/party { Guest, Party }
-import ../rules/samples { guest, party_of, party_of_23, party_short_of_cooks }
+import ../rules/samples { guest, numbered_guests, party_of, party_of_23, party_short_of_cooks }
 import ./picnic { mains, open_party }
 
 with test_tabs
@@ -103,4 +103,21 @@ test "a copy of the example from before there were limits has the same gaps and 
   expect tab.texts(css(".hungry span"))
     == ["Ben", "Priya", "Tom"].map(name => "{name} could bring:")
   expect tab.texts(css(".gap")) == open_tab("/", browser: "phone").texts(css(".gap"))
+}
+
+test "30 guests' asks fit a phone, and so do their dishes and limits" {
+  set_time_limit(120s)
+  var party = party_of(numbered_guests(30), [])
+  party.put_guest(
+    guest("G1", diet: :vegan, avoids: [:gluten, :peanuts, :tree_nuts, :alliums], limit: 0)
+  )
+  tab = open_party(party)
+  tab.resize(360, 740)
+  expect tab.count(css(".gap")) == 12 and not tab.overflows_horizontally(css("html"))
+  tab.click(button)
+  expect unagreed(tab) == ["12 dishes aren't yet agreed."]
+  for section in ["Menu", "Guests", "Requests", "On the day"] {
+    tab.click(section)
+    expect not tab.overflows_horizontally(css("html"))
+  }
 }
