@@ -28,19 +28,23 @@ In the first three, a guest can be given what they avoid while every claim holds
 
 It opens on an example that has three gaps to close. **New potluck** starts your own.
 
-- **Add the guests,** with their diets and arrival times, and yourself too. Each gets a plate on the
-  table. Click a plate to see what's on it, and why the other dishes aren't.
-- **Menu** is where dishes go. A course that falls short names the dish that it needs, with ideas and
-  a cook. It also says if more of a dish, a later serving time or a missing list would help.
-- **Guests** lists everyone's likely plate, and **Requests** has a message to copy for each cook.
+- **Add the guests,** with their diets, arrival times and any limit on their cooking, and yourself
+  too. Each gets a plate on the table. Click a plate to see what's on it, and why the other dishes
+  aren't.
+- **Menu** is where dishes go. A course that falls short names the dishes that it needs, each with
+  ideas and a cook. It also says if more of a dish, a later serving time or a missing list would help.
+- **Guests** lists everyone's likely plate, and their servings against their limit. **Requests** has
+  a message to copy for each cook.
 - **On the day** has the order of events, the servings to put aside, and dish cards to print.
 
 The last 100 changes can be undone until you reload, or another tab changes the sheet. The **⋯** menu
-saves the sheet to a file, or opens one. Escape or a reload asks before discarding a changed form. A
-form won't save if its guest, dish or times have been changed elsewhere since it opened.
+sets the times, the host's limit and the largest dish, saves the sheet to a file, or opens one. Escape
+or a reload asks before discarding a changed form. A form won't save if its guest, dish, times or
+limits have been changed elsewhere since it opened.
 
 A change takes about 0.1 s with 30 guests and 20 dishes, 1 s with 120 and 60, and 6 s with 200 and
 120, where every course falls short. It's about twice that if most guests have typed entries.
+Hundreds of asks are slow too: 800, for 200 guests and a largest dish of 1, take over 2 s.
 
 ## What's proved
 
@@ -82,13 +86,20 @@ They don't say that the code always gives one, or that the page uses and draws i
 
 **The advice**
 
-8. **Every course that falls short has a gap, and the dish that it names would cover the course,**
-   given that many servings by its deadline. Its ideas suit all who go without, and its cook comes
-   in time (gaps.stet). Putting that into a sentence, and filling in the form, are only tested.
+8. **Everyone who'd go without a course is in exactly one of its asks, and nobody else is. If every
+   ask is brought as asked, the course is covered** (gaps.stet, asks.stet). An ask is due when the
+   first of its guests eats, and its ideas suit them all. **No ask takes anyone past their limit, or
+   wants a dish before its cook arrives, and no other way of asking within those bounds leaves fewer
+   servings with nobody to bring them. No ask that has a cook is larger than the largest dish.** An
+   ask with a cook and an idea makes a dish of that cook, that size and its first idea's recipe,
+   which isn't yet agreed. It's only tested that the button adds those dishes, that an ask has no
+   needs beyond its guests', and that a course has at most one ask without a cook. So is putting an
+   ask into a sentence, and filling in the form.
 9. **More of a dish, or a later time, feeds exactly as many more as it says** (remedies.stet). **No
-   advice moves starters to later than mains, or a course to later than desserts.** It's only tested
-   that each is offered when it would help, that the wait is the shortest that does the most good,
-   and how many a finished list may feed.
+   stretch goes past the largest dish or its cook's limit. No advice moves starters to later than
+   mains, or a course to later than desserts.** It's only tested that each is offered when it would
+   help, that the stretch or the wait is the least that does the most good, and how many a finished
+   list may feed.
 10. **A guest's serving is put aside if they come after it goes out, or if they have a restriction
     and the others could finish all that they can have.** Only what the sharing gave them is put
     aside, and the order of events says so only when the dish goes out (schedule.stet). This
@@ -111,7 +122,7 @@ a dish loses no other. Removing a guest removes just them and their dishes, and 
 that (party.stet). Correcting an ingredient's name keeps the kinds that you added to it, or else
 leaves its contents unknown, so that you're asked again (listing.stet). A sheet from storage or a
 file is **checked when it's read,** and refused if it repeats an id, has a dish whose cook isn't
-coming, or has servings or times out of range.
+coming, or has servings, limits or times out of range.
 
 ## What's only tested
 
@@ -125,7 +136,8 @@ Besides where each proof stops:
   isn't cut off. test/print.mjs presses Print, and checks in a PDF of the example that no card is
   split between sheets, and that the ink is dark even in dark mode.
 - Who goes without when there's too little, and which suitable dish each guest is likely to take.
-- The choice among ideas and cooks, the requests and the order of events.
+- Which ask each serving goes to, and who is asked. asks.tests compares those with a plain model.
+- The choice among ideas, the requests and the order of events.
 - All that the page draws, and its forms, undo, storage and files.
 
 Nothing here knows about traces, shared pans, or whether food is halal or kosher.
@@ -231,6 +243,9 @@ it's opened, and a notice at the top of the page leads you to any wording that's
 - Advice never moves starters to later than mains, or any course to later than desserts, though the
   same time is fine. Of the times that are left, it offers the shortest wait that does the most good,
   or nothing if none helps. You can still set any times by hand.
+- The host's limit is for the dishes that are "from the host". If you're on the guest list too, that
+  entry has a limit of its own.
+- The Guests tab counts the servings on the menu, and not those that are only asked for.
 - Removing a guest removes the dishes that they were bringing.
 - Dishes that have the same name are shown with their cooks, as in "Brownies (from Sam)".
 - An ingredient is saved as it's typed. A suggestion counts only if it's clicked or moved to.
