@@ -58,7 +58,7 @@ pub fn dish_for(ask: Ask, id: Str) -> Dish? {
   claim (result is none) == (ask.cook is :nobody or ask.ideas.size == 0)
   claim if result is some(dish) {
     dish.servings == ask.guests.size
-      and dish.cook == ask.cook.id()
+      and (if ask.cook is :guest(cook) { dish.cook == cook.id } else { dish.cook is none })
       and not dish.is_agreed
       and dish.course == ask.course
       and dish.recipe == ask.ideas[0].recipe
