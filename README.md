@@ -38,9 +38,9 @@ It opens on an example that has three gaps to close. **New potluck** starts your
 - **On the day** has the order of events, the servings to put aside, and dish cards to print.
 
 The last 100 changes can be undone until you reload, or another tab changes the sheet. The **⋯** menu
-sets the times, the host's limit and the largest dish, saves the sheet to a file, or opens one. Escape
-or a reload asks before discarding a changed form. A form won't save if its guest, dish, times or
-limits have been changed elsewhere since it opened.
+sets the times, the host's limit and the smallest and largest dish, saves the sheet to a file, or
+opens one. Escape or a reload asks before discarding a changed form. A form won't save if its guest,
+dish, times or limits have been changed elsewhere since it opened.
 
 A change takes about 0.1 s with 30 guests and 20 dishes, 1 s with 120 and 60, and 6 s with 200 and
 120, where every course falls short. It's about twice that if most guests have typed entries.
@@ -166,6 +166,16 @@ menu, in the order in which the asks were made, and goes in its cook's request. 
 the menu, or that leads an earlier ask, is offered only if no other suits. Asks aren't food, and
 cover nothing.
 
+**Nobody cooks for one.** The potluck has a smallest dish to ask for, from 1 to 999. New potlucks and
+the example start with 4, and older sheets open with 1. Once all the asks have been made as above,
+each that has a cook and is smaller than that is rounded up to it. It still names just those who'd
+go without, and says how many servings are over, as in "3 to spare". Once on the menu, those are
+food like any other. Dishes that you enter can be any size, and advice takes no notice of it.
+
+Rounding up never goes past the largest dish or the cook's limit, so an ask can stay below the
+smallest dish. It gets what fits. If a cook has too little room for all of their asks, those that
+were made first are rounded up first.
+
 **Advice** is for the whole course, and is shown once, with its last ask. It stretches a dish no
 further than the largest dish, or than its cook's limit allows, counting just their dishes. It
 offers what fits.
@@ -183,6 +193,10 @@ So these must always hold:
 - Everyone who'd go without a course is in exactly one of its asks. If every ask is brought as
   asked, the course is covered.
 - No ask that has a cook is larger than the largest dish.
+- An ask is never for fewer than its guests, and its size is the same on the menu, in the request,
+  in the form that it opens and in the dish that it becomes.
+- The smallest dish changes no plate and no course's count until a dish is added. With a smallest
+  dish of 1, nothing is rounded up.
 
 ## What's in an ingredient
 
