@@ -17,10 +17,17 @@ live store =
 pub live party = @store.value
 pub live spread = lay_out(@party)
 pub live asks = find_asks(@party, @spread.plans)
-pub live is_example = @party == example_party()
+pub live is_example = is_copy_of_example(@party)
 pub live is_unreadable = @store.is_unreadable
 pub live can_undo = @history.can_undo()
 pub live can_redo = @history.can_redo()
+
+// A copy that was saved before there was a smallest dish has 1 for that.
+fn is_copy_of_example(party: Party) -> Bool {
+  var example = example_party()
+  if party.smallest_dish == 1 { example.smallest_dish = 1 }
+  party == example
+}
 
 // Reads a sheet that was saved in the browser or to a file.
 pub fn from_text(text: Str) -> Party? { brought_up_to_date(try json.try_decode<Party>(text)) }

@@ -159,6 +159,7 @@ fn entries(form: Form) -> List<(Text, Text?)> {
     :potluck => [
       ("Name", "Picnic"),
       ("Sides at", "19:10"),
+      ("Smallest dish to ask for", "2"),
       ("Largest dish to ask for", "12"),
       ("Most the host will cook", "0"),
     ]

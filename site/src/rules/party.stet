@@ -44,6 +44,8 @@ pub type Party {
   pub readonly dishes: List<Dish>,
   pub host_limit: Limit? = none,
   pub largest_dish: Servings = 10,
+  // A sheet that was saved without this opens with 1, so that its requests don't change.
+  pub smallest_dish: Servings = 1,
 }
   // No dish can be counted twice by being on the sheet twice, and likewise for guests.
   // allow(slow-guard): a sheet is as small as a party.
@@ -65,7 +67,13 @@ pub Party is Json
 pub data CookIsNotComing {}
 
 pub fn Party.new(title: Str) -> Party {
-  Party { title, times: [at(18, 30), at(19, 0), at(19, 0), at(20, 0)], guests: [], dishes: [] }
+  Party {
+    title,
+    times: [at(18, 30), at(19, 0), at(19, 0), at(20, 0)],
+    guests: [],
+    dishes: [],
+    smallest_dish: 4,
+  }
 }
 
 pub fn Party.served_at(self, course: Course) -> Time { @times[Int(course)] }
@@ -83,6 +91,7 @@ pub spec fn Party.is_with_time(self, before: Party, course: Course, time: Time) 
     and @dishes == before.dishes
     and @host_limit == before.host_limit
     and @largest_dish == before.largest_dish
+    and @smallest_dish == before.smallest_dish
     and every other: Course {
       @served_at(other) == if other == course { time } else { before.served_at(other) }
     }
@@ -158,6 +167,7 @@ pub spec fn Party.is_with_dish(self, before: Party, dish: Dish) -> Bool {
     and @dishes == dishes
     and @host_limit == before.host_limit
     and @largest_dish == before.largest_dish
+    and @smallest_dish == before.smallest_dish
 }
 
 // What a guest was going to bring goes with them.

@@ -50,3 +50,17 @@ test "an older sheet and a new one have a largest dish of 10, and no limits" {
     party => party.largest_dish == 10 and party.host_limit is none
   )
 }
+
+test "the smallest dish is 4 on a new sheet and 1 on an older one, and has to be in range" {
+  saved = json.encode(supper())
+  for (field, smallest) in [
+    (`,"smallest_dish":4`, some(4)),
+    ("", some(1)),
+    (`,"smallest_dish":999`, some(999)),
+    (`,"smallest_dish":0`, none),
+    (`,"smallest_dish":1000`, none),
+  ] {
+    opened = json.try_decode<Party>(saved.replace(`,"smallest_dish":4`, field))
+    expect opened.map(party => Int(party.smallest_dish)) == smallest
+  }
+}

@@ -91,11 +91,17 @@ test "a saved file keeps the limits, and which dishes aren't yet agreed" {
 
 test "a copy of the example from before there were limits has the same gaps and advice" {
   var older = json.encode(example_party())
-  for field in [`,"limit":null`, `,"host_limit":null`, `,"largest_dish":10`, `,"is_agreed":true`] {
+  for field in [
+    `,"limit":null`,
+    `,"host_limit":null`,
+    `,"largest_dish":10`,
+    `,"smallest_dish":4`,
+    `,"is_agreed":true`,
+  ] {
     older = older.replace(field, "")
   }
 
-  expect not ["limit", "largest", "agreed"].any(word => older.contains(word))
+  expect not ["limit", "largest", "smallest", "agreed"].any(word => older.contains(word))
   tab = open_blank_tab()
   tab.store(:local, "party", older)
   tab.visit("/")

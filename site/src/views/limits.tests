@@ -94,11 +94,38 @@ test "so is a largest dish that's out of range" {
   expect tab.stored(:local, "party") is none
 }
 
+test "so is a smallest dish that's out of range" {
+  tab = open_tab("/")
+  open_settings(tab)
+  tab.type("Smallest dish to ask for", each("0", "2.5", "1000", ""))
+  tab.click("Save")
+  expect tab.is_visible("The smallest dish is a whole number of servings from 1 to 999.")
+  expect tab.stored(:local, "party") is none
+}
+
+test "the smallest dish is kept, even above the largest, and a new potluck starts with 4" {
+  tab = open_tab("/")
+  open_settings(tab)
+  expect tab.value("Smallest dish to ask for") == "4"
+  tab.type("Smallest dish to ask for", "999")
+  tab.click("Save")
+  tab.reload()
+  expect not tab.is_visible("Example")
+  open_settings(tab)
+  expect tab.value("Smallest dish to ask for") == "999"
+  tab.click("Cancel")
+  tab.click("New potluck")
+  expect tab.value("Smallest dish to ask for") == "4"
+}
+
 test "a form that was left open doesn't erase a limit that another tab has saved" {
   (first, second) = (open_tab("/"), open_tab("/"))
   open_settings(first)
   open_settings(second)
-  second.type(each("Most the host will cook", "Largest dish to ask for"), "777")
+  second.type(
+    each("Most the host will cook", "Smallest dish to ask for", "Largest dish to ask for"),
+    "777",
+  )
   second.click("Save")
   first.click("Save")
   expect first.screen().contains("has been changed since you opened it")

@@ -10,13 +10,14 @@ import ./fields {
 import ./form_dialog { FormDialog }
 
 // What the form's fields hold.
-data Settings { title: Text, times: List<Time>, host_limit: Text, largest_dish: Text }
+data Settings { title: Text, times: List<Time>, host_limit: Text, smallest_dish: Text, largest_dish: Text }
 
 fn settings_of(party: Party) -> Settings {
   Settings {
     title: party.title,
     times: Course.all.map(course => party.served_at(course)),
     host_limit: limit_text(party.host_limit),
+    smallest_dish: "{party.smallest_dish}",
     largest_dish: "{party.largest_dish}",
   }
 }
@@ -30,6 +31,11 @@ pub view PartyForm(is_new: Bool) {
     name = unicode.trim(@draft.title)
     if name.is_empty() {
       @problem = "Give the potluck a name."
+      return
+    }
+
+    smallest_dish = read_servings(@draft.smallest_dish) else {
+      @problem = "The smallest dish is a whole number of servings from 1 to 999."
       return
     }
 
@@ -49,6 +55,7 @@ pub view PartyForm(is_new: Bool) {
       if is_new { party = Party(name) } else { party.title = name }
       for i, course in Course.all { party.serve_at(course, @draft.times[i]) }
       party.host_limit = read_limit(@draft.host_limit)
+      party.smallest_dish = smallest_dish
       party.largest_dish = largest_dish
     })
 
@@ -74,12 +81,16 @@ pub view PartyForm(is_new: Bool) {
       </p>
       <div class="field-row">
         <label>
+          "Smallest dish to ask for"
+          <input inputmode="numeric" autocomplete="off" value={edit @draft.smallest_dish}/>
+        </label>
+        <label>
           "Largest dish to ask for"
           <input inputmode="numeric" autocomplete="off" value={edit @draft.largest_dish}/>
         </label>
         <LimitField label="Most the host will cook" typed={edit @draft.host_limit}/>
       </div>
-      <p class="muted">"Both are in servings. Enter 0 for the host if you aren't cooking."</p>
+      <p class="muted">"These are in servings. Enter 0 for the host if you aren't cooking."</p>
       if is_new and not sheet.is_example {
         <p class="alert warning">
           "This replaces “{sheet.party.title}”. To keep that, first save it to a file from the More menu."
