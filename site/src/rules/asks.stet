@@ -2,20 +2,27 @@
 import ./clock_time { Time }
 import ./cookbook { Idea }
 import ./diet { Needs }
-import ./party { Course, Guest, Party }
+import ./party { Course, Guest, Party, Servings }
 import ./plan { Plan, eats_at }
 
 pub type Cook = guest(Guest) | host | nobody
 
-// One dish from one cook, with a serving for each of `guests`. gaps.stet fills in their needs,
-// and the ideas.
+// One dish from one cook, with a serving for each of `guests`, and `spare` more if it's been
+// rounded up. gaps.stet fills in their needs, and the ideas.
 pub data Ask {
   course: Course,
   cook: Cook,
   guests: List<Guest>,
   deadline: Time,
+  spare: Size = 0,
   needs: Needs = Needs {},
   ideas: List<Idea> = [],
+}
+
+pub fn Ask.servings(self) -> Int {
+  claim result == @guests.size + @spare and result >= @guests.size
+
+  Int(@guests.size) + @spare
 }
 
 // A serving that a guest would go without, and when they'd eat it.
@@ -33,7 +40,7 @@ pub spec fn Ask.is_fair(self, party: Party) -> Bool {
     and @deadline == max(party.served_at(@course), @guests[0].arrives)
     and (every guest in @guests { @deadline <= max(party.served_at(@course), guest.arrives) })
     and is_in_time(party, @cook, @deadline)
-    and (@cook is :nobody or @guests.size <= party.largest_dish)
+    and (@cook is :nobody or @guests.size + @spare <= party.largest_dish)
 }
 
 pub spec fn is_in_time(party: Party, cook: Cook, time: Time) -> Bool {
@@ -41,7 +48,7 @@ pub spec fn is_in_time(party: Party, cook: Cook, time: Time) -> Bool {
 }
 
 pub spec fn asked_of(asks: [Ask], cook: Cook) -> Int {
-  asks.sum(ask => if ask.cook == cook { Int(ask.guests.size) } else { 0 })
+  asks.sum(ask => if ask.cook == cook { ask.guests.size + ask.spare } else { 0 })
 }
 
 pub spec fn times_listed(asks: [Ask], course: Course, guest: Guest) -> Int {
@@ -110,7 +117,7 @@ pub fn missing_servings(party: Party, plans: [Plan]) -> List<Missing> {
 // leaves the fewest without a cook.
 pub fn divide(party: Party, missing: [Missing]) -> List<Ask> {
   proved require is_in_order(party, missing)
-  claim every ask in result { ask.is_fair(party) }
+  claim every ask in result { ask.is_fair(party) and ask.spare == 0 }
   claim every cook: Cook { is_within_limit(party, cook, asked_of(result, cook)) }
   claim every course: Course {
     every guest: Guest {
@@ -129,7 +136,9 @@ pub fn divide(party: Party, missing: [Missing]) -> List<Ask> {
   for i, serving in missing {
     // The servings come in order of time, so an earlier ask is in time for any that joins it.
     invariant every ask in asks {
-      ask.is_fair(party) and (i == missing.size or ask.deadline <= missing[i].time)
+      ask.is_fair(party)
+        and ask.spare == 0
+        and (i == missing.size or ask.deadline <= missing[i].time)
     }
 
     invariant every course: Course {
@@ -166,8 +175,14 @@ pub fn divide(party: Party, missing: [Missing]) -> List<Ask> {
 // Adds the serving to an ask, and returns that ask's cook.
 fn ask_for(party: Party, missing: [Missing], serving: Missing, edit asks: List<Ask>) -> Cook {
   proved require serving.time == max(party.served_at(serving.course), serving.guest.arrives)
-  proved require every ask in asks { ask.is_fair(party) and ask.deadline <= serving.time }
-  claim every ask in asks { ask.is_fair(party) and ask.deadline <= serving.time }
+  proved require every ask in asks {
+    ask.is_fair(party) and ask.spare == 0 and ask.deadline <= serving.time
+  }
+
+  claim every ask in asks {
+    ask.is_fair(party) and ask.spare == 0 and ask.deadline <= serving.time
+  }
+
   claim is_within_limit(party, result, asked_of(asks, result))
   claim if result is :nobody { is_nobody_free(party, old asks, serving.time) }
   claim every cook: Cook {
@@ -239,15 +254,30 @@ fn volunteer(party: Party, missing: [Missing], serving: Missing, asks: [Ask]) ->
 fn has_spare(party: Party, asks: [Ask], cook: Cook) -> Bool {
   claim result == (cook is not :nobody and is_within_limit(party, cook, asked_of(asks, cook) + 1))
 
+  room_for(party, asks, cook, 1) == 1
+}
+
+// How many of `wanted` more servings the cook can be asked for, within their limit.
+fn room_for(party: Party, asks: [Ask], cook: Cook, wanted: Servings) -> Int {
   limit = match cook {
     :guest(guest) => guest.limit
     :host => party.host_limit
-    :nobody => return false
+    :nobody => return 0
   }
 
-  most = limit else return true
-  asked = asks.sum(ask => if ask.cook == cook { Int(ask.guests.size) } else { 0 })
-  party.servings_by(cook.id()) + asked < most
+  most = limit else return wanted
+  asked = asks.sum(ask => if ask.cook == cook { ask.servings() } else { 0 })
+  (most - party.servings_by(cook.id()) - asked).clamp(0, wanted)
+}
+
+// This comes after all the missing servings have been divided, so that a spare serving never uses
+// up a cook who's needed for someone's dinner.
+pub fn round_up(party: Party, edit asks: List<Ask>) {
+  least = min(party.smallest_dish, party.largest_dish)
+  for i in 0..asks.size {
+    wanted = Servings.of(least - asks[i].servings()) else continue
+    asks[i].spare += room_for(party, asks, asks[i].cook, wanted)
+  }
 }
 
 // `cooks` has those of the servings so far, and nobody is free for the next. Another way has only

@@ -1,6 +1,7 @@
 import ./buffet { Buffet, fed }
 import ./clock_time { at, spoken }
 import ./meal { lay_out }
+import ./party { Dish }
 import ./samples {
   FeastSeed, grow_feast, guest, main_dish, numbered_guests, party_of, party_of_23,
   party_short_of_cooks, party_with_late_cook, party_without_mains,
@@ -8,7 +9,9 @@ import ./samples {
 import ./sharing { share }
 
 fn asks_of(party: Party) -> List<Ask> {
-  divide(party, missing_servings(party, lay_out(party).plans))
+  var asks = divide(party, missing_servings(party, lay_out(party).plans))
+  round_up(party, edit asks)
+  asks
 }
 
 fn name_of(cook: Cook) -> Text {
@@ -80,6 +83,48 @@ test "a guest who has a main is asked before one who hasn't, unless they have mo
 
 test "a sheet with no guests has no asks" { expect summary(party_of([], [])) == [] }
 
+fn sizes(party: Party) -> List<Text> {
+  asks_of(party).map(ask => "{name_of(ask.cook)}: {ask.course.noun} for {ask.servings()}")
+}
+
+test "an ask is rounded up only as far as its cook's limit, counting their dishes" {
+  (limit, size) = each((3, 1), (4, 2), (5, 3), (6, 4), (7, 4))
+  var party = party_without_mains([guest("Ann", limit: limit)])
+  party.put_dish(Dish { ..main_dish("Slaw", 2, cook: "Ann"), course: :side })
+  expect sizes(party) == ["Ann: main for {size}"]
+}
+
+test "the host's ask is rounded up within their limit, and one that has no cook isn't at all" {
+  (limit, ask) =
+    each((90, "nobody: main for 1"), (93, "host: main for 3"), (99, "host: main for 4"))
+  var party = party_without_mains([guest("Ann", limit: 0)])
+  party.host_limit = limit
+  expect sizes(party) == [ask]
+}
+
+test "an ask is rounded up only as far as the largest dish" {
+  (largest, size) = each((1, 1), (3, 3), (999, 999))
+  var party = party_without_mains([guest("Ann")])
+  party.smallest_dish = 999
+  party.largest_dish = largest
+  expect sizes(party) == ["Ann: main for {size}"]
+}
+
+test "spare servings get just the room that's left once everyone is fed, the first ask first" {
+  var party = party_of([guest("Ann", limit: 8)], [])
+  party.host_limit = 0
+  expect sizes(party)
+    == ["Ann: starter for 4", "Ann: main for 2", "Ann: side for 1", "Ann: dessert for 1"]
+}
+
+test "the smallest dish changes no plate, and nothing about an ask but its size" (seed: FeastSeed) {
+  party = grow_feast(seed)
+  var unrounded = copy party
+  unrounded.smallest_dish = 1
+  expect lay_out(party) == lay_out(unrounded)
+  expect asks_of(party).map(ask => Ask { ..ask, spare: 0 }) == asks_of(unrounded)
+}
+
 // How many more servings each guest may be asked for, and last the host.
 fn spare_servings(party: Party) -> List<Int> {
   cooks = party.guests.map(it => (some(it.id), it.limit)) + [(none, party.host_limit)]
@@ -127,6 +172,16 @@ fn model(party: Party) -> List<Ask> {
         edit ask = asks[found else panic("every serving has an ask")]
         ask.guests.push(eater)
         if cooks.find(ask.cook) is some(i) { spare[i] -= 1 }
+      }
+    }
+  }
+
+  for edit ask in asks {
+    i = cooks.find(ask.cook) else continue
+    for size in ask.guests.size + 1..=party.smallest_dish {
+      if size <= party.largest_dish and spare[i] > 0 {
+        ask.spare += 1
+        spare[i] -= 1
       }
     }
   }

@@ -1,7 +1,7 @@
 // The dishes that each course still needs, with ideas for them.
 import ./asks {
-  Ask, Cook, asked_of, divide, is_way_to_ask, is_within_limit, missing_servings, times_listed,
-  times_unfed,
+  Ask, Cook, asked_of, divide, is_way_to_ask, is_within_limit, missing_servings, round_up,
+  times_listed, times_unfed,
 }
 import ./buffet { fed, taken }
 import ./cookbook { Idea, cookbook }
@@ -30,6 +30,7 @@ pub fn find_asks(party: Party, plans: [Plan]) -> List<Ask> {
   }
 
   var asks = divide(party, missing_servings(party, plans))
+  round_up(party, edit asks)
   var used = party.dishes.map(dish => plain(dish.name))
   for edit ask in asks {
     ask.needs = combined_needs(ask.guests)
@@ -45,7 +46,8 @@ spec fn suits_its_guests(ask: Ask) -> Bool {
     and every idea in ask.ideas { idea.course == ask.course and suits(idea.recipe, ask.needs) }
 }
 
-// The dish is all that was asked for, as any of the ideas is if its cook brings enough.
+// The dish is all that the ask's guests need, as any of the ideas is if its cook brings enough. It
+// can do without the spare servings.
 spec fn fills(party: Party, dish: Dish, ask: Ask) -> Bool {
   dish.course == ask.course
     and dish.servings >= ask.guests.size
@@ -57,7 +59,7 @@ spec fn fills(party: Party, dish: Dish, ask: Ask) -> Bool {
 pub fn dish_for(ask: Ask, id: Str) -> Dish? {
   claim (result is none) == (ask.cook is :nobody or ask.ideas.size == 0)
   claim if result is some(dish) {
-    dish.servings == ask.guests.size
+    dish.servings == ask.guests.size + ask.spare
       and (if ask.cook is :guest(cook) { dish.cook == cook.id } else { dish.cook is none })
       and not dish.is_agreed
       and dish.course == ask.course
@@ -70,7 +72,7 @@ pub fn dish_for(ask: Ask, id: Str) -> Dish? {
     id,
     name: idea.name,
     course: ask.course,
-    servings: ask.guests.size,
+    servings: ask.servings(),
     cook: ask.cook.id(),
     recipe: idea.recipe,
     is_agreed: false,

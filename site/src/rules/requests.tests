@@ -37,7 +37,7 @@ test "a cook is asked for a missing list, or to come earlier" {
 
 test "a guest with no dish is asked for the missing one" {
   expect request_to("Ben")[1]
-    == "• A vegan main for 2, by 7:00 pm. Chana masala would be perfect. Please tell me everything that goes in it."
+    == "• A vegan main for 4, by 7:00 pm. Chana masala would be perfect. Please tell me everything that goes in it."
 }
 
 test "the host gets a reminder" {
@@ -117,7 +117,7 @@ test "each ask is in its cook's request, with its own needs and its own idea" {
   expect mains_asked(party_of_23()) == [
     "G2 • A vegan main without gluten for 10, by 7:00 pm. Chana masala would be perfect. Please tell me everything that goes in it.",
     "G3 • A main for 10, by 7:00 pm. Lemon roast chicken would be perfect.",
-    "G4 • A main for 3, by 7:00 pm. Spinach frittata would be perfect.",
+    "G4 • A main for 4, by 7:00 pm. Spinach frittata would be perfect.",
   ]
 }
 
@@ -129,6 +129,6 @@ test "what nobody is free to bring is in no request, not even the host's" {
 
   expect mains_asked(party_with_late_cook()) == [
     "Ann • A main for 1, by 7:00 pm. Lemon roast chicken would be perfect.",
-    "Bo • A main for 1, by 7:30 pm. Chana masala would be perfect.",
+    "Bo • A main for 4, by 7:30 pm. Chana masala would be perfect.",
   ]
 }

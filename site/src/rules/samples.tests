@@ -66,7 +66,7 @@ pub fn grow_party(guest_seeds: [GuestSeed], dish_seeds: [DishSeed]) -> Party {
   made
 }
 
-pub data LimitSeed { guests: [Choice?; 6], host: Choice?, largest_dish: Choice }
+pub data LimitSeed { guests: [Choice?; 6], host: Choice?, smallest_dish: Choice, largest_dish: Choice }
 
 pub fn with_limits(take party: Party, seed: LimitSeed) -> Party {
   for i, one in copy party.guests {
@@ -74,6 +74,7 @@ pub fn with_limits(take party: Party, seed: LimitSeed) -> Party {
   }
 
   party.host_limit = seed.host.map(it => it * it)
+  party.smallest_dish = seed.smallest_dish + 1
   party.largest_dish = seed.largest_dish + 1
   party
 }

@@ -96,5 +96,5 @@ pub fn describe_dish(course: Course, needs: Needs) -> Text {
 
 // Gives, for example, "vegan main without gluten for 10".
 pub fn describe_ask(ask: Ask) -> Text {
-  "{describe_dish(ask.course, ask.needs)} for {ask.guests.size}"
+  "{describe_dish(ask.course, ask.needs)} for {ask.servings()}"
 }

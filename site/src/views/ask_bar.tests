@@ -25,7 +25,7 @@ test "the asks become dishes that aren't yet agreed, and one Undo takes them bac
   expect added(tab) == [
     "Chana masala, From G2, 10 of 10 taken",
     "Lemon roast chicken, From G3, 10 of 10 taken",
-    "Spinach frittata, From G4, 3 of 3 taken",
+    "Spinach frittata, From G4, 3 of 4 taken",
   ]
 
   expect mains(tab) == "Covered"
@@ -67,7 +67,7 @@ test "so is one that has no idea" {
   expect tab.texts(css("[data-course=main] .ideas button")) == ["Another…"]
   tab.click(button)
   expect tab.texts(css(".coverage")) == ["Covered", "Feeds 0 of 1", "Covered", "Covered"]
-  expect added(tab).size == 3 and added(tab).all(it => it.ends_with(", From Ann, 1 of 1 taken"))
+  expect added(tab).size == 3 and added(tab).all(it => it.ends_with(", From Ann, 1 of 4 taken"))
   expect tab.is_visible("Added 3 dishes. Left the main for Ann (no idea suits).")
 }
 
@@ -108,7 +108,10 @@ test "a copy of the example from before there were limits has the same gaps and 
   expect tab.is_visible("Example") and tab.count(css(".unagreed")) == 0
   expect tab.texts(css(".hungry span"))
     == ["Ben", "Priya", "Tom"].map(name => "{name} could bring:")
-  expect tab.texts(css(".gap")) == open_tab("/", browser: "phone").texts(css(".gap"))
+  var unrounded = example_party()
+  unrounded.smallest_dish = 1
+  gaps = tab.texts(css(".gap"))
+  expect gaps == open_party(unrounded).texts(css(".gap"))
 }
 
 test "30 guests' asks fit a phone, and so do their dishes and limits" {

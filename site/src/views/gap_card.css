@@ -10,6 +10,7 @@
 h3 { font-size: 1.3rem; line-height: 1.15 }
 h3, p { margin: 0 }
 
+.spare { color: var(--muted-foreground); font-size: 0.85rem }
 .hungry { font-size: 0.85rem }
 .hungry span { display: block; margin-top: 0.35rem; color: var(--muted-foreground) }
 .hungry .nobody { color: var(--warning); font-weight: 600 }

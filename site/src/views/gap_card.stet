@@ -27,7 +27,7 @@ pub view GapCards(plan: Plan) {
 view AskCard(ask: Ask, children: view()) {
   // The form opens first, since the host has to agree the dish and its ingredients with the cook.
   fn propose(name: Str, recipe: Recipe) {
-    servings = ask.guests.size.clamp(1, max_servings)
+    servings = ask.servings().clamp(1, max_servings)
     dialogs.open(:dish(Dish {
       ..dialogs.blank_dish(ask.course),
       name,
@@ -40,6 +40,7 @@ view AskCard(ask: Ask, children: view()) {
   <div class="gap">
     <p class="eyebrow">"Still needed"</p>
     <h3>"A {describe_ask(ask)}"</h3>
+    if ask.spare > 0 { <p class="spare">"{ask.spare} to spare"</p> }
     <p class="hungry">
       "{names(ask.guests)} would go without. "
       match ask.cook {

@@ -12,7 +12,8 @@ with test_tabs
 test "each gap names its dish, its guests and the other ways to close it" {
   tab = open_tab("/")
   expect tab.texts(css(".gap h3"))
-    == ["A vegan main for 2", "A side for 3", "A vegan dessert for 1"]
+    == ["A vegan main for 4", "A side for 4", "A vegan dessert for 4"]
+  expect tab.texts(css(".spare")) == ["2 to spare", "1 to spare", "3 to spare"]
   expect tab.texts(css(".hungry"))[0] == "Priya and Sam would go without. Ben could bring:"
   expect tab.texts(css(".remedy")) == [
     "Or list what's in the Famous chili May feed up to 2 more",
@@ -24,7 +25,7 @@ test "each gap names its dish, its guests and the other ways to close it" {
 test "taking the page's advice leaves no gaps" {
   tab = open_tab("/")
   tab.click("Chana masala")
-  expect tab.value("Servings") == "2" and tab.value("Brought by") == "Ben"
+  expect tab.value("Servings") == "4" and tab.value("Brought by") == "Ben"
   tab.click("Save")
   tab.click(css(".remedy", showing: each("stretch", "serve sides")))
   tab.click("Mango sticky rice")
@@ -39,14 +40,15 @@ test "a list that turns out to have meat on it helps only the meat eater" {
   tab.paste("Ingredients", "ground beef, kidney beans, tomatoes,")
   tab.click("That's everything in it")
   tab.click("Save")
-  expect tab.texts(css("[data-course=main] .gap h3")) == ["A vegan main for 1"]
+  expect tab.texts(css("[data-course=main] .gap :is(h3, .spare)"))
+    == ["A vegan main for 4", "3 to spare"]
 }
 
 test "an idea that's canceled adds nothing" {
   tab = open_tab("/")
   tab.click("Chana masala")
   tab.click("Cancel")
-  expect tab.is_visible("A vegan main for 2") and tab.is_disabled("Undo")
+  expect tab.is_visible("A vegan main for 4") and tab.is_disabled("Undo")
 }
 
 test "starters may be put back as far as the mains, but no further" {
@@ -79,7 +81,7 @@ test "a large gap shows as several asks, which cover nothing" {
   tab = open_party(party_of_23())
   expect mains(tab) == "Feeds 0 of 23"
   expect tab.texts(css(".gap h3"))
-    == ["A vegan main without gluten for 10", "A main for 10", "A main for 3"]
+    == ["A vegan main without gluten for 10", "A main for 10", "A main for 4"]
   expect tab.texts(css(".hungry")) == [
     "G12, G23, G1, G2 and 6 others would go without. G2 could bring:",
     "G9, G10, G11, G13 and 6 others would go without. G3 could bring:",

@@ -174,9 +174,9 @@ test "a nut allergy reads as peanuts and tree nuts, at the table, in gaps and in
   tab.click("Save")
   add_main(tab, "nutmeg")
   expect tab.texts(css(".seat small")) == ["No peanuts or tree nuts"]
-  expect tab.is_visible("A starter without peanuts or tree nuts for 1")
+  expect tab.is_visible("A starter without peanuts or tree nuts for 4")
   tab.click("Requests")
-  expect tab.screen().contains("A side without peanuts or tree nuts for 1,")
+  expect tab.screen().contains("A side without peanuts or tree nuts for 4,")
   expect tab.screen().contains("free of peanuts and tree nuts, for Ann.")
 }
 

@@ -10,7 +10,13 @@ import ./fields {
 import ./form_dialog { FormDialog }
 
 // What the form's fields hold.
-data Settings { title: Text, times: List<Time>, host_limit: Text, smallest_dish: Text, largest_dish: Text }
+data Settings {
+  title: Text,
+  times: List<Time>,
+  host_limit: Text,
+  smallest_dish: Text,
+  largest_dish: Text,
+}
 
 fn settings_of(party: Party) -> Settings {
   Settings {
@@ -90,7 +96,9 @@ pub view PartyForm(is_new: Bool) {
         </label>
         <LimitField label="Most the host will cook" typed={edit @draft.host_limit}/>
       </div>
-      <p class="muted">"These are in servings. Enter 0 for the host if you aren't cooking."</p>
+      <p class="muted">
+        "These are in servings. A small ask is rounded up, but never past the largest dish or its cook's limit. Enter 0 for the host if you aren't cooking."
+      </p>
       if is_new and not sheet.is_example {
         <p class="alert warning">
           "This replaces “{sheet.party.title}”. To keep that, first save it to a file from the More menu."

@@ -11,7 +11,7 @@ test "a request follows the sheet, and can be copied" {
   tab.click("Copy the request for Ben")
   expect tab.copied() == """
     Hi Ben! For Harvest supper, could you bring:
-    • Chana masala (chickpeas, tomatoes, onion, ginger, cumin, sunflower oil) for 2, by 7:00 pm. Please keep it vegan, for Priya and Sam.
+    • Chana masala (chickpeas, tomatoes, onion, ginger, cumin, sunflower oil) for 4, by 7:00 pm. Please keep it vegan, for Priya and Sam.
     If the ingredients change, let me know. Thank you!
     """
 }

@@ -31,7 +31,8 @@ test "serving a course before its cooks arrive uncovers it" {
   tab.click("Save")
 
   // Priya eats at 6:00, and the only vegan starter comes at 6:15.
-  expect tab.texts(css("[data-course=starter] .gap h3")) == ["A vegan starter for 1"]
+  expect tab.texts(css("[data-course=starter] .gap :is(h3, .spare)"))
+    == ["A vegan starter for 4", "3 to spare"]
 }
 
 test "a sheet that's saved to a file opens in another browser" {
