@@ -51,6 +51,15 @@ main.flow { max-width: 80rem; padding-top: 1.25rem }
   text-transform: uppercase;
 }
 
+/* The data table gives its wrapping columns all the same least width, though Brings needs more
+   than a name does. Up to 48rem the rows are cards, whose padding holds their labels. */
+@media (width > 48rem) {
+  .guests td.wrap { min-width: 5rem }
+  .guests td.wrap:has(.cooking) { min-width: 10rem }
+  .guests :is(th, td) { padding-inline: 0.5rem }
+  .guests :is(th, td):first-child { padding-inline-start: 0 }
+}
+
 /* Forms */
 .form-dialog { width: min(38rem, 100vw - 1.5rem); max-width: none }
 .form-dialog h2 { font-size: 1.5rem; overflow-wrap: anywhere }
