@@ -43,6 +43,18 @@ pub spec fn Ask.is_fair(self, party: Party) -> Bool {
     and (@cook is :nobody or @guests.size + @spare <= party.largest_dish)
 }
 
+// Only an ask that has a cook is rounded up, and no further than the smallest dish. It stops short
+// of that only at the largest dish, or if its cook, who's `asked` for so many in all, can do no
+// more.
+pub spec fn Ask.is_rounded(self, party: Party, asked: Int) -> Bool {
+  size = @guests.size + @spare
+  if @cook is :nobody { return @spare == 0 }
+  (@spare == 0 or size <= party.smallest_dish)
+    and (size >= party.smallest_dish
+      or size == party.largest_dish
+      or not is_within_limit(party, @cook, asked + 1))
+}
+
 pub spec fn is_in_time(party: Party, cook: Cook, time: Time) -> Bool {
   if cook is :guest(guest) { party.guests.has(guest) and guest.arrives <= time }
 }
@@ -259,6 +271,11 @@ fn has_spare(party: Party, asks: [Ask], cook: Cook) -> Bool {
 
 // How many of `wanted` more servings the cook can be asked for, within their limit.
 fn room_for(party: Party, asks: [Ask], cook: Cook, wanted: Servings) -> Int {
+  spec asked = asked_of(asks, cook)
+  claim 0 <= result <= wanted and if cook is :nobody { result == 0 }
+  claim result == 0 or is_within_limit(party, cook, asked + result)
+  claim cook is :nobody or result == wanted or not is_within_limit(party, cook, asked + result + 1)
+
   limit = match cook {
     :guest(guest) => guest.limit
     :host => party.host_limit
@@ -266,13 +283,30 @@ fn room_for(party: Party, asks: [Ask], cook: Cook, wanted: Servings) -> Int {
   }
 
   most = limit else return wanted
-  asked = asks.sum(ask => if ask.cook == cook { ask.servings() } else { 0 })
-  (most - party.servings_by(cook.id()) - asked).clamp(0, wanted)
+  promised = party.servings_by(cook.id())
+    + asks.sum(ask => if ask.cook == cook { ask.servings() } else { 0 })
+  (most - promised).clamp(0, wanted)
 }
 
 // This comes after all the missing servings have been divided, so that a spare serving never uses
 // up a cook who's needed for someone's dinner.
 pub fn round_up(party: Party, edit asks: List<Ask>) {
+  proved require every ask in asks { ask.is_fair(party) and ask.spare == 0 }
+  proved require every cook: Cook { is_within_limit(party, cook, asked_of(asks, cook)) }
+  claim asks.size == (old asks).size
+    and every i, ask in asks { ask == Ask { ..(old asks)[i], spare: ask.spare } }
+  claim every ask in asks {
+    ask.is_fair(party) and ask.is_rounded(party, asked_of(asks, ask.cook))
+  }
+
+  claim every cook: Cook { is_within_limit(party, cook, asked_of(asks, cook)) }
+  claim asked_of(asks, :nobody) == asked_of(old asks, :nobody)
+  claim every course: Course {
+    every guest: Guest {
+      times_listed(asks, course, guest) == times_listed(old asks, course, guest)
+    }
+  }
+
   least = min(party.smallest_dish, party.largest_dish)
   for i in 0..asks.size {
     wanted = Servings.of(least - asks[i].servings()) else continue

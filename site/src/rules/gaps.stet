@@ -14,6 +14,7 @@ part gap_lemmas
 
 pub fn find_asks(party: Party, plans: [Plan]) -> List<Ask> {
   claim every ask in result { ask.is_fair(party) and suits_its_guests(ask) }
+  claim every ask in result { ask.is_rounded(party, asked_of(result, ask.cook)) }
 
   claim every course: Course {
     every guest: Guest {
@@ -86,6 +87,22 @@ pub proof fn the_hungry_are_asked_for_once(party: Party, course: Course, guest: 
     == Int(goes_without(plan_course(party, course), guest))
 
   unfed_once(party, plans, course, guest)
+}
+
+// The smallest dish changes no plate, no course's count, and nothing about who is asked for whom.
+pub proof fn only_rounding_heeds_the_smallest_dish(party: Party, other: Party) {
+  require other.differs_only_in_smallest_dish(party)
+
+  plans = lay_out(party).plans
+  claim lay_out(other) == lay_out(party)
+  claim divide(other, missing_servings(other, plans))
+    == divide(party, missing_servings(party, plans))
+}
+
+// So an older sheet's requests stay as they were sent.
+pub proof fn a_smallest_dish_of_1_adds_nothing(party: Party, plans: [Plan]) {
+  require party.smallest_dish == 1
+  claim every ask in find_asks(party, plans) { ask.servings() == ask.guests.size }
 }
 
 spec fn goes_without(plan: Plan, guest: Guest) -> Bool {

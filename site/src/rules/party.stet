@@ -97,6 +97,11 @@ pub spec fn Party.is_with_time(self, before: Party, course: Course, time: Time) 
     }
 }
 
+// This is the sheet `other`, but for its smallest dish.
+pub spec fn Party.differs_only_in_smallest_dish(self, other: Party) -> Bool {
+  identical(self, Party { ..other, smallest_dish: @smallest_dish })
+}
+
 pub fn Party.starts(self) -> Time { min(min(@times[0], @times[1]), min(@times[2], @times[3])) }
 
 pub fn Party.cook_of(self, dish: Dish) -> Guest? {

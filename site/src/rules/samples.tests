@@ -66,7 +66,12 @@ pub fn grow_party(guest_seeds: [GuestSeed], dish_seeds: [DishSeed]) -> Party {
   made
 }
 
-pub data LimitSeed { guests: [Choice?; 6], host: Choice?, smallest_dish: Choice, largest_dish: Choice }
+pub data LimitSeed {
+  guests: [Choice?; 6],
+  host: Choice?,
+  smallest_dish: Choice,
+  largest_dish: Choice,
+}
 
 pub fn with_limits(take party: Party, seed: LimitSeed) -> Party {
   for i, one in copy party.guests {
