@@ -4,6 +4,7 @@ import ./food { Food }
 import ./meal { lay_out }
 import ./party { Course, Dish }
 import ./plan { plan_course }
+import ./remedies { find_remedies }
 import ./samples {
   DishSeed, FeastSeed, GuestSeed, grow_feast, grow_party, guest, main_dish, numbered_guests,
   party_of, party_without_mains,
@@ -112,4 +113,14 @@ test "if every ask is brought, with any of its ideas, every course is covered" (
   }
 
   expect Course.all.all(course => plan_course(party, course).is_covered())
+}
+
+test "the smallest dish changes no ask's needs or ideas, and no advice" (seed: FeastSeed) {
+  party = grow_feast(seed)
+  var unrounded = copy party
+  unrounded.smallest_dish = 1
+  expect gaps_of(party).map(ask => Ask { ..ask, spare: 0 }) == gaps_of(unrounded)
+  for plan in lay_out(party).plans {
+    expect find_remedies(party, plan) == find_remedies(unrounded, plan)
+  }
 }
