@@ -95,6 +95,13 @@ They don't say that the code always gives one, or that the page uses and draws i
    which isn't yet agreed. It's only tested that the button adds those dishes, that an ask has no
    needs beyond its guests', and that a course has at most one ask without a cook. So is putting an
    ask into a sentence, and filling in the form.
+
+   **An ask is never for fewer than its guests. One that has a cook is rounded up to the smallest
+   dish and no further, and stops short only at the largest dish or its cook's limit.** One that has
+   no cook isn't rounded up, and nor is any if the smallest dish is 1. **The smallest dish changes no
+   plate, no course's count, and no ask's cook, guests or time.** It's only tested that it changes
+   no ask's needs or ideas and no advice, which of a cook's asks is rounded up first, and that the
+   menu, the request and the form show the ask's size.
 9. **More of a dish, or a later time, feeds exactly as many more as it says** (remedies.stet). **No
    stretch goes past the largest dish or its cook's limit. No advice moves starters to later than
    mains, or a course to later than desserts.** It's only tested that each is offered when it would
@@ -136,7 +143,8 @@ Besides where each proof stops:
   isn't cut off. test/print.mjs presses Print, and checks in a PDF of the example that no card is
   split between sheets, and that the ink is dark even in dark mode.
 - Who goes without when there's too little, and which suitable dish each guest is likely to take.
-- Which ask each serving goes to, and who is asked. asks.tests compares those with a plain model.
+- Which ask each serving goes to, who is asked, and which ask gets a cook's last spare servings.
+  asks.tests compares those with a plain model.
 - The choice among ideas, the requests and the order of events.
 - All that the page draws, and its forms, undo, storage and files.
 
@@ -257,6 +265,7 @@ it's opened, and a notice at the top of the page leads you to any wording that's
 - Advice never moves starters to later than mains, or any course to later than desserts, though the
   same time is fine. Of the times that are left, it offers the shortest wait that does the most good,
   or nothing if none helps. You can still set any times by hand.
+- The smallest dish may be set above the largest, and then asks are rounded up to the largest.
 - The host's limit is for the dishes that are "from the host". If you're on the guest list too, that
   entry has a limit of its own.
 - The Guests tab counts the servings on the menu, and not those that are only asked for.
