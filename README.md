@@ -49,7 +49,8 @@ Hundreds of asks are slow too: 800, for 200 guests and a largest dish of 1, take
 ## What's proved
 
 These hold for every sheet, and the files are in site/src/rules. The proofs are about the answers.
-They don't say that the code always gives one, or that the page uses and draws it rightly.
+They don't say that the code always gives one, that a form passes on what you meant, or that the page
+draws the answer rightly. REVIEWS.md has bugs that the proofs don't rule out.
 
 **The plates**
 
@@ -63,73 +64,88 @@ They don't say that the code always gives one, or that the page uses and draws i
    once,** from dishes that arrive in time. When it isn't, no other way of sharing would feed more of
    them (plan.stet, by way of sharing.stet and buffet.stet).
 4. **Nobody is given a dish that's listed with a kind of food that they avoid.** Nor are they given
-   one with a word that they avoid, such as kiwi, anywhere in an ingredient's name, apart from just
-   what rules 3 and 4 of "Anything else to avoid" let through (diet.stet, entry.stet, meal.stet). The
-   proof has its own list of plural endings. It trusts Stet's library to drop capitals and accents,
-   and the pantry for which names it knows and what they contain. Finding a food by another name is
-   only tested, as are the kinds that a word stands for, and telling a whole word from a part of one.
+   one that has a word that they avoid, such as kiwi, anywhere in an ingredient's name. The only
+   exceptions are rules 3 and 4 of "Anything else to avoid" (diet.stet, entry.stet, meal.stet).
+   - The proof covers only some plurals. "Cherry" finds "maraschino cherries", but "bay leaf" misses
+     "2 bay leaves".
+   - The proof trusts Stet's library to drop capitals and accents, and the pantry for which names it
+     knows and what they contain.
+   - Only tested: finding a food by another name, the kinds that a word stands for, and telling a
+     whole word from a part of one.
 
 **Entries of things to avoid**
 
-5. **A known name counts, whatever is typed around it,** unless it's part of a longer one. It joins
-   the guest's words, and a new one ticks its kinds. **No other word is dropped,** unless it's
-   filler (words.stet, entry.stet, avoidance.stet). The proof begins once capitals, accents, spaces
-   and dashes have been tidied. That step is only tested, as are which characters are letters, which
-   words are filler, and which names are known and what kinds they stand for.
-6. **No guest is saved with wording that's neither known nor kept,** by any handler of the page
-   (site/src/app.stet). That leaves out the example, and bringing back a sheet from storage, a file
-   or Undo. Reading an entry never changes the diet, unticks a kind or keeps a name. It's only tested
-   that the question is shown, and that it takes the Keep button to keep a name.
-7. **Opening an older sheet adds the known names in every guest's entries,** and adding them never
-   lets through a dish that was refused (avoidance.stet). An entry is then dropped only if it has
-   nothing that's looked for, as with "vegan!". The kinds that the names tick are only tested.
+5. **A known name counts, whatever is typed around it,** unless it's part of a longer one, as milk is
+   in "soy milk". It's added to what the guest avoids, and ticks its kinds if it's new. **No other
+   word is dropped,** unless it's filler (words.stet, entry.stet, avoidance.stet).
+   - Only tested: the tidying of capitals, accents, spaces and dashes that comes first, which
+     characters are letters, which words are filler, and which names are known.
+6. **No guest is saved with wording that's neither known nor kept** (site/src/app.stet). That leaves
+   out the example, and bringing back a sheet from storage, a file or Undo. Reading an entry never
+   changes the diet, unticks a kind or keeps a name.
+   - Only tested: that the question is shown, and that it takes the Keep button to keep a name.
+7. **Opening an older sheet adds the known names in every guest's entries, and changes no dish**
+   (avoidance.stet). The step that adds them never lets through a dish that was refused. The step
+   after it drops only an entry that has nothing to look for, such as "vegan!".
+   - Only tested: the kinds that the names tick, and that the opened sheet keeps the rest of each
+     guest's details, including their diet and ticks.
 
 **The advice**
 
 8. **Everyone who'd go without a course is in exactly one of its asks, and nobody else is. If every
-   ask is brought as asked, the course is covered** (gaps.stet, asks.stet). An ask is due when the
-   first of its guests eats, and its ideas suit them all. **No ask takes anyone past their limit, or
-   wants a dish before its cook arrives, and no other way of asking within those bounds leaves fewer
-   servings with nobody to bring them. No ask that has a cook is larger than the largest dish.** An
-   ask with a cook and an idea makes a dish of that cook, that size and its first idea's recipe,
-   which isn't yet agreed. It's only tested that the button adds those dishes, that an ask has no
-   needs beyond its guests', and that a course has at most one ask without a cook. So is putting an
-   ask into a sentence, and filling in the form.
-
-   **An ask is never for fewer than its guests. One that has a cook is rounded up to the smallest
-   dish and no further, and stops short only at the largest dish or its cook's limit.** One that has
-   no cook isn't rounded up, and nor is any if the smallest dish is 1. **The smallest dish changes no
-   plate, no course's count, and no ask's cook, guests or time.** It's only tested that it changes
-   no ask's needs or ideas and no advice, which of a cook's asks is rounded up first, and that the
-   menu, the request and the form show the ask's size.
-9. **More of a dish, or a later time, feeds exactly as many more as it says** (remedies.stet). **No
+   ask is brought as asked, the course is covered** (gaps.stet, asks.stet).
+   - An ask is due when the first of its guests eats, and its ideas suit them all.
+   - No ask takes anyone past their limit, or wants a dish before its cook arrives. No ask that has
+     a cook is larger than the largest dish.
+   - For the guests who'd go without, no other choice of cooks leaves fewer servings with nobody to
+     bring them. Letting different guests go without might, so "Nobody is free to bring it" doesn't
+     mean that the course can't be covered.
+   - An ask is never for fewer than its guests. One that has a cook is rounded up to the smallest
+     dish and no further, and stops short only at the largest dish or its cook's limit. One that has
+     no cook isn't rounded up, and nor is any if the smallest dish is 1.
+   - The smallest dish changes no plate and no course's count. Dividing a gap into asks ignores it,
+     and rounding an ask up changes only its size.
+   - The dish that's made from an ask has its cook, its size and its first idea's recipe, and isn't
+     yet agreed.
+   - Only tested, about rounding: that the finished asks keep their cooks, guests, times, needs and
+     ideas, that advice doesn't change, and which of a cook's asks is rounded up first.
+   - Also only tested: that an ask has no needs beyond its guests', that a course has at most one
+     ask without a cook, that the button adds the dishes, and how an ask appears on the menu, in the
+     request and in the form.
+9. **More of a dish, or a later time, feeds exactly as many more as it says** (remedies.stet). No
    stretch goes past the largest dish or its cook's limit. No advice moves starters to later than
-   mains, or a course to later than desserts.** It's only tested that each is offered when it would
-   help, that the stretch or the wait is the least that does the most good, and how many a finished
-   list may feed.
+   mains, or a course to later than desserts.
+   - Only tested: that each is found when it would help, that the stretch or the wait is the least
+     that does the most good, and how many a finished list may feed. A course shows at most three.
 10. **A guest's serving is put aside if they come after it goes out, or if they have a restriction
-    and the others could finish all that they can have.** Only what the sharing gave them is put
-    aside, and the order of events says so only when the dish goes out (schedule.stet). This
-    supposes that each guest takes one suitable serving, though they may wait for a late dish. It's
-    only tested that the order of events leaves none out, that no more is put aside than that, and
-    that those who eat anything still get a serving of a covered course, if all eat on time.
+    and the others could finish all that they can have** (schedule.stet). This supposes that each
+    guest takes one suitable serving, though they may wait for a late dish. Only the dish on their
+    plate is put aside for them, and the order of events says so only when that dish goes out.
+    - Only tested: that the order of events leaves none out, that no more is put aside than that,
+      and that those who eat anything still get a serving of a covered course, if all eat on time.
 11. **A dish's card is given just the kinds that its ingredients are listed with,** and the
     strictest diet that the dish suits (diet.stet).
 
 **An ingredient's question**
 
 12. **A new ingredient that the pantry doesn't know starts out unknown** (listing.stet). **Its
-    question opens with every kind that its name shows,** as far as 5 covers reading a name, and an
-    answered one opens with just its answer. A change of ticks keeps all that were chosen, and adds
-    only pork and beef, just when meat is ticked without either (question.stet). It's only tested
-    that the form keeps the ingredient unknown until you answer, and then saves what's ticked.
+    question opens with every kind that its name shows,** and an answered one opens with just its
+    answer (question.stet). The name is read as in 5, with the same gaps. Every kind that you tick
+    stays ticked, and the only ones added are pork and beef, when you tick meat without either.
+    - Only tested: that the form keeps the ingredient unknown until you answer, and then saves
+      what's ticked.
+13. **Correcting an ingredient's name keeps the kinds that you added to it,** or else leaves its
+    contents unknown, so that you're asked again (listing.stet). That's proved only if the new name
+    isn't in the dish already. If it is, they're lost, which is bug 3 in REVIEWS.md.
 
-It's also proved that no dish is expected from someone who isn't coming, and that saving a guest or
-a dish loses no other. Removing a guest removes just them and their dishes, and removing a dish just
-that (party.stet). Correcting an ingredient's name keeps the kinds that you added to it, or else
-leaves its contents unknown, so that you're asked again (listing.stet). A sheet from storage or a
-file is **checked when it's read,** and refused if it repeats an id, has a dish whose cook isn't
-coming, or has servings, limits or times out of range.
+**The sheet**
+
+14. **No dish is expected from someone who isn't coming, and saving a guest or a dish loses no
+    other.** Removing a guest removes just them and their dishes, and removing a dish just that
+    (party.stet).
+
+A sheet from storage or a file is **checked when it's read,** and refused if it repeats an id, has a
+dish whose cook isn't coming, or has servings, limits or times out of range.
 
 ## What's only tested
 
