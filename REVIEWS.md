@@ -71,3 +71,75 @@ I saw each of these. They may be deliberate, but could hurt a user.
   unlisted main for 9, whose list might have covered the course.
 - **The notice about an unreadable sheet goes at the first change** (Limits, 4), and the page then
   gives no way to get that sheet back.
+
+## 2027-01-08, second review, of commit ad3ed1a
+
+The code is as it was, so bugs 1 to 3 stand, and the numbers here go on from them. I drove the built
+page in Chromium, mostly on what happens when a field is left half done: a click, a tap or Escape
+while an entry is being typed or corrected. I also tried two corrections in a row, pasted recipes,
+names in other scripts, odd servings and times, odd text through a reload and a file, Ctrl+Z behind a
+form, a held Enter, a double click into a form that's opening, the Guests tab's pages, narrow phones,
+the print view, and sheets with long ingredient lists. I didn't check the sharing or the asks against
+a model again.
+
+### Bugs, worst first
+
+In 4 to 6, it's a new potluck whose one guest, Ann, can't have tree nuts.
+
+**4. An answer about one ingredient is given to the next, which the host was never asked about.**
+
+- Input: add a main, Pilaf, of "rice, tumeric, pesto", ticked as complete. The form asks "What's in
+  the tumeric?". Click that name and correct it to "turmeric", without pressing Enter. The question
+  still says tumeric. Click or tap "None of these" once, and Save.
+- Right answer: the pesto is still unknown, and mains feed 0 of 1, as they do if Enter is pressed in
+  place of that click. SPEC.md says that a dish with unlisted ingredients never suits someone with a
+  restriction, and README.md that an ingredient is unknown until you've answered for it.
+- What it did: the pesto is saved as having nothing in it. The form says "Suits everyone on the
+  list", mains are "Covered", and the card reads "rice, turmeric, pesto" and "Vegan". A tick goes
+  astray too. With "parmasan" corrected to "parmesan", a click on dairy answers that the pesto has
+  just dairy, and Ann is given it.
+
+**5. A kind that's ticked while the ingredient's name is being corrected is lost.**
+
+- Input: add a dessert of "chocolate, sugar", ticked as complete. Press the chocolate's tag button.
+  Click its name and make it "dark chocolate", without pressing Enter. Click "tree nuts" in the
+  question, which is still open.
+- Right answer: the dark chocolate has tree nuts, or the question stays open for the host to tick
+  them. README.md says that every kind that you tick stays ticked.
+- What it did: the question closes as if it had been answered, and the chocolate has only dairy and
+  soy. The form says "Suits everyone on the list".
+
+**6. Mending a typo in a correction drops the kinds that you ticked.**
+
+- Input: add a Cake of "chocolate". Tick tree nuts by its tag button, press Done, and tick the list
+  as complete. Correct the name to "dark choclate" and press Enter. Without answering the question,
+  correct that to "dark chocolate", press Enter, and Save.
+- Right answer: the Cake still has tree nuts, as it does after one correction, or it's unknown until
+  the host answers. README.md's rule 13 holds of each step alone, but the host never took the nuts
+  back. Unlike in bug 3, the new name isn't in the dish already.
+- What it did: the question about "dark choclate" has nothing ticked, and goes unanswered when the
+  typo is mended. The form says "Suits everyone on the list", and desserts are "Covered".
+
+**7. Escape discards an entry that's still being typed, without asking.**
+
+- Input: on the example, edit Tom. Type "peanuts and shellfish" under "Anything else to avoid", and
+  press Escape once.
+- Right answer: "Discard what you've entered?", as it asks if Enter was pressed first. README.md says
+  that Escape or a reload asks before discarding a changed form.
+- What it did: the form closes, and Tom still eats anything. The page doesn't guard that entry
+  against a reload either. Escape does the same to "beef mince" in the Famous chili's ingredients.
+
+### For the owner to decide
+
+- **A shortage can fall on the guest who's hardest to cook for,** though README.md says the easiest.
+  Ann avoids peanuts, Bob is vegan and Cy eats anything, in that order. With a Dal for 1 and a beef
+  and peanut stew for 1, Ann gets the Dal, and the ask is for a vegan main.
+- **"Goat's milk" ticks meat** as well as dairy, with no question, so that guest is refused all meat.
+- **A kept name misses itself with other punctuation** (Limits, 2). "E102" passes "E-102", "E 220"
+  passes "E220", "red 40" passes "Red #40", and "m&m's" passes "M&Ms".
+- **Long lists are slower than README.md's times.** A save took 11 s with 100 guests and 60 dishes,
+  where README.md suggests about 2 s. Each dish had 15 ingredients like "2 tbsp finely chopped
+  basil", a third of the lists weren't complete, and ten guests avoided 30 foods each. With 30 guests
+  and 20 such dishes, it took 0.4 s.
+- **A long unclear entry makes the guest's form scroll sideways on a phone,** as "anything fried in
+  the same fryer as breaded things" does at 390 pixels.
