@@ -138,6 +138,21 @@ test "a guest who avoids cilantro isn't served fresh coriander" {
   expect mains_with(tab, "parsley") == "Covered"
 }
 
+test "a name finds its plural, and a plural its singular, in an ingredient that the host answered for" {
+  (entry, ingredient, coverage) = each(
+    ("bay leaf", "2 bay leaves", "Feeds 0 of 1"),
+    ("bay leaf", "crushed bay leaves", "Feeds 0 of 1"),
+    ("curry leaf", "curry leaves", "Feeds 0 of 1"),
+    ("octopuses", "octopus", "Feeds 0 of 1"),
+    ("limes", "lima beans", "Covered"),
+  )
+  tab = start_ann(entry)
+  tab.press("enter")
+  if entry is "curry leaf" | "octopuses" { tab.click("Keep “{entry}” as a name to look for") }
+  tab.click("Save")
+  expect mains_with(tab, ingredient) == coverage
+}
+
 test "a typed diet or gluten isn't looked for in an ingredient's name" {
   (entry, safe, kind, unsafe) = each(
     ("vegan", "vegan butter", "dairy", "butter"),
