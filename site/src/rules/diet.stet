@@ -157,6 +157,29 @@ spec fn has_respelled(name: [u8], word: [u8], ending: [u8], other: [u8]) -> Bool
     and name.contains(word[..word.size - ending.size] + other)
 }
 
+// A word finds its regular plural, and a plural its singular, anywhere in a name.
+pub proof fn either_number_is_found(name: [u8], one: [u8], many: [u8]) {
+  require is_plural_of(many, one)
+  claim if name.contains(many) { has_a_form_of(name, one) }
+  claim if name.contains(one) { has_a_form_of(name, many) }
+}
+
+// This is English's rule, and owes nothing to the endings that the code tries.
+spec fn is_plural_of(many: [u8], one: [u8]) -> Bool {
+  takes_es = one.ends_with("s")
+    or one.ends_with("x")
+    or one.ends_with("z")
+    or one.ends_with("ch")
+    or one.ends_with("sh")
+    or one.ends_with("o")
+  one.size >= 3
+    and (many == one + "s"
+      or (takes_es and many == one + "es")
+      or (one.ends_with("y") and many == one[..one.size - 1] + "ies")
+      or (one.ends_with("f") and many == one[..one.size - 1] + "ves")
+      or (one.ends_with("fe") and many == one[..one.size - 2] + "ves"))
+}
+
 fn refuses(word: Str, ingredient: Ingredient) -> Bool {
   claim result == is_named_by(ingredient, word)
 
