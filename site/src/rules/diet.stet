@@ -132,6 +132,7 @@ spec fn is_let_off(ingredient: Ingredient, word: Str) -> Bool {
 // `mentions`, `plain` and `spellings`, so they repeat that code on purpose.
 pub spec fn is_found_in(name: Str, word: Str) -> Bool {
   has_a_form_of(letters_of(name), letters_of(word))
+    or has_a_rarer_form_of(letters_of(name), letters_of(word))
     or (known_name(plain(name)) is some(known) and has_a_form_of(known, letters_of(word)))
     or any spelling in spellings(word) { has_by_another_name(plain(name), spelling) }
 }
@@ -140,7 +141,10 @@ spec fn letters_of(name: Str) -> [u8] {
   text_search.fold(name).replace("-", " ").word_list().join(" ")
 }
 
+// This is opaque so that the proof of `mentions` needn't go through its cases.
 spec fn has_a_form_of(name: [u8], word: [u8]) -> Bool {
+  opaque
+
   name.contains(word)
     or has_respelled(name, word, "s", "")
     or has_respelled(name, word, "oes", "o")
@@ -157,11 +161,29 @@ spec fn has_respelled(name: [u8], word: [u8], ending: [u8], other: [u8]) -> Bool
     and name.contains(word[..word.size - ending.size] + other)
 }
 
+spec fn has_a_rarer_form_of(name: [u8], word: [u8]) -> Bool {
+  has_with_ending(name, word, "ses", "s")
+    or has_with_ending(name, word, "xes", "x")
+    or has_with_ending(name, word, "zes", "z")
+    or has_with_ending(name, word, "f", "ves")
+    or has_with_ending(name, word, "fe", "ves")
+    or has_with_ending(name, word, "ves", "fe")
+}
+
+spec fn has_with_ending(name: [u8], word: [u8], ending: [u8], other: [u8]) -> Bool {
+  word.size > ending.size
+    and word.ends_with(ending)
+    and name.contains(word[..word.size - ending.size] + other)
+}
+
 // A word finds its regular plural, and a plural its singular, anywhere in a name.
 pub proof fn either_number_is_found(name: [u8], one: [u8], many: [u8]) {
   require is_plural_of(many, one)
-  claim if name.contains(many) { has_a_form_of(name, one) }
-  claim if name.contains(one) { has_a_form_of(name, many) }
+  claim if name.contains(many) { has_a_form_of(name, one) or has_a_rarer_form_of(name, one) }
+  claim if name.contains(one) { has_a_form_of(name, many) or has_a_rarer_form_of(name, many) }
+
+  unfold has_a_form_of(name, one)
+  unfold has_a_form_of(name, many)
 }
 
 // This is English's rule, and owes nothing to the endings that the code tries.
@@ -216,8 +238,22 @@ fn mentions(name: Str, word: Str) -> Bool {
   listed = plain(name)
   known = known_name(listed)
   forms = spellings(word)
+  if has_rarer_form(listed, forms[0]) { return true }
   if forms.any(form => has_by_another_name(listed, form)) { return true }
   forms.any(form => listed.contains(form) or (known is some(it) and it.contains(form)))
+}
+
+// These finish the regular plurals. They're only looked for, and don't make a name a known one.
+const rarer_endings: List<(Text, Text)> = [
+  ("ses", "s"), ("xes", "x"), ("zes", "z"), ("f", "ves"), ("fe", "ves"), ("ves", "fe"),
+]
+
+fn has_rarer_form(name: Str, word: Str) -> Bool {
+  claim result == has_a_rarer_form_of(name, word)
+
+  rarer_endings.any(((ending, other)) => {
+    word.strip_suffix(ending) is some(stem) and stem.size > 0 and name.contains("{stem}{other}")
+  })
 }
 
 // A name without its capitals, accents, hyphens or spare spaces.
@@ -234,11 +270,20 @@ const endings: List<(Text, Text)> = [
 // A word in its plain form, and then what its singular or plural might be.
 pub fn spellings(word: Str) -> List<Text> {
   claim result.size > 0 and result[0] == plain(word)
+  claim every name: Text {
+    (any form in result { name.contains(form) }) == has_a_form_of(name, letters_of(word))
+  }
 
   typed = plain(word)
   var found: List<Text> = [typed]
   for (ending, other) in endings {
     if typed.strip_suffix(ending) is some(stem) and stem.size >= 2 { found.push("{stem}{other}") }
+  }
+
+  prove every name: Text {
+    (any form in found { name.contains(form) }) == has_a_form_of(name, letters_of(word))
+  } by {
+    unfold has_a_form_of(name, letters_of(word))
   }
 
   found
