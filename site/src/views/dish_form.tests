@@ -184,3 +184,14 @@ test "Escape in a mistyped ingredient doesn't throw the whole dish away" {
   tab.click("Keep editing")
   expect save_and_read(tab).map(it => it.name)[..2] == ["lentils", "onion"]
 }
+
+test "Escape asks before an ingredient that's still being typed is lost" {
+  tab = open_tab("/")
+  tab.click("Edit Famous chili")
+  tab.type("Ingredients", "beef mince")
+  tab.press("escape")
+  expect tab.is_visible("Discard what you've entered?")
+  tab.click("Keep editing")
+  tab.click("Save")
+  expect tab.has_text(css(".dish", showing: "Famous chili"), "beef mince")
+}

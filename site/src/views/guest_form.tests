@@ -341,3 +341,15 @@ test "a double click answers no question but the one that it began on" {
   expect questions(tab) == ["The page doesn't understand “penuts”."]
   expect not tab.overflows_horizontally(css("dialog"))
 }
+
+test "Escape asks before an entry that's still being typed is lost" {
+  tab = open_tab("/")
+  tab.click(css(".seat strong", text: "Tom"))
+  tab.click("Edit guest")
+  tab.type("Anything else to avoid", "peanuts and shellfish")
+  tab.press("escape")
+  expect tab.is_visible("Discard what you've entered?")
+  tab.click("Keep editing")
+  tab.click("Save")
+  expect tab.has_text(css(".seat", showing: "Tom"), "No shellfish or peanuts")
+}
