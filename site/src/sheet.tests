@@ -180,6 +180,41 @@ test "Escape and a reload ask before losing any entry in any form" {
   expect tab.browser_messages() == ["Leave site?"]
 }
 
+// Unlike `entries`, this finds the fields on the page, so it takes in any that's added later.
+test "a key that's typed in any field isn't lost to Escape or a reload" {
+  set_time_limit(120s)
+  tab = open_tab("/")
+  open_form(tab, each(Form.tom, :lasagna, :potluck))
+  fields = tab.texts(css("dialog label[for], dialog label:has(input:not([type]))"))
+  expect fields.size >= 3
+  tab.type(fields[each(0..fields.size)], "7")
+  if each(false, true) {
+    tab.reload()
+    expect tab.browser_messages() == ["Leave site?"]
+  } else {
+    tab.press("escape")
+    expect tab.is_visible("Discard what you've entered?")
+  }
+}
+
+test "Escape closes a form whose typing has been deleted, or whose correction it has taken back" {
+  (form, field) = each((Form.tom, "Anything else to avoid"), (Form.lasagna, "Ingredients"))
+  tab = open_tab("/")
+  open_form(tab, form)
+  if form == :lasagna and each(true, false) {
+    tab.press_in(field, "backspace")
+    tab.type(field, "hing")
+    tab.press("escape")
+  } else {
+    tab.type(field, "7")
+    tab.press("backspace")
+  }
+
+  expect tab.count(css("dialog")) == 1
+  tab.press("escape")
+  expect tab.count(css("dialog")) == 0
+}
+
 test "Escape closes a form that's untouched, or that the host agrees to discard" {
   tab = open_tab("/")
   open_form(tab, each(Form.tom, :lasagna, :potluck))
