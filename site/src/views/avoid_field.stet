@@ -4,7 +4,8 @@ import ../rules/avoidance { unclear_words, with_words }
 import ../rules/diet { Needs }
 import ./fields { as_options }
 
-pub view AvoidField(edit needs: Needs) {
+// `typed` is the text that has yet to be entered.
+pub view AvoidField(edit needs: Needs, edit typed: Text) {
   fn answer(word: Text, keeps: Bool) {
     if keeps { @needs.kept.push(word) } else { @needs.words.retain(other => other != word) }
   }
@@ -19,6 +20,7 @@ pub view AvoidField(edit needs: Needs) {
       options={[]}
       no_options=""
       chosen={as_options(@needs.words)}
+      on.search={@typed = value}
       on.change={@needs = with_words(@needs, value.map(option => option.value))}
     />
     <small>"These are matched by name alone, so “tomato” won't catch ketchup."</small>

@@ -12,7 +12,9 @@ import ./recipe_field { RecipeField }
 pub view DishForm(dish: Dish) {
   var draft = dish
   var servings: Servings? = dish.servings
+  var typed = ""
   var problem: Text? = none
+  live is_changed = @draft != dish or @servings != dish.servings or not @typed.is_blank()
   live is_new = not sheet.party.dishes.any(other => other.id == dish.id)
 
   fn save() {
@@ -46,7 +48,7 @@ pub view DishForm(dish: Dish) {
     dialogs.close()
   }
 
-  <FormDialog label="Dish" is_changed={@draft != dish or @servings != dish.servings}>
+  <FormDialog label="Dish" is_changed={@is_changed}>
     <form on.submit={save()}>
       <h2>
         if @is_new { "Add a {@draft.course.noun}" } else { "Edit {dish.name}" }
@@ -70,7 +72,7 @@ pub view DishForm(dish: Dish) {
         </label>
       </div>
       if @servings is some(servings) { <LimitWarning dish={Dish { ..@draft, servings }}/> }
-      <RecipeField recipe={edit @draft.recipe}/>
+      <RecipeField recipe={edit @draft.recipe} typed={edit @typed}/>
       <Audience recipe={@draft.recipe}/>
       <Problem message={@problem}/>
       <footer>

@@ -193,5 +193,6 @@ test "Escape asks before an ingredient that's still being typed is lost" {
   expect tab.is_visible("Discard what you've entered?")
   tab.click("Keep editing")
   tab.click("Save")
-  expect tab.has_text(css(".dish", showing: "Famous chili"), "beef mince")
+  tab.click("Edit Famous chili")
+  expect tab.is_visible("What's in the beef mince?")
 }

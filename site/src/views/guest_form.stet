@@ -17,10 +17,13 @@ pub view GuestForm(guest: Guest) {
   live untouched = Guest { ..guest, needs: taken_apart(guest.needs) }
   var draft = @untouched
   var limit = limit_text(guest.limit)
+  var typed = ""
   var problem: Text? = none
   var adds_another = false
   var was_held_back = false
   live unclear = unclear_words(@draft.needs)
+  live is_changed =
+    @draft != @untouched or @limit != limit_text(guest.limit) or not @typed.is_blank()
   live is_new = not sheet.party.guests.any(other => other.id == guest.id)
 
   fn save() {
@@ -42,7 +45,7 @@ pub view GuestForm(guest: Guest) {
     dialogs.close()
   }
 
-  <FormDialog label="Guest" is_changed={@draft != @untouched or @limit != limit_text(guest.limit)}>
+  <FormDialog label="Guest" is_changed={@is_changed}>
     <form on.submit={save()}>
       <h2>
         if @is_new { "Add a guest" } else { "Edit {guest.name}" }
@@ -59,7 +62,7 @@ pub view GuestForm(guest: Guest) {
         chosen={@draft.needs.foods}
         on.choose={@draft.needs.foods = value}
       />
-      <AvoidField needs={edit @draft.needs}/>
+      <AvoidField needs={edit @draft.needs} typed={edit @typed}/>
       <LimitField label="Most servings to cook" typed={edit @limit}/>
       <small class="muted">"That's over all their dishes. Enter 0 if they aren't cooking."</small>
       if @was_held_back and not @unclear.is_empty() {

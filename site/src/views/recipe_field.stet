@@ -10,9 +10,8 @@ import ../rules/question { Question, ask_about }
 import ../rules/wording { food_labels, series }
 import ./fields { FoodChoices, as_options }
 
-pub view RecipeField(edit recipe: Recipe) {
-  var search = ""
-
+// `typed` is the text that has yet to be entered.
+pub view RecipeField(edit recipe: Recipe, edit typed: Text) {
   // The question that the host has opened or begun to answer.
   var begun: Question? = none
   live in_question =
@@ -22,9 +21,9 @@ pub view RecipeField(edit recipe: Recipe) {
 
   // Enter takes the first option, so that has to be what was typed, and not "corn tortilla" for
   // "tortilla". The list would leave out a name that's chosen already, so then nothing is offered.
-  fn offered(typed: Text) -> List<Text> {
-    others = suggestions(typed).filter(name => name != typed)
-    if others.is_empty() or named(typed) is not none { [] } else { [typed] + others }
+  fn offered(search: Text) -> List<Text> {
+    others = suggestions(search).filter(name => name != search)
+    if others.is_empty() or named(search) is not none { [] } else { [search] + others }
   }
 
   fn set_names(names: [Text]) {
@@ -57,9 +56,9 @@ pub view RecipeField(edit recipe: Recipe) {
       placeholder="Type or paste, with commas between"
       allows_custom={true}
       no_options=""
-      options={as_options(offered(unicode.trim(@search)))}
+      options={as_options(offered(unicode.trim(@typed)))}
       chosen={as_options(@recipe.ingredients.map(it => it.name))}
-      on.search={@search = value}
+      on.search={@typed = value}
       on.change={set_names(value.map(option => option.value))}
     >
       view chip(option) {
