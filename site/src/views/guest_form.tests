@@ -1,5 +1,5 @@
 import test_tabs { BrowserTab, css, open_tab, role }
-import ./picnic { mains, start_ann, start_main }
+import ./picnic { Pointer, mains, press_with, start_ann, start_main }
 
 with test_tabs
 
@@ -352,4 +352,21 @@ test "Escape asks before an entry that's still being typed is lost" {
   tab.click("Keep editing")
   tab.click("Save")
   expect tab.has_text(css(".seat", showing: "Tom"), "No shellfish or peanuts")
+}
+
+fn ticked(tab: BrowserTab) -> List<Text> { tab.texts(css("label:has([type=checkbox]:checked)")) }
+
+test "an empty box is ticked by a press, though what's being typed ticks it too" {
+  set_time_limit(120s)
+  (entry, box, kinds, ingredient) = each(
+    ("nut allergy", "tree nuts", "peanuts, tree nuts", "almonds"),
+    ("milk", "dairy", "dairy", "butter"),
+    ("gluten", "gluten", "gluten", "flour"),
+    ("nut allergy", "sesame", "peanuts, tree nuts, sesame", "almonds"),
+  )
+  tab = start_ann(entry)
+  press_with(tab, each(Pointer.mouse, :finger), role(:checkbox, box))
+  expect ticked(tab).join(", ") == kinds
+  tab.click("Save")
+  expect mains_with(tab, ingredient) == "Feeds 0 of 1"
 }

@@ -25,6 +25,15 @@ pub fn start_main(tab: BrowserTab, ingredient: Str) {
   tab.click("That's everything in it")
 }
 
+pub type Pointer = mouse | finger
+
+pub fn press_with(tab: BrowserTab, pointer: Pointer, target: Str) {
+  match pointer {
+    :mouse => tab.click(target)
+    :finger => tab.tap(target)
+  }
+}
+
 pub fn mains(tab: BrowserTab) -> Text { tab.texts(css("[data-course=main] .coverage")).join("") }
 
 pub fn open_party(party: Party) -> BrowserTab {
