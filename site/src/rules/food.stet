@@ -46,3 +46,13 @@ claim every looser: Diet {
     }
   }
 }
+
+// The host's ticking or unticking of one kind.
+pub data Tick { food: Food, is_on: Bool }
+
+pub fn Tick.applied_to(self, ticked: [Food]) -> List<Food> {
+  claim result.has(@food) == @is_on
+  claim every other: Food { other == @food or result.has(other) == ticked.has(other) }
+
+  Food.all.filter(it => if it == @food { @is_on } else { ticked.has(it) })
+}

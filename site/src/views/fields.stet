@@ -3,7 +3,7 @@ import time { TimeOfDay }
 import unicode
 import widgets/combobox
 import ../rules/clock_time { Time, at }
-import ../rules/food { Food }
+import ../rules/food { Food, Tick }
 import ../rules/party { Limit }
 
 pub view TimeField(label: Str, edit chosen: Time) {
@@ -38,19 +38,26 @@ pub fn problem_with_limit(typed: Str) -> Text? {
   "A limit is a whole number of servings from 0 to 999, or blank for none."
 }
 
-pub view FoodChoices(legend: Str, chosen: [Food], on.choose: List<Food>, children: view()) {
+pub view FoodChoices(legend: Str, chosen: [Food], on.tick: Tick, children: view()) {
+  // A press takes the focus from a text field, whose entry may tick the box before the click lands.
+  // So this goes by what the box showed when the press began.
+  var pressed: Tick? = none
+
+  fn change(food: Food, is_checked: Bool) {
+    is_on = if @pressed is some(it) and it.food == food { it.is_on } else { is_checked }
+    @pressed = none
+    on.tick(Tick { food, is_on })
+  }
+
   <fieldset class="choices">
     <legend>{legend}</legend>
     for food in Food.all {
-      <label>
+      <label on.mousedown={@pressed = Tick { food, is_on: not chosen.has(food) }}>
         <input
           type="checkbox"
           checked={chosen.has(food)}
-          on.change={on.choose(Food.all.filter(it => if it == food {
-            checked
-          } else {
-            chosen.has(it)
-          }))}
+          on.keydown={@pressed = none}
+          on.change={change(food, checked)}
         />
         {food.label}
       </label>

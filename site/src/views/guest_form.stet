@@ -60,7 +60,7 @@ pub view GuestForm(guest: Guest) {
       <FoodChoices
         legend="Can't have"
         chosen={@draft.needs.foods}
-        on.choose={@draft.needs.foods = value}
+        on.tick={@draft.needs.foods = value.applied_to(@draft.needs.foods)}
       />
       <AvoidField needs={edit @draft.needs} typed={edit @typed}/>
       <LimitField label="Most servings to cook" typed={edit @limit}/>

@@ -82,7 +82,7 @@ pub view RecipeField(edit recipe: Recipe, edit typed: Text) {
       <FoodChoices
         legend="What's in the {question.name}?"
         chosen={question.ticks}
-        on.choose={tick(question.with_ticks(value))}
+        on.tick={tick(question.with_ticks(value.applied_to(question.ticks)))}
       >
         // The second half of a double click would answer for the next ingredient.
         <button
