@@ -408,3 +408,25 @@ test "a press that slides off a box has no say in what a key does there later" {
   tab.press_in(role(:checkbox, "soy"), "space")
   expect ticked(tab) == []
 }
+
+// Ann's gluten has been entered and then unticked.
+fn ann_with_gluten_unticked() -> BrowserTab {
+  tab = start_ann("gluten")
+  tab.press("enter")
+  tab.click(role(:checkbox, "gluten"))
+  tab
+}
+
+test "a word that's entered again ticks its kind again, and another word doesn't" {
+  tab = ann_with_gluten_unticked()
+  (entry, coverage) =
+    each(("kiwi", "Covered"), ("gluten", "Feeds 0 of 1"), ("no gluten", "Feeds 0 of 1"))
+  tab.type("Anything else to avoid", entry)
+  if each(true, false) { tab.press("enter") }
+  tab.click("Save")
+  expect mains_with(tab, "flour") == coverage
+  tab.click(css(".seat strong", text: "Ann"))
+  tab.click("Edit guest")
+  expect tab.is_checked(role(:checkbox, "gluten")) == (entry != "kiwi")
+  expect tab.count(role(:button, "Remove: gluten")) == 1
+}
