@@ -430,3 +430,72 @@ test "a word that's entered again ticks its kind again, and another word doesn't
   expect tab.is_checked(role(:checkbox, "gluten")) == (entry != "kiwi")
   expect tab.count(role(:button, "Remove: gluten")) == 1
 }
+
+type Ending =
+  | enter
+  | tab
+  | comma
+  | semicolon
+  | click_away
+  | paste
+  | paste_the_rest
+  | correct_another
+
+test "however a listed word is entered, it ticks its own kinds and no others" {
+  set_time_limit(120s)
+  (field, ending) = ("Anything else to avoid", Ending.all[each(0..Ending.all.size)])
+  tab = start_ann("gluten, milk, kiwi,")
+  for entry in ["gluten", "  No GLUTEN! "] {
+    for kind in ticked(tab) { tab.click(role(:checkbox, kind)) }
+    if ending == :correct_another { tab.press_in(field, "backspace") }
+    if ending is not :paste | :paste_the_rest { tab.type(field, entry) }
+    expect ticked(tab) == []
+    match ending {
+      :enter | :correct_another => tab.press("enter")
+      :tab => tab.press("tab")
+      :comma => tab.press(",")
+      :semicolon => tab.press(";")
+      :click_away => tab.click("Name")
+      :paste => tab.paste(field, "kiwi, {entry}\n")
+      :paste_the_rest => {
+        tab.type(field, entry[..3])
+        tab.paste(field, "{entry[3..]},")
+      }
+    }
+
+    expect ticked(tab) == ["gluten"] and tab.count(role(:button, "Remove: gluten")) == 1
+    tab.paste(field, "figs,")
+  }
+}
+
+test "a kind stays unticked through all that isn't the entering of its word" {
+  (field, tab) = ("Anything else to avoid", ann_with_gluten_unticked())
+  match each(0..5) {
+    0 => {
+      tab.press_in(field, "backspace")
+      tab.press("escape")
+    }
+    1 => {
+      tab.type(field, "gluten")
+      tab.type(field, "")
+    }
+    2 => {
+      tab.type(field, "gluten")
+      tab.press("ctrl+a")
+      tab.press("backspace")
+    }
+    3 => {
+      tab.paste(field, "gluten")
+      tab.type(field, "figs")
+    }
+    else => {
+      tab.paste(field, "kiwi,")
+      tab.click("Remove: kiwi")
+    }
+  }
+
+  tab.click("Save")
+  tab.click(css(".seat strong", text: "Ann"))
+  tab.click("Edit guest")
+  expect ticked(tab) == [] and tab.count(role(:button, "Remove: gluten")) == 1
+}
