@@ -35,6 +35,21 @@ pub fn with_words(needs: Needs, typed: [Text]) -> Needs {
   }
 }
 
+// Ticks the kinds that these entries stand for, even if their words are listed already.
+pub fn with_entries_ticked(needs: Needs, entries: [Text]) -> Needs {
+  claim result.diet == needs.diet and result.words == needs.words and result.kept == needs.kept
+  claim every food in needs.foods { result.foods.has(food) }
+  claim every entry in entries {
+    every name: Text {
+      if holds_name(entry, name) and foods_called(name) is some(kinds) {
+        every food in kinds { result.foods.has(food) }
+      }
+    }
+  }
+
+  Needs { ..needs, foods: with_kinds_of(things_in(entries), needs.foods) }
+}
+
 fn things_in(entries: [Text]) -> List<Text> {
   claim has_names_in(entries, result) and has_all_of(entries, result)
 

@@ -1,8 +1,7 @@
 // What else a guest avoids, with a question about any wording that the page doesn't understand.
-import widgets/combobox
-import ../rules/avoidance { unclear_words, with_words }
+import ../rules/avoidance { unclear_words, with_entries_ticked, with_words }
 import ../rules/diet { Needs }
-import ./fields { as_options }
+import ./entry_field { EntryField }
 
 // `typed` is the text that has yet to be entered.
 pub view AvoidField(edit needs: Needs, edit typed: Text) {
@@ -13,15 +12,13 @@ pub view AvoidField(edit needs: Needs, edit typed: Text) {
   // This takes the focus when an answered question goes.
   <div class="field" tabindex="-1">
     <label for="words">"Anything else to avoid"</label>
-    <combobox.MultiSelect
+    <EntryField
       id="words"
       placeholder="kiwi, cilantro…"
-      allows_custom={true}
-      options={[]}
-      no_options=""
-      chosen={as_options(@needs.words)}
-      on.search={@typed = value}
-      on.change={@needs = with_words(@needs, value.map(option => option.value))}
+      names={@needs.words}
+      typed={edit @typed}
+      on.enter={@needs = with_entries_ticked(@needs, value)}
+      on.change={@needs = with_words(@needs, value)}
     />
     <small>"These are matched by name alone, so “tomato” won't catch ketchup."</small>
     for word in unclear_words(@needs) {

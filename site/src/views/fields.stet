@@ -1,7 +1,6 @@
 // Fields that several forms share.
 import time { TimeOfDay }
 import unicode
-import widgets/combobox
 import ../rules/clock_time { Time, at }
 import ../rules/food { Food, Tick }
 import ../rules/party { Limit }
@@ -73,8 +72,4 @@ pub fn out_of_date(name: Str) -> Text {
 
 pub view Problem(message: Text?) {
   if message is some(text) { <p class="alert danger" role="alert">{text}</p> }
-}
-
-pub fn as_options(texts: [Text]) -> List<combobox.Option> {
-  texts.map(text => combobox.Option { value: text, label: text })
 }

@@ -1,14 +1,14 @@
 // The ingredients of a dish, with a question about each one that the pantry doesn't know.
 import icons { Icon }
 import unicode
-import widgets/combobox
 import ../rules/diet { Ingredient, Recipe }
 import ../rules/food { Food }
 import ../rules/listing { with_names }
 import ../rules/pantry { suggestions }
 import ../rules/question { Question, ask_about }
 import ../rules/wording { food_labels, series }
-import ./fields { FoodChoices, as_options }
+import ./entry_field { EntryField }
+import ./fields { FoodChoices }
 
 // `typed` is the text that has yet to be entered.
 pub view RecipeField(edit recipe: Recipe, edit typed: Text) {
@@ -51,30 +51,28 @@ pub view RecipeField(edit recipe: Recipe, edit typed: Text) {
 
   <div class="field">
     <label for="ingredients">"Ingredients"</label>
-    <combobox.MultiSelect
+    <EntryField
       id="ingredients"
       placeholder="Type or paste, with commas between"
-      allows_custom={true}
-      no_options=""
-      options={as_options(offered(unicode.trim(@typed)))}
-      chosen={as_options(@recipe.ingredients.map(it => it.name))}
-      on.search={@typed = value}
-      on.change={set_names(value.map(option => option.value))}
+      names={@recipe.ingredients.map(it => it.name)}
+      offered={offered(unicode.trim(@typed))}
+      typed={edit @typed}
+      on.change={set_names(value)}
     >
-      view chip(option) {
-        <Chip name={option.label} foods={named(option.value)?.foods}/>
+      view chip(name) {
+        <Chip name={name} foods={named(name)?.foods}/>
       }
-      view buttons(option) {
+      view buttons(name) {
         <button
           type="button"
           class="plain"
-          aria-label="Change what's in {option.label}"
-          on.click={@begun = named(option.value).map(it => ask_about(it))}
+          aria-label="Change what's in {name}"
+          on.click={@begun = named(name).map(it => ask_about(it))}
         >
           <Icon name={icons.tag}/>
         </button>
       }
-    </combobox.MultiSelect>
+    </EntryField>
     <small>"Brands differ. If a packet lists more, correct it with the tag button."</small>
   </div>
   if @in_question is some(question) {
