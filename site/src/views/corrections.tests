@@ -66,3 +66,82 @@ test "they go with an ingredient that's removed" {
   expect save_and_read(tab)[0].foods == some([:dairy, :soy])
   expect mains(tab) == "Covered"
 }
+
+// Unknown, known, known to have nuts, listed and known, and listed and unknown.
+const corrections: List<Text> = ["choclate", "dark chocolate", "almond", "rice", "pesto"]
+
+fn expect_nuts_in(tab: BrowserTab, name: Str) {
+  tab.click("Change what's in {name}")
+  expect (name, ticked(tab).contains("tree nuts")) == (name, true)
+}
+
+test "a ticked kind follows its ingredient through any corrections, and goes to no other" {
+  set_time_limit(120s)
+  tab = start_first_dish("salt, rice, pesto, chocolate")
+  add_nuts(tab, "chocolate")
+  (first, second) = (corrections[each(0..corrections.size)], corrections[each(0..corrections.size)])
+  correct(tab, "chocolate", first)
+  if each(false, true) {
+    tab.click("Save")
+    tab.click("Edit Dal")
+  }
+
+  correct(tab, first, second)
+  expect_nuts_in(tab, second)
+  correct(tab, second, "sugar")
+  for it in save_and_read(tab) {
+    expect (it.name, it.contains(:tree_nuts)) == (it.name, it.name == "sugar")
+  }
+}
+
+test "it follows however the correction is entered, and outlasts the question that was open" {
+  set_time_limit(120s)
+  name = each("rice", "pesto", "choclate")
+  tab = start_first_dish("rice, pesto, chocolate")
+  add_nuts(tab, "chocolate")
+  tab.click("Change what's in {if name == "choclate" { "pesto" } else { name }}")
+  ending = each("enter", "tab", ",", "click", "paste")
+  retype(tab, "chocolate", if ending == "paste" { "" } else { " {name} " })
+  match ending {
+    "click" => tab.click("Name")
+    "paste" => tab.paste("Ingredients", "{name},")
+    else => tab.press(ending)
+  }
+
+  if name == "choclate" { expect_nuts_in(tab, name) }
+  tab.click("Done")
+  nutty = save_and_read(tab).filter(it => it.contains(:tree_nuts))
+  expect nutty.map(it => it.name) == [name]
+}
+
+test "a kind that's unticked, or whose ingredient is removed, goes to no later name" {
+  tab = start_first_dish("rice, chocolate")
+  add_nuts(tab, "chocolate")
+  match each(0..4) {
+    0 => {
+      correct(tab, "chocolate", "choclate")
+      tab.click(role(:checkbox, "tree nuts"))
+      correct(tab, "choclate", "sugar")
+    }
+    1 => correct(tab, "chocolate", "")
+    2 => {
+      tab.type("Ingredients", "rice")
+      tab.click("Remove: chocolate")
+    }
+    else => {
+      tab.type("Ingredients", "sugar")
+      tab.click("Remove: chocolate")
+    }
+  }
+
+  tab.paste("Ingredients", "rice, sugar,")
+  expect save_and_read(tab).map(it => it.foods) == [some([]), some([])]
+}
+
+test "a kind that the host ticked is theirs, even where the pantry had it too" {
+  tab = start_first_dish("butter")
+  tab.click("Change what's in butter")
+  for _ in 0..2 { tab.click(role(:checkbox, "dairy")) }
+  correct(tab, "butter", "olive oil")
+  expect save_and_read(tab)[0].foods == some([:dairy])
+}
