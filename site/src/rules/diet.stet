@@ -4,8 +4,9 @@ import ./entry { foods_called, is_looked_for }
 import ./food { Diet, Food, rules_out }
 import ./pantry { has_by_another_name, identify, known_name }
 
-// `foods` is none until the pantry or the host has said what the ingredient contains.
-pub data Ingredient { name: Text, foods: List<Food>? = none }
+// `foods` is none until the pantry or the host has said what the ingredient contains. `ticked` has
+// the kinds that the host gave it under any name, which outlast a correction to an unknown one.
+pub data Ingredient { name: Text, foods: List<Food>? = none, ticked: List<Food> = [] }
 
 // `is_complete` is the cook's word that nothing has been left off the list.
 pub data Recipe { ingredients: List<Ingredient> = [], is_complete: Bool = false }

@@ -25,10 +25,14 @@ pub fn ask_about(ingredient: Ingredient) -> Question {
     }
   }
 
+  // So is each that the host ticked before they corrected the name.
+  claim every food in ingredient.ticked { ingredient.foods is not none or result.ticks.has(food) }
+
   name = ingredient.name
   if ingredient.foods is some(ticks) { return Question { name, ticks } }
   from_name = kinds_among(things_named(name))
-  Question { name, ticks: from_name, from_name }
+  ticks = Food.all.filter(food => from_name.has(food) or ingredient.ticked.has(food))
+  Question { name, ticks, from_name }
 }
 
 fn kinds_among(parts: [Text]) -> List<Food> {

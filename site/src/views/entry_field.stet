@@ -3,12 +3,14 @@
 import unicode
 import widgets/combobox
 
-// `typed` is the text that has yet to be entered. `on.enter` is given each entry, listed or not. It
-// comes just before any `on.change` that the entry makes, or just after it for a paste.
+// `typed` is the text that has yet to be entered, and `on.search` says that it has changed. Then
+// `on.enter` is given each entry, listed or not. It comes just before any `on.change` that the entry
+// makes, or just after it for a paste.
 pub view EntryField(
   names: [Text],
   offered: [Text] = [],
   edit typed: Text,
+  on.search,
   on.enter: List<Text>,
   on.change: List<Text>,
   chip: view(Text) = Name,
@@ -28,6 +30,7 @@ pub view EntryField(
 
   fn search(text: Text) {
     @before_paste = replace(edit @typed, text)
+    on.search()
     report(replace(edit @ending, ""))
   }
 

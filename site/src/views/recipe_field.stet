@@ -3,15 +3,23 @@ import icons { Icon }
 import unicode
 import ../rules/diet { Ingredient, Recipe }
 import ../rules/food { Food }
-import ../rules/listing { with_names }
+import ../rules/listing { with_answer, with_names }
 import ../rules/pantry { suggestions }
 import ../rules/question { Question, ask_about }
 import ../rules/wording { food_labels, series }
 import ./entry_field { EntryField }
 import ./fields { FoodChoices }
 
+// A change of names. Only `entered` tells a correction to a listed name from a removal.
+data Relisting { before: List<Ingredient>, names: List<Text>, entered: List<Text> }
+
 // `typed` is the text that has yet to be entered.
 pub view RecipeField(edit recipe: Recipe, edit typed: Text) {
+  var entered: List<Text> = []
+
+  // The change that has been made since the field's text last changed.
+  var last: Relisting? = none
+
   // The question that the host has opened or begun to answer.
   var begun: Question? = none
   live in_question =
@@ -26,15 +34,32 @@ pub view RecipeField(edit recipe: Recipe, edit typed: Text) {
     if others.is_empty() or named(search) is not none { [] } else { [search] + others }
   }
 
-  fn set_names(names: [Text]) {
-    @recipe.ingredients = with_names(@recipe.ingredients, names)
-    if named(@begun?.name) is none { @begun = none }
+  fn relist(change: Relisting) {
+    asked = named(@begun?.name)
+    @recipe.ingredients = with_names(change.before, change.names, entered: change.entered)
+    @last = change
+
+    // The open question's ticks would otherwise replace any that its ingredient has just gained.
+    now = named(@begun?.name)
+    if now != asked { @begun = now.map(it => ask_about(it)) }
+  }
+
+  fn set_names(names: List<Text>) {
+    relist(Relisting { before: @recipe.ingredients, names, entered: replace(edit @entered, []) })
+  }
+
+  // An entry may change no names, and mustn't then be taken for the cause of a later removal.
+  action enter(names: List<Text>) {
+    restart if running
+
+    if @last is some(pasted) { return relist(Relisting { ..pasted, entered: names }) }
+    @entered = names
+    await next_draw()
+    @entered = []
   }
 
   fn set_foods(name: Text, foods: List<Food>?) {
-    for edit ingredient in @recipe.ingredients {
-      if ingredient.name == name { ingredient.foods = foods }
-    }
+    @recipe.ingredients = with_answer(@recipe.ingredients, name, foods)
   }
 
   // Each tick counts at once, so that none is lost to an early Save. But it takes "None of these"
@@ -57,6 +82,8 @@ pub view RecipeField(edit recipe: Recipe, edit typed: Text) {
       names={@recipe.ingredients.map(it => it.name)}
       offered={offered(unicode.trim(@typed))}
       typed={edit @typed}
+      on.search={@last = none}
+      on.enter={enter(value)}
       on.change={set_names(value)}
     >
       view chip(name) {
