@@ -1,7 +1,7 @@
 // What becomes of the host's ticks and answers when an ingredient's name is corrected.
 import test_tabs { BrowserTab, css, role }
 import ../rules/food { Food }
-import ./picnic { mains, save_and_read, start_ann, start_first_dish }
+import ./picnic { Pointer, mains, press_with, save_and_read, start_ann, start_first_dish }
 
 with test_tabs
 
@@ -144,4 +144,30 @@ test "a kind that the host ticked is theirs, even where the pantry had it too" {
   for _ in 0..2 { tab.click(role(:checkbox, "dairy")) }
   correct(tab, "butter", "olive oil")
   expect save_and_read(tab)[0].foods == some([:dairy])
+}
+
+test "an answer that's given during a correction isn't taken for the next ingredient's" {
+  set_time_limit(120s)
+  (typo, name, answer, kinds) = each(
+    ("tumeric", "turmeric", "None of these", ""),
+    ("parmasan", "parmesan", "dairy", "rennet dairy"),
+    ("parmasan", "parmesan", "None of these", "rennet dairy"),
+  )
+  tab = start_for_ann("rice, {typo}, pesto")
+  retype(tab, typo, name)
+  press_with(tab, each(Pointer.mouse, :finger), answer)
+  [_, corrected, pesto] = save_and_read(tab) else panic("there are three ingredients")
+  expect pesto.foods is none and mains(tab) == "Feeds 0 of 1"
+  expect not tab.has_text(css(".dish"), "Vegan")
+  expect corrected.name == name and corrected.foods?.map(it => "{it.name}").join(" ") == kinds
+}
+
+test "a kind that's ticked during a correction ends up on that ingredient" {
+  set_time_limit(120s)
+  tab = start_for_ann("chocolate, sugar")
+  tab.click("Change what's in chocolate")
+  retype(tab, "chocolate", "dark chocolate")
+  press_with(tab, each(Pointer.mouse, :finger), "tree nuts")
+  expect ticked(tab) == "dairy, tree nuts, soy"
+  expect save_and_read(tab)[0].foods == some([:dairy, :tree_nuts, :soy])
 }
