@@ -1,6 +1,7 @@
 // What becomes of the host's ticks and answers when an ingredient's name is corrected.
 import test_tabs { BrowserTab, css, role }
 import ../rules/food { Food }
+import ../rules/pantry { identify }
 import ./picnic { Pointer, mains, press_with, save_and_read, start_ann, start_first_dish }
 
 with test_tabs
@@ -170,4 +171,60 @@ test "a kind that's ticked during a correction ends up on that ingredient" {
   press_with(tab, each(Pointer.mouse, :finger), "tree nuts")
   expect ticked(tab) == "dairy, tree nuts, soy"
   expect save_and_read(tab)[0].foods == some([:dairy, :tree_nuts, :soy])
+}
+
+// `heir` is what the tumeric, which the host is asked about, is called afterward.
+table Typing         | from: Str | to: Str   | heir: Str {
+  known              | "tumeric" | "butter"  | "butter"
+  unknown            | "tumeric" | "tadka"   | "tadka"
+  listed             | "tumeric" | "salt"    | "salt"
+  listed_and_unknown | "tumeric" | "pesto"   | "pesto"
+  nothing            | "tumeric" | ""        | ""
+  the_same           | "tumeric" | "tumeric" | "tumeric"
+  an_earlier_one     | "salt"    | "slat"    | "tumeric"
+}
+
+test "whatever is being corrected, an answer counts for just the ingredient that was asked about" {
+  set_time_limit(120s)
+  typing = Typing.all[each(0..Typing.all.size)]
+  (pointer, target, ticks_nuts) = each(
+    (Pointer.mouse, "None of these", false),
+    (Pointer.mouse, role(:checkbox, "tree nuts"), true),
+    (Pointer.finger, css(".question label", text: "tree nuts"), true),
+  )
+  tab = start_first_dish(each("salt, tumeric", "salt, tumeric, pesto"))
+  retype(tab, typing.from, typing.to)
+  press_with(tab, pointer, target)
+  if ticks_nuts and typing != :nothing {
+    expect tab.is_visible("What's in the {typing.heir}?") and ticked(tab).contains("tree nuts")
+  }
+
+  for it in save_and_read(tab) {
+    typical = identify(it.name)
+    has_nuts = ticks_nuts and it.name == typing.heir
+    kinds = Food.all.filter(food => typical.contains(food) or (has_nuts and food == :tree_nuts))
+    is_known = typical.foods is not none or it.name == "tumeric"
+    expect (it.name, it.foods) == (it.name, if is_known { some(kinds) } else { none })
+  }
+}
+
+test "a kind that's unticked during a correction goes, unless the pantry gives it to the new name" {
+  tab = start_first_dish("chocolate")
+  add_nuts(tab, "chocolate")
+  tab.click("Change what's in chocolate")
+  retype(tab, "chocolate", "dark chocolate")
+  (box, left) = each(("tree nuts", "dairy, soy"), ("dairy", "dairy, tree nuts, soy"))
+  tab.click(role(:checkbox, box))
+  expect ticked(tab) == left
+  expect save_and_read(tab)[0].foods?.map(it => "{it.label}").join(", ") == left
+}
+
+test "a press that answers nothing has no say in a later answer" {
+  tab = start_first_dish("tumeric, pesto")
+  retype(tab, "tumeric", "turmeric")
+  tab.click(css(".question legend"))
+  correct(tab, "turmeric", "salt")
+  expect tab.is_visible("What's in the pesto?")
+  tab.press_in(role(:checkbox, "tree nuts"), "space")
+  expect save_and_read(tab).map(it => it.foods) == [some([]), some([:tree_nuts])]
 }
