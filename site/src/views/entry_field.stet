@@ -4,8 +4,8 @@ import unicode
 import widgets/combobox
 
 // `typed` is the text that has yet to be entered, and `on.search` says that it has changed. Then
-// `on.enter` is given each entry, listed or not. It comes just before any `on.change` that the entry
-// makes, or just after it for a paste.
+// `on.enter` is given each entry, listed or not. It comes just before any `on.change` that the
+// entry makes, or just after it for a paste.
 pub view EntryField(
   names: [Text],
   offered: [Text] = [],

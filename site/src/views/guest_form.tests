@@ -499,3 +499,15 @@ test "a kind stays unticked through all that isn't the entering of its word" {
   tab.click("Edit guest")
   expect ticked(tab) == [] and tab.count(role(:button, "Remove: gluten")) == 1
 }
+
+test "an answer about wording that's being corrected isn't taken for the next wording's" {
+  set_time_limit(120s)
+  tab = start_ann("penuts, halal,")
+  tab.click(css(".chip:first-child > :first-child"))
+  tab.type("Anything else to avoid", "peanuts")
+  answer = each("Keep “penuts” as a name to look for", "Remove “penuts”")
+  tab.hover(answer)
+  tab.pointer_down()
+  tab.pointer_up()
+  expect questions(tab) == ["The page doesn't understand “halal”."] and ticked(tab) == ["peanuts"]
+}

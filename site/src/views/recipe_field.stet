@@ -2,7 +2,7 @@
 import icons { Icon }
 import unicode
 import ../rules/diet { Ingredient, Recipe }
-import ../rules/food { Food }
+import ../rules/food { Food, Tick }
 import ../rules/listing { with_answer, with_names }
 import ../rules/pantry { suggestions }
 import ../rules/question { Question, ask_about }
@@ -15,6 +15,7 @@ data Relisting { before: List<Ingredient>, names: List<Text>, entered: List<Text
 
 // `typed` is the text that has yet to be entered.
 pub view RecipeField(edit recipe: Recipe, edit typed: Text) {
+  // The entry that's being made, for the change that it may cause.
   var entered: List<Text> = []
 
   // The change that has been made since the field's text last changed.
@@ -24,6 +25,9 @@ pub view RecipeField(edit recipe: Recipe, edit typed: Text) {
   var begun: Question? = none
   live in_question =
     @begun else @recipe.ingredients.first_where(it => it.foods is none).map(it => ask_about(it))
+
+  // The question that showed when a press on it began.
+  var pressed: Question? = none
 
   fn named(name: Text?) -> Ingredient? { @recipe.ingredients.first_where(it => name == it.name) }
 
@@ -35,13 +39,19 @@ pub view RecipeField(edit recipe: Recipe, edit typed: Text) {
   }
 
   fn relist(change: Relisting) {
-    asked = named(@begun?.name)
     @recipe.ingredients = with_names(change.before, change.names, entered: change.entered)
     @last = change
 
     // The open question's ticks would otherwise replace any that its ingredient has just gained.
     now = named(@begun?.name)
-    if now != asked { @begun = now.map(it => ask_about(it)) }
+    if now != change.before.first_where(it => @begun?.name == it.name) {
+      @begun = now.map(it => ask_about(it))
+    }
+
+    // A question that closed would take no click, so one that's pressed goes on under the new name.
+    if @pressed is some(question) and named(question.name) is none {
+      @begun = named(change.entered.first()).map(it => ask_about(it))
+    }
   }
 
   fn set_names(names: List<Text>) {
@@ -58,19 +68,28 @@ pub view RecipeField(edit recipe: Recipe, edit typed: Text) {
     @entered = []
   }
 
-  fn set_foods(name: Text, foods: List<Food>?) {
-    @recipe.ingredients = with_answer(@recipe.ingredients, name, foods)
+  // A press on the question enters a correction just before its click lands. The answer is about
+  // the old name, so it's given to the list as it was, and the correction is then made again.
+  fn answer(name: Text, foods: List<Food>?) {
+    if @pressed is not none and @last is some(change) {
+      relist(Relisting { ..change, before: with_answer(change.before, name, foods) })
+    } else {
+      @recipe.ingredients = with_answer(@recipe.ingredients, name, foods)
+    }
+
+    @pressed = none
   }
 
   // Each tick counts at once, so that none is lost to an early Save. But it takes "None of these"
   // to say that an ingredient is harmless.
-  fn tick(question: Question) {
+  fn tick(asked: Question, change: Tick) {
+    question = asked.with_ticks(change.applied_to(asked.ticks))
     @begun = question
-    set_foods(question.name, if question.ticks.is_empty() { none } else { copy question.ticks })
+    answer(question.name, if question.ticks.is_empty() { none } else { copy question.ticks })
   }
 
-  fn finish(question: Question) {
-    set_foods(question.name, copy question.ticks)
+  fn finish(asked: Question) {
+    answer(asked.name, copy asked.ticks)
     @begun = none
   }
 
@@ -82,7 +101,10 @@ pub view RecipeField(edit recipe: Recipe, edit typed: Text) {
       names={@recipe.ingredients.map(it => it.name)}
       offered={offered(unicode.trim(@typed))}
       typed={edit @typed}
-      on.search={@last = none}
+      on.search={
+        @last = none
+        if not @typed.is_empty() { @pressed = none }
+      }
       on.enter={enter(value)}
       on.change={set_names(value)}
     >
@@ -103,17 +125,24 @@ pub view RecipeField(edit recipe: Recipe, edit typed: Text) {
     <small>"Brands differ. If a packet lists more, correct it with the tag button."</small>
   </div>
   if @in_question is some(question) {
-    <div class="question">
+    <div
+      class="question"
+      on.mousedown={
+        @pressed = question
+        @last = none
+      }
+      on.keydown={@pressed = none}
+    >
       <FoodChoices
         legend="What's in the {question.name}?"
         chosen={question.ticks}
-        on.tick={tick(question.with_ticks(value.applied_to(question.ticks)))}
+        on.tick={tick(copy (@pressed else question), value)}
       >
         // The second half of a double click would answer for the next ingredient.
         <button
           type="button"
           class="small"
-          on.click={if event.click_count < 2 { finish(question) }}
+          on.click={if event.click_count < 2 { finish(copy (@pressed else question)) }}
         >
           if question.ticks.is_empty() { "None of these" } else { "Done" }
         </button>
