@@ -11,18 +11,33 @@ browser. It's written in Stet, whose pages are experimental.
 
 ## Limits
 
-In the first three, a guest can be given what they avoid while every claim holds.
+In all but the last, the wrong food can be on a plate, in an idea or on a card while every claim holds.
 
 1. **Your answer about an ingredient is believed.** "Peanut sauce" starts with peanuts ticked, and
    meat with pork and beef, but a kind that you untick is taken not to be there.
-2. **A name doesn't find what's made from it, or a more general name.** "Tomato" doesn't find
-   ketchup, or "red lentils" lentils. No list would be complete, and the guest's form says so.
-3. **A saved dish keeps the kinds that it was saved with.** Neither a correction to the pantry nor
+2. **A name doesn't find what's made from it, or a more general or related name.** "Tomato" doesn't
+   find ketchup, "chickpeas" hummus, "corn" polenta, or "red lentils" lentils. "Peppers" misses
+   capsicum, "bell pepper" misses "2 peppers", and "black pepper" misses "salt and pepper". No list
+   would be complete, and the guest's form says so.
+3. **Nor does it find another spelling of itself.** "Passion fruit" misses passionfruit, "garbanzo
+   beans" chickpeas, "E102" "E-102", "red 40" "Red #40", and "m&m's" "M&Ms".
+4. **Only regular plurals are found, and only at the end of a name.** "Goose" misses geese, and
+   "heart of palm" misses "hearts of palm".
+5. **A list of things to avoid that has no commas can lose a food,** with no question, since a longer
+   name wins. "Soy milk egg" doesn't tick dairy, and "vegetarian cheese allergy" doesn't tick meat.
+6. **An entry that's all filler is dropped,** with no question. "Severe allergy" restricts nothing.
+7. **An idea is judged by its ingredients, and not its name,** as any dish is. Garlic bread, whose
+   list says baguette, is offered to a guest who avoids "bread", and then counts for them.
+8. **The pantry can take a name for the wrong thing.** "Frozen chili" is taken for the pepper, so
+   you aren't asked about it, and its card can say Vegan.
+9. **A saved dish keeps the kinds that it was saved with.** Neither a correction to the pantry nor
    the rules for an ingredient's question change one that's already answered. So an older sausage
    with only meat still suits a guest who avoids pork.
-4. **A sheet that can't be read isn't offered as a file.** You're told, and at the next change its
-   text moves to the storage key `party.unread`, which the page never shows. A browser that's killed
-   can also lose its last minute of saves.
+10. **A form still saves after another tab has removed its guest or dish, or replaced the sheet.** So
+    a dish that was taken off the menu can come back, and be counted.
+11. **A sheet that can't be read isn't offered as a file.** You're told, and at the next change its
+    text moves to the storage key `party.unread`, which the page never shows. A browser that's killed
+    can also lose its last minute of saves.
 
 ## Using it
 
@@ -39,18 +54,23 @@ It opens on an example that has three gaps to close. **New potluck** starts your
 
 The last 100 changes can be undone until you reload, or another tab changes the sheet. The **⋯** menu
 sets the times, the host's limit and the smallest and largest dish, saves the sheet to a file, or
-opens one. Escape or a reload asks before discarding a changed form. A form won't save if its guest,
-dish, times or limits have been changed elsewhere since it opened.
+opens one. Escape or a reload asks before discarding a changed form, and a guest's entry or an
+ingredient that's still being typed is a change. Escape first closes a list of suggestions, or takes
+back a name's correction. A form won't save if its guest, dish, times or limits have been edited
+elsewhere since it opened.
 
-A change takes about 0.1 s with 30 guests and 20 dishes, 1 s with 120 and 60, and 6 s with 200 and
-120, where every course falls short. It's about twice that if most guests have typed entries.
-Hundreds of asks are slow too: 800, for 200 guests and a largest dish of 1, take over 2 s.
+With short lists, a change takes about 0.1 s with 30 guests and 20 dishes, 1 s with 120 and 60, and
+6 s with 200 and 120, where every course falls short. It can be twice that if most guests have a typed
+entry. **Long lists are far slower.** If ten guests avoid 30 foods each, and each dish has 15
+ingredients like "2 tbsp finely chopped basil", a change has taken up to 3 s with 30 guests and 20
+dishes, and 10 to 20 s with 100 and 60. Hundreds of asks are slow too: 800, for 200 guests and a
+largest dish of 1, take over 2 s.
 
 ## What's proved
 
 These hold for every sheet, and the files are in site/src/rules. The proofs are about the answers.
 They don't say that the code always gives one, that a form passes on what you meant, or that the page
-draws the answer rightly. REVIEWS.md has bugs that the proofs don't rule out.
+draws the answer rightly.
 
 **The plates**
 
@@ -66,8 +86,8 @@ draws the answer rightly. REVIEWS.md has bugs that the proofs don't rule out.
 4. **Nobody is given a dish that's listed with a kind of food that they avoid.** Nor are they given
    one that has a word that they avoid, such as kiwi, anywhere in an ingredient's name. The only
    exceptions are rules 3 and 4 of "Anything else to avoid" (diet.stet, entry.stet, meal.stet).
-   - The proof covers only some plurals. "Cherry" finds "maraschino cherries", but "bay leaf" misses
-     "2 bay leaves".
+   - That takes in the word's regular plural, and a plural's singular, if the singular has at least
+     three letters. So "bay leaf" finds "2 bay leaves", and "octopuses" finds octopus.
    - The proof trusts Stet's library to drop capitals and accents, and the pantry for which names it
      knows and what they contain.
    - Only tested: finding a food by another name, the kinds that a word stands for, and telling a
@@ -76,14 +96,18 @@ draws the answer rightly. REVIEWS.md has bugs that the proofs don't rule out.
 **Entries of things to avoid**
 
 5. **A known name counts, whatever is typed around it,** unless it's part of a longer one, as milk is
-   in "soy milk". It's added to what the guest avoids, and ticks its kinds if it's new. **No other
-   word is dropped,** unless it's filler (words.stet, entry.stet, avoidance.stet).
+   in "soy milk". It's added to what the guest avoids, and ticks its kinds even if it was listed
+   already. **No other word is dropped,** unless it's filler (words.stet, entry.stet, avoidance.stet).
    - Only tested: the tidying of capitals, accents, spaces and dashes that comes first, which
      characters are letters, which words are filler, and which names are known.
+   - Also only tested: that the form notices each way of entering a listed word, and that a kind
+     otherwise stays unticked.
 6. **No guest is saved with wording that's neither known nor kept** (site/src/app.stet). That leaves
    out the example, and bringing back a sheet from storage, a file or Undo. Reading an entry never
-   changes the diet, unticks a kind or keeps a name.
-   - Only tested: that the question is shown, and that it takes the Keep button to keep a name.
+   changes the diet, unticks a kind or keeps a name. Ticking or unticking a kind changes no other
+   (food.stet).
+   - Only tested: that the question is shown, that it takes the Keep button to keep a name, and that
+     a press on a box goes by what the box showed.
 7. **Opening an older sheet adds the known names in every guest's entries, and changes no dish**
    (avoidance.stet). The step that adds them never lets through a dish that was refused. The step
    after it drops only an entry that has nothing to look for, such as "vegan!".
@@ -132,11 +156,15 @@ draws the answer rightly. REVIEWS.md has bugs that the proofs don't rule out.
     question opens with every kind that its name shows,** and an answered one opens with just its
     answer (question.stet). The name is read as in 5, with the same gaps. Every kind that you tick
     stays ticked, and the only ones added are pork and beef, when you tick meat without either.
+    An answer changes only the ingredient that it names (listing.stet).
     - Only tested: that the form keeps the ingredient unknown until you answer, and then saves
-      what's ticked.
-13. **Correcting an ingredient's name keeps the kinds that you added to it,** or else leaves its
-    contents unknown, so that you're asked again (listing.stet). That's proved only if the new name
-    isn't in the dish already. If it is, they're lost, which is bug 3 in REVIEWS.md.
+      what's ticked, and that the answer names the ingredient that the question did when you pressed.
+13. **Correcting an ingredient's name keeps the kinds that you ticked for it,** however often it's
+    corrected. They're on the ingredient, or ticked in its question if it's unknown. A new name has
+    all that the pantry says of it, and one that's listed already loses nothing (listing.stet,
+    question.stet).
+    - Only tested: that the form tells a correction to a listed name from a removal, and that your
+      kinds go to no other ingredient.
 
 **The sheet**
 
@@ -183,7 +211,8 @@ restriction first, then by the guest list. Each goes to the first of these that'
    dishes and asks, then one who isn't going without that course, then the first on the list.
 3. A new ask from the host, if they have a serving to spare.
 4. The course's one ask that says nobody is free to bring it, however large. It's in no request, and
-   its ideas open the form with the host as cook.
+   its ideas open the form with the host as cook. It only means that nobody can cook for those
+   guests in time. Someone who comes later might still cook for another guest, and so free a serving.
 
 An ask has the needs of just its own guests, and is due when the first of them eats. It shows on the
 menu, in the order in which the asks were made, and goes in its cook's request. An idea that's on
@@ -212,8 +241,9 @@ The table's verdict says how many there are, even beside "No gaps!".
 
 So these must always hold:
 
-- No ask or advice takes anyone past their limit, or wants a dish before its cook arrives. No other
-  way of asking within those bounds would leave fewer servings with nobody to bring them.
+- No ask or advice takes anyone past their limit, or wants a dish before its cook arrives. Once it's
+  settled who goes without, no other choice of cooks within those bounds would leave fewer servings
+  with nobody to bring them.
 - Everyone who'd go without a course is in exactly one of its asks. If every ask is brought as
   asked, the course is covered.
 - No ask that has a cook is larger than the largest dish.
@@ -236,14 +266,25 @@ counts for nobody with a restriction.
 - **Ticking meat ticks pork and beef too,** unless one of them is ticked already, and the word "meat"
   in a name starts with all three. You may untick either. The pantry's chicken, lamb and the like
   are just meat, also inside a longer name.
+- **An answer counts only for the ingredient that the question named when you pressed.** If you were
+  correcting its name, it's as if you had answered first. So the new name has what you ticked and all
+  that the pantry says of it, and you're asked again if the pantry doesn't know it.
+- **The kinds that you ticked follow an ingredient through corrections,** saved or not, until you
+  untick them or remove it. While its name is unknown, they're ticked in its question. If it's
+  corrected to a name that's listed already, that one gains them. If you type several names in its
+  place, they go to the first.
+
+So these must always hold. An ingredient that the pantry doesn't know stays unknown until you answer
+for that very ingredient. And correcting names never silently loses a kind that you ticked.
 
 ## Anything else to avoid
 
 1. **Punctuation and surrounding words never hide a food.** If an entry holds, as whole words, an
    ingredient, kind of food or diet that the page knows, that counts as if it had been typed alone.
-   It ticks the kinds that it stands for, which you can untick, and is looked for in ingredients'
-   names, except as below. A longer known name wins over its parts, so "coconut milk" doesn't mean
-   dairy, though "coconut/milk" does. Only spaces or a hyphen join a name's words in that way.
+   It ticks the kinds that it stands for, and is looked for in ingredients' names, except as below.
+   A kind that you untick stays so until you enter such a word again, listed or not. A longer known
+   name wins over its parts, so "coconut milk" doesn't mean dairy, though "coconut/milk" does. Only
+   spaces or a hyphen join a name's words in that way.
 2. **Wording that the page doesn't understand is put to you,** such as "halal", "GF" or "penuts".
    The guest isn't saved until you remove it, or choose to keep it as a name to look for. Pressing
    Save or Enter again isn't that choice. Filler such as "no", "severe" or "allergy" needs no
@@ -257,16 +298,19 @@ counts for nobody with a restriction.
 5. **"Nut" and "nuts" go unsaid** while peanuts and tree nuts are both ticked, in gaps and requests
    too. The words of rule 3 are never said, since their kinds speak for them.
 
-So two things must always hold. A guest is never given a dish that's listed with a known ingredient
-that you named for them to avoid, whatever was typed around it. And wording that the page doesn't
-understand is never accepted or dropped without your being told.
+So three things must always hold. A guest is never given a dish that's listed with a known ingredient
+that you named for them to avoid, whatever was typed around it, short of a longer name. Wording that
+the page doesn't understand is never accepted or dropped without your being told, unless it's filler.
+And a guest loses a ticked kind only when you untick a box that already showed its tick.
 
 **Matching by name has limits.** A name is only found where its letters appear in an ingredient's
-name, allowing for capitals, accents, plurals and the pantry's short list of other names, such as
-aubergine for eggplant. So "tomato" finds tomato paste but not ketchup, and a kept "citrus" or
-"penuts" finds no lemons or peanuts. Tick kinds of food, or name the ingredients, wherever you can.
-It also errs toward refusing: "apple" finds pineapple, a plain "pepper" may be any pepper, and "fish
-is fine" counts as fish to avoid, though you're asked about the rest.
+name, allowing for capitals, accents, regular plurals and the pantry's short list of other names, such
+as aubergine for eggplant. Regular means -s; -es after s, x, z, ch, sh or o; -y to -ies; and -f or -fe
+to -ves. That works both ways, and for kept names too. So "tomato" finds tomato paste but not ketchup,
+and a kept "citrus" or "penuts" finds no lemons or peanuts. Tick kinds of food, or name the
+ingredients, wherever you can. It also errs toward refusing: "apple" finds pineapple, "roses" finds
+prosciutto, a plain "pepper" may be any pepper, and "goat's milk" ticks meat. "Fish is fine" counts as
+fish to avoid, though you're asked about the rest.
 
 An older sheet may have entries that weren't read this way. The known names in them count as soon as
 it's opened, and a notice at the top of the page leads you to any wording that's still unclear.
@@ -276,8 +320,9 @@ it's opened, and a notice at the top of the page leads you to any wording that's
 - Guests eat a course when it's served, or on arriving if that's later. A dish arrives with its
   cook, and counts only for those who eat then or afterward. The host's dishes are always in time.
 - The day runs from 4 am to 4 am, so half past midnight comes after dinner.
-- Guests with a restriction are served first, and then the rest in order of arrival. So a shortage
-  falls on those who are easiest to cook for.
+- Guests with a restriction are served first, and then the rest, each in order of arrival and then
+  of the list. How strict a restriction is doesn't count, so a vegan may go without while someone
+  who only avoids peanuts is served.
 - Advice never moves starters to later than mains, or any course to later than desserts, though the
   same time is fine. Of the times that are left, it offers the shortest wait that does the most good,
   or nothing if none helps. You can still set any times by hand.
@@ -292,6 +337,8 @@ it's opened, and a notice at the top of the page leads you to any wording that's
 ## The code
 
 site/src/rules has the rules, with no vars or views. sheet.stet and dialogs.stet hold the state, and
-site/src/views draws it. The page uses Stet's look, data table, dialogs, tabs, menus, toasts,
-tooltips, shortcuts, MultiSelect, uploads, avatars, icons and undo. It leaves out extra/sortable,
-since there's no order of dishes for a host to choose, and a dish seldom changes course.
+site/src/views draws it. Both forms draw MultiSelect through entry_field.stet, which reports the
+entries that the widget drops as repeats. The page uses Stet's look, data table, dialogs, tabs,
+menus, toasts, tooltips, shortcuts, MultiSelect, uploads, avatars, icons and undo. It leaves out
+extra/sortable, since there's no order of dishes for a host to choose, and a dish seldom changes
+course.

@@ -1,5 +1,8 @@
 # Reviews
 
+Bugs 1 to 7 have since been fixed. On the points for the owner to decide, the page stays as it is, and
+README.md gives as limits those that can lead to the wrong food.
+
 ## 2027-01-08, of commit 6fc7bcb
 
 I drove the built page in Chromium, with real key, mouse and touch events. I tried odd and pasted
