@@ -178,7 +178,19 @@ spec fn has_with_ending(name: [u8], word: [u8], ending: [u8], other: [u8]) -> Bo
 }
 
 // A word finds its regular plural, and a plural its singular, anywhere in a name.
-pub proof fn either_number_is_found(name: [u8], one: [u8], many: [u8]) {
+pub proof fn either_number_is_found(name: Str, word: Str, form: [u8]) {
+  require letters_of(name).contains(form)
+  require is_plural_of(form, letters_of(word)) or is_plural_of(letters_of(word), form)
+  claim is_found_in(name, word)
+
+  if is_plural_of(form, letters_of(word)) {
+    endings_cover_plurals(letters_of(name), letters_of(word), form)
+  } else {
+    endings_cover_plurals(letters_of(name), form, letters_of(word))
+  }
+}
+
+proof fn endings_cover_plurals(name: [u8], one: [u8], many: [u8]) {
   require is_plural_of(many, one)
   claim if name.contains(many) { has_a_form_of(name, one) or has_a_rarer_form_of(name, one) }
   claim if name.contains(one) { has_a_form_of(name, many) or has_a_rarer_form_of(name, many) }
@@ -235,6 +247,7 @@ fn has_whole(name: Str, phrase: Str) -> Bool {
 // This errs toward a match: "strawberries" finds "strawberry jam", and "apple" finds "pineapple".
 fn mentions(name: Str, word: Str) -> Bool {
   claim result == is_found_in(name, word)
+  claim if name == word { result }
 
   listed = plain(name)
   known = known_name(listed)
