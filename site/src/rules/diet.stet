@@ -194,9 +194,6 @@ proof fn endings_cover_plurals(name: [u8], one: [u8], many: [u8]) {
   require is_plural_of(many, one)
   claim if name.contains(many) { has_a_form_of(name, one) or has_a_rarer_form_of(name, one) }
   claim if name.contains(one) { has_a_form_of(name, many) or has_a_rarer_form_of(name, many) }
-
-  unfold has_a_form_of(name, one)
-  unfold has_a_form_of(name, many)
 }
 
 // This is English's rule, and owes nothing to the endings that the code tries.
