@@ -11,7 +11,7 @@ browser. It's written in Stet, whose pages are experimental.
 
 ## Limits
 
-In all but the last, the wrong food can be on a plate, in an idea or on a card while every claim holds.
+In all but the last two, the wrong food can be on a plate, in an idea or on a card while every claim holds.
 
 1. **Your answer about an ingredient is believed.** "Peanut sauce" starts with peanuts ticked, and
    meat with pork and beef, but a kind that you untick is taken not to be there.
@@ -38,6 +38,8 @@ In all but the last, the wrong food can be on a plate, in an idea or on a card w
 11. **A sheet that can't be read isn't offered as a file.** You're told, and at the next change its
     text moves to the storage key `party.unread`, which the page never shows. A browser that's killed
     can also lose its last minute of saves.
+12. **A long entry that the page doesn't understand makes the guest's form scroll sideways on a
+    phone,** as "anything fried in the same fryer as breaded things" does at 390 pixels.
 
 ## Using it
 
