@@ -26,6 +26,11 @@ pub fn main_dish(
   Dish { id: name, name, course: :main, servings, cook, recipe }
 }
 
+// A complete main of these ingredients, with what the pantry says is in them.
+pub fn main_of(name: Str, servings: Servings, ingredients: Str, cook: Text? = none) -> Dish {
+  Dish { ..main_dish(name, servings, cook: cook), recipe: recipe_of(ingredients) }
+}
+
 // The mains are served at 7 pm.
 pub fn party_of(guests: [Guest], dishes: [Dish]) -> Party {
   var made = Party("Supper")

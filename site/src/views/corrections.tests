@@ -1,7 +1,11 @@
 // What becomes of the host's ticks and answers when an ingredient's name is corrected.
-import test_tabs { BrowserTab, css, role }
+import json
+import test_tabs { BrowserTab, css, open_blank_tab, role }
+import ../rules/diet { Ingredient, Recipe }
 import ../rules/food { Food }
 import ../rules/pantry { identify }
+import ../rules/party { Dish }
+import ../rules/samples { guest, main_dish, party_of }
 import ./picnic { Pointer, mains, press_with, save_and_read, start_ann, start_first_dish }
 
 with test_tabs
@@ -66,6 +70,25 @@ test "they go with an ingredient that's removed" {
   tab.press("enter")
   expect save_and_read(tab)[0].foods == some([:dairy, :soy])
   expect mains(tab) == "Covered"
+}
+
+test "ticked kinds go to the first of several names that are typed in its place, and to all that are pasted" {
+  tab = start_for_ann("chocolate")
+  add_nuts(tab, "chocolate")
+  is_pasted = each(false, true)
+  if is_pasted {
+    retype(tab, "chocolate", "")
+    tab.paste("Ingredients", "sugar, salt,")
+  } else {
+    retype(tab, "chocolate", "sugar")
+    tab.press(",")
+    tab.type("Ingredients", "salt")
+    tab.press("enter")
+  }
+
+  [sugar, salt] = save_and_read(tab) else panic("there are two ingredients")
+  expect sugar.name == "sugar" and sugar.foods == some([:tree_nuts])
+  expect salt.name == "salt" and salt.foods == if is_pasted { sugar.foods } else { some([]) }
 }
 
 // Unknown, known, known to have nuts, listed and known, and listed and unknown.
@@ -227,4 +250,24 @@ test "a press that answers nothing has no say in a later answer" {
   expect tab.is_visible("What's in the pesto?")
   tab.press_in(role(:checkbox, "tree nuts"), "space")
   expect save_and_read(tab).map(it => it.foods) == [some([]), some([:tree_nuts])]
+}
+
+test "on an older sheet, a kind that the pantry doesn't give follows its ingredient, and no other does" {
+  chocolate = Ingredient { name: "chocolate", foods: [:dairy, :tree_nuts, :soy] }
+  cake = Dish {
+    ..main_dish("Cake", 4),
+    recipe: Recipe { ingredients: [chocolate], is_complete: true },
+  }
+
+  saved = json.encode(party_of([guest("Ann", avoids: [:tree_nuts])], [cake]))
+  older = saved.replace(`,"ticked":[]`, "")
+  expect not older.contains("ticked")
+  tab = open_blank_tab()
+  tab.store(:local, "party", older)
+  tab.visit("/")
+  tab.click("Edit Cake")
+  correct(tab, "chocolate", "dark choclate")
+  expect tab.is_visible("What's in the dark choclate?") and ticked(tab) == "tree nuts"
+  correct(tab, "dark choclate", "sugar")
+  expect save_and_read(tab)[0].foods == some([:tree_nuts]) and mains(tab) == "Feeds 0 of 1"
 }

@@ -2,7 +2,7 @@ import json
 import test_tabs { css, open_blank_tab, open_tab }
 import ../rules/clock_time { at }
 import ../rules/samples {
-  guest, main_dish, numbered_guests, party_of, party_of_23, party_short_of_cooks,
+  guest, main_dish, main_of, numbered_guests, party_of, party_of_23, party_short_of_cooks,
   party_with_late_cook, party_without_mains,
 }
 import ./picnic { mains, open_party }
@@ -126,4 +126,30 @@ test "a stretch offers what fits, and is given once however many asks there are"
   expect tab.texts(css(".remedy")) == [] and mains(tab) == "Feeds 8 of 14"
   tab.click("Guests")
   expect tab.is_visible("8 servings, over the limit of 6")
+}
+
+test "nobody is free to cook for an early guest, though a late one could free her a serving" {
+  guests = [guest("Ann", limit: 0), guest("Bob", diet: :vegan, arrives: at(19, 30))]
+  var party = party_of(guests, [main_of("Dal", 1, "lentils")])
+  party.host_limit = 1
+  tab = open_party(party)
+  expect mains(tab) == "Feeds 1 of 2"
+  expect tab.texts(css("[data-course=main] .gap :is(h3, .spare, .hungry, .remedy)"))
+    == ["A main for 1", "Ann would go without. Nobody is free to bring it."]
+}
+
+test "a vegan may go without while an earlier guest who only avoids peanuts is served" {
+  tab = open_party(
+    party_of(
+      [guest("Ann", avoids: [:peanuts]), guest("Bob", diet: :vegan), guest("Cy")],
+      [main_of("Dal", 1, "lentils"), main_of("Stew", 1, "beef, peanuts")],
+    )
+  )
+  expect mains(tab) == "Feeds 2 of 3"
+  expect tab.texts(css("[data-course=main] .gap :is(h3, .spare, .hungry, .remedy)")) == [
+    "A vegan main for 4",
+    "3 to spare",
+    "Bob would go without. Cy could bring:",
+    "Or stretch the Dal to 2 Feeds 1 more",
+  ]
 }

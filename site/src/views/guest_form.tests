@@ -153,6 +153,21 @@ test "a name finds its plural, and a plural its singular, in an ingredient that 
   expect mains_with(tab, ingredient) == coverage
 }
 
+test "a kept name finds its regular singular, but no irregular plural, nor one in mid-name" {
+  (entry, ingredient, coverage) = each(
+    ("hummuses", "hummus", "Feeds 0 of 1"),
+    ("roses", "prosciutto", "Feeds 0 of 1"),
+    ("goose", "geese", "Covered"),
+    ("heart of palm", "hearts of palm", "Covered"),
+  )
+  tab = start_ann(entry)
+  tab.press("enter")
+  expect questions(tab) == ["The page doesn't understand “{entry}”."]
+  tab.click("Keep “{entry}” as a name to look for")
+  tab.click("Save")
+  expect mains_with(tab, ingredient) == coverage
+}
+
 test "a typed diet or gluten isn't looked for in an ingredient's name" {
   (entry, safe, kind, unsafe) = each(
     ("vegan", "vegan butter", "dairy", "butter"),
@@ -429,6 +444,16 @@ test "a word that's entered again ticks its kind again, and another word doesn't
   tab.click("Edit guest")
   expect tab.is_checked(role(:checkbox, "gluten")) == (entry != "kiwi")
   expect tab.count(role(:button, "Remove: gluten")) == 1
+}
+
+test "a listed word that's clicked and left as it is ticks its kind again, unless Escape ends that" {
+  tab = ann_with_gluten_unticked()
+  tab.click(css(".chip > :first-child"))
+  is_escaped = each(false, true)
+  if is_escaped { tab.press("escape") } else { tab.click("Name") }
+  expect tab.is_checked(role(:checkbox, "gluten")) == not is_escaped
+  tab.click("Save")
+  expect mains_with(tab, "flour") == if is_escaped { "Covered" } else { "Feeds 0 of 1" }
 }
 
 type Ending =

@@ -103,6 +103,36 @@ test "so is a smallest dish that's out of range" {
   expect tab.stored(:local, "party") is none
 }
 
+test "the potluck's form tells of one problem at a time, in the order of its fields" {
+  tab = open_tab("/")
+  open_settings(tab)
+  mistakes = [
+    ("Name", "", "Give the potluck a name."),
+    (
+      "Smallest dish to ask for",
+      "0",
+      "The smallest dish is a whole number of servings from 1 to 999.",
+    ),
+    (
+      "Largest dish to ask for",
+      "0",
+      "The largest dish is a whole number of servings from 1 to 999.",
+    ),
+    ("Most the host will cook", "lots", bad_limit),
+  ]
+
+  for (field, typed, _) in mistakes { tab.type(field, typed) }
+
+  for (field, _, problem) in mistakes {
+    tab.click("Save")
+    expect tab.texts(css("dialog .danger.alert")) == [problem]
+    tab.type(field, "5")
+  }
+
+  tab.click("Save")
+  expect tab.count(css("dialog")) == 0
+}
+
 test "the smallest dish is kept, even above the largest, and a new potluck starts with 4" {
   tab = open_tab("/")
   open_settings(tab)

@@ -1,4 +1,7 @@
 import test_tabs { css, open_tab }
+import ../rules/party { Dish }
+import ../rules/samples { guest, main_of, party_of }
+import ./picnic { open_party }
 
 with test_tabs
 
@@ -29,4 +32,21 @@ test "a dish shows its cook, what's taken of it and what's in it" {
   ]
 
   expect tab.texts(css(".caution")) == ["Ingredients not listed", "Not here until 7:30 pm"]
+}
+
+test "one cook's dishes of the same name are numbered, and a dish for over 40 has no dots" {
+  tab = open_party(
+    party_of(
+      [guest("Bo")],
+      [
+        main_of("Pie", 1, "rice", cook: "Bo"),
+        main_of("pie", 41, "rice", cook: "Bo"),
+        Dish { ..main_of("Pie", 40, "rice"), id: "third" },
+      ],
+    )
+  )
+  expect tab.texts(css(".dish h3"))
+    == ["Pie (no. 1 from Bo)", "pie (no. 2 from Bo)", "Pie (from the host)"]
+  expect tab.texts(css(".dish .servings")) == ["0 of 1 taken", "1 of 41 taken", "0 of 40 taken"]
+  expect [1, 2, 3].map(place => tab.count(css(".dish:nth-child({place}) .dots i"))) == [1, 0, 40]
 }

@@ -58,6 +58,13 @@ test "an ingredient that's removed and entered again starts from its name again"
   expect ticked(tab) == [:peanuts]
 }
 
+test "the pantry knows tomatoes as a plural, but the host is asked about hummuses" {
+  tab = start_first_dish("hummuses, tomatoes")
+  expect tab.is_visible("What's in the hummuses?")
+  tab.click("None of these")
+  expect tab.count(css(".question")) == 0
+}
+
 test "a sausage that's ticked as meat has pork, unless the host unticks that" {
   tab = ann_avoiding("pork")
   start_main(tab, "sausage")
