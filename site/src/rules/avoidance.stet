@@ -5,9 +5,10 @@ import ./entry { foods_called, holds_name, is_looked_for, things_named }
 import ./food { Food }
 import ./party { Guest, Party }
 
-// Replaces the words to avoid. A new one also ticks the kinds of food that it stands for, which the
-// host can then untick.
-pub fn with_words(needs: Needs, typed: [Text]) -> Needs {
+// Replaces the words to avoid. A new one ticks the kinds of food that it stands for, which the host
+// can then untick. `entered` has what they've just typed, which ticks its kinds even if it's listed
+// already.
+pub fn with_words(needs: Needs, typed: [Text], entered: [Text] = []) -> Needs {
   // Typing never loosens the diet or unticks a kind, and is never the choice to keep a name.
   claim result.diet == needs.diet and every food in needs.foods { result.foods.has(food) }
   claim every word in result.kept { needs.kept.has(word) }
@@ -22,24 +23,8 @@ pub fn with_words(needs: Needs, typed: [Text]) -> Needs {
     }
   }
 
-  // The other wording stays too, for the host to be asked about.
-  claim has_all_of(typed, result.words)
-
-  words = things_in(typed)
-  new_words = words.filter(word => not needs.words.has(word))
-  Needs {
-    diet: needs.diet,
-    foods: with_kinds_of(new_words, needs.foods),
-    kept: needs.kept.filter(word => words.has(word)),
-    words,
-  }
-}
-
-// Ticks the kinds that these entries stand for, even if their words are listed already.
-pub fn with_entries_ticked(needs: Needs, entries: [Text]) -> Needs {
-  claim result.diet == needs.diet and result.words == needs.words and result.kept == needs.kept
-  claim every food in needs.foods { result.foods.has(food) }
-  claim every entry in entries {
+  // So does one that's entered again.
+  claim every entry in entered {
     every name: Text {
       if holds_name(entry, name) and foods_called(name) is some(kinds) {
         every food in kinds { result.foods.has(food) }
@@ -47,7 +32,21 @@ pub fn with_entries_ticked(needs: Needs, entries: [Text]) -> Needs {
     }
   }
 
-  Needs { ..needs, foods: with_kinds_of(things_in(entries), needs.foods) }
+  // The other wording stays too, for the host to be asked about.
+  claim has_all_of(typed, result.words)
+
+  // What's entered has no say in anything but the kinds.
+  claim result.words == things_in(typed)
+  claim every word in needs.kept { result.kept.has(word) == result.words.has(word) }
+
+  words = things_in(typed)
+  new_words = words.filter(word => not needs.words.has(word))
+  Needs {
+    diet: needs.diet,
+    foods: with_kinds_of(new_words + things_in(entered), needs.foods),
+    kept: needs.kept.filter(word => words.has(word)),
+    words,
+  }
 }
 
 fn things_in(entries: [Text]) -> List<Text> {

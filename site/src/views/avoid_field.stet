@@ -1,5 +1,5 @@
 // What else a guest avoids, with a question about any wording that the page doesn't understand.
-import ../rules/avoidance { unclear_words, with_entries_ticked, with_words }
+import ../rules/avoidance { unclear_words, with_words }
 import ../rules/diet { Needs }
 import ./entry_field { EntryField }
 
@@ -17,8 +17,7 @@ pub view AvoidField(edit needs: Needs, edit typed: Text) {
       placeholder="kiwi, cilantro…"
       names={@needs.words}
       typed={edit @typed}
-      on.enter={@needs = with_entries_ticked(@needs, value)}
-      on.change={@needs = with_words(@needs, value)}
+      on.edit={@needs = with_words(@needs, value.names, entered: value.entered)}
     />
     <small>"These are matched by name alone, so “tomato” won't catch ketchup."</small>
     for word in unclear_words(@needs) {

@@ -1,37 +1,59 @@
-// A MultiSelect for names that the host types. That widget says nothing of an entry that it lists
-// already, so this works out what was entered from the text that leaves the field.
+// A MultiSelect for names that the host types, which also says what they entered.
+//
+// The widget gives only the new list, and says nothing of an entry that it lists already. So this
+// works out each entry from the text that leaves the field.
 import unicode
 import widgets/combobox
 
-// `typed` is the text that has yet to be entered, and `on.search` says that it has changed. Then
-// `on.enter` is given each entry, listed or not. It comes just before any `on.change` that the
-// entry makes, or just after it for a paste.
+// `names` is the whole list, which a repeated entry leaves as it was. `entered` has the entries
+// that were just typed or pasted, listed or not. It's empty for a removal, and for a suggestion
+// that's taken from the list.
+pub data Edit { names: List<Text>, entered: List<Text> }
+
+// `typed` is the text that has yet to be entered, and `on.typing` says that there's some. `on.edit`
+// comes once for each key, click or paste that enters or removes anything.
 pub view EntryField(
   names: [Text],
   offered: [Text] = [],
   edit typed: Text,
-  on.search,
-  on.enter: List<Text>,
-  on.change: List<Text>,
+  on.typing,
+  on.edit: Edit,
   chip: view(Text) = Name,
   buttons: view(Text),
   ...combobox.MultiSelect,
 ) {
-  // The field's whole text, when something has just happened that ends an entry.
+  // The field's whole text, from a key or a blur that ends an entry until the widget takes it.
   var ending = ""
 
   // The widget has taken a paste by the time that this view hears of it.
   var before_paste = ""
 
-  fn report(whole: Str) {
-    entries = entries_in(whole.strip_suffix(@typed) else return)
-    if not entries.is_empty() { on.enter(entries) }
+  // What the event that's being handled has done so far. This is none between events.
+  var pending: Edit? = none
+
+  // An entry is heard of before its change of names, or after it for a paste, and may make none. A
+  // task starts once the event's handlers have all run, so this has the whole edit.
+  task report {
+    run while @pending is not none
+
+    if @pending.take() is some(done) { on.edit(done) }
   }
 
-  fn search(text: Text) {
+  fn note_names(changed: List<Text>) {
+    @pending = Edit { names: changed, entered: @pending?.entered else [] }
+  }
+
+  fn note_entries(whole: Str) {
+    entered = entries_in(whole.strip_suffix(@typed) else return)
+    if not entered.is_empty() {
+      @pending = Edit { names: @pending?.names else names, entered }
+    }
+  }
+
+  fn set_typed(text: Text) {
     @before_paste = replace(edit @typed, text)
-    on.search()
-    report(replace(edit @ending, ""))
+    if not @typed.is_empty() { on.typing() }
+    note_entries(replace(edit @ending, ""))
   }
 
   <combobox.MultiSelect
@@ -42,9 +64,9 @@ pub view EntryField(
     on.keydown={@ending = if event.key is "Enter" | "Tab" { @typed } else { "" }}
     on.blur={@ending = @typed}
     on.beforeinput={@ending = with_separator(@typed, event) else ""}
-    on.paste={if with_separator(@before_paste, event) is some(whole) { report(whole) }}
-    on.search={search(value)}
-    on.change={on.change(value.map(option => option.value))}
+    on.paste={if with_separator(@before_paste, event) is some(whole) { note_entries(whole) }}
+    on.search={set_typed(value)}
+    on.change={note_names(value.map(option => option.value))}
     ...
   >
     view chip(option) { chip(option.value) }

@@ -15,10 +15,7 @@ data Relisting { before: List<Ingredient>, names: List<Text>, entered: List<Text
 
 // `typed` is the text that has yet to be entered.
 pub view RecipeField(edit recipe: Recipe, edit typed: Text) {
-  // The entry that's being made, for the change that it may cause.
-  var entered: List<Text> = []
-
-  // The change that has been made since the field's text last changed.
+  // The change that has been made since the last press on the question began.
   var last: Relisting? = none
 
   // The question that the host has opened or begun to answer.
@@ -54,18 +51,9 @@ pub view RecipeField(edit recipe: Recipe, edit typed: Text) {
     }
   }
 
-  fn set_names(names: List<Text>) {
-    relist(Relisting { before: @recipe.ingredients, names, entered: replace(edit @entered, []) })
-  }
-
-  // An entry may change no names, and mustn't then be taken for the cause of a later removal.
-  action enter(names: List<Text>) {
-    restart if running
-
-    if @last is some(pasted) { return relist(Relisting { ..pasted, entered: names }) }
-    @entered = names
-    await next_draw()
-    @entered = []
+  fn edit_names(names: List<Text>, entered: List<Text>) {
+    if names == @recipe.ingredients.map(it => it.name) { return }
+    relist(Relisting { before: @recipe.ingredients, names, entered })
   }
 
   // A press on the question enters a correction just before its click lands. The answer is about
@@ -101,12 +89,8 @@ pub view RecipeField(edit recipe: Recipe, edit typed: Text) {
       names={@recipe.ingredients.map(it => it.name)}
       offered={offered(unicode.trim(@typed))}
       typed={edit @typed}
-      on.search={
-        @last = none
-        if not @typed.is_empty() { @pressed = none }
-      }
-      on.enter={enter(value)}
-      on.change={set_names(value)}
+      on.typing={@pressed = none}
+      on.edit={edit_names(value.names, value.entered)}
     >
       view chip(name) {
         <Chip name={name} foods={named(name)?.foods}/>
