@@ -1,10 +1,109 @@
 // Keeps a dish's ingredients in step with the names that the host types, and with their answers.
+// The whole rule for corrections is here, and it has two parts:
+//
+// - The kinds that the host ticked follow an ingredient to its new name (`with_names`).
+// - An answer that's given during a correction counts as if it had come first (`Editor`).
 import ./diet { Ingredient }
-import ./food { Food }
+import ./food { Food, Tick }
 import ./pantry { identify }
+import ./question { Question, ask_about }
 
-// `entered` has the names that the host has just typed, which may have been listed already.
-pub fn with_names(before: [Ingredient], names: [Text], entered: [Text] = []) -> List<Ingredient> {
+// What a dish's form remembers besides its ingredients. Either field may be set without the other.
+pub type Editor {
+  // The question that the host has opened or begun to answer. It's dropped when they finish it or
+  // its ingredient goes. Without one, they're asked about the first ingredient that's unknown.
+  opened: Question? = none,
+  // A press on the question, whose click has yet to land. It ends with an answer. One that gives
+  // none lasts until the next press, or until `forget_press`.
+  press: Press? = none,
+}
+
+// A press takes the focus from the field, which enters any correction before the click lands. So
+// this keeps the question that showed, and the change of names that has been made since.
+data Press { question: Question, relisting: Relisting? = none }
+
+data Relisting { before: List<Ingredient>, names: List<Text>, entered: List<Text> }
+
+pub fn Editor.new() -> Editor { Editor {} }
+
+pub fn Editor.question(self, ingredients: [Ingredient]) -> Question? {
+  @opened else ask_about(try ingredients.first_where(it => it.foods is none))
+}
+
+pub fn Editor.open(edit self, ingredients: [Ingredient], name: Text?) {
+  @opened = named(ingredients, name).map(it => ask_about(it))
+}
+
+pub fn Editor.begin_press(edit self, shown: Question) { @press = Press { question: shown } }
+
+// The host has turned to the keyboard, so no click is on its way.
+pub fn Editor.forget_press(edit self) { @press = none }
+
+pub fn Editor.set_names(
+  edit self,
+  edit ingredients: List<Ingredient>,
+  names: [Text],
+  entered: [Text],
+) {
+  // A listed name that's entered again corrects nothing.
+  if ingredients.map(it => it.name) == names { return }
+  relisting = Relisting { before: ingredients, names, entered }
+  @relist(edit ingredients, relisting)
+  if edit @press is some(press) { press.relisting = relisting }
+}
+
+// Each tick counts at once, so that none is lost to an early Save. But it takes "None of these" to
+// say that an ingredient is harmless.
+pub fn Editor.tick(edit self, edit ingredients: List<Ingredient>, shown: Question, tick: Tick) {
+  asked = @press?.question else shown
+  question = asked.with_ticks(tick.applied_to(asked.ticks))
+  @opened = question
+  @answer(
+    edit ingredients,
+    question.name,
+    if question.ticks.is_empty() { none } else { question.ticks },
+  )
+}
+
+// The host has pressed "Done" or "None of these".
+pub fn Editor.finish(edit self, edit ingredients: List<Ingredient>, shown: Question) {
+  asked = @press?.question else shown
+  @answer(edit ingredients, asked.name, copy asked.ticks)
+  @opened = none
+}
+
+// If the press entered a correction, the answer is about the old name. So it's given to the list as
+// it was, and the correction is then made again.
+fn Editor.answer(edit self, edit ingredients: List<Ingredient>, name: Str, foods: List<Food>?) {
+  if @press?.relisting is some(made) {
+    @relist(edit ingredients, Relisting { ..made, before: with_answer(made.before, name, foods) })
+  } else {
+    ingredients = with_answer(ingredients, name, foods)
+  }
+
+  @press = none
+}
+
+fn Editor.relist(edit self, edit ingredients: List<Ingredient>, change: Relisting) {
+  ingredients = with_names(change.before, change.names, entered: change.entered)
+
+  // The open question's ticks would otherwise replace any that its ingredient has just gained.
+  name = @opened?.name
+  if named(ingredients, name) != named(change.before, name) { @open(ingredients, name) }
+
+  // A question that closed would take no click, so one that's pressed goes on under the new name.
+  if @press is some(press) and named(ingredients, press.question.name) is none {
+    @open(ingredients, change.entered.first())
+  }
+}
+
+pub fn named(ingredients: [Ingredient], name: Text?) -> Ingredient? {
+  ingredients.first_where(it => name == it.name)
+}
+
+// `entered` has the names that the host has just typed or pasted, which may have been listed
+// already. Only that tells a correction to a listed name from a removal.
+fn with_names(before: [Ingredient], names: [Text], entered: [Text] = []) -> List<Ingredient> {
   claim result.size == names.size and every i, it in result { it.name == names[i] }
 
   // A name that stays keeps its contents. If it's entered again, it may gain kinds too.
@@ -52,7 +151,7 @@ pub fn with_names(before: [Ingredient], names: [Text], entered: [Text] = []) -> 
 }
 
 // Says what's in the ingredient that has this name. With none, it's unknown again.
-pub fn with_answer(before: [Ingredient], name: Str, foods: List<Food>?) -> List<Ingredient> {
+fn with_answer(before: [Ingredient], name: Str, foods: List<Food>?) -> List<Ingredient> {
   // The answer counts for no other ingredient.
   claim result.size == before.size and every i, it in result {
     if before[i].name == name { it.name == name and it.foods == foods } else { it == before[i] }

@@ -39,23 +39,24 @@ pub fn problem_with_limit(typed: Str) -> Text? {
 
 pub view FoodChoices(legend: Str, chosen: [Food], on.tick: Tick, children: view()) {
   // A press takes the focus from a text field, whose entry may tick the box before the click lands.
-  // So this goes by what the box showed when the press began.
-  var pressed: Tick? = none
+  // So this has the tick that the host meant, going by what the box showed when the press began.
+  // The click uses it up. If the press slides off the box, it lasts until the next press or key.
+  var meant: Tick? = none
 
   fn change(food: Food, is_checked: Bool) {
-    is_on = if @pressed is some(it) and it.food == food { it.is_on } else { is_checked }
-    @pressed = none
+    is_on = if @meant is some(it) and it.food == food { it.is_on } else { is_checked }
+    @meant = none
     on.tick(Tick { food, is_on })
   }
 
   <fieldset class="choices">
     <legend>{legend}</legend>
     for food in Food.all {
-      <label on.mousedown={@pressed = Tick { food, is_on: not chosen.has(food) }}>
+      <label on.mousedown={@meant = Tick { food, is_on: not chosen.has(food) }}>
         <input
           type="checkbox"
           checked={chosen.has(food)}
-          on.keydown={@pressed = none}
+          on.keydown={@meant = none}
           on.change={change(food, checked)}
         />
         {food.label}
