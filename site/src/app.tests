@@ -1,9 +1,9 @@
 import json
 import test_tabs { css, open_blank_tab, open_tab }
-import ./rules/diet { plain }
 import ./rules/food { Diet, Food }
 import ./rules/party { Course, Dish, Party }
 import ./rules/samples { guest, main_dish, party_of }
+import ./rules/spelling { plain }
 
 with test_tabs
 

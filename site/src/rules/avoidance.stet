@@ -1,9 +1,10 @@
 // Makes sense of what a host types as something to avoid. Taken as it stands, "nut allergy" would
 // match no ingredient, and "milk" would let butter past.
-import ./diet { Needs, Recipe, suits }
+import ./diet { Needs, suits }
 import ./entry { foods_called, holds_name, is_looked_for, things_named }
 import ./food { Food }
 import ./party { Guest, Party }
+import ./recipe { Recipe }
 
 // Replaces the words to avoid. A new one ticks the kinds of food that it stands for, which the host
 // can then untick. `entered` has what they've just typed, which ticks its kinds even if it's listed

@@ -1,7 +1,8 @@
 import unicode
-import ./diet { Ingredient, suits }
+import ./diet { suits }
 import ./food { Diet }
 import ./pantry { identify, known_names, recipe_of }
+import ./recipe { Ingredient }
 import ./samples { guest, party_of }
 import ./wording { describe_needs }
 import ./words { words_in }

@@ -1,7 +1,7 @@
 // Dishes to suggest for a gap. Each course goes from crowd-pleasers to what nearly anyone can eat.
-import ./diet { Recipe }
 import ./pantry { recipe_of }
 import ./party { Course }
+import ./recipe { Recipe }
 
 pub data Idea { course: Course, name: Text, recipe: Recipe }
 

@@ -2,9 +2,9 @@
 // page knows, or in some wording that it doesn't, unless it's filler.
 import text_search
 import unicode
-import ./diet { plain, spellings }
 import ./food { Diet, Food, rules_out }
 import ./pantry { foods_named, known_names }
+import ./spelling { plain, spellings }
 import ./words { Span, are_pieces_of, is_piece_of, words_in }
 
 // Words that could turn the meaning round, such as "not", "can" and "except", don't belong here.

@@ -1,9 +1,10 @@
 // The sheet that a first visit shows. It has plenty of food, and the usual gaps: a dish with no
 // list, a cook who's late, and a heap of desserts with nothing for the vegan.
 import ./clock_time { Time, at }
-import ./diet { Needs, Recipe }
+import ./diet { Needs }
 import ./pantry { recipe_of }
 import ./party { Course, Dish, Guest, Party, Servings }
+import ./recipe { Recipe }
 
 pub fn example_party() -> Party {
   var party = Party("Harvest supper")

@@ -5,10 +5,12 @@ import ./asks {
 }
 import ./buffet { fed, taken }
 import ./cookbook { Idea, cookbook }
-import ./diet { Needs, Recipe, plain, suits }
+import ./diet { Needs, suits }
 import ./meal { lay_out }
 import ./party { Course, Dish, Guest, Party }
 import ./plan { Plan, can_serve, is_possible, is_worked_out, plan_course }
+import ./recipe { Recipe }
+import ./spelling { plain }
 
 part gap_lemmas
 

@@ -3,10 +3,10 @@
 //
 // - The kinds that the host ticked follow an ingredient to its new name (`with_names`).
 // - An answer that's given during a correction counts as if it had come first (`Editor`).
-import ./diet { Ingredient }
 import ./food { Food, Tick }
 import ./pantry { identify }
 import ./question { Question, ask_about }
+import ./recipe { Ingredient }
 
 // What a dish's form remembers besides its ingredients. Either field may be set without the other.
 pub type Editor {

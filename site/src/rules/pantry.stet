@@ -1,8 +1,9 @@
 // What common ingredients contain. Only a whole name is recognized, since a part of one misleads:
 // "peanut butter" has no dairy, and "rice wine" isn't just rice. Things that differ a lot from jar
 // to jar, such as stock and curry paste, are left out, so that the host is asked.
-import ./diet { Ingredient, Recipe, plain, spellings }
 import ./food { Food }
+import ./recipe { Ingredient, Recipe }
+import ./spelling { plain, spellings }
 
 data Shelf { foods: List<Food>, names: Text }
 

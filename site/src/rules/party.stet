@@ -1,7 +1,8 @@
 // The sheet that the host fills in: who's coming, and what they're bringing.
 import json { Json }
 import ./clock_time { Time, at }
-import ./diet { Needs, Recipe }
+import ./diet { Needs }
+import ./recipe { Recipe }
 
 pub table Course | noun: Str | title: Str {
   starter        | "starter" | "Starters"

@@ -1,8 +1,8 @@
 // The question of what's in an ingredient, and the kinds of food that are ticked in it.
-import ./diet { Ingredient }
 import ./entry { foods_called, holds_name, is_a_diet, things_named }
 import ./food { Diet, Food }
 import ./pantry { foods_named }
+import ./recipe { Ingredient }
 
 // `from_name` has the kinds that were ticked for the host, who has to confirm or change them.
 pub data Question { name: Text, ticks: List<Food>, from_name: List<Food> = [] }

@@ -1,9 +1,9 @@
 // Ways to narrow a gap without another dish. Each is tried on a copy of the sheet, and is offered
 // only if it feeds more guests there.
 import ./clock_time { Time }
-import ./diet { Ingredient, Recipe }
 import ./party { Course, Dish, Party, Servings }
 import ./plan { Plan, feeds, plan_course }
+import ./recipe { Ingredient, Recipe }
 import ./what_if { gain_fits, less_feeds_no_more, stretching_is_enough }
 
 pub type Step = make_more(Dish, Servings) | serve_later(Time) | list_ingredients(Dish)

@@ -1,7 +1,7 @@
 // A short message for each cook: what to bring, who is counting on it, and what's still needed.
 import ./asks { Ask }
 import ./clock_time { spoken }
-import ./diet { Needs }
+import ./diet { Needs, strictest_diet }
 import ./gaps { combined_needs }
 import ./party { Dish, Guest, Party }
 import ./plan { Plan }
@@ -49,7 +49,7 @@ fn about_dish(party: Party, plans: [Plan], dish: Dish) -> Text {
   relying = eaters.filter(guest => guest.needs.is_restricted() and dish.cook != guest.id)
   if not relying.is_empty() {
     // The dish's card will name its diet, so the cook mustn't be told that a looser one will do.
-    needs = Needs { ..combined_needs(relying), diet: dish.recipe.strictest_diet() }
+    needs = Needs { ..combined_needs(relying), diet: strictest_diet(dish.recipe) }
     sentences.push("Please keep it {promise(needs)}, for {names(relying)}.")
   }
 

@@ -1,9 +1,10 @@
 // Short ways for tests to make guests, dishes and parties. Each one's id is its name.
 import ./clock_time { Time, at }
-import ./diet { Ingredient, Needs, Recipe }
+import ./diet { Needs }
 import ./food { Diet, Food }
 import ./pantry { recipe_of }
 import ./party { Course, Dish, Guest, Limit, Party, Servings }
+import ./recipe { Ingredient, Recipe }
 
 pub fn guest(
   name: Str,
@@ -13,6 +14,11 @@ pub fn guest(
   limit: Limit? = none,
 ) -> Guest {
   Guest { id: name, name, needs: Needs { diet, foods: avoids }, arrives, limit }
+}
+
+// A complete recipe of one ingredient, which has just these kinds whatever the pantry says.
+pub fn recipe_with(name: Str, foods: List<Food>) -> Recipe {
+  Recipe { ingredients: [Ingredient { name, foods }], is_complete: true }
 }
 
 pub fn main_dish(

@@ -1,9 +1,11 @@
 // Phrases that the page and its messages share.
 import ./asks { Ask }
-import ./diet { Needs, Recipe, is_same_name, plain }
+import ./diet { Needs }
 import ./entry { is_looked_for, things_named }
 import ./food { Food, rules_out }
 import ./party { Course, Dish, Guest, Limit, Party }
+import ./recipe { Recipe }
+import ./spelling { is_same_name, plain }
 
 // Gives "a", "a and b" or "a, b and c".
 pub fn series(items: [Text], last_word: Str = "and") -> Text {

@@ -1,10 +1,10 @@
 // What becomes of the host's ticks and answers when an ingredient's name is corrected.
 import json
 import test_tabs { BrowserTab, css, open_blank_tab, role }
-import ../rules/diet { Ingredient, Recipe }
 import ../rules/food { Food }
 import ../rules/pantry { identify }
 import ../rules/party { Dish }
+import ../rules/recipe { Ingredient, Recipe }
 import ../rules/samples { guest, main_dish, party_of }
 import ./picnic { Pointer, mains, press_with, save_and_read, start_ann, start_first_dish }
 

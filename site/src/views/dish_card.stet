@@ -1,8 +1,9 @@
 import icons { Icon }
 import ../dialogs
 import ../rules/clock_time { spoken }
-import ../rules/diet { Recipe }
+import ../rules/diet { strictest_diet }
 import ../rules/party { Dish }
+import ../rules/recipe { Recipe }
 import ../rules/wording { describe_doubt, dish_label, food_labels, series }
 import ../sheet
 
@@ -43,7 +44,7 @@ pub view Agreement(dish: Dish) {
 }
 
 pub view Contents(recipe: Recipe) {
-  diet = recipe.strictest_diet()
+  diet = strictest_diet(recipe)
   foods = recipe.foods()
 
   if diet != :omnivore or not foods.is_empty() {

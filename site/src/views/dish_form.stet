@@ -1,8 +1,9 @@
 import unicode
 import ../dialogs
 import ../rules/clock_time { spoken }
-import ../rules/diet { Recipe, suits }
+import ../rules/diet { suits }
 import ../rules/party { Course, Dish, Servings }
+import ../rules/recipe { Recipe }
 import ../rules/wording { describe_doubt, names }
 import ../sheet
 import ./fields { Problem, out_of_date }

@@ -3,9 +3,9 @@ import icons { Icon }
 import ../dialogs
 import ../rules/asks { Ask }
 import ../rules/clock_time { spoken }
-import ../rules/diet { Recipe }
 import ../rules/party { Course, Dish, max_servings }
 import ../rules/plan { Plan }
+import ../rules/recipe { Recipe }
 import ../rules/remedies { Remedy, Step, find_remedies }
 import ../rules/wording { describe_ask, dish_label, names }
 import ../sheet

@@ -1,8 +1,8 @@
 // Steps for page tests of a new potluck, to which the host brings one main.
 import json
 import test_tabs { BrowserTab, css, open_blank_tab, open_tab }
-import ../rules/diet { Ingredient }
 import ../rules/party { Party }
+import ../rules/recipe { Ingredient }
 
 // A new potluck, with the form open for its first guest. Enter hasn't been pressed after the entry.
 pub fn start_ann(entry: Str) -> BrowserTab {

@@ -2,10 +2,10 @@
 // event does to them is in rules/listing.stet.
 import icons { Icon }
 import unicode
-import ../rules/diet { Ingredient, Recipe }
 import ../rules/food { Food }
 import ../rules/listing { Editor, named }
 import ../rules/pantry { suggestions }
+import ../rules/recipe { Ingredient, Recipe }
 import ../rules/wording { food_labels, series }
 import ./entry_field { EntryField }
 import ./fields { FoodChoices }
