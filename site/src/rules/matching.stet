@@ -3,8 +3,8 @@ import ./entry { foods_called, is_looked_for }
 import ./pantry { has_by_another_name, identify, known_name }
 import ./recipe { Ingredient }
 import ./spelling {
-  endings_cover_plurals, has_a_form_of, has_a_rarer_form_of, has_rarer_form, is_plural_of,
-  letters_of, plain, spellings,
+  endings_cover_plurals, forms_of, has_known_form, has_search_only_form, is_plural_of, letters_of,
+  plain, spellings,
 }
 
 pub fn refuses(word: Str, ingredient: Ingredient) -> Bool {
@@ -24,10 +24,13 @@ fn mentions(name: Str, word: Str) -> Bool {
 
   listed = plain(name)
   known = known_name(listed)
-  forms = spellings(word)
-  if has_rarer_form(listed, forms[0]) { return true }
-  if forms.any(form => has_by_another_name(listed, form)) { return true }
-  forms.any(form => listed.contains(form) or (known is some(it) and it.contains(form)))
+  forms_of(word).any(form => {
+    if listed.contains(form.text) { return true }
+
+    // Only a form that makes a name known is also sought in what the pantry calls the ingredient.
+    form.makes_known
+      and (has_by_another_name(listed, form.text) or (known is some(it) and it.contains(form.text)))
+  })
 }
 
 // Eggplant only looks like "egg". Eggnog doesn't count, since the pantry can't vouch for it.
@@ -70,12 +73,12 @@ spec fn is_let_off(ingredient: Ingredient, word: Str) -> Bool {
     and every form in spellings(word) { not has_whole(listed, form) and not has_whole(known, form) }
 }
 
-// The word's letters are in the name, or in what the pantry calls it. These spec functions check
-// `mentions`, `plain` and `spellings`, so they repeat that code on purpose.
+// The word's letters are in the name, or in what the pantry calls it. This checks `mentions`, so it
+// repeats that code on purpose.
 spec fn is_found_in(name: Str, word: Str) -> Bool {
-  has_a_form_of(letters_of(name), letters_of(word))
-    or has_a_rarer_form_of(letters_of(name), letters_of(word))
-    or (known_name(plain(name)) is some(known) and has_a_form_of(known, letters_of(word)))
+  has_known_form(letters_of(name), letters_of(word))
+    or has_search_only_form(letters_of(name), letters_of(word))
+    or (known_name(plain(name)) is some(known) and has_known_form(known, letters_of(word)))
     or any spelling in spellings(word) { has_by_another_name(plain(name), spelling) }
 }
 

@@ -8,92 +8,120 @@ pub fn plain(name: Str) -> Text {
   text_search.fold(name).replace("-", " ").words().list().join(" ")
 }
 
-const endings: List<(Text, Text)> = [
-  ("s", ""), ("oes", "o"), ("hes", "h"), ("ies", "y"), ("ies", "i"), ("y", "ies"), ("ves", "f"),
-]
+// A word that ends in `from` may be the singular or plural of one that ends in `to`, if at least
+// `shortest_stem` bytes come before that. Every such form is looked for in ingredients' names, but
+// only some make a name a known one. So "tomatoes" is taken for the pantry's tomato, while
+// "hummuses" finds hummus and is still asked about.
+table Ending | from: Str | to: Str | shortest_stem: Int | makes_known: Bool {
+  s_to_none  | "s"       | ""      | 2                  | true
+  oes_to_o   | "oes"     | "o"     | 2                  | true
+  hes_to_h   | "hes"     | "h"     | 2                  | true
+  ies_to_y   | "ies"     | "y"     | 2                  | true
+  ies_to_i   | "ies"     | "i"     | 2                  | true
+  y_to_ies   | "y"       | "ies"   | 2                  | true
+  ves_to_f   | "ves"     | "f"     | 2                  | true
+  ses_to_s   | "ses"     | "s"     | 1                  | false
+  xes_to_x   | "xes"     | "x"     | 1                  | false
+  zes_to_z   | "zes"     | "z"     | 1                  | false
+  f_to_ves   | "f"       | "ves"   | 1                  | false
+  fe_to_ves  | "fe"      | "ves"   | 1                  | false
+  ves_to_fe  | "ves"     | "fe"    | 1                  | false
+}
+
+pub data Form { text: Text, makes_known: Bool }
 
 // A word in its plain form, and then what its singular or plural might be.
-pub fn spellings(word: Str) -> List<Text> {
-  claim result.size > 0 and result[0] == plain(word)
+pub fn forms_of(word: Str) -> List<Form> {
+  claim result.size > 0 and result[0].text == plain(word) and result[0].makes_known
   claim every name: Text {
-    (any form in result { name.contains(form) }) == has_a_form_of(name, letters_of(word))
+    (any form in result { form.makes_known and name.contains(form.text) })
+      == has_known_form(name, letters_of(word))
+  }
+
+  claim every name: Text {
+    (any form in result { not form.makes_known and name.contains(form.text) })
+      == has_search_only_form(name, letters_of(word))
   }
 
   typed = plain(word)
-  var found: List<Text> = [typed]
-  for (ending, other) in endings {
-    if typed.strip_suffix(ending) is some(stem) and stem.size >= 2 { found.push("{stem}{other}") }
+  var found: List<Form> = [Form { text: typed, makes_known: true }]
+  for ending in Ending.all {
+    if typed.strip_suffix(ending.from) is some(stem) and stem.size >= ending.shortest_stem {
+      found.push(Form { text: "{stem}{ending.to}", makes_known: ending.makes_known })
+    }
   }
 
   prove every name: Text {
-    (any form in found { name.contains(form) }) == has_a_form_of(name, letters_of(word))
+    (any form in found { form.makes_known and name.contains(form.text) })
+      == has_known_form(name, letters_of(word))
   } by {
-    unfold has_a_form_of(name, letters_of(word))
+    unfold has_known_form(name, letters_of(word))
   }
 
   found
+}
+
+// The forms of a word that the page takes for the very same name.
+pub fn spellings(word: Str) -> List<Text> {
+  claim result.size > 0 and result[0] == plain(word)
+  claim every name: Text {
+    (any form in result { name.contains(form) }) == has_known_form(name, letters_of(word))
+  }
+
+  forms_of(word).filter(form => form.makes_known).map(form => form.text)
 }
 
 pub fn is_same_name(a: Str, b: Str) -> Bool {
   spellings(a).has(plain(b)) or spellings(b).has(plain(a))
 }
 
-// These finish the regular plurals. They're only looked for, and don't make a name a known one.
-const rarer_endings: List<(Text, Text)> = [
-  ("ses", "s"), ("xes", "x"), ("zes", "z"), ("f", "ves"), ("fe", "ves"), ("ves", "fe"),
-]
-
-pub fn has_rarer_form(name: Str, word: Str) -> Bool {
-  claim result == has_a_rarer_form_of(name, word)
-
-  rarer_endings.any(((ending, other)) => {
-    word.strip_suffix(ending) is some(stem) and stem.size > 0 and name.contains("{stem}{other}")
-  })
-}
-
+// The spec functions from here on check `plain` and the table of endings, so they repeat those on
+// purpose.
 pub spec fn letters_of(name: Str) -> [u8] {
   text_search.fold(name).replace("-", " ").word_list().join(" ")
 }
 
 // This is opaque so that the proof of `mentions` needn't go through its cases.
-pub spec fn has_a_form_of(name: [u8], word: [u8]) -> Bool {
+pub spec fn has_known_form(name: [u8], word: [u8]) -> Bool {
   opaque
 
   name.contains(word)
-    or has_respelled(name, word, "s", "")
-    or has_respelled(name, word, "oes", "o")
-    or has_respelled(name, word, "hes", "h")
-    or has_respelled(name, word, "ies", "y")
-    or has_respelled(name, word, "ies", "i")
-    or has_respelled(name, word, "y", "ies")
-    or has_respelled(name, word, "ves", "f")
+    or has_respelled(name, word, "s", "", 2)
+    or has_respelled(name, word, "oes", "o", 2)
+    or has_respelled(name, word, "hes", "h", 2)
+    or has_respelled(name, word, "ies", "y", 2)
+    or has_respelled(name, word, "ies", "i", 2)
+    or has_respelled(name, word, "y", "ies", 2)
+    or has_respelled(name, word, "ves", "f", 2)
 }
 
-spec fn has_respelled(name: [u8], word: [u8], ending: [u8], other: [u8]) -> Bool {
-  word.size >= ending.size + 2
-    and word.ends_with(ending)
-    and name.contains(word[..word.size - ending.size] + other)
+pub spec fn has_search_only_form(name: [u8], word: [u8]) -> Bool {
+  has_respelled(name, word, "ses", "s", 1)
+    or has_respelled(name, word, "xes", "x", 1)
+    or has_respelled(name, word, "zes", "z", 1)
+    or has_respelled(name, word, "f", "ves", 1)
+    or has_respelled(name, word, "fe", "ves", 1)
+    or has_respelled(name, word, "ves", "fe", 1)
 }
 
-pub spec fn has_a_rarer_form_of(name: [u8], word: [u8]) -> Bool {
-  has_with_ending(name, word, "ses", "s")
-    or has_with_ending(name, word, "xes", "x")
-    or has_with_ending(name, word, "zes", "z")
-    or has_with_ending(name, word, "f", "ves")
-    or has_with_ending(name, word, "fe", "ves")
-    or has_with_ending(name, word, "ves", "fe")
-}
-
-spec fn has_with_ending(name: [u8], word: [u8], ending: [u8], other: [u8]) -> Bool {
-  word.size > ending.size
+spec fn has_respelled(
+  name: [u8],
+  word: [u8],
+  ending: [u8],
+  other: [u8],
+  shortest_stem: Size,
+) -> Bool {
+  word.size >= ending.size + shortest_stem
     and word.ends_with(ending)
     and name.contains(word[..word.size - ending.size] + other)
 }
 
 pub proof fn endings_cover_plurals(name: [u8], one: [u8], many: [u8]) {
   require is_plural_of(many, one)
-  claim if name.contains(many) { has_a_form_of(name, one) or has_a_rarer_form_of(name, one) }
-  claim if name.contains(one) { has_a_form_of(name, many) or has_a_rarer_form_of(name, many) }
+  claim if name.contains(many) { has_known_form(name, one) or has_search_only_form(name, one) }
+  claim if name.contains(one) {
+    has_known_form(name, many) or has_search_only_form(name, many)
+  }
 }
 
 // This is English's rule, and owes nothing to the endings that the code tries.
