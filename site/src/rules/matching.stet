@@ -24,18 +24,18 @@ fn mentions(name: Str, word: Str) -> Bool {
 
   listed = plain(name)
   known = known_name(listed)
-  forms_of(word).any(form => {
-    if listed.contains(form.text) { return true }
+  forms = forms_of(word)
 
-    // Only a form that makes a name known is also sought in what the pantry calls the ingredient.
-    form.makes_known
-      and (has_by_another_name(listed, form.text) or (known is some(it) and it.contains(form.text)))
-  })
+  // Only a form that makes a name known is also sought in what the pantry calls the ingredient.
+  forms.any(form => listed.contains(form.text))
+    or (known is some(it) and forms.any(form => form.makes_known and it.contains(form.text)))
+    or forms.any(form => form.makes_known and has_by_another_name(listed, form.text))
 }
 
 // Eggplant only looks like "egg". Eggnog doesn't count, since the pantry can't vouch for it.
 fn is_lookalike(ingredient: Ingredient, word: Str) -> Bool {
   claim result == is_let_off(ingredient, word)
+  claim if ingredient.name == word { not result }
 
   listed = plain(ingredient.name)
   known = known_name(listed) else return false
@@ -79,7 +79,9 @@ spec fn is_found_in(name: Str, word: Str) -> Bool {
   has_known_form(letters_of(name), letters_of(word))
     or has_search_only_form(letters_of(name), letters_of(word))
     or (known_name(plain(name)) is some(known) and has_known_form(known, letters_of(word)))
-    or any spelling in spellings(word) { has_by_another_name(plain(name), spelling) }
+    or any form in forms_of(word) {
+      form.makes_known and has_by_another_name(plain(name), form.text)
+    }
 }
 
 // A word finds its regular plural, and a plural its singular, anywhere in a name.

@@ -12,20 +12,20 @@ pub fn plain(name: Str) -> Text {
 // `shortest_stem` bytes come before that. Every such form is looked for in ingredients' names, but
 // only some make a name a known one. So "tomatoes" is taken for the pantry's tomato, while
 // "hummuses" finds hummus and is still asked about.
-table Ending | from: Str | to: Str | shortest_stem: Int | makes_known: Bool {
-  s_to_none  | "s"       | ""      | 2                  | true
-  oes_to_o   | "oes"     | "o"     | 2                  | true
-  hes_to_h   | "hes"     | "h"     | 2                  | true
-  ies_to_y   | "ies"     | "y"     | 2                  | true
-  ies_to_i   | "ies"     | "i"     | 2                  | true
-  y_to_ies   | "y"       | "ies"   | 2                  | true
-  ves_to_f   | "ves"     | "f"     | 2                  | true
-  ses_to_s   | "ses"     | "s"     | 1                  | false
-  xes_to_x   | "xes"     | "x"     | 1                  | false
-  zes_to_z   | "zes"     | "z"     | 1                  | false
-  f_to_ves   | "f"       | "ves"   | 1                  | false
-  fe_to_ves  | "fe"      | "ves"   | 1                  | false
-  ves_to_fe  | "ves"     | "fe"    | 1                  | false
+table Ending | from: Str | to: Str | shortest_stem: Size | makes_known: Bool {
+  s_to_none  | "s"       | ""      | 2                   | true
+  oes_to_o   | "oes"     | "o"     | 2                   | true
+  hes_to_h   | "hes"     | "h"     | 2                   | true
+  ies_to_y   | "ies"     | "y"     | 2                   | true
+  ies_to_i   | "ies"     | "i"     | 2                   | true
+  y_to_ies   | "y"       | "ies"   | 2                   | true
+  ves_to_f   | "ves"     | "f"     | 2                   | true
+  ses_to_s   | "ses"     | "s"     | 1                   | false
+  xes_to_x   | "xes"     | "x"     | 1                   | false
+  zes_to_z   | "zes"     | "z"     | 1                   | false
+  f_to_ves   | "f"       | "ves"   | 1                   | false
+  fe_to_ves  | "fe"      | "ves"   | 1                   | false
+  ves_to_fe  | "ves"     | "fe"    | 1                   | false
 }
 
 pub data Form { text: Text, makes_known: Bool }
@@ -34,28 +34,31 @@ pub data Form { text: Text, makes_known: Bool }
 pub fn forms_of(word: Str) -> List<Form> {
   claim result.size > 0 and result[0].text == plain(word) and result[0].makes_known
   claim every name: Text {
-    (any form in result { form.makes_known and name.contains(form.text) })
-      == has_known_form(name, letters_of(word))
-  }
-
-  claim every name: Text {
-    (any form in result { not form.makes_known and name.contains(form.text) })
-      == has_search_only_form(name, letters_of(word))
+    has_form_in(result, name, true) == has_known_form(name, letters_of(word))
+      and has_form_in(result, name, false) == has_search_only_form(name, letters_of(word))
   }
 
   typed = plain(word)
   var found: List<Form> = [Form { text: typed, makes_known: true }]
-  for ending in Ending.all {
+  for i, ending in Ending.all {
+    invariant found.size > 0 and found[0] == Form { text: typed, makes_known: true }
+    invariant every name: Text {
+      every makes_known: Bool {
+        has_form_in(found, name, makes_known)
+          == has_form_by(Ending.all[..i], name, typed, makes_known)
+      }
+    }
+
     if typed.strip_suffix(ending.from) is some(stem) and stem.size >= ending.shortest_stem {
       found.push(Form { text: "{stem}{ending.to}", makes_known: ending.makes_known })
     }
   }
 
   prove every name: Text {
-    (any form in found { form.makes_known and name.contains(form.text) })
-      == has_known_form(name, letters_of(word))
+    has_form_by(Ending.all, name, typed, true) == has_known_form(name, typed)
+      and has_form_by(Ending.all, name, typed, false) == has_search_only_form(name, typed)
   } by {
-    unfold has_known_form(name, letters_of(word))
+    the_table_is_as_specified(name, typed)
   }
 
   found
@@ -75,13 +78,29 @@ pub fn is_same_name(a: Str, b: Str) -> Bool {
   spellings(a).has(plain(b)) or spellings(b).has(plain(a))
 }
 
+spec fn has_form_in(forms: [Form], name: [u8], makes_known: Bool) -> Bool {
+  any form in forms { form.makes_known == makes_known and name.contains(form.text) }
+}
+
+// What the loop in `forms_of` has found, once it has been through these endings.
+spec fn has_form_by(endings: [Ending], name: [u8], word: [u8], makes_known: Bool) -> Bool {
+  (makes_known and name.contains(word)) or any it in endings {
+    it.makes_known == makes_known and has_respelled(name, word, it.from, it.to, it.shortest_stem)
+  }
+}
+
+proof fn the_table_is_as_specified(name: [u8], word: [u8]) {
+  claim has_form_by(Ending.all, name, word, true) == has_known_form(name, word)
+  claim has_form_by(Ending.all, name, word, false) == has_search_only_form(name, word)
+}
+
 // The spec functions from here on check `plain` and the table of endings, so they repeat those on
 // purpose.
 pub spec fn letters_of(name: Str) -> [u8] {
   text_search.fold(name).replace("-", " ").word_list().join(" ")
 }
 
-// This is opaque so that the proof of `mentions` needn't go through its cases.
+// These two are opaque so that the proof of `mentions` needn't go through their cases.
 pub spec fn has_known_form(name: [u8], word: [u8]) -> Bool {
   opaque
 
@@ -96,6 +115,8 @@ pub spec fn has_known_form(name: [u8], word: [u8]) -> Bool {
 }
 
 pub spec fn has_search_only_form(name: [u8], word: [u8]) -> Bool {
+  opaque
+
   has_respelled(name, word, "ses", "s", 1)
     or has_respelled(name, word, "xes", "x", 1)
     or has_respelled(name, word, "zes", "z", 1)
