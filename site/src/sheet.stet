@@ -3,10 +3,10 @@ import json
 import storage
 import extra/undo
 import widgets/toasts
-import ./rules/avoidance { brought_up_to_date }
 import ./rules/example { example_party }
 import ./rules/gaps { find_asks }
 import ./rules/meal { lay_out }
+import ./rules/older_sheets { brought_up_to_date, is_copy_of_example }
 import ./rules/party { Guest, Party }
 
 var history = undo.History<Party>.new(max_steps: 100)
@@ -21,13 +21,6 @@ pub live is_example = is_copy_of_example(@party)
 pub live is_unreadable = @store.is_unreadable
 pub live can_undo = @history.can_undo()
 pub live can_redo = @history.can_redo()
-
-// A copy that was saved before there was a smallest dish has 1 for that.
-fn is_copy_of_example(party: Party) -> Bool {
-  var example = example_party()
-  if party.smallest_dish == 1 { example.smallest_dish = 1 }
-  party == example
-}
 
 // Reads a sheet that was saved in the browser or to a file.
 pub fn from_text(text: Str) -> Party? { brought_up_to_date(try json.try_decode<Party>(text)) }

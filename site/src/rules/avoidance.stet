@@ -1,10 +1,8 @@
 // Makes sense of what a host types as something to avoid. Taken as it stands, "nut allergy" would
 // match no ingredient, and "milk" would let butter past.
-import ./diet { Needs, suits }
-import ./entry { foods_called, holds_name, is_looked_for, things_named }
+import ./diet { Needs }
+import ./entry { foods_called, holds_name, things_named }
 import ./food { Food }
-import ./party { Guest, Party }
-import ./recipe { Recipe }
 
 // Replaces the words to avoid. A new one ticks the kinds of food that it stands for, which the host
 // can then untick. `entered` has what they've just typed, which ticks its kinds even if it's listed
@@ -83,7 +81,7 @@ fn with_kinds_of(words: [Text], ticked: [Food]) -> List<Food> {
       }
     }
 
-    meant.append(foods_meant_by(word))
+    meant.append(foods_called(word) else [])
   }
 
   Food.all.filter(food => meant.has(food) or ticked.has(food))
@@ -101,83 +99,6 @@ pub fn unclear_words(needs: Needs) -> List<Text> {
   needs.words.filter(word => not needs.kept.has(word) and foods_called(word) is none)
 }
 
-// Adds the hidden names for every guest of a sheet that was saved earlier.
-pub fn brought_up_to_date(saved: Party) -> Party {
-  claim result.dishes == saved.dishes
-  claim every guest in saved.guests { is_up_to_date_in(result, guest) }
-
-  var party = copy saved
-  for i, guest in saved.guests {
-    invariant every earlier in 0..i { is_up_to_date_in(party, saved.guests[earlier]) }
-
-    party.put_guest(Guest { ..guest, needs: without_spent_entries(with_hidden_names(guest.needs)) })
-  }
-
-  party
-}
-
-spec fn is_up_to_date_in(party: Party, older: Guest) -> Bool {
-  any guest in party.guests {
-    guest.id == older.id and has_names_in(older.needs.words, guest.needs.words)
-  }
-}
-
-// An older sheet may have a whole entry as one word, such as "severe kiwi". This adds the known
-// names inside it. The rest stays whole until the host is asked, since a piece such as "i" would be
-// found in nearly any ingredient.
-fn with_hidden_names(needs: Needs) -> Needs {
-  // No restriction is lost.
-  claim every recipe: Recipe {
-    if suits(recipe, result) { suits(recipe, needs) }
-  }
-
-  // Each known name in an older entry is looked for.
-  claim has_names_in(needs.words, result.words)
-
-  var names = List<Text>(), meant = List<Food>()
-  for i, word in needs.words {
-    things = things_named(word)
-    for j, name in things {
-      invariant has_names_in(needs.words[..i], needs.words + names)
-      invariant every thing in things[..j] {
-        foods_called(thing) is none or needs.words.has(thing) or names.has(thing)
-      }
-
-      foods = foods_called(name) else continue
-      if needs.words.has(name) or names.has(name) { continue }
-      names.push(name)
-
-      // A name with spaces around it did tick its kinds, so if they're unticked, the host meant it.
-      if not word.words().list().has(name) { meant.append(foods) }
-    }
-  }
-
-  foods = needs.foods + Food.all.filter(food => meant.has(food) and not needs.foods.has(food))
-  Needs { ..needs, foods, words: needs.words + names }
-}
-
-// Once its name has been added, an older entry such as "vegan!" has nothing left to look for.
-fn without_spent_entries(needs: Needs) -> Needs {
-  claim result.diet == needs.diet and result.foods == needs.foods
-
-  // No known name is dropped, and nor is an entry with anything in it that's looked for.
-  claim every word in needs.words {
-    result.words.has(word)
-      or (foods_called(word) is none
-        and if things_named(word) returns things {
-          not any thing in things { is_looked_for(thing) }
-        })
-  }
-
-  Needs { ..needs, words: needs.words.filter(word => not is_spent(word)) }
-}
-
-fn is_spent(entry: Str) -> Bool {
-  if foods_called(entry) is not none { return false }
-  things = things_named(entry)
-  not things.is_empty() and not things.any(thing => is_looked_for(thing))
-}
-
 spec fn has_all_of(entries: [Text], words: [Text]) -> Bool {
   every entry in entries {
     if things_named(entry) returns things {
@@ -186,15 +107,10 @@ spec fn has_all_of(entries: [Text], words: [Text]) -> Bool {
   }
 }
 
-spec fn has_names_in(entries: [Text], words: [Text]) -> Bool {
+pub spec fn has_names_in(entries: [Text], words: [Text]) -> Bool {
   every entry in entries {
     every name: Text {
       if holds_name(entry, name) { words.has(name) }
     }
   }
 }
-
-// The words as they would be if they were typed today. Only an older sheet's are any different.
-pub fn taken_apart(needs: Needs) -> Needs { with_words(needs, needs.words) }
-
-fn foods_meant_by(thing: Str) -> List<Food> { foods_called(thing) else [] }

@@ -2,12 +2,14 @@ import unicode
 import ./diet { suits }
 import ./food { Diet }
 import ./pantry { identify, known_names, recipe_of }
-import ./recipe { Ingredient }
-import ./samples { guest, party_of }
+import ./recipe { Ingredient, Recipe }
+import ./sample_entries { marks, needs_of, surround, vocabulary }
 import ./wording { describe_needs }
 import ./words { words_in }
 
-fn meant(typed: Str) -> List<Food> { things_named(typed).flat_map(thing => foods_meant_by(thing)) }
+fn meant(typed: Str) -> List<Food> {
+  things_named(typed).flat_map(thing => foods_called(thing) else [])
+}
 
 test "only the things themselves are kept" {
   expect things_named("No kiwi or Passion-fruit") == ["kiwi", "passion fruit"]
@@ -41,56 +43,6 @@ test "only whole words are names, and the other wording is kept" {
   expect things_named("can’t eat za’atar/M&M's") == ["za'atar", "m&m's"]
   expect things_named("sesame/seeds") == ["sesame seeds", "sesame", "seeds"]
   expect things_named("raw fish except salak jam") == ["raw", "fish", "except salak jam"]
-}
-
-fn needs_of(entry: Str) -> Needs { with_words(Needs {}, ["{entry}"]) }
-
-// Generated entries are made of these. No aside is a food, or a part of one's name.
-const asides: List<Text> = [
-  "", "No", "allergy", "severe", "can't eat", "I'm told", "salak", "EpiPen", "x", "100", "花生",
-]
-
-const marks: List<Text> = [
-  "!",
-  ". ",
-  " (",
-  ")",
-  "/",
-  ", ",
-  "?!",
-  ":",
-  "'",
-  "’s ",
-  "“",
-  "\"",
-  "*",
-  "_",
-  "&",
-  "+",
-  " - ",
-  "--",
-  "—",
-  "…",
-  "。",
-  "\u{200b}",
-  "⚠️",
-  "🥜",
-  " and ",
-  " or ",
-  " no ",
-]
-
-const spaces: List<Text> = [" ", "  ", "-", "\u{a0}"]
-
-fn pick(choices: [Text], seed: u16) -> Text { choices[Int(seed) % choices.size] }
-
-fn surround(name: Str, seeds: [u16; 4]) -> Text {
-  before = pick(asides, seeds[0]) + pick(marks + spaces, seeds[1])
-  "{before}{name}{pick(marks + spaces, seeds[2])}{pick(asides, seeds[3])}"
-}
-
-fn vocabulary() -> List<Text> {
-  known_names() + Food.all.map(food => "{food.label}") + Diet.all.map(diet => "{diet.label}")
 }
 
 test "a known name counts as it does alone, whatever is around it" (seeds: [u16; 4], first: u8) {
@@ -194,24 +146,6 @@ test "a list that just says pepper may mean any pepper, but black pepper isn't a
   expect peppers.filter(it => not is_refused(it, sweet)) == ["black pepper"]
 }
 
-test "an older entry ticks the kinds that it hid, but not one that the host unticked" {
-  expect with_hidden_names(Needs { words: ["nuts."] })
-    == Needs { foods: [:peanuts, :tree_nuts], words: ["nuts.", "nuts"] }
-  expect with_hidden_names(Needs { words: ["cow's milk"] })
-    == Needs { words: ["cow's milk", "milk"] }
-}
-
-test "what's typed today is unchanged by opening the sheet or the form" (
-  seeds: [u16; 4],
-  first: u16,
-  noise: Text,
-) {
-  entry = surround(pick(vocabulary(), first), seeds) + noise
-  needs = Needs { ..needs_of(entry), foods: [] }
-  expect with_hidden_names(needs) == needs
-  expect taken_apart(needs) == needs
-}
-
 test "a typed diet, gluten or dairy counts just as the kinds that are left ticked do" (
   diet: Diet,
   ticked: [Food?; 2],
@@ -239,7 +173,7 @@ fn finds(word: Str, name: Str, foods: List<Food>) -> Bool {
 
 test "a known word is found in any name that has it, unless it's part of a word that's known to be safe" {
   for word in known_names() + ["soy", "meat"] {
-    kinds = foods_meant_by(word)
+    kinds = foods_called(word) else []
     for name in known_names().filter(it => it.contains(word)) {
       is_whole = " {name} ".contains(" {word} ")
       is_safe = not (kinds.is_empty() or is_whole or kinds.any(it => identify(name).contains(it)))
@@ -254,14 +188,4 @@ test "a known word is found in any name that has it, unless it's part of a word 
       }
     }
   }
-}
-
-fn reopened(needs: Needs) -> Needs {
-  brought_up_to_date(party_of([Guest { ..guest("Ann"), needs }], [])).guests[0].needs
-}
-
-test "such an entry on an older sheet counts as it would if it were typed today" {
-  entry = each("vegan!", "(vegetarian)", "gluten/dairy", "lactose.", "celiac?")
-  expect reopened(Needs { words: [entry] }) == needs_of(entry)
-  expect reopened(Needs { foods: [:gluten], words: ["gluten free!"] }) == needs_of("gluten")
 }

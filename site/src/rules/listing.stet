@@ -4,6 +4,7 @@
 // - The kinds that the host ticked follow an ingredient to its new name (`with_names`).
 // - An answer that's given during a correction counts as if it had come first (`Editor`).
 import ./food { Food, Tick }
+import ./older_sheets { is_unrecorded_tick, unrecorded_ticks }
 import ./pantry { identify }
 import ./question { Question, ask_about }
 import ./recipe { Ingredient }
@@ -188,19 +189,14 @@ spec fn builds_on(now: Ingredient, earlier: Ingredient) -> Bool {
   }
 }
 
-// An older sheet has no record of what was ticked, but a kind that the pantry doesn't give was.
 spec fn is_from_host(ingredient: Ingredient, food: Food) -> Bool {
-  ingredient.ticked.has(food)
-    or (ingredient.contains(food) and not identify(ingredient.name).contains(food))
+  ingredient.ticked.has(food) or is_unrecorded_tick(ingredient, food)
 }
 
 fn added_to(ingredient: Ingredient) -> List<Food> {
   claim every food: Food { result.has(food) == is_from_host(ingredient, food) }
 
-  typical = identify(ingredient.name)
-  Food.all.filter(food => {
-    ingredient.ticked.has(food) or (ingredient.contains(food) and not typical.contains(food))
-  })
+  ingredient.ticked + unrecorded_ticks(ingredient)
 }
 
 fn with_kinds(ingredient: Ingredient, added: [Food]) -> Ingredient {

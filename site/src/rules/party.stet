@@ -38,6 +38,7 @@ pub data Dish {
   is_agreed: Bool = true,
 }
 
+// The defaults here, and in the types above, are also what an older sheet gets (older_sheets.stet).
 pub type Party {
   pub title: Text,
   times: [Time; 4],
@@ -45,7 +46,6 @@ pub type Party {
   pub readonly dishes: List<Dish>,
   pub host_limit: Limit? = none,
   pub largest_dish: Servings = 10,
-  // A sheet that was saved without this opens with 1, so that its requests don't change.
   pub smallest_dish: Servings = 1,
 }
   // No dish can be counted twice by being on the sheet twice, and likewise for guests.

@@ -1,8 +1,9 @@
-import ./avoidance { brought_up_to_date, with_words }
+import ./avoidance { with_words }
 import ./example { example_party }
 import ./food { Diet, Food, rules_out }
 import ./gaps { find_asks }
 import ./meal { lay_out }
+import ./older_sheets { brought_up_to_date }
 import ./recipe { Ingredient, Recipe }
 import ./samples {
   guest, main_dish, party_of, party_of_23, party_with_late_cook, party_short_of_cooks,

@@ -1,8 +1,9 @@
 // Phrases that the page and its messages share.
 import ./asks { Ask }
 import ./diet { Needs }
-import ./entry { is_looked_for, things_named }
+import ./entry { is_looked_for }
 import ./food { Food, rules_out }
+import ./older_sheets { is_whole_entry_for_nuts }
 import ./party { Course, Dish, Guest, Limit, Party }
 import ./recipe { Recipe }
 import ./spelling { is_same_name, plain }
@@ -55,8 +56,7 @@ pub fn exclusions(needs: Needs) -> List<Text> {
   kinds + others.filter(word => is_looked_for(word) and not (has_both_nuts and is_just_nuts(word)))
 }
 
-// An older sheet may have the word as it was typed, such as "nuts!".
-fn is_just_nuts(word: Str) -> Bool { things_named(word) is ["nut"] | ["nuts"] }
+fn is_just_nuts(word: Str) -> Bool { word is "nut" | "nuts" or is_whole_entry_for_nuts(word) }
 
 pub fn describe_needs(needs: Needs) -> Text {
   extras = series(exclusions(needs), last_word: "or")

@@ -1,8 +1,9 @@
 import unicode
 import widgets/toasts
 import ../dialogs
-import ../rules/avoidance { taken_apart, unclear_words }
+import ../rules/avoidance { unclear_words }
 import ../rules/food { Diet }
+import ../rules/older_sheets { taken_apart }
 import ../rules/party { Guest }
 import ../rules/wording { quoted, series }
 import ../sheet

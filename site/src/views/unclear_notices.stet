@@ -1,6 +1,7 @@
 // An older sheet may have wording that the host was never asked about.
 import ../dialogs
-import ../rules/avoidance { taken_apart, unclear_words }
+import ../rules/avoidance { unclear_words }
+import ../rules/older_sheets { taken_apart }
 import ../rules/wording { quoted }
 import ../sheet
 
