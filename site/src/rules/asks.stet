@@ -39,7 +39,7 @@ pub spec fn Ask.is_fair(self, party: Party) -> Bool {
   0 < @guests.size
     and @deadline == max(party.served_at(@course), @guests[0].arrives)
     and (every guest in @guests { @deadline <= max(party.served_at(@course), guest.arrives) })
-    and is_in_time(party, @cook, @deadline)
+    and is_there_by(party, @cook, @deadline)
     and (@cook is :nobody or @guests.size + @spare <= party.largest_dish)
 }
 
@@ -55,7 +55,7 @@ pub spec fn Ask.is_rounded(self, party: Party, asked: Int) -> Bool {
       or not is_within_limit(party, @cook, asked + 1))
 }
 
-pub spec fn is_in_time(party: Party, cook: Cook, time: Time) -> Bool {
+pub spec fn is_there_by(party: Party, cook: Cook, time: Time) -> Bool {
   if cook is :guest(guest) { party.guests.has(guest) and guest.arrives <= time }
 }
 
@@ -80,7 +80,7 @@ pub spec fn is_within_limit(party: Party, cook: Cook, asked: Int) -> Bool {
 // needn't heed the largest dish, since a cook can be asked for several.
 pub spec fn is_way_to_ask(party: Party, missing: [Missing], way: [Cook]) -> Bool {
   way.size == missing.size
-    and (every i, cook in way { is_in_time(party, cook, missing[i].time) })
+    and (every i, cook in way { is_there_by(party, cook, missing[i].time) })
     and every cook: Cook { is_within_limit(party, cook, way.count(it => it == cook)) }
 }
 
@@ -210,13 +210,13 @@ fn ask_for(party: Party, missing: [Missing], serving: Missing, edit asks: List<A
   }
 
   Missing { course, guest, time } = serving
-  with_room = asks.find_where(
+  joinable = asks.find_where(
     ask => ask.course == course
       and ask.guests.size < party.largest_dish
-      and has_spare(party, asks, ask.cook)
+      and has_room(party, asks, ask.cook)
   )
 
-  if with_room is some(position) {
+  if joinable is some(position) {
     asks[position].guests.push(guest)
     return asks[position].cook
   }
@@ -235,23 +235,23 @@ fn ask_for(party: Party, missing: [Missing], serving: Missing, edit asks: List<A
 spec fn is_nobody_free(party: Party, asks: [Ask], time: Time) -> Bool {
   every cook: Cook {
     cook is :nobody
-      or not is_in_time(party, cook, time)
+      or not is_there_by(party, cook, time)
       or not is_within_limit(party, cook, asked_of(asks, cook) + 1)
   }
 }
 
-// Picks whoever has least to cook, of those who are free. Between equals, it spares the hungry from
-// having to bring their own dinner.
+// Picks whoever has least to cook, of those who are free. Between equals, it would rather not ask
+// the hungry to bring their own dinner.
 fn volunteer(party: Party, missing: [Missing], serving: Missing, asks: [Ask]) -> Cook {
-  claim is_in_time(party, result, serving.time)
+  claim is_there_by(party, result, serving.time)
     and is_within_limit(party, result, asked_of(asks, result) + 1)
   claim if result is :nobody { is_nobody_free(party, asks, serving.time) }
 
   free = party.guests.filter(
-    guest => guest.arrives <= serving.time and has_spare(party, asks, :guest(guest))
+    guest => guest.arrives <= serving.time and has_room(party, asks, :guest(guest))
   )
   if free.is_empty() {
-    return if has_spare(party, asks, :host) { :host } else { :nobody }
+    return if has_room(party, asks, :host) { :host } else { :nobody }
   }
 
   chosen = free.min_by(guest => {
@@ -263,7 +263,8 @@ fn volunteer(party: Party, missing: [Missing], serving: Missing, asks: [Ask]) ->
   :guest(chosen)
 }
 
-fn has_spare(party: Party, asks: [Ask], cook: Cook) -> Bool {
+// The cook can be asked for one more serving, within their limit.
+fn has_room(party: Party, asks: [Ask], cook: Cook) -> Bool {
   claim result == (cook is not :nobody and is_within_limit(party, cook, asked_of(asks, cook) + 1))
 
   room_for(party, asks, cook, 1) == 1
@@ -320,7 +321,7 @@ proof fn no_way_does_better(party: Party, missing: [Missing], way: [Cook], cooks
   require is_in_order(party, missing), is_way_to_ask(party, missing, way), cooks.size < way.size
   require every cook: Cook {
     cook is :nobody
-      or not is_in_time(party, cook, missing[cooks.size].time)
+      or not is_there_by(party, cook, missing[cooks.size].time)
       or not is_within_limit(party, cook, cooks.count(it => it == cook) + 1)
   }
 

@@ -8,7 +8,8 @@ import ./samples {
 }
 import ./sharing { share }
 
-fn asks_of(party: Party) -> List<Ask> {
+// The asks before gaps.stet has given them their needs and ideas.
+fn bare_asks(party: Party) -> List<Ask> {
   var asks = divide(party, missing_servings(party, lay_out(party).plans))
   round_up(party, edit asks)
   asks
@@ -23,7 +24,7 @@ fn name_of(cook: Cook) -> Text {
 }
 
 fn summary(party: Party) -> List<Text> {
-  asks_of(party).map(ask => {
+  bare_asks(party).map(ask => {
     eaters = ask.guests.map(guest => guest.name).join(" ")
     "{name_of(ask.cook)}: {ask.course.noun} by {spoken(ask.deadline)} for {eaters}"
   })
@@ -70,7 +71,7 @@ test "an early cook's servings aren't spent on what a late one could bring" {
 test "what nobody can bring is one ask, however large" {
   var party = party_without_mains(numbered_guests(25).map(it => Guest { ..it, limit: 0 }))
   party.host_limit = 0
-  expect asks_of(party).map(ask => (ask.cook, ask.guests.size)) == [(Cook.nobody, 25)]
+  expect bare_asks(party).map(ask => (ask.cook, ask.guests.size)) == [(Cook.nobody, 25)]
 }
 
 test "a guest who has a main is asked before one who hasn't, unless they have more to cook" {
@@ -84,7 +85,7 @@ test "a guest who has a main is asked before one who hasn't, unless they have mo
 test "a sheet with no guests has no asks" { expect summary(party_of([], [])) == [] }
 
 fn sizes(party: Party) -> List<Text> {
-  asks_of(party).map(ask => "{name_of(ask.cook)}: {ask.course.noun} for {ask.servings()}")
+  bare_asks(party).map(ask => "{name_of(ask.cook)}: {ask.course.noun} for {ask.servings()}")
 }
 
 test "an ask is rounded up only as far as its cook's limit, counting their dishes" {
@@ -122,11 +123,11 @@ test "the smallest dish changes no plate, and nothing about an ask but its size"
   var unrounded = copy party
   unrounded.smallest_dish = 1
   expect lay_out(party) == lay_out(unrounded)
-  expect asks_of(party).map(ask => Ask { ..ask, spare: 0 }) == asks_of(unrounded)
+  expect bare_asks(party).map(ask => Ask { ..ask, spare: 0 }) == bare_asks(unrounded)
 }
 
 // How many more servings each guest may be asked for, and last the host.
-fn spare_servings(party: Party) -> List<Int> {
+fn room_of_cooks(party: Party) -> List<Int> {
   cooks = party.guests.map(it => (some(it.id), it.limit)) + [(none, party.host_limit)]
   cooks.map(
     ((id, limit)) => max(0, (limit else 999) - party.dishes_by(id).sum(dish => Int(dish.servings)))
@@ -136,7 +137,7 @@ fn spare_servings(party: Party) -> List<Int> {
 // README.md's steps, with a tally for each cook and a walk through the evening in place of a sort.
 fn model(party: Party) -> List<Ask> {
   cooks = party.guests.map(it => Cook.guest(it)) + [Cook.host]
-  var spare = spare_servings(party), asks = List<Ask>()
+  var room = room_of_cooks(party), asks = List<Ask>()
   var jobs = party.guests.map(it => Int(party.dishes_by(it.id).size))
   plans = lay_out(party).plans
   for time in at(18, 0)..=at(20, 0) by 40 {
@@ -149,14 +150,14 @@ fn model(party: Party) -> List<Ask> {
           ask => ask.course == course
             and ask.guests.size < party.largest_dish
             and cooks.find(ask.cook) is some(i)
-            and spare[i] > 0
+            and room[i] > 0
         )
         if found is none {
-          var cook = if spare[party.guests.size] > 0 { Cook.host } else { Cook.nobody }
+          var cook = if room[party.guests.size] > 0 { Cook.host } else { Cook.nobody }
           var lowest = 999
           for i, other in party.guests {
             rank = 2 * jobs[i] + Int(plan.hungry().has(other))
-            if other.arrives <= time and spare[i] > 0 and rank < lowest {
+            if other.arrives <= time and room[i] > 0 and rank < lowest {
               (cook, lowest) = (:guest(other), rank)
             }
           }
@@ -171,7 +172,7 @@ fn model(party: Party) -> List<Ask> {
 
         edit ask = asks[found else panic("every serving has an ask")]
         ask.guests.push(eater)
-        if cooks.find(ask.cook) is some(i) { spare[i] -= 1 }
+        if cooks.find(ask.cook) is some(i) { room[i] -= 1 }
       }
     }
   }
@@ -179,9 +180,9 @@ fn model(party: Party) -> List<Ask> {
   for edit ask in asks {
     i = cooks.find(ask.cook) else continue
     for size in ask.guests.size + 1..=party.smallest_dish {
-      if size <= party.largest_dish and spare[i] > 0 {
+      if size <= party.largest_dish and room[i] > 0 {
         ask.spare += 1
-        spare[i] -= 1
+        room[i] -= 1
       }
     }
   }
@@ -191,7 +192,7 @@ fn model(party: Party) -> List<Ask> {
 
 test "the asks are those of a plain model" (seed: FeastSeed) {
   party = grow_feast(seed)
-  expect asks_of(party) == model(party)
+  expect bare_asks(party) == model(party)
 }
 
 test "as many servings have a cook as in the best matching of servings to cooks" (seed: FeastSeed) {
@@ -199,11 +200,11 @@ test "as many servings have a cook as in the best matching of servings to cooks"
   times =
     lay_out(party).plans.flat_map(plan => plan.hungry().map(it => eats_at(party, it, plan.course)))
   buffet = Buffet {
-    servings: spare_servings(party).map(it => Size(it)),
+    servings: room_of_cooks(party).map(it => Size(it)),
     fits: times.map(time => party.guests.map(it => it.arrives <= time) + [true]),
   }
 
   best = share(buffet, List.filled_by(times.size, i => Size(i)))
-  expect asks_of(party).filter(ask => ask.cook is not :nobody).sum(ask => Int(ask.guests.size))
+  expect bare_asks(party).filter(ask => ask.cook is not :nobody).sum(ask => Int(ask.guests.size))
     == fed(best)
 }

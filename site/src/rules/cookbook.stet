@@ -1,4 +1,4 @@
-// Dishes to suggest for a gap. Each course goes from crowd-pleasers to what nearly anyone can eat.
+// Dishes to suggest for an ask. Each course goes from crowd-pleasers to what nearly anyone can eat.
 import ./pantry { recipe_of }
 import ./party { Course }
 import ./recipe { Recipe }

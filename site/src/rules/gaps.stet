@@ -1,4 +1,6 @@
-// The dishes that each course still needs, with ideas for them.
+// Closes the gaps. A gap is all the servings that a course lacks, and it's closed by one or more
+// asks, each for one dish from one cook. This gives them their needs and ideas, and makes dishes of
+// them.
 import ./asks {
   Ask, Cook, asked_of, divide, is_way_to_ask, is_within_limit, missing_servings, round_up,
   times_listed, times_unfed,
@@ -7,7 +9,7 @@ import ./buffet { fed, taken }
 import ./cookbook { Idea, cookbook }
 import ./diet { Needs, suits }
 import ./meal { lay_out }
-import ./party { Course, Dish, Guest, Party }
+import ./party { Course, Dish, Guest, Party, max_servings }
 import ./plan { Plan, can_serve, is_possible, is_worked_out, plan_course }
 import ./recipe { Recipe }
 import ./spelling { plain }
@@ -58,6 +60,8 @@ spec fn fills(party: Party, dish: Dish, ask: Ask) -> Bool {
     and every cook in party.guests { dish.cook != cook.id or cook.arrives <= ask.deadline }
 }
 
+pub fn can_go_on_menu(ask: Ask) -> Bool { ask.cook is not :nobody and not ask.ideas.is_empty() }
+
 // The ask's first idea, as a dish that its cook has yet to agree to.
 pub fn dish_for(ask: Ask, id: Str) -> Dish? {
   claim (result is none) == (ask.cook is :nobody or ask.ideas.size == 0)
@@ -69,17 +73,16 @@ pub fn dish_for(ask: Ask, id: Str) -> Dish? {
       and dish.recipe == ask.ideas[0].recipe
   }
 
-  if ask.cook is :nobody { return none }
-  idea = try ask.ideas.first()
-  Dish {
-    id,
-    name: idea.name,
-    course: ask.course,
-    servings: ask.servings(),
-    cook: ask.cook.id(),
-    recipe: idea.recipe,
-    is_agreed: false,
-  }
+  if not can_go_on_menu(ask) { return none }
+  idea = ask.ideas[0]
+  Dish { ..ask_as_dish(ask, id, idea.name, idea.recipe), is_agreed: false }
+}
+
+// A dish of the ask's course and size, from its cook.
+pub fn ask_as_dish(ask: Ask, id: Str, name: Str, recipe: Recipe) -> Dish {
+  // An ask that has no cook isn't held to the largest dish, so it may be more than a dish can hold.
+  servings = if ask.cook is :nobody { min(ask.servings(), max_servings) } else { ask.servings() }
+  Dish { id, name, course: ask.course, servings, cook: ask.cook.id(), recipe }
 }
 
 // Everyone who'd go without a course is in exactly one of its asks, and nobody else is in any.

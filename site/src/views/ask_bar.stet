@@ -3,13 +3,13 @@ import icons { Icon }
 import page
 import ../dialogs
 import ../rules/asks { Ask }
-import ../rules/gaps { dish_for }
+import ../rules/gaps { can_go_on_menu, dish_for }
 import ../rules/party { Dish }
 import ../rules/wording { names, series }
 import ../sheet
 
 pub view AskBar() {
-  ready = sheet.asks.count(ask => dish_for(ask, "") is not none)
+  ready = sheet.asks.count(ask => can_go_on_menu(ask))
   largest = sheet.party.largest_dish.with_noun("serving", "servings")
 
   if sheet.asks.is_empty() { return }

@@ -33,7 +33,7 @@ test "the asks become dishes that aren't yet agreed, and one Undo takes them bac
     and tab.is_visible("Added 3 dishes.")
   expect unagreed(tab) == ["3 dishes aren't yet agreed."] and not tab.is_visible(button)
   tab.click(each("Undo", "Undo that"))
-  expect tab.count(css(".gap")) == 3 and unagreed(tab) == [] and tab.is_disabled("Undo")
+  expect tab.count(css(".ask")) == 3 and unagreed(tab) == [] and tab.is_disabled("Undo")
   tab.click("Redo")
   tab.click("Edit Lemon roast chicken")
   tab.click("Save")
@@ -47,7 +47,7 @@ test "the keyboard can take it back too, though the button has gone" {
   tab.click(button)
   expect tab.is_visible("No gaps!")
   tab.press("ctrl+z")
-  expect tab.count(css(".gap")) == 3
+  expect tab.count(css(".ask")) == 3
 }
 
 test "an ask that has no cook is left, and the page says so" {
@@ -89,7 +89,7 @@ test "a saved file keeps the limits, and which dishes aren't yet agreed" {
   expect saved.dishes.map(dish => dish.is_agreed) == [true, true, true, false, false]
 }
 
-test "a copy of the example from before there were limits has the same gaps and advice" {
+test "a copy of the example from before there were limits has the same asks and advice" {
   var older = json.encode(example_party())
   for field in [
     `,"limit":null`,
@@ -110,8 +110,8 @@ test "a copy of the example from before there were limits has the same gaps and 
     == ["Ben", "Priya", "Tom"].map(name => "{name} could bring:")
   var unrounded = example_party()
   unrounded.smallest_dish = 1
-  gaps = tab.texts(css(".gap"))
-  expect gaps == open_party(unrounded).texts(css(".gap"))
+  asks = tab.texts(css(".ask"))
+  expect asks == open_party(unrounded).texts(css(".ask"))
 }
 
 test "30 guests' asks fit a phone, and so do their dishes and limits" {
@@ -122,7 +122,7 @@ test "30 guests' asks fit a phone, and so do their dishes and limits" {
   )
   tab = open_party(party)
   tab.resize(360, 740)
-  expect tab.count(css(".gap")) == 12 and not tab.overflows_horizontally(css("html"))
+  expect tab.count(css(".ask")) == 12 and not tab.overflows_horizontally(css("html"))
   tab.click(button)
   expect unagreed(tab) == ["12 dishes aren't yet agreed."]
   for section in ["Menu", "Guests", "Requests", "On the day"] {

@@ -199,7 +199,7 @@ test "a nut allergy passes nutmeg, unless the dish says that it has nuts" {
   expect mains(tab) == "Feeds 0 of 1"
 }
 
-test "a nut allergy reads as peanuts and tree nuts, at the table, in gaps and in requests" {
+test "a nut allergy reads as peanuts and tree nuts, at the table, in asks and in requests" {
   tab = start_ann("nut allergy")
   tab.click("Save")
   add_main(tab, "nutmeg")

@@ -5,9 +5,9 @@ import ../rules/clock_time { spoken }
 import ../rules/plan { Plan }
 import ../sheet
 import ./ask_bar { AskBar }
+import ./ask_card { AskCards }
 import ./course_icon { CourseIcon }
 import ./dish_card { DishCard }
-import ./gap_card { GapCards }
 
 pub view Menu() {
   <AskBar/>
@@ -40,7 +40,7 @@ view CourseColumn(plan: Plan) {
       </div>
       <Coverage plan={plan}/>
     </header>
-    <GapCards plan={plan}/>
+    <AskCards plan={plan}/>
     <ul>
       for dish in dishes {
         <DishCard dish={dish} taken={plan.eaters_of(dish).size}/>

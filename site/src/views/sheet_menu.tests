@@ -11,7 +11,7 @@ test "a new potluck is empty, claims nothing, and can give way to the example" {
   tab.type("Name", "Picnic")
   tab.click("Start")
   expect tab.texts(css("h1")) == ["Picnic"] and tab.is_visible("The table is laid")
-  expect tab.count(css(".coverage, .gap, .dish, .seat")) == 0
+  expect tab.count(css(".coverage, .ask, .dish, .seat")) == 0
   tab.click("Guests")
   expect tab.is_visible("Nobody's on the list yet.")
   tab.click("Requests")
@@ -31,7 +31,7 @@ test "serving a course before its cooks arrive uncovers it" {
   tab.click("Save")
 
   // Priya eats at 6:00, and the only vegan starter comes at 6:15.
-  expect tab.texts(css("[data-course=starter] .gap :is(h3, .spare)"))
+  expect tab.texts(css("[data-course=starter] .ask :is(h3, .spare)"))
     == ["A vegan starter for 4", "3 to spare"]
 }
 

@@ -7,7 +7,7 @@ import ./picnic { mains, open_party }
 
 with test_tabs
 
-fn asks(tab: BrowserTab) -> List<Text> { tab.texts(css(".gap :is(h3, .spare)")) }
+fn asks(tab: BrowserTab) -> List<Text> { tab.texts(css(".ask :is(h3, .spare)")) }
 
 fn set_smallest_dish(tab: BrowserTab, typed: Str) {
   tab.click("More")
@@ -122,9 +122,9 @@ test "an older sheet's asks aren't rounded up until it's given a smallest dish, 
   tab.type("Smallest dish to ask for", "5")
   tab.click("Save")
   rounded: List<Text> = ["A vegan main for 5", "A side for 5", "A vegan dessert for 5"]
-  expect tab.texts(css(".gap h3")) == rounded
+  expect tab.texts(css(".ask h3")) == rounded
   tab.reload()
-  expect tab.texts(css(".gap h3")) == rounded
+  expect tab.texts(css(".ask h3")) == rounded
   tab.click("More")
   tab.click("Save to a file")
   saved = tab.downloads()[0]
@@ -133,5 +133,5 @@ test "an older sheet's asks aren't rounded up until it's given a smallest dish, 
   other.click("More")
   other.click("Open a file…")
   other.drop_files(css(".drop-zone"), [saved.name])
-  expect other.texts(css(".gap h3")) == rounded
+  expect other.texts(css(".ask h3")) == rounded
 }

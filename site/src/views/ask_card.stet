@@ -1,9 +1,11 @@
-// The empty slots in a course: what's still needed, and the ways to get it.
+// A course's asks, and the advice on closing its gap without them.
 import icons { Icon }
+import page
 import ../dialogs
 import ../rules/asks { Ask }
 import ../rules/clock_time { spoken }
-import ../rules/party { Course, Dish, max_servings }
+import ../rules/gaps { ask_as_dish }
+import ../rules/party { Course, Dish }
 import ../rules/plan { Plan }
 import ../rules/recipe { Recipe }
 import ../rules/remedies { Remedy, Step, find_remedies }
@@ -14,7 +16,7 @@ const most_ideas = 2
 const most_remedies = 3
 
 // The advice is for the whole course, so it's given once.
-pub view GapCards(plan: Plan) {
+pub view AskCards(plan: Plan) {
   asks = sheet.asks.filter(ask => ask.course == plan.course)
 
   for position, ask in asks key position {
@@ -27,17 +29,10 @@ pub view GapCards(plan: Plan) {
 view AskCard(ask: Ask, children: view()) {
   // The form opens first, since the host has to agree the dish and its ingredients with the cook.
   fn propose(name: Str, recipe: Recipe) {
-    servings = ask.servings().clamp(1, max_servings)
-    dialogs.open(:dish(Dish {
-      ..dialogs.blank_dish(ask.course),
-      name,
-      recipe,
-      servings,
-      cook: ask.cook.id(),
-    }))
+    dialogs.open(:dish(ask_as_dish(ask, page.uuid(), name, recipe)))
   }
 
-  <div class="gap">
+  <div class="ask">
     <p class="eyebrow">"Still needed"</p>
     <h3>"A {describe_ask(ask)}"</h3>
     if ask.spare > 0 { <p class="spare">"{ask.spare} to spare"</p> }

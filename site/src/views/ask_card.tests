@@ -9,9 +9,9 @@ import ./picnic { mains, open_party }
 
 with test_tabs
 
-test "each gap names its dish, its guests and the other ways to close it" {
+test "each ask names its dish and its guests, and the other ways to close its gap" {
   tab = open_tab("/")
-  expect tab.texts(css(".gap h3"))
+  expect tab.texts(css(".ask h3"))
     == ["A vegan main for 4", "A side for 4", "A vegan dessert for 4"]
   expect tab.texts(css(".spare")) == ["2 to spare", "1 to spare", "3 to spare"]
   expect tab.texts(css(".hungry"))[0] == "Priya and Sam would go without. Ben could bring:"
@@ -30,7 +30,7 @@ test "taking the page's advice leaves no gaps" {
   tab.click(css(".remedy", showing: each("stretch", "serve sides")))
   tab.click("Mango sticky rice")
   tab.click("Save")
-  expect tab.is_visible("No gaps!") and tab.count(css(".gap, .quarter.missing")) == 0
+  expect tab.is_visible("No gaps!") and tab.count(css(".ask, .quarter.missing")) == 0
   expect tab.texts(css(".coverage")) == ["Covered", "Covered", "Covered", "Covered"]
 }
 
@@ -40,7 +40,7 @@ test "a list that turns out to have meat on it helps only the meat eater" {
   tab.paste("Ingredients", "ground beef, kidney beans, tomatoes,")
   tab.click("That's everything in it")
   tab.click("Save")
-  expect tab.texts(css("[data-course=main] .gap :is(h3, .spare)"))
+  expect tab.texts(css("[data-course=main] .ask :is(h3, .spare)"))
     == ["A vegan main for 4", "3 to spare"]
 }
 
@@ -80,7 +80,7 @@ test "starters may be put back as far as the mains, but no further" {
 test "a large gap shows as several asks, which cover nothing" {
   tab = open_party(party_of_23())
   expect mains(tab) == "Feeds 0 of 23"
-  expect tab.texts(css(".gap h3"))
+  expect tab.texts(css(".ask h3"))
     == ["A vegan main without gluten for 10", "A main for 10", "A main for 4"]
   expect tab.texts(css(".hungry")) == [
     "G12, G23, G1, G2 and 6 others would go without. G2 could bring:",
@@ -105,7 +105,7 @@ test "the host can be asked, and an ask that nobody is free for says so" {
 test "an idea that nobody is free to bring opens the form with the host as cook" {
   tab = open_party(party_with_late_cook())
   expect tab.texts(css(".coverage")) == ["Covered", "Feeds 0 of 3", "Covered", "Covered"]
-  tab.click(css(".gap:has(.nobody) button", text: "Spinach frittata"))
+  tab.click(css(".ask:has(.nobody) button", text: "Spinach frittata"))
   expect tab.value("Brought by") == "" and tab.value("Servings") == "1"
   expect tab.has_text(css(".over-limit"), "This puts the host at 91 servings")
 }
@@ -114,12 +114,12 @@ test "a stretch offers what fits, and is given once however many asks there are"
   var party = party_without_mains(numbered_guests(14))
   party.put_dish(main_dish("Lasagna", 8, cook: "G1"))
   tab = open_party(party)
-  expect tab.texts(css(".gap h3")) == ["A main for 6"] and tab.is_visible("G2 could bring:")
+  expect tab.texts(css(".ask h3")) == ["A main for 6"] and tab.is_visible("G2 could bring:")
   expect tab.texts(css(".remedy")) == ["Or stretch the Lasagna to 10 Feeds 2 more"]
   party.put_guest(guest("G2", limit: 1))
   party.put_guest(guest("G1", limit: 9))
   tab.store(:local, "party", json.encode(party))
-  expect tab.texts(css(".gap h3")) == ["A main for 1", "A main for 5"]
+  expect tab.texts(css(".ask h3")) == ["A main for 1", "A main for 5"]
   expect tab.texts(css(".remedy")) == ["Or stretch the Lasagna to 9 Feeds 1 more"]
   party.put_guest(guest("G1", limit: 6))
   tab.store(:local, "party", json.encode(party))
@@ -134,7 +134,7 @@ test "nobody is free to cook for an early guest, though a late one could free he
   party.host_limit = 1
   tab = open_party(party)
   expect mains(tab) == "Feeds 1 of 2"
-  expect tab.texts(css("[data-course=main] .gap :is(h3, .spare, .hungry, .remedy)"))
+  expect tab.texts(css("[data-course=main] .ask :is(h3, .spare, .hungry, .remedy)"))
     == ["A main for 1", "Ann would go without. Nobody is free to bring it."]
 }
 
@@ -146,7 +146,7 @@ test "a vegan may go without while an earlier guest who only avoids peanuts is s
     )
   )
   expect mains(tab) == "Feeds 2 of 3"
-  expect tab.texts(css("[data-course=main] .gap :is(h3, .spare, .hungry, .remedy)")) == [
+  expect tab.texts(css("[data-course=main] .ask :is(h3, .spare, .hungry, .remedy)")) == [
     "A vegan main for 4",
     "3 to spare",
     "Bob would go without. Cy could bring:",

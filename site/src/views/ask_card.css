@@ -1,4 +1,4 @@
-.gap {
+.ask {
   display: grid;
   gap: 0.35rem;
   margin: 0;
