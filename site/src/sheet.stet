@@ -57,9 +57,11 @@ action offer_undo(news: Text) {
   if await toasts.show_with_button(news, "Undo that") { step_back() }
 }
 
-// The sheet, with anything that another tab has only just saved.
+// Takes in anything that another tab has only just saved.
+pub fn catch_up() { @store.read_again() }
+
 pub fn newest() -> Party {
-  @store.read_again()
+  catch_up()
   @party
 }
 

@@ -55,7 +55,7 @@ pub spec fn Ask.is_rounded(self, party: Party, asked: Int) -> Bool {
       or not is_within_limit(party, @cook, asked + 1))
 }
 
-pub spec fn is_there_by(party: Party, cook: Cook, time: Time) -> Bool {
+spec fn is_there_by(party: Party, cook: Cook, time: Time) -> Bool {
   if cook is :guest(guest) { party.guests.has(guest) and guest.arrives <= time }
 }
 
@@ -91,7 +91,7 @@ spec fn is_in_order(party: Party, missing: [Missing]) -> Bool {
   }
 }
 
-pub spec fn times_missing(missing: [Missing], course: Course, guest: Guest) -> Int {
+spec fn times_missing(missing: [Missing], course: Course, guest: Guest) -> Int {
   missing.count(it => it.course == course and it.guest == guest)
 }
 

@@ -1,7 +1,7 @@
 // Times on the day of the party. That day runs from 4 am to 4 am, so that a dessert at half past
 // midnight comes after dinner and not before it.
 const minutes_a_day = 24 * 60
-pub const day_starts = 4 * 60
+const day_starts = 4 * 60
 
 // Minutes since the midnight before the party.
 pub type Time = Int where day_starts <= it < day_starts + minutes_a_day

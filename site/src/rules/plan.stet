@@ -67,7 +67,7 @@ pub spec fn is_worked_out(party: Party, course: Course) -> Bool {
   }
 }
 
-pub spec fn is_buffet_for(party: Party, course: Course, buffet: Buffet) -> Bool {
+spec fn is_buffet_for(party: Party, course: Course, buffet: Buffet) -> Bool {
   is_worked_out(party, course)
     and buffet.servings.size == party.dishes.size
     and buffet.fits.size == party.guests.size
@@ -155,8 +155,9 @@ fn pick_dishes(party: Party, course: Course) -> List<Size?> {
   share(buffet, queue(party.guests))
 }
 
-// Those with a restriction go first, so that a gap falls on those who are easiest to cook for.
-// After that it's first come, first served.
+// Those with a restriction go first, and otherwise it's first come, first served. How strict a
+// restriction is doesn't count, so a vegan may go without while someone who only avoids peanuts is
+// served.
 fn queue(guests: [Guest]) -> List<Size> {
   claim every position in result { position < guests.size }
   claim every position, _ in guests { result.has(position) }

@@ -195,7 +195,11 @@ fn list_ingredients(party: Party, plan: Plan, dish: Dish) -> Remedy? {
 // The recipe as it would be if all that isn't known about it turned out to be harmless.
 fn at_best(recipe: Recipe) -> Recipe {
   known = recipe.ingredients.map(it => Ingredient { ..it, foods: it.foods else [] })
-  Recipe { ingredients: known + [Ingredient { name: "", foods: [] }], is_complete: true }
+
+  // An empty list never counts as listed, so this stands for whatever was left off. It has no name,
+  // so that no word to avoid is found in it.
+  the_rest = Ingredient { name: "", foods: [] }
+  Recipe { ingredients: known + [the_rest], is_complete: true }
 }
 
 fn served_with(take party: Party, dish: Dish) -> Int {

@@ -34,7 +34,7 @@ pub fn timeline(party: Party, plans: [Plan]) -> List<Stop> {
   })
 }
 
-pub fn reservations(party: Party, plan: Plan) -> List<Reservation> {
+fn reservations(party: Party, plan: Plan) -> List<Reservation> {
   // Only what the plan gave a guest is put aside for them.
   claim every held in result { held.is_given_by(plan) }
 

@@ -3,7 +3,7 @@ import ./buffet { Best, each_serving_helps, is_stretched, no_serving_helps_twice
 import ./party { Course, Dish, Party, Servings }
 import ./plan { can_serve, feeds, shows_most }
 
-pub spec fn offers_no_more(less: Party, more: Party, course: Course) -> Bool {
+spec fn offers_no_more(less: Party, more: Party, course: Course) -> Bool {
   less.guests == more.guests
     and less.dishes.size == more.dishes.size
     and every j, dish in less.dishes {

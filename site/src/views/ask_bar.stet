@@ -37,7 +37,8 @@ pub view AskBar() {
 }
 
 fn put_on_menu() {
-  _ = sheet.newest()
+  // Another tab may have only just added these dishes, and the asks follow the sheet.
+  sheet.catch_up()
   var dishes = List<Dish>(), left = List<Text>()
   for ask in sheet.asks {
     if dish_for(ask, page.uuid()) is some(dish) {
