@@ -1,9 +1,9 @@
-import json
-import test_tabs { css, open_blank_tab, open_tab }
+import test_tabs { css, open_tab }
 import ./rules/food { Diet, Food }
-import ./rules/party { Course, Dish, Party }
+import ./rules/party { Course, Dish }
 import ./rules/samples { guest, main_dish, party_of }
 import ./rules/spelling { plain }
+import ./views/steps { open_party }
 
 with test_tabs
 
@@ -32,9 +32,7 @@ fn street_party() -> Party {
 }
 
 test "a serving for each of 120 guests isn't enough if the vegans' run out" {
-  tab = open_blank_tab()
-  tab.store(:local, "party", json.encode(street_party()))
-  tab.visit("/")
+  tab = open_party(street_party())
   expect tab.texts(css(".coverage")) == List<Text>.filled(4, "Feeds 114 of 120")
   expect tab.is_visible("A vegan main for 6")
   tab.click("Guests")
@@ -53,9 +51,7 @@ test "wherever the page names a guest's dish, the name leads to that dish's card
   ]
 
   party = party_of([guest("Ann", avoids: [:tree_nuts]), guest("Bo"), guest("Cy")], dishes)
-  tab = open_blank_tab()
-  tab.store(:local, "party", json.encode(party))
-  tab.visit("/")
+  tab = open_party(party)
   [nutty, hers] = tab.texts(css(".dish h3")) else panic("there are two dishes")
   expect plain(nutty) != plain(hers) and (hers == "Pie") == (other_name == "Stew")
   expect tab.texts(css(".remedy"))

@@ -1,12 +1,8 @@
-import test_tabs { BrowserTab, css, open_blank_tab, open_tab }
+import test_tabs { BrowserTab, css, open_tab }
 import ./rules/pantry { known_names }
+import ./views/steps { edit_guest, mains, open_file, open_stored, stored_sheet }
 
 with test_tabs
-
-fn edit_guest(tab: BrowserTab, name: Str) {
-  tab.click(css(".seat strong", text: name))
-  tab.click("Edit guest")
-}
 
 fn remove_guest(tab: BrowserTab, name: Str) {
   edit_guest(tab, name)
@@ -35,17 +31,6 @@ test "an offer to undo goes once something else has changed" {
   tab.type("Name", "Noor")
   tab.click("Save")
   expect not tab.is_visible("Undo that")
-}
-
-fn open_file(tab: BrowserTab, text: Str) {
-  tab.add_file("Picnic.json", "application/json", text.bytes)
-  tab.click("More")
-  tab.click("Open a file…")
-  tab.drop_files(css(".drop-zone"), ["Picnic.json"])
-}
-
-fn stored_sheet(tab: BrowserTab) -> Text {
-  tab.stored(:local, "party") else panic("nothing was saved")
 }
 
 test "opening a file of the very same sheet doesn't offer to undo an earlier change" {
@@ -239,28 +224,21 @@ fn older_sheet(word: Str) -> Text {
   parts.join("").replace("WORD", word)
 }
 
-fn open_older_sheet(word: Str) -> BrowserTab {
-  tab = open_blank_tab()
-  tab.store(:local, "party", older_sheet(word))
-  tab.visit("/")
-  tab
-}
-
 test "a food that's hidden in an older sheet's entry counts once the sheet is opened" {
   (word, coverage) = each(("peanuts!", "Feeds 0 of 1"), ("i can't eat kiwi", "Covered"))
-  expect open_older_sheet(word).texts(css("[data-course=main] .coverage")) == [coverage]
+  expect mains(open_stored(older_sheet(word))) == coverage
 }
 
 test "an older sheet's entries count if it comes from a file too" {
   set_time_limit(120s)
   tab = open_tab("/")
   open_file(tab, older_sheet("peanuts!"))
-  expect tab.texts(css("[data-course=main] .coverage")) == ["Feeds 0 of 1"]
+  expect mains(tab) == "Feeds 0 of 1"
   expect tab.count(css("main > .alert")) == 0
 }
 
 test "the host is told of unclear wording in an older sheet" {
-  tab = open_older_sheet("halal nuts.")
+  tab = open_stored(older_sheet("halal nuts."))
   expect tab.has_text(css("main > .alert"), "The page doesn't understand “halal”")
   tab.click("Check what Ann avoids")
   tab.click("Save")
@@ -277,19 +255,15 @@ test "no older sheet gives a guest an ingredient that their entry names" (seed: 
   frames = ["_!", "severe _", "_ (severe)", "can't eat _.", "“_”", "halal:_?"]
   name = known_names()[Int(seed) % known_names().size]
   word = frames[Int(frame) % frames.size].replace("_", name)
-  tab = open_blank_tab()
-  tab.store(:local, "party", older_sheet(word).replace(`"rice"`, "\"{name}\""))
-  tab.visit("/")
-  expect tab.texts(css("[data-course=main] .coverage")) == ["Feeds 0 of 1"]
+  tab = open_stored(older_sheet(word).replace(`"rice"`, "\"{name}\""))
+  expect mains(tab) == "Feeds 0 of 1"
 }
 
 test "an older sheet's sausage stays just meat, even when its dish is edited" {
   saved = older_sheet("")
     .replace(`"foods":[],"words":[""]`, `"foods":["pork"],"words":[]`)
     .replace(`"peanuts","foods":["peanuts"]`, `"sausage","foods":["meat"]`)
-  tab = open_blank_tab()
-  tab.store(:local, "party", saved)
-  tab.visit("/")
+  tab = open_stored(saved)
   if each(false, true) {
     tab.click("Edit Pilaf")
     tab.click("Change what's in sausage")
@@ -298,5 +272,5 @@ test "an older sheet's sausage stays just meat, even when its dish is edited" {
   }
 
   expect tab.is_visible("No pork") and tab.texts(css(".dish .contents")) == ["Has meat"]
-  expect tab.texts(css("[data-course=main] .coverage")) == ["Covered"]
+  expect mains(tab) == "Covered"
 }

@@ -4,6 +4,7 @@ import ./food { Diet }
 import ./pantry { identify, known_names, recipe_of }
 import ./recipe { Ingredient, Recipe }
 import ./sample_entries { marks, needs_of, surround, vocabulary }
+import ./samples { recipe_with }
 import ./wording { describe_needs }
 import ./words { words_in }
 
@@ -93,7 +94,7 @@ test "of all Unicode's marks and breaks, only a hyphen with no spaces joins two 
 }
 
 // The ways to write an ingredient that the pantry takes for it, including the misspelled.
-fn forms_of(name: Str) -> List<Text> {
+fn ways_to_write(name: Str) -> List<Text> {
   plurals = [
     ("", ""), ("", "s"), ("o", "oes"), ("h", "hes"), ("y", "ies"), ("i", "ies"), ("f", "ves"),
   ]
@@ -102,9 +103,9 @@ fn forms_of(name: Str) -> List<Text> {
 
 test "a named ingredient is refused however it's listed, even with its kind unticked" {
   for name in known_names() {
-    for typed in forms_of(name) {
+    for typed in ways_to_write(name) {
       needs = Needs { ..needs_of(typed), foods: [] }
-      for listed in forms_of(name) {
+      for listed in ways_to_write(name) {
         for recipe in [recipe_of(listed), recipe_of("Fresh {listed.replace(" ", " dried ")}")] {
           expect recipe.is_listed() and not suits(recipe, needs)
         }
@@ -121,29 +122,31 @@ const twins: List<(Text, Text)> = [
   ("yoghurt", "yogurt"),
 ]
 
-fn is_refused(listed: Str, typed: Str) -> Bool {
-  recipe = Recipe { ingredients: [Ingredient { name: listed, foods: [] }], is_complete: true }
-  not suits(recipe, needs_of(typed))
+// Whether a dish of just this ingredient, with these kinds, is refused.
+fn is_refused(listed: Str, needs: Needs, foods: List<Food> = []) -> Bool {
+  not suits(recipe_with(listed, foods), needs)
 }
 
 test "a food is refused under its other name, in any form, and no other food is" {
   for (one, other) in twins + twins.map(((a, b)) => (b, a)) {
-    for typed in forms_of(one) {
-      for listed in forms_of(other) {
-        expect is_refused(listed, typed) and is_refused("Grilled {listed} dip", typed)
+    for typed in ways_to_write(one) {
+      for listed in ways_to_write(other) {
+        expect is_refused(listed, needs_of(typed))
+          and is_refused("Grilled {listed} dip", needs_of(typed))
       }
     }
 
-    refused = known_names().filter(name => is_refused(name, one))
+    refused = known_names().filter(name => is_refused(name, needs_of(one)))
     expect refused == known_names().filter(name => name.contains(one) or name.contains(other))
   }
 }
 
 test "a list that just says pepper may mean any pepper, but black pepper isn't a bell pepper" {
   peppers: List<Text> = ["peppers", "black pepper", "bell pepper", "red peppers"]
-  expect peppers.filter(it => not is_refused(it, "black pepper")) == ["bell pepper", "red peppers"]
+  expect peppers.filter(it => not is_refused(it, needs_of("black pepper")))
+    == ["bell pepper", "red peppers"]
   sweet = each("bell peppers", "red pepper")
-  expect peppers.filter(it => not is_refused(it, sweet)) == ["black pepper"]
+  expect peppers.filter(it => not is_refused(it, needs_of(sweet))) == ["black pepper"]
 }
 
 test "a typed diet, gluten or dairy counts just as the kinds that are left ticked do" (
@@ -165,12 +168,6 @@ test "a typed diet, gluten or dairy counts just as the kinds that are left ticke
   }
 }
 
-// The word's kinds are unticked here, so that each refusal is by name.
-fn finds(word: Str, name: Str, foods: List<Food>) -> Bool {
-  recipe = Recipe { ingredients: [Ingredient { name, foods }], is_complete: true }
-  not suits(recipe, Needs { words: [word] })
-}
-
 test "a known word is found in any name that has it, unless it's part of a word that's known to be safe" {
   for word in known_names() + ["soy", "meat"] {
     kinds = foods_called(word) else []
@@ -178,13 +175,16 @@ test "a known word is found in any name that has it, unless it's part of a word 
       is_whole = " {name} ".contains(" {word} ")
       is_safe = not (kinds.is_empty() or is_whole or kinds.any(it => identify(name).contains(it)))
       others = Food.all.filter(food => not kinds.has(food))
-      for typed in forms_of(word) {
-        for listed in forms_of(name) + ["Fresh {name.replace(" ", "-")}"] {
-          expect (typed, listed, finds(typed, listed, others)) == (typed, listed, not is_safe)
-          expect kinds.all(kind => finds(typed, listed, [kind]))
+      for typed in ways_to_write(word) {
+        // The word's kinds are unticked here, so that each refusal is by name.
+        needs = Needs { words: [typed] }
+        for listed in ways_to_write(name) + ["Fresh {name.replace(" ", "-")}"] {
+          expect (typed, listed, is_refused(listed, needs, foods: others))
+            == (typed, listed, not is_safe)
+          expect kinds.all(kind => is_refused(listed, needs, foods: [kind]))
         }
 
-        expect finds(typed, "{name} surprise", [])
+        expect is_refused("{name} surprise", needs)
       }
     }
   }

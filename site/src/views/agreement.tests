@@ -2,7 +2,7 @@
 import test_tabs { BrowserTab, css }
 import ../rules/party { Dish }
 import ../rules/samples { main_dish, numbered_guests, party_without_mains }
-import ./picnic { open_party }
+import ./steps { open_party }
 
 with test_tabs
 

@@ -1,11 +1,11 @@
 import json
-import test_tabs { BrowserTab, css, open_blank_tab, open_tab }
+import test_tabs { BrowserTab, css, open_tab }
 import ../rules/avoidance { with_words }
 import ../rules/diet { Needs }
 import ../rules/example { example_party }
 import ../rules/party { Guest, Party }
 import ../rules/samples { guest, numbered_guests, party_of, party_of_23, party_short_of_cooks }
-import ./picnic { mains, open_party }
+import ./steps { mains, open_party, open_stored }
 
 with test_tabs
 
@@ -102,9 +102,7 @@ test "a copy of the example from before there were limits has the same asks and 
   }
 
   expect not ["limit", "largest", "smallest", "agreed"].any(word => older.contains(word))
-  tab = open_blank_tab()
-  tab.store(:local, "party", older)
-  tab.visit("/")
+  tab = open_stored(older)
   expect tab.is_visible("Example") and tab.count(css(".unagreed")) == 0
   expect tab.texts(css(".hungry span"))
     == ["Ben", "Priya", "Tom"].map(name => "{name} could bring:")

@@ -1,11 +1,11 @@
 import json
-import test_tabs { css, open_blank_tab, open_tab }
+import test_tabs { css, open_tab }
 import ../rules/clock_time { at }
 import ../rules/samples {
   guest, main_dish, main_of, numbered_guests, party_of, party_of_23, party_short_of_cooks,
   party_with_late_cook, party_without_mains,
 }
-import ./picnic { mains, open_party }
+import ./steps { mains, open_party }
 
 with test_tabs
 
@@ -64,9 +64,7 @@ test "starters may be put back as far as the mains, but no further" {
     course: :starter,
   })
 
-  tab = open_blank_tab()
-  tab.store(:local, "party", json.encode(party_of(guests, starters)))
-  tab.visit("/")
+  tab = open_party(party_of(guests, starters))
   expect tab.texts(css("[data-course=starter] .coverage")) == ["Feeds 2 of 4"]
   if minute == 15 {
     expect tab.texts(css(".remedy")) == []

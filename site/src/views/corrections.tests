@@ -1,40 +1,17 @@
 // What becomes of the host's ticks and answers when an ingredient's name is corrected.
 import json
-import test_tabs { BrowserTab, css, open_blank_tab, role }
+import test_tabs { BrowserTab, css, role }
 import ../rules/food { Food }
 import ../rules/pantry { identify }
 import ../rules/party { Dish }
 import ../rules/recipe { Ingredient, Recipe }
 import ../rules/samples { guest, main_dish, party_of }
-import ./picnic { Pointer, mains, press_with, save_and_read, start_ann, start_first_dish }
+import ./steps {
+  Pointer, correct, mains, open_empty, open_stored, open_with_ann_avoiding, press_with, retype,
+  save_and_read, start_main, ticked,
+}
 
 with test_tabs
-
-// Ann can't have tree nuts, and the form is open for a complete main.
-fn start_for_ann(ingredients: Str) -> BrowserTab {
-  tab = start_ann("")
-  tab.click("tree nuts")
-  tab.click("Save")
-  tab.click("Add a main")
-  tab.type("Name", "Dal")
-  tab.type("Servings", "4")
-  tab.paste("Ingredients", "{ingredients},")
-  tab.click("That's everything in it")
-  tab
-}
-
-// Clicks the name and types another, but doesn't enter it.
-fn retype(tab: BrowserTab, name: Str, corrected: Str) {
-  position = tab.texts(css(".chip")).find_where(it => it.starts_with("{name} "))
-    else panic("{name} isn't listed")
-  tab.click(css(".chip:nth-child({position + 1}) > :first-child"))
-  tab.type("Ingredients", corrected)
-}
-
-fn correct(tab: BrowserTab, name: Str, corrected: Str) {
-  retype(tab, name, corrected)
-  tab.press("enter")
-}
 
 fn add_nuts(tab: BrowserTab, name: Str) {
   tab.click("Change what's in {name}")
@@ -42,20 +19,20 @@ fn add_nuts(tab: BrowserTab, name: Str) {
   tab.click("Done")
 }
 
-fn ticked(tab: BrowserTab) -> Text { tab.texts(css(".question label:has(:checked)")).join(", ") }
-
 test "the nuts that the host ticked outlast a typo and its mending" {
-  tab = start_for_ann("chocolate")
+  tab = open_with_ann_avoiding("tree nuts")
+  start_main(tab, "chocolate", is_complete: true)
   add_nuts(tab, "chocolate")
   correct(tab, "chocolate", "dark choclate")
-  expect tab.is_visible("What's in the dark choclate?") and ticked(tab) == "tree nuts"
+  expect tab.is_visible("What's in the dark choclate?") and ticked(tab) == [:tree_nuts]
   correct(tab, "dark choclate", "dark chocolate")
   expect save_and_read(tab)[0].foods == some([:dairy, :tree_nuts, :soy])
   expect mains(tab) == "Feeds 0 of 1"
 }
 
 test "they move to an ingredient that's listed already, if the name is corrected to that" {
-  tab = start_for_ann("chocolate, choclate")
+  tab = open_with_ann_avoiding("tree nuts")
+  start_main(tab, "chocolate, choclate", is_complete: true)
   add_nuts(tab, "choclate")
   correct(tab, "choclate", "chocolate")
   expect save_and_read(tab).map(it => it.foods) == [some([:dairy, :tree_nuts, :soy])]
@@ -63,7 +40,8 @@ test "they move to an ingredient that's listed already, if the name is corrected
 }
 
 test "they go with an ingredient that's removed" {
-  tab = start_for_ann("chocolate")
+  tab = open_with_ann_avoiding("tree nuts")
+  start_main(tab, "chocolate", is_complete: true)
   add_nuts(tab, "chocolate")
   tab.click("Remove: chocolate")
   tab.type("Ingredients", "dark chocolate")
@@ -73,7 +51,8 @@ test "they go with an ingredient that's removed" {
 }
 
 test "ticked kinds go to the first of several names that are typed in its place, and to all that are pasted" {
-  tab = start_for_ann("chocolate")
+  tab = open_with_ann_avoiding("tree nuts")
+  start_main(tab, "chocolate", is_complete: true)
   add_nuts(tab, "chocolate")
   is_pasted = each(false, true)
   if is_pasted {
@@ -96,12 +75,13 @@ const corrections: List<Text> = ["choclate", "dark chocolate", "almond", "rice",
 
 fn expect_nuts_in(tab: BrowserTab, name: Str) {
   tab.click("Change what's in {name}")
-  expect (name, ticked(tab).contains("tree nuts")) == (name, true)
+  expect (name, ticked(tab).has(:tree_nuts)) == (name, true)
 }
 
 test "a ticked kind follows its ingredient through any corrections, and goes to no other" {
   set_time_limit(120s)
-  tab = start_first_dish("salt, rice, pesto, chocolate")
+  tab = open_empty()
+  start_main(tab, "salt, rice, pesto, chocolate")
   add_nuts(tab, "chocolate")
   (first, second) = (corrections[each(0..corrections.size)], corrections[each(0..corrections.size)])
   correct(tab, "chocolate", first)
@@ -121,7 +101,8 @@ test "a ticked kind follows its ingredient through any corrections, and goes to 
 test "it follows however the correction is entered, and outlasts the question that was open" {
   set_time_limit(120s)
   name = each("rice", "pesto", "choclate")
-  tab = start_first_dish("rice, pesto, chocolate")
+  tab = open_empty()
+  start_main(tab, "rice, pesto, chocolate")
   add_nuts(tab, "chocolate")
   tab.click("Change what's in {if name == "choclate" { "pesto" } else { name }}")
   ending = each("enter", "tab", ",", "click", "paste")
@@ -139,7 +120,8 @@ test "it follows however the correction is entered, and outlasts the question th
 }
 
 test "a kind that's unticked, or whose ingredient is removed, goes to no later name" {
-  tab = start_first_dish("rice, chocolate")
+  tab = open_empty()
+  start_main(tab, "rice, chocolate")
   add_nuts(tab, "chocolate")
   match each(0..4) {
     0 => {
@@ -163,7 +145,8 @@ test "a kind that's unticked, or whose ingredient is removed, goes to no later n
 }
 
 test "a kind that the host ticked is theirs, even where the pantry had it too" {
-  tab = start_first_dish("butter")
+  tab = open_empty()
+  start_main(tab, "butter")
   tab.click("Change what's in butter")
   for _ in 0..2 { tab.click(role(:checkbox, "dairy")) }
   correct(tab, "butter", "olive oil")
@@ -177,7 +160,8 @@ test "an answer that's given during a correction isn't taken for the next ingred
     ("parmasan", "parmesan", "dairy", "rennet dairy"),
     ("parmasan", "parmesan", "None of these", "rennet dairy"),
   )
-  tab = start_for_ann("rice, {typo}, pesto")
+  tab = open_with_ann_avoiding("tree nuts")
+  start_main(tab, "rice, {typo}, pesto", is_complete: true)
   retype(tab, typo, name)
   press_with(tab, each(Pointer.mouse, :finger), answer)
   [_, corrected, pesto] = save_and_read(tab) else panic("there are three ingredients")
@@ -188,11 +172,12 @@ test "an answer that's given during a correction isn't taken for the next ingred
 
 test "a kind that's ticked during a correction ends up on that ingredient" {
   set_time_limit(120s)
-  tab = start_for_ann("chocolate, sugar")
+  tab = open_with_ann_avoiding("tree nuts")
+  start_main(tab, "chocolate, sugar", is_complete: true)
   tab.click("Change what's in chocolate")
   retype(tab, "chocolate", "dark chocolate")
   press_with(tab, each(Pointer.mouse, :finger), "tree nuts")
-  expect ticked(tab) == "dairy, tree nuts, soy"
+  expect ticked(tab) == [:dairy, :tree_nuts, :soy]
   expect save_and_read(tab)[0].foods == some([:dairy, :tree_nuts, :soy])
 }
 
@@ -215,11 +200,12 @@ test "whatever is being corrected, an answer counts for just the ingredient that
     (Pointer.mouse, role(:checkbox, "tree nuts"), true),
     (Pointer.finger, css(".question label", text: "tree nuts"), true),
   )
-  tab = start_first_dish(each("salt, tumeric", "salt, tumeric, pesto"))
+  tab = open_empty()
+  start_main(tab, each("salt, tumeric", "salt, tumeric, pesto"))
   retype(tab, typing.from, typing.to)
   press_with(tab, pointer, target)
   if ticks_nuts and typing != :nothing {
-    expect tab.is_visible("What's in the {typing.heir}?") and ticked(tab).contains("tree nuts")
+    expect tab.is_visible("What's in the {typing.heir}?") and ticked(tab).has(:tree_nuts)
   }
 
   for it in save_and_read(tab) {
@@ -232,18 +218,21 @@ test "whatever is being corrected, an answer counts for just the ingredient that
 }
 
 test "a kind that's unticked during a correction goes, unless the pantry gives it to the new name" {
-  tab = start_first_dish("chocolate")
+  tab = open_empty()
+  start_main(tab, "chocolate")
   add_nuts(tab, "chocolate")
   tab.click("Change what's in chocolate")
   retype(tab, "chocolate", "dark chocolate")
-  (box, left) = each(("tree nuts", "dairy, soy"), ("dairy", "dairy, tree nuts, soy"))
+  box = each("tree nuts", "dairy")
+  left: List<Food> = if box == "dairy" { [:dairy, :tree_nuts, :soy] } else { [:dairy, :soy] }
   tab.click(role(:checkbox, box))
   expect ticked(tab) == left
-  expect save_and_read(tab)[0].foods?.map(it => "{it.label}").join(", ") == left
+  expect save_and_read(tab)[0].foods == some(left)
 }
 
 test "a press that answers nothing has no say in a later answer" {
-  tab = start_first_dish("tumeric, pesto")
+  tab = open_empty()
+  start_main(tab, "tumeric, pesto")
   retype(tab, "tumeric", "turmeric")
   tab.click(css(".question legend"))
   correct(tab, "turmeric", "salt")
@@ -262,12 +251,10 @@ test "on an older sheet, a kind that the pantry doesn't give follows its ingredi
   saved = json.encode(party_of([guest("Ann", avoids: [:tree_nuts])], [cake]))
   older = saved.replace(`,"ticked":[]`, "")
   expect not older.contains("ticked")
-  tab = open_blank_tab()
-  tab.store(:local, "party", older)
-  tab.visit("/")
+  tab = open_stored(older)
   tab.click("Edit Cake")
   correct(tab, "chocolate", "dark choclate")
-  expect tab.is_visible("What's in the dark choclate?") and ticked(tab) == "tree nuts"
+  expect tab.is_visible("What's in the dark choclate?") and ticked(tab) == [:tree_nuts]
   correct(tab, "dark choclate", "sugar")
   expect save_and_read(tab)[0].foods == some([:tree_nuts]) and mains(tab) == "Feeds 0 of 1"
 }

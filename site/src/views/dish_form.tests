@@ -1,20 +1,12 @@
-import test_tabs { BrowserTab, css, open_tab, role }
+import test_tabs { css, open_tab, role }
 import ../rules/pantry { known_names }
-import ./picnic { mains, save_and_read, start_first_dish }
+import ./steps { edit_guest, mains, open_empty, save_and_read, start_main }
 
 with test_tabs
 
-fn start_dal(ingredients: Str) -> BrowserTab {
-  tab = open_tab("/")
-  tab.click("Add a main")
-  tab.type("Name", "Dal")
-  tab.type("Servings", "2")
-  tab.paste("Ingredients", "{ingredients},")
-  tab
-}
-
 test "a dish counts for the vegan only once its list is said to be complete" {
-  tab = start_dal("lentils, onion")
+  tab = open_tab("/")
+  start_main(tab, "lentils, onion")
   expect tab.has_text(css(".audience"), "Ingredients only partly listed")
   tab.click("Save")
   expect mains(tab) == "Feeds 8 of 10"
@@ -26,8 +18,8 @@ test "a dish counts for the vegan only once its list is said to be complete" {
 }
 
 test "an unknown ingredient holds a dish back until the host says what's in it" {
-  tab = start_dal("lentils, tadka, hing")
-  tab.click("That's everything in it")
+  tab = open_tab("/")
+  start_main(tab, "lentils, tadka, hing", is_complete: true)
   expect tab.is_visible("What's in the tadka?")
   tab.click("honey")
   tab.click("Done")
@@ -41,8 +33,8 @@ test "an unknown ingredient holds a dish back until the host says what's in it" 
 }
 
 test "a tick that's taken back doesn't make an ingredient harmless" {
-  tab = start_dal("tadka")
-  tab.click("That's everything in it")
+  tab = open_tab("/")
+  start_main(tab, "tadka", is_complete: true)
   tab.click("egg")
   tab.click("egg")
   tab.click("Save")
@@ -50,14 +42,15 @@ test "a tick that's taken back doesn't make an ingredient harmless" {
 }
 
 test "a double click doesn't answer for the next ingredient too" {
-  tab = start_dal("hing, tadka")
+  tab = open_tab("/")
+  start_main(tab, "hing, tadka")
   tab.double_click("None of these")
   expect tab.is_visible("What's in the tadka?")
 }
 
 test "a correction to the pantry is kept, even if Save comes before Done" {
-  tab = start_dal("lentils")
-  tab.click("That's everything in it")
+  tab = open_tab("/")
+  start_main(tab, "lentils", is_complete: true)
   tab.click("Change what's in lentils")
   tab.click("dairy")
   tab.paste("Ingredients", "salt,")
@@ -66,16 +59,16 @@ test "a correction to the pantry is kept, even if Save comes before Done" {
 }
 
 test "an ingredient that's still being typed is saved too" {
-  tab = start_dal("lentils")
-  tab.click("That's everything in it")
+  tab = open_tab("/")
+  start_main(tab, "lentils", is_complete: true)
   tab.type("Ingredients", "ghee")
   tab.click("Save")
   expect mains(tab) == "Feeds 8 of 10" and tab.is_visible("Vegetarian Has dairy")
 }
 
 test "a dish from a late cook doesn't fill the gap" {
-  tab = start_dal("lentils")
-  tab.click("That's everything in it")
+  tab = open_tab("/")
+  start_main(tab, "lentils", is_complete: true)
   tab.type("Brought by", "Leo (arrives 7:30 pm)")
   tab.click("Save")
   expect mains(tab) == "Feeds 8 of 10" and tab.is_visible("Edit Dal")
@@ -83,7 +76,8 @@ test "a dish from a late cook doesn't fill the gap" {
 
 test "a dish needs a name and a sensible number of servings" {
   (field, typed) = each(("Name", " "), ("Servings", ""), ("Servings", "0"), ("Servings", "lots"))
-  tab = start_dal("lentils")
+  tab = open_tab("/")
+  start_main(tab, "lentils")
   tab.type(field, typed)
   tab.click("Save")
   expect tab.count(css("dialog")) == 1
@@ -92,11 +86,11 @@ test "a dish needs a name and a sensible number of servings" {
 }
 
 test "a dish isn't given to a cook whom another tab has removed" {
-  tab = start_dal("lentils")
+  tab = open_tab("/")
+  start_main(tab, "lentils")
   tab.type("Brought by", "Ben (arrives 6:30 pm)")
   other = open_tab("/")
-  other.click(css(".seat strong", text: "Ben"))
-  other.click("Edit guest")
+  edit_guest(other, "Ben")
   other.click("Remove")
   tab.click("Save")
   expect tab.is_visible("That cook is no longer coming. Choose another.")
@@ -110,8 +104,8 @@ test "removing a dish opens a gap" {
 }
 
 test "Enter doesn't turn a tortilla into a corn tortilla" {
-  tab = start_dal("lentils")
-  tab.click("That's everything in it")
+  tab = open_tab("/")
+  start_main(tab, "lentils", is_complete: true)
   tab.type("Ingredients", "tortilla")
   tab.press("enter")
   tab.click("Save")
@@ -127,7 +121,9 @@ test "an ingredient is saved as it was typed, however the entry is ended" {
     .flat_map(name => name.words().list().map(word => "{word}"))
     .sorted()
   words.dedup()
-  (ending, tab) = (each("enter", ",", "tab"), start_first_dish("hing"))
+  ending = each("enter", ",", "tab")
+  tab = open_empty()
+  start_main(tab, "hing")
   for word in words {
     tab.type("Ingredients", word)
     tab.press(ending)
@@ -137,7 +133,8 @@ test "an ingredient is saved as it was typed, however the entry is ended" {
 }
 
 test "a suggestion is taken when it's chosen, by a click or by the arrows" {
-  tab = start_first_dish("hing")
+  tab = open_empty()
+  start_main(tab, "hing")
   tab.type("Ingredients", "tortilla")
   if each(true, false) {
     tab.click(role(:option, "corn tortilla"))
@@ -150,7 +147,8 @@ test "a suggestion is taken when it's chosen, by a click or by the arrows" {
 }
 
 test "Enter takes no suggestion for a name that's typed again, or is being corrected" {
-  tab = start_dal("hing, tortilla")
+  tab = open_tab("/")
+  start_main(tab, "hing, tortilla")
   if each(true, false) { tab.press_in("Ingredients", "backspace") }
   tab.type("Ingredients", "tortill")
   tab.press("a")
@@ -158,24 +156,21 @@ test "Enter takes no suggestion for a name that's typed again, or is being corre
   expect save_and_read(tab).map(it => it.name) == ["hing", "tortilla"]
 }
 
-fn rename_last(tab: BrowserTab, name: Str) {
-  tab.press_in("Ingredients", "backspace")
-  tab.type("Ingredients", name)
-  tab.press("enter")
-}
-
-test "the nuts that the host ticked stay when chocolate is corrected to dark chocolate" {
-  tab = start_dal("chocolate")
-  tab.click("That's everything in it")
+test "the nuts that the host ticked stay when Backspace corrects chocolate to dark chocolate" {
+  tab = open_tab("/")
+  start_main(tab, "chocolate", is_complete: true)
   tab.click("Change what's in chocolate")
   tab.click("tree nuts")
   tab.click("Done")
-  rename_last(tab, "dark chocolate")
+  tab.press_in("Ingredients", "backspace")
+  tab.type("Ingredients", "dark chocolate")
+  tab.press("enter")
   expect tab.texts(css(".audience")) == ["Doesn't suit Priya, Jonas and Sam."]
 }
 
 test "Escape in a mistyped ingredient doesn't throw the whole dish away" {
-  tab = start_dal("lentils, onion")
+  tab = open_tab("/")
+  start_main(tab, "lentils, onion")
   tab.type("Ingredients", "tumeric")
 
   // The second press answers the question, and the third asks it again.

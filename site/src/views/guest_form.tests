@@ -1,5 +1,8 @@
 import test_tabs { BrowserTab, css, open_tab, role }
-import ./picnic { Pointer, mains, press_with, start_ann, start_main }
+import ../rules/wording { food_labels }
+import ./steps {
+  Pointer, add_main, edit_guest, mains, mains_with, press_with, start_ann, start_main, ticked,
+}
 
 with test_tabs
 
@@ -67,20 +70,6 @@ test "typing milk ticks dairy" {
   tab.type("Anything else to avoid", each("milk", "Milk allergy"))
   tab.press("enter")
   expect tab.is_checked("dairy")
-}
-
-fn add_main(tab: BrowserTab, ingredient: Str) {
-  start_main(tab, ingredient)
-  if tab.is_visible("None of these") { tab.click("None of these") }
-  tab.click("Save")
-}
-
-// What the mains say while the only one is of this and rice.
-fn mains_with(tab: BrowserTab, ingredient: Str) -> Text {
-  add_main(tab, ingredient)
-  verdict = mains(tab)
-  tab.click("Undo")
-  verdict
 }
 
 test "punctuation doesn't hide a food" {
@@ -176,7 +165,7 @@ test "a typed diet or gluten isn't looked for in an ingredient's name" {
   tab = start_ann(entry)
   tab.click("Save")
   expect mains_with(tab, unsafe) == "Feeds 0 of 1"
-  start_main(tab, safe)
+  start_main(tab, "{safe}, rice", is_complete: true)
   tab.click(role(:checkbox, kind))
   tab.click("None of these")
   tab.click("Save")
@@ -192,7 +181,7 @@ test "a nut allergy passes nutmeg, unless the dish says that it has nuts" {
 
   for nutty in ["walnuts", "nutty granola"] { expect mains_with(tab, nutty) == "Feeds 0 of 1" }
 
-  start_main(tab, "nutmeg")
+  start_main(tab, "nutmeg, rice", is_complete: true)
   tab.click("Change what's in nutmeg")
   tab.click("tree nuts")
   tab.click("Save")
@@ -265,7 +254,7 @@ test "a kept name is looked for, and isn't asked about again" {
   expect mains(tab) == "Feeds 0 of 1"
   tab.reload()
   tab.click(css(".seat strong", text: "Ann"))
-  expect tab.is_visible("Pilaf: has salak jam")
+  expect tab.is_visible("Dal: has salak jam")
   tab.click("Edit guest")
   tab.type("Arrives", "18:45")
   tab.type("Anything else to avoid", each("", "figs", "No Salak!"))
@@ -359,8 +348,7 @@ test "a double click answers no question but the one that it began on" {
 
 test "Escape asks before an entry that's still being typed is lost" {
   tab = open_tab("/")
-  tab.click(css(".seat strong", text: "Tom"))
-  tab.click("Edit guest")
+  edit_guest(tab, "Tom")
   tab.type("Anything else to avoid", "peanuts and shellfish")
   tab.press("escape")
   expect tab.is_visible("Discard what you've entered?")
@@ -368,8 +356,6 @@ test "Escape asks before an entry that's still being typed is lost" {
   tab.click("Save")
   expect tab.has_text(css(".seat", showing: "Tom"), "No shellfish or peanuts")
 }
-
-fn ticked(tab: BrowserTab) -> List<Text> { tab.texts(css("label:has([type=checkbox]:checked)")) }
 
 test "an empty box is ticked by a press, though what's being typed ticks it too" {
   set_time_limit(120s)
@@ -381,7 +367,7 @@ test "an empty box is ticked by a press, though what's being typed ticks it too"
   )
   tab = start_ann(entry)
   press_with(tab, each(Pointer.mouse, :finger), role(:checkbox, box))
-  expect ticked(tab).join(", ") == kinds
+  expect food_labels(ticked(tab)).join(", ") == kinds
   tab.click("Save")
   expect mains_with(tab, ingredient) == "Feeds 0 of 1"
 }
@@ -393,7 +379,7 @@ test "whatever is being typed, a press does what its box showed, and unticks not
   tab = start_ann("")
   for box in ["tree nuts", "soy"] {
     for was_ticked in [false, true] {
-      for kind in ticked(tab) { tab.click(role(:checkbox, kind)) }
+      for kind in ticked(tab) { tab.click(role(:checkbox, kind.label)) }
       for word in ["nuts", "halal", "soy", "kiwi"] {
         if tab.count(role(:button, "Remove: {word}")) > 0 { tab.click("Remove: {word}") }
       }
@@ -407,7 +393,7 @@ test "whatever is being typed, a press does what its box showed, and unticks not
         if kind == box { not was_ticked } else { kind == "honey" or meant.contains(kind) }
       })
 
-      expect ticked(tab).join(", ") == expected.join(", ")
+      expect food_labels(ticked(tab)).join(", ") == expected.join(", ")
     }
   }
 }
@@ -419,7 +405,7 @@ test "a press that slides off a box has no say in what a key does there later" {
   tab.pointer_down()
   tab.point_at(css("dialog h2"), 5.0, 5.0)
   tab.pointer_up()
-  expect ticked(tab) == ["soy"]
+  expect ticked(tab) == [:soy]
   tab.press_in(role(:checkbox, "soy"), "space")
   expect ticked(tab) == []
 }
@@ -440,8 +426,7 @@ test "a word that's entered again ticks its kind again, and another word doesn't
   if each(true, false) { tab.press("enter") }
   tab.click("Save")
   expect mains_with(tab, "flour") == coverage
-  tab.click(css(".seat strong", text: "Ann"))
-  tab.click("Edit guest")
+  edit_guest(tab, "Ann")
   expect tab.is_checked(role(:checkbox, "gluten")) == (entry != "kiwi")
   expect tab.count(role(:button, "Remove: gluten")) == 1
 }
@@ -471,7 +456,7 @@ test "however a listed word is entered, it ticks its own kinds and no others" {
   (field, ending) = ("Anything else to avoid", Ending.all[each(0..Ending.all.size)])
   tab = start_ann("gluten, milk, kiwi,")
   for entry in ["gluten", "  No GLUTEN! "] {
-    for kind in ticked(tab) { tab.click(role(:checkbox, kind)) }
+    for kind in ticked(tab) { tab.click(role(:checkbox, kind.label)) }
     if ending == :correct_another { tab.press_in(field, "backspace") }
     if ending is not :paste | :paste_the_rest { tab.type(field, entry) }
     expect ticked(tab) == []
@@ -488,7 +473,7 @@ test "however a listed word is entered, it ticks its own kinds and no others" {
       }
     }
 
-    expect ticked(tab) == ["gluten"] and tab.count(role(:button, "Remove: gluten")) == 1
+    expect ticked(tab) == [:gluten] and tab.count(role(:button, "Remove: gluten")) == 1
     tab.paste(field, "figs,")
   }
 }
@@ -520,8 +505,7 @@ test "a kind stays unticked through all that isn't the entering of its word" {
   }
 
   tab.click("Save")
-  tab.click(css(".seat strong", text: "Ann"))
-  tab.click("Edit guest")
+  edit_guest(tab, "Ann")
   expect ticked(tab) == [] and tab.count(role(:button, "Remove: gluten")) == 1
 }
 
@@ -534,5 +518,5 @@ test "an answer about wording that's being corrected isn't taken for the next wo
   tab.hover(answer)
   tab.pointer_down()
   tab.pointer_up()
-  expect questions(tab) == ["The page doesn't understand “halal”."] and ticked(tab) == ["peanuts"]
+  expect questions(tab) == ["The page doesn't understand “halal”."] and ticked(tab) == [:peanuts]
 }

@@ -2,7 +2,7 @@ import test_tabs { css, open_tab }
 import ../rules/example { example_party }
 import ../rules/party { Guest }
 import ../rules/samples { guest, main_dish }
-import ./picnic { open_party }
+import ./steps { open_party }
 
 with test_tabs
 

@@ -1,5 +1,6 @@
 // Page tests of the limits on cooking, across the forms and the Guests tab.
 import test_tabs { BrowserTab, css, open_tab }
+import ./steps { open_settings }
 
 with test_tabs
 
@@ -10,11 +11,6 @@ fn set_limit(tab: BrowserTab, name: Str, typed: Str) {
   tab.click("Edit {name}")
   tab.type("Most servings to cook", typed)
   tab.click("Save")
-}
-
-fn open_settings(tab: BrowserTab) {
-  tab.click("More")
-  tab.click("Name, times and limits…")
 }
 
 fn cooking(tab: BrowserTab) -> List<Text> { tab.texts(css(".cooking")) }

@@ -1,7 +1,7 @@
 import test_tabs { css, open_tab }
 import ../rules/party { Dish }
 import ../rules/samples { guest, main_of, party_of }
-import ./picnic { open_party }
+import ./steps { open_party }
 
 with test_tabs
 

@@ -1,9 +1,8 @@
-import json
-import test_tabs { BoundingBox, BrowserTab, css, open_blank_tab, open_tab }
+import test_tabs { BoundingBox, BrowserTab, css, open_tab }
 import ../rules/clock_time { at }
 import ../rules/pantry { known_names, recipe_of }
-import ../rules/party { Dish, Party }
 import ../rules/samples { guest, main_dish, party_of }
+import ./steps { open_party }
 
 with test_tabs
 
@@ -29,16 +28,9 @@ test "the day is in order, and says what to put aside" {
   ]
 }
 
-fn open_sheet(party: Party) -> BrowserTab {
-  tab = open_blank_tab()
-  tab.store(:local, "party", json.encode(party))
-  tab.visit("/")
-  tab
-}
-
 test "a serving of a late dish is put aside when the dish arrives" {
   guests = [guest("Ann"), guest("Cy", arrives: at(19, 30)), guest("Di", arrives: at(21, 0))]
-  tab = open_sheet(party_of(guests, [main_dish("Dal", 1), main_dish("Pie", 2, cook: "Cy")]))
+  tab = open_party(party_of(guests, [main_dish("Dal", 1), main_dish("Pie", 2, cook: "Cy")]))
   tab.click("On the day")
   expect tab.texts(css(".timeline li"))[2..4] == [
     "7:00 pm Serve the mains Serve the sides",
@@ -113,7 +105,7 @@ test "a printed card has room for a long name, a long list and its warning" {
   name = "Rindfleischetikettierung".repeat(4)
   ingredients = "{known_names().join(", ")}, stock"
   dishes = [Dish { ..main_dish(name, 4), recipe: recipe_of(ingredients) }, main_dish("Dal", 4)]
-  tab = open_sheet(party_of([], dishes))
+  tab = open_party(party_of([], dishes))
   put_on_paper(tab)
 
   (card, lines) = (css(".table-card:first-child"), css(".table-card:first-child > *"))

@@ -1,24 +1,12 @@
-import test_tabs { BrowserTab, css }
+import test_tabs { css }
 import ../rules/pantry { identify, known_names }
-import ./picnic { mains, save_and_read, start_ann, start_first_dish, start_main }
+import ./steps { mains, open_empty, open_with_ann_avoiding, save_and_read, start_main, ticked }
 
 with test_tabs
 
-fn ann_avoiding(kind: Str) -> BrowserTab {
-  tab = start_ann("")
-  tab.click(kind)
-  tab.click("Save")
-  tab
-}
-
-fn ticked(tab: BrowserTab) -> List<Food> {
-  labels = tab.texts(css(".question label:has(:checked)"))
-  Food.all.filter(food => labels.has(food.label))
-}
-
 test "peanut sauce has peanuts, though the host only ticks soy" {
-  tab = ann_avoiding("peanuts")
-  start_main(tab, "peanut sauce")
+  tab = open_with_ann_avoiding("peanuts")
+  start_main(tab, "peanut sauce, rice", is_complete: true)
   at_first = ticked(tab)
   tab.click("soy")
   if each(true, false) { tab.click("Done") }
@@ -28,12 +16,12 @@ test "peanut sauce has peanuts, though the host only ticks soy" {
 }
 
 test "ticks that come from the name aren't an answer until they're confirmed" {
-  tab = ann_avoiding("sesame")
-  start_main(tab, "peanut sauce")
+  tab = open_with_ann_avoiding("sesame")
+  start_main(tab, "peanut sauce, rice", is_complete: true)
   expect tab.has_text(css(".question"), "Ticked from the name to start with: peanuts.")
   tab.click("Save")
   expect tab.is_visible("Not known what's in the peanut sauce") and mains(tab) == "Feeds 0 of 1"
-  tab.click("Edit Pilaf")
+  tab.click("Edit Dal")
   expect ticked(tab) == [:peanuts]
   tab.click("Done")
   tab.click("Save")
@@ -41,7 +29,8 @@ test "ticks that come from the name aren't an answer until they're confirmed" {
 }
 
 test "a host who unticks a kind is believed, and the next question has its own ticks" {
-  tab = start_first_dish("vegan butter, herb butter")
+  tab = open_empty()
+  start_main(tab, "vegan butter, herb butter")
   tab.click("dairy")
   tab.click("None of these")
   expect tab.is_visible("What's in the herb butter?") and ticked(tab) == [:dairy]
@@ -51,7 +40,8 @@ test "a host who unticks a kind is believed, and the next question has its own t
 }
 
 test "an ingredient that's removed and entered again starts from its name again" {
-  tab = start_first_dish("peanut sauce")
+  tab = open_empty()
+  start_main(tab, "peanut sauce")
   tab.click("peanuts")
   tab.click("Remove: peanut sauce")
   tab.paste("Ingredients", "peanut sauce,")
@@ -59,15 +49,16 @@ test "an ingredient that's removed and entered again starts from its name again"
 }
 
 test "the pantry knows tomatoes as a plural, but the host is asked about hummuses" {
-  tab = start_first_dish("hummuses, tomatoes")
+  tab = open_empty()
+  start_main(tab, "hummuses, tomatoes")
   expect tab.is_visible("What's in the hummuses?")
   tab.click("None of these")
   expect tab.count(css(".question")) == 0
 }
 
 test "a sausage that's ticked as meat has pork, unless the host unticks that" {
-  tab = ann_avoiding("pork")
-  start_main(tab, "sausage")
+  tab = open_with_ann_avoiding("pork")
+  start_main(tab, "sausage, rice", is_complete: true)
   expect ticked(tab) == []
   tab.click("meat")
   with_meat = ticked(tab)
@@ -83,7 +74,8 @@ test "a sausage that's ticked as meat has pork, unless the host unticks that" {
 test "whatever was ticked before, ticking meat names a meat, and no other click changes two kinds" {
   set_time_limit(120s)
   kinds = [Food.meat, :pork, :beef, :soy]
-  tab = start_first_dish(each("sausage", "chicken stock", "meat sauce", "bacon bits"))
+  tab = open_empty()
+  start_main(tab, each("sausage", "chicken stock", "meat sauce", "bacon bits"))
   for _ in 0..2 {
     (food, before) = (kinds[each(0..kinds.size)], ticked(tab))
     tab.click(css(".question label", text: food.label))
@@ -120,7 +112,8 @@ test "an ingredient is unknown until it's answered, and then has all that its na
   (one, other) = (parts[Int(seeds[0]) % parts.size], parts[Int(seeds[1]) % parts.size])
   name = frames[Int(seeds[2]) % frames.size].replace("_", one.0).replace("*", other.0)
   shown = Food.all.filter(food => one.1.has(food) or other.1.has(food))
-  tab = start_first_dish(name)
+  tab = open_empty()
+  start_main(tab, name)
   expect (name, ticked(tab)) == (name, shown)
   expect tab.has_text(css(".question"), "from the name") == not shown.is_empty()
 

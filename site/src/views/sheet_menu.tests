@@ -1,4 +1,5 @@
-import test_tabs { css, open_blank_tab, open_tab }
+import test_tabs { css, open_tab }
+import ./steps { open_file, open_stored }
 
 with test_tabs
 
@@ -43,28 +44,21 @@ test "a sheet that's saved to a file opens in another browser" {
   tab.click("More")
   tab.click("Save to a file")
   saved = tab.downloads()[0]
+  expect saved.name == "Harvest supper.json"
   other = open_tab("/", browser: "phone")
-  other.add_file(saved.name, "application/json", saved.body)
-  other.click("More")
-  other.click("Open a file…")
-  other.drop_files(css(".drop-zone"), ["Harvest supper.json"])
+  open_file(other, saved.body, name: saved.name)
   expect other.is_visible("6 of 10 plates are whole")
 }
 
 test "a file that isn't a sheet changes nothing" {
   tab = open_tab("/")
-  tab.add_file("other.json", "application/json", `{"title": "Taxes"}`.bytes)
-  tab.click("More")
-  tab.click("Open a file…")
-  tab.drop_files(css(".drop-zone"), ["other.json"])
+  open_file(tab, `{"title": "Taxes"}`.bytes, name: "other.json")
   expect tab.has_text(css("dialog .alert"), "That isn't a sheet")
   tab.click("Cancel")
   expect tab.is_disabled("Undo")
 }
 
 test "the host is told if what was saved can't be read" {
-  tab = open_blank_tab()
-  tab.store(:local, "party", "nonsense")
-  tab.visit("/")
+  tab = open_stored("nonsense")
   expect tab.has_text(css(".alert"), "couldn't be read")
 }

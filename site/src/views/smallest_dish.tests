@@ -1,17 +1,16 @@
 // Page tests of asks that are rounded up to the smallest dish.
 import json
-import test_tabs { BrowserTab, css, open_blank_tab, open_tab }
+import test_tabs { BrowserTab, css, open_tab }
 import ../rules/example { example_party }
 import ../rules/samples { guest, main_dish, numbered_guests, party_without_mains }
-import ./picnic { mains, open_party }
+import ./steps { mains, open_file, open_party, open_settings, open_stored }
 
 with test_tabs
 
 fn asks(tab: BrowserTab) -> List<Text> { tab.texts(css(".ask :is(h3, .spare)")) }
 
 fn set_smallest_dish(tab: BrowserTab, typed: Str) {
-  tab.click("More")
-  tab.click("Name, times and limits…")
+  open_settings(tab)
   tab.type("Smallest dish to ask for", typed)
   tab.click("Save")
 }
@@ -112,12 +111,9 @@ test "an ask that stops at its cook's limit is that size everywhere" {
 
 test "an older sheet's asks aren't rounded up until it's given a smallest dish, which it keeps" {
   set_time_limit(120s)
-  tab = open_blank_tab()
-  tab.store(:local, "party", json.encode(example_party()).replace(`,"smallest_dish":4`, ""))
-  tab.visit("/")
+  tab = open_stored(json.encode(example_party()).replace(`,"smallest_dish":4`, ""))
   expect asks(tab) == ["A vegan main for 2", "A side for 3", "A vegan dessert for 1"]
-  tab.click("More")
-  tab.click("Name, times and limits…")
+  open_settings(tab)
   expect tab.value("Smallest dish to ask for") == "1"
   tab.type("Smallest dish to ask for", "5")
   tab.click("Save")
@@ -129,9 +125,6 @@ test "an older sheet's asks aren't rounded up until it's given a smallest dish, 
   tab.click("Save to a file")
   saved = tab.downloads()[0]
   other = open_tab("/", browser: "phone")
-  other.add_file(saved.name, "application/json", saved.body)
-  other.click("More")
-  other.click("Open a file…")
-  other.drop_files(css(".drop-zone"), [saved.name])
+  open_file(other, saved.body, name: saved.name)
   expect other.texts(css(".ask h3")) == rounded
 }
