@@ -2,10 +2,9 @@ import json
 import test_tabs { BrowserTab, css, open_tab }
 import ../rules/avoidance { with_words }
 import ../rules/diet { Needs }
-import ../rules/example { example_party }
 import ../rules/party { Guest, Party }
 import ../rules/samples { guest, numbered_guests, party_of, party_of_23, party_short_of_cooks }
-import ./steps { mains, open_party, open_stored }
+import ./steps { mains, open_party }
 
 with test_tabs
 
@@ -87,29 +86,6 @@ test "a saved file keeps the limits, and which dishes aren't yet agreed" {
   saved = json.decode<Party>(tab.downloads()[0].body)
   expect saved.host_limit == 92 and saved.guests[0].limit == 2
   expect saved.dishes.map(dish => dish.is_agreed) == [true, true, true, false, false]
-}
-
-test "a copy of the example from before there were limits has the same asks and advice" {
-  var older = json.encode(example_party())
-  for field in [
-    `,"limit":null`,
-    `,"host_limit":null`,
-    `,"largest_dish":10`,
-    `,"smallest_dish":4`,
-    `,"is_agreed":true`,
-  ] {
-    older = older.replace(field, "")
-  }
-
-  expect not ["limit", "largest", "smallest", "agreed"].any(word => older.contains(word))
-  tab = open_stored(older)
-  expect tab.is_visible("Example") and tab.count(css(".unagreed")) == 0
-  expect tab.texts(css(".hungry span"))
-    == ["Ben", "Priya", "Tom"].map(name => "{name} could bring:")
-  var unrounded = example_party()
-  unrounded.smallest_dish = 1
-  asks = tab.texts(css(".ask"))
-  expect asks == open_party(unrounded).texts(css(".ask"))
 }
 
 test "30 guests' asks fit a phone, and so do their dishes and limits" {

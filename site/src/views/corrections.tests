@@ -1,14 +1,10 @@
 // What becomes of the host's ticks and answers when an ingredient's name is corrected.
-import json
-import test_tabs { BrowserTab, css, role }
+import test_tabs { BrowserTab, css, open_tab, role }
 import ../rules/food { Food }
 import ../rules/pantry { identify }
-import ../rules/party { Dish }
-import ../rules/recipe { Ingredient, Recipe }
-import ../rules/samples { guest, main_dish, party_of }
 import ./steps {
-  Pointer, correct, mains, open_empty, open_stored, open_with_ann_avoiding, press_with, retype,
-  save_and_read, start_main, ticked,
+  Pointer, correct, mains, open_empty, open_with_ann_avoiding, press_with, retype, save_and_read,
+  start_main, ticked,
 }
 
 with test_tabs
@@ -17,6 +13,18 @@ fn add_nuts(tab: BrowserTab, name: Str) {
   tab.click("Change what's in {name}")
   tab.click(role(:checkbox, "tree nuts"))
   tab.click("Done")
+}
+
+test "the nuts that the host ticked stay when Backspace corrects chocolate to dark chocolate" {
+  tab = open_tab("/")
+  start_main(tab, "chocolate", is_complete: true)
+  tab.click("Change what's in chocolate")
+  tab.click("tree nuts")
+  tab.click("Done")
+  tab.press_in("Ingredients", "backspace")
+  tab.type("Ingredients", "dark chocolate")
+  tab.press("enter")
+  expect tab.texts(css(".audience")) == ["Doesn't suit Priya, Jonas and Sam."]
 }
 
 test "the nuts that the host ticked outlast a typo and its mending" {
@@ -239,22 +247,4 @@ test "a press that answers nothing has no say in a later answer" {
   expect tab.is_visible("What's in the pesto?")
   tab.press_in(role(:checkbox, "tree nuts"), "space")
   expect save_and_read(tab).map(it => it.foods) == [some([]), some([:tree_nuts])]
-}
-
-test "on an older sheet, a kind that the pantry doesn't give follows its ingredient, and no other does" {
-  chocolate = Ingredient { name: "chocolate", foods: [:dairy, :tree_nuts, :soy] }
-  cake = Dish {
-    ..main_dish("Cake", 4),
-    recipe: Recipe { ingredients: [chocolate], is_complete: true },
-  }
-
-  saved = json.encode(party_of([guest("Ann", avoids: [:tree_nuts])], [cake]))
-  older = saved.replace(`,"ticked":[]`, "")
-  expect not older.contains("ticked")
-  tab = open_stored(older)
-  tab.click("Edit Cake")
-  correct(tab, "chocolate", "dark choclate")
-  expect tab.is_visible("What's in the dark choclate?") and ticked(tab) == [:tree_nuts]
-  correct(tab, "dark choclate", "sugar")
-  expect save_and_read(tab)[0].foods == some([:tree_nuts]) and mains(tab) == "Feeds 0 of 1"
 }

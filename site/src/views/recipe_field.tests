@@ -1,4 +1,4 @@
-import test_tabs { css }
+import test_tabs { css, open_tab, role }
 import ../rules/pantry { identify, known_names }
 import ./steps { mains, open_empty, open_with_ann_avoiding, save_and_read, start_main, ticked }
 
@@ -128,4 +128,83 @@ test "an ingredient is unknown until it's answered, and then has all that its na
 
   is_answered = is_confirmed or not (clicked.is_empty() or ticks.is_empty())
   expect save_and_read(tab)[0].foods == if is_answered { some(ticks) } else { none }
+}
+
+test "a tick that's taken back doesn't make an ingredient harmless" {
+  tab = open_tab("/")
+  start_main(tab, "tadka", is_complete: true)
+  tab.click("egg")
+  tab.click("egg")
+  tab.click("Save")
+  expect mains(tab) == "Feeds 8 of 10"
+}
+
+test "a double click doesn't answer for the next ingredient too" {
+  tab = open_tab("/")
+  start_main(tab, "hing, tadka")
+  tab.double_click("None of these")
+  expect tab.is_visible("What's in the tadka?")
+}
+
+test "a correction to the pantry is kept, even if Save comes before Done" {
+  tab = open_tab("/")
+  start_main(tab, "lentils", is_complete: true)
+  tab.click("Change what's in lentils")
+  tab.click("dairy")
+  tab.paste("Ingredients", "salt,")
+  tab.click("Save")
+  expect mains(tab) == "Feeds 8 of 10" and tab.is_visible("Vegetarian Has dairy")
+}
+
+test "Enter doesn't turn a tortilla into a corn tortilla" {
+  tab = open_tab("/")
+  start_main(tab, "lentils", is_complete: true)
+  tab.type("Ingredients", "tortilla")
+  tab.press("enter")
+  tab.click("Save")
+  expect mains(tab) == "Feeds 8 of 10"
+  expect tab.is_visible("Not known what's in the tortilla")
+}
+
+// Each word of a longer name brings that name up as a suggestion.
+test "an ingredient is saved as it was typed, however the entry is ended" {
+  set_time_limit(120s)
+  var words = known_names()
+    .filter(name => name.contains(" "))
+    .flat_map(name => name.words().list().map(word => "{word}"))
+    .sorted()
+  words.dedup()
+  ending = each("enter", ",", "tab")
+  tab = open_empty()
+  start_main(tab, "hing")
+  for word in words {
+    tab.type("Ingredients", word)
+    tab.press(ending)
+  }
+
+  expect save_and_read(tab)[1..].map(it => it.name) == words
+}
+
+test "a suggestion is taken when it's chosen, by a click or by the arrows" {
+  tab = open_empty()
+  start_main(tab, "hing")
+  tab.type("Ingredients", "tortilla")
+  if each(true, false) {
+    tab.click(role(:option, "corn tortilla"))
+  } else {
+    tab.press("down")
+    tab.press("enter")
+  }
+
+  expect save_and_read(tab).map(it => it.name) == ["hing", "corn tortilla"]
+}
+
+test "Enter takes no suggestion for a name that's typed again, or is being corrected" {
+  tab = open_tab("/")
+  start_main(tab, "hing, tortilla")
+  if each(true, false) { tab.press_in("Ingredients", "backspace") }
+  tab.type("Ingredients", "tortill")
+  tab.press("a")
+  tab.press("enter")
+  expect save_and_read(tab).map(it => it.name) == ["hing", "tortilla"]
 }

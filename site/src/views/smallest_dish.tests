@@ -1,13 +1,9 @@
 // Page tests of asks that are rounded up to the smallest dish.
-import json
 import test_tabs { BrowserTab, css, open_tab }
-import ../rules/example { example_party }
 import ../rules/samples { guest, main_dish, numbered_guests, party_without_mains }
-import ./steps { mains, open_file, open_party, open_settings, open_stored }
+import ./steps { asks, mains, open_party, open_settings }
 
 with test_tabs
-
-fn asks(tab: BrowserTab) -> List<Text> { tab.texts(css(".ask :is(h3, .spare)")) }
 
 fn set_smallest_dish(tab: BrowserTab, typed: Str) {
   open_settings(tab)
@@ -107,24 +103,4 @@ test "an ask that stops at its cook's limit is that size everywhere" {
   tab.click("Put these on the menu")
   tab.click("Guests")
   expect tab.texts(css(".cooking")) == ["3 servings, limit of 3"]
-}
-
-test "an older sheet's asks aren't rounded up until it's given a smallest dish, which it keeps" {
-  set_time_limit(120s)
-  tab = open_stored(json.encode(example_party()).replace(`,"smallest_dish":4`, ""))
-  expect asks(tab) == ["A vegan main for 2", "A side for 3", "A vegan dessert for 1"]
-  open_settings(tab)
-  expect tab.value("Smallest dish to ask for") == "1"
-  tab.type("Smallest dish to ask for", "5")
-  tab.click("Save")
-  rounded: List<Text> = ["A vegan main for 5", "A side for 5", "A vegan dessert for 5"]
-  expect tab.texts(css(".ask h3")) == rounded
-  tab.reload()
-  expect tab.texts(css(".ask h3")) == rounded
-  tab.click("More")
-  tab.click("Save to a file")
-  saved = tab.downloads()[0]
-  other = open_tab("/", browser: "phone")
-  open_file(other, saved.body, name: saved.name)
-  expect other.texts(css(".ask h3")) == rounded
 }

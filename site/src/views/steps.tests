@@ -18,6 +18,18 @@ pub fn open_party(party: Party) -> BrowserTab { open_stored(json.encode(party)) 
 // An empty sheet is quicker to draw than the example.
 pub fn open_empty() -> BrowserTab { open_party(Party("Picnic")) }
 
+// A sheet from when an entry was saved nearly as it was typed. Its main has peanuts and rice.
+pub fn older_sheet(word: Str) -> Text {
+  parts: List<Text> = [
+    `{"title":"Picnic","times":[1110,1140,1140,1200],"guests":[{"id":"a","name":"Ann","needs":`,
+    `{"diet":"omnivore","foods":[],"words":["WORD"]},"arrives":1110}],"dishes":[{"id":"p",`,
+    `"name":"Pilaf","course":"main","servings":4,"recipe":{"is_complete":true,"ingredients":`,
+    `[{"name":"peanuts","foods":["peanuts"]},{"name":"rice","foods":[]}]}}]}`,
+  ]
+
+  parts.join("").replace("WORD", word)
+}
+
 // A new potluck, with the form open for its first guest. Enter hasn't been pressed after the entry.
 pub fn start_ann(entry: Str) -> BrowserTab {
   tab = open_tab("/")
@@ -77,6 +89,25 @@ pub fn open_settings(tab: BrowserTab) {
   tab.click("Name, times and limits…")
 }
 
+// Some of the example's forms, with something that each can change, and how that looks in storage.
+pub table Form | field: Str | typed: Str | saved: Str {
+  tom          | "Arrives"  | "18:31"    | "1111"
+  ben          | "Arrives"  | "18:32"    | "1112"
+  lasagna      | "Servings" | "777"      | "777"
+  pavlova      | "Servings" | "888"      | "888"
+  potluck      | "Mains at" | "19:01"    | "1141"
+}
+
+pub fn open_form(tab: BrowserTab, form: Form) {
+  match form {
+    :tom => edit_guest(tab, "Tom")
+    :ben => edit_guest(tab, "Ben")
+    :lasagna => tab.click("Edit Lasagna")
+    :pavlova => tab.click("Edit Pavlova")
+    :potluck => tab.click("Starters are at 6:30 pm. Change the times")
+  }
+}
+
 pub fn open_file(tab: BrowserTab, contents: [u8], name: Str = "Picnic.json") {
   tab.add_file(name, "application/json", contents)
   tab.click("More")
@@ -110,6 +141,9 @@ pub fn mains_with(tab: BrowserTab, ingredient: Str) -> Text {
   tab.click("Undo")
   verdict
 }
+
+// Each ask's heading, followed by what it has to spare if it has any.
+pub fn asks(tab: BrowserTab) -> List<Text> { tab.texts(css(".ask :is(h3, .spare)")) }
 
 pub fn stored_sheet(tab: BrowserTab) -> Text {
   tab.stored(:local, "party") else panic("nothing was saved")
