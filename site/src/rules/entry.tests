@@ -4,7 +4,7 @@ fn meant(typed: Str) -> List<Food> {
   things_named(typed).flat_map(thing => foods_called(thing) else [])
 }
 
-test "only the things themselves are kept" {
+test "an entry loses its filler, and keeps just the things that it names" {
   expect things_named("No kiwi or Passion-fruit") == ["kiwi", "passion fruit"]
   expect things_named("allergic to figs") == ["figs"]
   expect things_named(each("no allergies", " - ")).is_empty()

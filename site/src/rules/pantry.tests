@@ -8,7 +8,7 @@ test "an ingredient is known however it's written" {
   expect foods_in("bay leaves") == some([])
 }
 
-test "a part of a name isn't enough" {
+test "the pantry doesn't know an ingredient by just a part of its name" {
   expect foods_in("peanut butter") == some([:peanuts])
   expect foods_in(each("rice wine", "fried rice", "apple pie", "stock", "fresh", "")) is none
 }
@@ -102,7 +102,7 @@ test "nothing is said to have a kind of food unless it's a source of it" {
   }
 }
 
-test "a name has the kinds of food that its words have, apart from these" {
+test "a pantry name has the kinds of food that its words have, apart from a few that mislead" {
   misleading = known_names().filter(name => {
     name.words()
       .any(word => (foods_in(word) else []).any(food => not identify(name).contains(food)))

@@ -25,7 +25,7 @@ test "a known ingredient shows just its own kinds inside a longer name" {
   }
 }
 
-test "an answer isn't added to from the name" {
+test "an answered question isn't added to from its ingredient's name" {
   foods: List<Food> = if each(true, false) { [:soy] } else { [] }
   expect ask_about(Ingredient { name: "peanut sauce", foods })
     == Question { name: "peanut sauce", ticks: foods }

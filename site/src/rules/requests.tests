@@ -41,7 +41,7 @@ test "a guest with no dish is asked for the missing one" {
     == "• A vegan main for 4, by 7:00 pm. Chana masala would be perfect. Please tell me everything that goes in it."
 }
 
-test "the host gets a reminder" {
+test "the host's own dishes go in a reminder among the requests" {
   expect request_to(none).size == 3 and request_to(none)[0] == "To have ready for Harvest supper:"
 }
 

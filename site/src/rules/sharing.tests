@@ -3,7 +3,7 @@ test "a guest is moved to make room for one who has less choice" {
   expect share(buffet, [0, 1]) == [some(1), some(0)]
 }
 
-test "a move can take a chain of other moves" {
+test "making room for a guest can take a chain of moves" {
   fits: List<List<Bool>> = [[true, true, false], [false, true, true], [true, false, false]]
   expect share(Buffet { servings: [1, 1, 1], fits }, [0, 1, 2]) == [some(1), some(2), some(0)]
 }
@@ -19,7 +19,7 @@ test "guests spread over the dishes that have most left" {
   expect share(buffet, [0, 1, 2, 3]) == [some(1), some(0), some(1), some(0)]
 }
 
-test "there may be no dishes, or no guests" {
+test "a course can be shared out with no dishes, or no guests" {
   expect share(Buffet { servings: [], fits: [[]] }, [0]) == [none]
   expect share(Buffet { servings: [3], fits: [] }, []).is_empty()
 }
@@ -40,7 +40,7 @@ fn most_that_can_be_fed(fits: [List<Bool>], left: [Size]) -> Int {
   most
 }
 
-test "as many are fed as by trying every way" (counts: [Few; 4], rows: [[Bool; 4]; 6]) {
+test "the sharing feeds as many as trying every way does" (counts: [Few; 4], rows: [[Bool; 4]; 6]) {
   buffet = Buffet { servings: counts.map(n => Size(n)), fits: rows.map(row => row.map(it => it)) }
   picks = share(buffet, [0, 1, 2, 3, 4, 5])
   expect fed(picks) == most_that_can_be_fed(buffet.fits, buffet.servings)

@@ -30,7 +30,7 @@ test "a dish is not yet agreed until its form is saved, even if it's stretched" 
   expect verdict(tab).size == 2 and tab.count(css(".unagreed")) == 0
 }
 
-test "its printed card says so too" {
+test "a dish that isn't yet agreed says so on its printed card" {
   set_time_limit(120s)
   tab = open_pie()
   tab.click("On the day")

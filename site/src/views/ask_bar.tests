@@ -41,7 +41,7 @@ test "the asks become dishes that aren't yet agreed, and one Undo takes them bac
   expect unagreed(tab) == ["2 dishes aren't yet agreed."]
 }
 
-test "the keyboard can take it back too, though the button has gone" {
+test "Ctrl+Z takes the asks back off the menu, though the button that had the focus has gone" {
   tab = open_tab("/")
   tab.click(button)
   expect tab.is_visible("No gaps!")
@@ -49,7 +49,7 @@ test "the keyboard can take it back too, though the button has gone" {
   expect tab.count(css(".ask")) == 3
 }
 
-test "an ask that has no cook is left, and the page says so" {
+test "an ask that has no cook is left off the menu, and the page says so" {
   tab = open_party(party_short_of_cooks())
   tab.click(button)
   expect added(tab) == [
@@ -60,7 +60,7 @@ test "an ask that has no cook is left, and the page says so" {
   expect tab.is_visible("Added 2 dishes. Left the main for Ed (nobody is free to bring it).")
 }
 
-test "so is one that has no idea" {
+test "an ask that has no idea is left off the menu, and the page says so" {
   needs = with_words(Needs { diet: :vegan, foods: [:soy] }, ["tomato, lentils"])
   tab = open_party(party_of([Guest { ..guest("Ann"), needs }], []))
   expect tab.texts(css("[data-course=main] .ideas button")) == ["Another…"]

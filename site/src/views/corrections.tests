@@ -38,7 +38,7 @@ test "the nuts that the host ticked outlast a typo and its mending" {
   expect mains(tab) == "Feeds 0 of 1"
 }
 
-test "they move to an ingredient that's listed already, if the name is corrected to that" {
+test "ticked kinds move to an ingredient that's listed already, if the name is corrected to that" {
   tab = open_with_ann_avoiding("tree nuts")
   start_main(tab, "chocolate, choclate", is_complete: true)
   add_nuts(tab, "choclate")
@@ -47,7 +47,7 @@ test "they move to an ingredient that's listed already, if the name is corrected
   expect mains(tab) == "Feeds 0 of 1"
 }
 
-test "they go with an ingredient that's removed" {
+test "ticked kinds are dropped along with an ingredient that's removed" {
   tab = open_with_ann_avoiding("tree nuts")
   start_main(tab, "chocolate", is_complete: true)
   add_nuts(tab, "chocolate")
@@ -106,7 +106,7 @@ test "a ticked kind follows its ingredient through any corrections, and goes to 
   }
 }
 
-test "it follows however the correction is entered, and outlasts the question that was open" {
+test "a ticked kind follows however the correction is entered, and outlasts the question that was open" {
   set_time_limit(120s)
   name = each("rice", "pesto", "choclate")
   tab = open_empty()

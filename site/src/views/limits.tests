@@ -81,7 +81,7 @@ test "a limit that's out of range is refused with a sentence" {
   expect tab.stored(:local, "party") is none
 }
 
-test "so is a largest dish that's out of range" {
+test "a largest dish that's out of range is refused with a sentence" {
   tab = open_tab("/")
   open_settings(tab)
   tab.type("Largest dish to ask for", each("0", "", "2.5", "1000"))
@@ -90,7 +90,7 @@ test "so is a largest dish that's out of range" {
   expect tab.stored(:local, "party") is none
 }
 
-test "so is a smallest dish that's out of range" {
+test "a smallest dish that's out of range is refused with a sentence" {
   tab = open_tab("/")
   open_settings(tab)
   tab.type("Smallest dish to ask for", each("0", "2.5", "1000", ""))
@@ -181,7 +181,7 @@ test "a dish that goes past its cook's limit is saved with a warning, and still 
   expect warnings(tab) == []
 }
 
-test "the warning follows the choice of cook, who may be the host" {
+test "the warning about a limit follows the choice of cook, who may be the host" {
   tab = open_tab("/")
   open_settings(tab)
   tab.type("Most the host will cook", "0")

@@ -18,7 +18,7 @@ test "a food that's hidden in an older sheet's entry counts once the sheet is op
   expect mains(open_stored(older_sheet(word))) == coverage
 }
 
-test "an older sheet's entries count if it comes from a file too" {
+test "a food that's hidden in an older sheet's entry counts if the sheet comes from a file" {
   set_time_limit(120s)
   tab = open_tab("/")
   open_file(tab, older_sheet("peanuts!"))
