@@ -1,346 +1,335 @@
 # Potluck Without Gaps
 
-A potluck sheet that checks whether every guest, whatever their diet, can put together a whole meal:
-a starter, a main, a side and a dessert. It's a web page with no server, and keeps the sheet in your
-browser. It's written in Stet, whose pages are experimental.
+This is a potluck sheet that checks whether every guest, whatever their diet, can put together a
+whole meal: a starter, a main, a side and a dessert. You, the host, list the guests and the dishes.
+The page shares out the servings, names the dishes that are still needed, and writes a request to
+each cook. It has no server, and keeps the sheet in your browser.
+
+If a guest has an allergy, read [what the page can miss](#what-the-page-can-miss) before you rely on
+it.
+
+## Running it
+
+It's written in Stet, whose pages are experimental. Run these in this folder:
 
     stet run --watch    # serves the page, and prints its address (needs Node 22.15 or later)
     stet test           # runs the tests, a few of them in Chromium (--scripts adds test/print.mjs)
-    stet prove          # proves the claims
+    stet prove          # proves the claims, which are rules that are stated in the code
     stet release        # writes the site to site/dist
 
-## Limits
+## Closing the example's gaps
 
-In all but the last two, the wrong food can be on a plate, in an idea or on a card while every claim holds.
+The page opens on an example, "Harvest supper". It has plenty of food, yet the table says "5 of 10
+plates are whole". Starters are "Covered", but mains feed 8 of 10, sides 7 and desserts 9.
 
-1. **Your answer about an ingredient is believed.** "Peanut sauce" starts with peanuts ticked, and
-   meat with pork and beef, but a kind that you untick is taken not to be there.
-2. **A name doesn't find what's made from it, or a more general or related name.** "Tomato" doesn't
-   find ketchup, "chickpeas" hummus, "corn" polenta, or "red lentils" lentils. "Peppers" misses
-   capsicum, "bell pepper" misses "2 peppers", and "black pepper" misses "salt and pepper". No list
-   would be complete, and the guest's form says so.
-3. **Nor does it find another spelling of itself.** "Passion fruit" misses passionfruit, "garbanzo
-   beans" chickpeas, "E102" "E-102", "red 40" "Red #40", and "m&m's" "M&Ms".
-4. **Only regular plurals are found, and only at the end of a name.** "Goose" misses geese, and
-   "heart of palm" misses "hearts of palm".
-5. **A list of things to avoid that has no commas can lose a food,** with no question, since a longer
-   name wins. "Soy milk egg" doesn't tick dairy, and "vegetarian cheese allergy" doesn't tick meat.
-6. **An entry that's all filler is dropped,** with no question. "Severe allergy" restricts nothing.
-7. **An idea is judged by its ingredients, and not its name,** as any dish is. Garlic bread, whose
-   list says baguette, is offered to a guest who avoids "bread", and then counts for them.
-8. **The pantry can take a name for the wrong thing.** "Frozen chili" is taken for the pepper, so
-   you aren't asked about it, and its card can say Vegan.
-9. **A saved dish keeps the kinds that it was saved with.** Neither a correction to the pantry nor
-   the rules for an ingredient's question change one that's already answered. So an older sausage
-   with only meat still suits a guest who avoids pork.
-10. **A form still saves after another tab has removed its guest or dish, or replaced the sheet.** So
-    a dish that was taken off the menu can come back, and be counted.
-11. **A sheet that can't be read isn't offered as a file.** You're told, and at the next change its
-    text moves to the storage key `party.unread`, which the page never shows. A browser that's killed
-    can also lose its last minute of saves.
-12. **A long entry that the page doesn't understand makes the guest's form scroll sideways on a
-    phone,** as "anything fried in the same fryer as breaded things" does at 390 pixels.
+What a course lacks is its **gap**. The page turns a gap into **asks**, each for one dish from one
+cook, and offers **ideas**, which are recipes that would do. It may also give **advice** on doing
+without another dish.
 
-## Using it
+1. Click Priya's plate to see what's on it, and why the other dishes aren't. She's vegan, and has
+   "No main" and "No dessert". Press **Close**.
+2. Under Mains, the ask is "A vegan main for 4", with "Priya and Sam would go without. Ben could
+   bring:". Press the idea **Chana masala**, and then **Save** in the form that opens. Mains are now
+   "Covered", and "6 of 10 plates are whole".
+3. Under Sides, take the advice **Or stretch the Green salad to 9**. Now "9 of 10 plates are whole".
+4. One ask is left, "A vegan dessert for 4". Press **Put these on the menu**, which adds Mango
+   sticky rice from Priya. The table says "No gaps!", and "1 dish isn't yet agreed." Once she has
+   agreed, click that dish's name and press **Save**.
+5. Open **Requests**, and press **Copy** beside Ben's name. This is ready to send:
 
-It opens on an example that has three gaps to close. **New potluck** starts your own.
+   > Hi Ben! For Harvest supper, could you bring:\
+   > • Chana masala (chickpeas, tomatoes, onion, ginger, cumin, sunflower oil) for 4, by 7:00 pm.
+   > Please keep it vegan, for Priya and Sam.\
+   > If the ingredients change, let me know. Thank you!
 
-- **Add the guests,** with their diets, arrival times and any limit on their cooking, and yourself
-  too. Each gets a plate on the table. Click a plate to see what's on it, and why the other dishes
-  aren't.
-- **Menu** is where dishes go. A course that falls short names the dishes that it needs, each with
-  ideas and a cook. It also says if more of a dish, a later serving time or a missing list would help.
-- **Guests** lists everyone's likely plate, and their servings against their limit. **Requests** has
-  a message to copy for each cook.
-- **On the day** has the order of events, the servings to put aside, and dish cards to print.
+## Planning your own
 
-The last 100 changes can be undone until you reload, or another tab changes the sheet. The **⋯** menu
-sets the times, the host's limit and the smallest and largest dish, saves the sheet to a file, or
-opens one. Escape or a reload asks before discarding a changed form, and a guest's entry or an
-ingredient that's still being typed is a change. Escape first closes a list of suggestions, or takes
-back a name's correction. A form won't save if its guest, dish, times or limits have been edited
-elsewhere since it opened.
+Press **New potluck**, and then **Add a guest** for everyone, yourself included. Give each their
+arrival time and diet, and tick the **kinds** of food that they can't have, such as dairy or tree
+nuts. Type any other food, such as kiwi, under "Anything else to avoid". Each thing that you type
+there is an **entry**. A diet, a ticked kind or a word to look for is a **restriction**.
 
-With short lists, a change takes about 0.1 s with 30 guests and 20 dishes, 1 s with 120 and 60, and
-6 s with 200 and 120, where every course falls short. It can be twice that if most guests have a typed
-entry. **Long lists are far slower.** If ten guests avoid 30 foods each, and each dish has 15
-ingredients like "2 tbsp finely chopped basil", a change has taken up to 3 s with 30 guests and 20
-dishes, and 10 to 20 s with 100 and 60. Hundreds of asks are slow too: 800, for 200 guests and a
-largest dish of 1, take over 2 s.
+Add dishes under **Menu**. The page has a **pantry**, a built-in list of common ingredients and the
+kinds that each contains. It asks you a **question** about any other ingredient, and an ingredient's
+tag button lets you correct the pantry. Tick "That's everything in it" when a list is complete.
 
-## What's proved
+**Guests** shows everyone's likely plate. **On the day** has the order of events, the servings to
+put aside, and dish cards to print. The **⋯** menu sets the times and the limits on cooking, saves
+the sheet to a file, or opens one.
 
-These hold for every sheet, and the files are in site/src/rules. The proofs are about the answers.
-They don't say that the code always gives one, that a form passes on what you meant, or that the page
-draws the answer rightly.
+## What the page can miss
 
-**The plates**
+The page knows nothing about traces, shared pans, or whether food is halal or kosher. And in each of
+these ways, the wrong food can be on a plate, in an idea or on a card, whatever is proved below. So
+tick kinds of food, or name the very ingredients, wherever you can.
 
-1. **No serving is counted for two guests.** A guest gets at most one serving of a course, and no
-   dish goes to more guests than it has servings (plan.stet). Each plate holds just what that
-   sharing gave it (meal.stet).
-2. **A dish with unlisted ingredients never counts for someone with a restriction.** It's unlisted
-   if its list is empty, isn't ticked as complete, or has something whose contents aren't known
-   (diet.stet, plan.stet). A restriction is a diet, a ticked kind, or a word that's looked for.
-3. **A course is covered exactly when there are guests, and all can be given a suitable serving at
-   once,** from dishes that arrive in time. When it isn't, no other way of sharing would feed more of
-   them (plan.stet, by way of sharing.stet and buffet.stet).
-4. **Nobody is given a dish that's listed with a kind of food that they avoid.** Nor are they given
-   one that has a word that they avoid, such as kiwi, anywhere in an ingredient's name. The only
-   exceptions are rules 3 and 4 of "Anything else to avoid" (diet.stet, entry.stet, meal.stet).
-   - That takes in the word's regular plural, and a plural's singular, if the singular has at least
-     three letters. So "bay leaf" finds "2 bay leaves", and "octopuses" finds octopus.
-   - The proof trusts Stet's library to drop capitals and accents, and the pantry for which names it
-     knows and what they contain.
-   - Only tested: finding a food by another name, the kinds that a word stands for, and telling a
-     whole word from a part of one.
+- **Your answer about an ingredient is believed.** A kind that you untick is taken not to be there.
+- **A name doesn't find what's made from it, or a more general or related name.** "Tomato" finds
+  tomato paste but not ketchup. "Chickpeas" misses hummus, "corn" polenta, "citrus" lemons, "red
+  lentils" lentils, and "peppers" capsicum. "Bell pepper" misses "2 peppers", and "black pepper"
+  misses "salt and pepper".
+- **A name doesn't find another spelling of itself.** "Passion fruit" misses passionfruit, "garbanzo
+  beans" chickpeas, "penuts" peanuts, "E102" "E-102", "red 40" "Red #40", and "m&m's" "M&Ms".
+- **Only regular plurals are found, and only at the end of a name.** "Goose" misses geese, and
+  "heart of palm" misses "hearts of palm".
+- **An entry that has no commas can lose a food,** with no question. "Soy milk egg" doesn't tick
+  dairy, and "vegetarian cheese allergy" doesn't tick meat.
+- **An entry that names nothing is dropped,** with no question. "Severe allergy" restricts nothing.
+- **A dish or an idea is judged by its ingredients, and not its name.** Garlic bread, whose list
+  says baguette, is offered to a guest who avoids "bread", and then counts for them.
+- **The pantry can take a name for the wrong thing.** "Frozen chili" is taken for the pepper, so you
+  aren't asked about it, and its card can say Vegan.
+- **A saved dish keeps the kinds that it was saved with,** even if a later version of the page would
+  give it more. So an older sausage with only meat still suits a guest who avoids pork.
+- **A form still saves after another tab has removed its guest or dish, or replaced the sheet.** So
+  a dish that was taken off the menu can come back, and be counted.
 
-**Entries of things to avoid**
+The page can also refuse too much. "Apple" finds pineapple, "roses" finds prosciutto, a plain
+"pepper" may be any pepper, and "goat's milk" ticks meat. "Fish is fine" counts as fish to avoid,
+though you're asked about the rest.
 
-5. **A known name counts, whatever is typed around it,** unless it's part of a longer one, as milk is
-   in "soy milk". It's added to what the guest avoids, and ticks its kinds even if it was listed
-   already. **No other word is dropped,** unless it's filler (words.stet, entry.stet, avoidance.stet).
-   - Only tested: the tidying of capitals, accents, spaces and dashes that comes first, which
-     characters are letters, which words are filler, and which names are known.
-   - Also only tested: that the form notices each way of entering a listed word, and that a kind
-     otherwise stays unticked.
-6. **No guest is saved with wording that's neither known nor kept** (site/src/app.stet). That leaves
-   out the example, and bringing back a sheet from storage, a file or Undo. Reading an entry never
-   changes the diet, unticks a kind or keeps a name. Ticking or unticking a kind changes no other
-   (food.stet).
-   - Only tested: that the question is shown, that it takes the Keep button to keep a name, and that
-     a press on a box goes by what the box showed.
-7. **Opening an older sheet adds the known names in every guest's entries, and changes no dish**
-   (avoidance.stet). The step that adds them never lets through a dish that was refused. The step
-   after it drops only an entry that has nothing to look for, such as "vegan!".
-   - Only tested: the kinds that the names tick, and that the opened sheet keeps the rest of each
-     guest's details, including their diet and ticks.
+## The rules: what's proved, and what's only tested
 
-**The advice**
+A proved rule holds for every sheet, and the files that are named beside it are in site/src/rules.
+The proofs are about the answers. They don't say that the code always gives one, that a form passes
+on what you meant, or that the page draws the answer rightly. All that the page draws is only
+tested, as are its forms, its requests, Undo, storage and files.
 
-8. **Everyone who'd go without a course is in exactly one of its asks, and nobody else is. If every
-   ask is brought as asked, the course is covered** (gaps.stet, asks.stet).
-   - An ask is due when the first of its guests eats, and its ideas suit them all.
-   - No ask takes anyone past their limit, or wants a dish before its cook arrives. No ask that has
-     a cook is larger than the largest dish.
-   - For the guests who'd go without, no other choice of cooks leaves fewer servings with nobody to
-     bring them. Letting different guests go without might, so "Nobody is free to bring it" doesn't
-     mean that the course can't be covered.
-   - An ask is never for fewer than its guests. One that has a cook is rounded up to the smallest
-     dish and no further, and stops short only at the largest dish or its cook's limit. One that has
-     no cook isn't rounded up, and nor is any if the smallest dish is 1.
-   - The smallest dish changes no plate and no course's count. Dividing a gap into asks ignores it,
-     and rounding an ask up changes only its size.
-   - The dish that's made from an ask has its cook, its size and its first idea's recipe, and isn't
-     yet agreed.
-   - Only tested, about rounding: that the finished asks keep their cooks, guests, times, needs and
-     ideas, that advice doesn't change, and which of a cook's asks is rounded up first.
-   - Also only tested: that an ask has no needs beyond its guests', that a course has at most one
-     ask without a cook, that the button adds the dishes, and how an ask appears on the menu, in the
-     request and in the form.
-9. **More of a dish, or a later time, feeds exactly as many more as it says** (remedies.stet). No
-   stretch goes past the largest dish or its cook's limit. No advice moves starters to later than
-   mains, or a course to later than desserts.
-   - Only tested: that each is found when it would help, that the stretch or the wait is the least
-     that does the most good, and how many a finished list may feed. A course shows at most three.
-10. **A guest's serving is put aside if they come after it goes out, or if they have a restriction
-    and the others could finish all that they can have** (schedule.stet). This supposes that each
-    guest takes one suitable serving, though they may wait for a late dish. Only the dish on their
-    plate is put aside for them, and the order of events says so only when that dish goes out.
-    - Only tested: that the order of events leaves none out, that no more is put aside than that,
-      and that those who eat anything still get a serving of a covered course, if all eat on time.
-11. **A dish's card is given just the kinds that its ingredients are listed with,** and the
-    strictest diet that the dish suits (diet.stet).
+### Plates
 
-**An ingredient's question**
+Guests eat a course when it's served, or on arriving if that's later. A dish arrives with its cook,
+and is in time only for those who eat then or afterward. The host's dishes are always in time.
 
-12. **A new ingredient that the pantry doesn't know starts out unknown** (listing.stet). **Its
-    question opens with every kind that its name shows,** and an answered one opens with just its
-    answer (question.stet). The name is read as in 5, with the same gaps. Every kind that you tick
-    stays ticked, and the only ones added are pork and beef, when you tick meat without either.
-    An answer changes only the ingredient that it names (listing.stet).
-    - Only tested: that the form keeps the ingredient unknown until you answer, and then saves
-      what's ticked, and that the answer names the ingredient that the question did when you pressed.
-13. **Correcting an ingredient's name keeps the kinds that you ticked for it,** however often it's
-    corrected. They're on the ingredient, or ticked in its question if it's unknown. A new name has
-    all that the pantry says of it, and one that's listed already loses nothing (listing.stet,
-    question.stet).
-    - Only tested: that the form tells a correction to a listed name from a removal, and that your
-      kinds go to no other ingredient.
+These are proved (plan.stet, meal.stet and diet.stet):
 
-**The sheet**
+- **No serving is counted for two guests.** A guest gets at most one serving of a course, no dish
+  goes to more guests than it has servings, and a plate holds just what that sharing gave it.
+- **A dish with unlisted ingredients never counts for someone with a restriction.** It's unlisted if
+  its list is empty, isn't ticked as complete, or has something whose contents aren't known.
+- **A course is covered exactly when there are guests, and all can be given a suitable serving at
+  once,** from dishes that are in time. When it isn't, no other way of sharing would feed more.
+- **Nobody is given a dish that's listed with a kind of food that they avoid.**
+- A dish's card is given just the kinds that its ingredients are listed with, and the strictest diet
+  that the dish suits.
 
-14. **No dish is expected from someone who isn't coming, and saving a guest or a dish loses no
-    other.** Removing a guest removes just them and their dishes, and removing a dish just that
-    (party.stet).
+These are only tested:
 
-A sheet from storage or a file is **checked when it's read,** and refused if it repeats an id, has a
-dish whose cook isn't coming, or has servings, limits or times out of range.
+- Guests with a restriction are served first, and then the rest, each in order of arrival and then
+  of the list. How strict a restriction is doesn't count, so a vegan may go without while someone
+  who only avoids peanuts is served. Which suitable dish each guest takes is only a likely guess.
+- The day runs from 4 am to 4 am, so half past midnight comes after dinner.
+- Dishes that have the same name are shown with their cooks, as in "Brownies (from Sam)".
 
-## What's only tested
+### Entries of things to avoid
 
-Besides where each proof stops:
+A **known name** is an ingredient in the pantry, a kind of food or a diet. **Filler** is a word such
+as "no", "severe" or "allergy".
 
-- **The pantry,** which was written by hand, for typical products. pantry.tests has a second list,
-  also by hand, of the sources of each kind of food, and the shelves have to agree with it both
-  ways. A food that's missing from that list could still be shelved as harmless. The form shows what
-  the pantry says, and you can correct it.
-- **Printing,** in Chromium alone. Page tests read the printed cards, and check that a long one
-  isn't cut off. test/print.mjs presses Print, and checks in a PDF of the example that no card is
-  split between sheets, and that the ink is dark even in dark mode.
-- Who goes without when there's too little, and which suitable dish each guest is likely to take.
-- Which ask each serving goes to, who is asked, and which ask gets a cook's last spare servings.
-  asks.tests compares those with a plain model.
-- The choice among ideas, the requests and the order of events.
-- All that the page draws, and its forms, undo, storage and files.
+These are proved (words.stet, entry.stet, avoidance.stet and food.stet):
 
-Nothing here knows about traces, shared pans, or whether food is halal or kosher.
+- **A known name counts, whatever is typed around it,** unless it's part of a longer one. Only
+  spaces or a hyphen join a name's words, so "coconut milk" doesn't mean dairy, though
+  "coconut/milk" does. The name is added to what the guest avoids, and ticks its kinds even if it
+  was listed already.
+- **No other word is dropped, unless it's filler.**
+- **No guest is saved with wording that's neither known nor kept** by you as a name to look for
+  (site/src/app.stet). That leaves out the example, and a sheet from storage, a file or Undo.
+- Reading an entry never changes the diet, unticks a kind or keeps a name. Ticking or unticking one
+  of a guest's kinds changes no other.
 
-## Sharing out the cooking
+These are only tested:
 
-**Limits.** Each guest, and the host, can have a limit on the servings that they cook in all: 0 to
-999, or blank for none. 0 shows as "Not cooking". Their dishes on the menu count toward it. You may
-save a dish that goes past it, with a warning, and it still counts as food. The potluck also has a
-largest dish to ask for, from 1 to 999. Older sheets and new ones start with 10, and no limits.
+- You're asked about wording that the page doesn't understand, such as "halal" or "GF", and have to
+  remove it or press its Keep button. Pressing Save or Enter again doesn't keep it. A kept name
+  isn't asked about again for that guest.
+- A guest loses a kind only when you untick a box that already showed its tick. It stays unticked
+  until you enter a word for it again. Clicking a listed word and leaving it enters it, unless you
+  leave by Escape.
+- "Nut" and "nuts" go unsaid while peanuts and tree nuts are both ticked, in asks and requests too.
+  A word that counts only by its kinds (see below) is never said.
+- Tests alone check which names are known and what kinds they stand for, which words are filler,
+  which characters are letters, and the tidying of capitals, accents, spaces and dashes.
 
-**Asks.** A gap becomes one or more asks, each for one dish from one cook. The missing servings of
+### Finding a word in a dish
+
+**It's proved that nobody is given a dish that has a word that they avoid anywhere in an
+ingredient's name** (matching.stet, spelling.stet and meal.stet). That goes for kept names too, and
+there are two exceptions:
+
+- A diet counts only by the kinds that it ticks, and so do "gluten", "dairy", "lactose", "celiac"
+  and "coeliac". So vegan butter can suit "vegan". With all its kinds unticked, such a word
+  restricts nothing.
+- Any other word that stands for kinds isn't found as just part of a word, if the pantry knows the
+  ingredient, and neither the pantry nor the dish gives it any of those kinds. So "egg" passes
+  eggplant. It still refuses eggnog, whatever was ticked, and "milk" refuses coconut milk.
+
+The proof takes in a word's regular plural, and a plural's singular, if the singular has at least
+three letters. So "bay leaf" finds "2 bay leaves", and "octopuses" finds octopus. Regular means -s;
+-es after s, x, z, ch, sh or o; -y to -ies; and -f or -fe to -ves. It trusts Stet's library to drop
+capitals and accents, and the pantry for which names it knows and what they contain.
+
+It's only tested that a whole word is told from a part of one, and that a food is found by the
+pantry's short list of other names, such as aubergine for eggplant.
+
+### What's in an ingredient
+
+These are proved (listing.stet and question.stet):
+
+- **A new ingredient that the pantry doesn't know starts out unknown,** and an answer changes only
+  the ingredient that it names.
+- **Its question opens with every kind that its name shows,** when that's read as an entry is, with
+  the same parts only tested. So "peanut sauce" starts with peanuts, and the word "meat" with meat,
+  pork and beef. A question that you've answered opens with just your answer.
+- Every kind that you tick stays ticked. The only ones that are added are pork and beef, when you
+  tick meat without either, and you may untick them.
+- **Correcting an ingredient's name keeps the kinds that you ticked for it,** however often it's
+  corrected. While the name is unknown, they're ticked in its question. A new name also has all that
+  the pantry says of it, and one that's listed already gains your kinds and loses nothing.
+
+These are only tested:
+
+- The question says which ticks came from the name, and they aren't an answer until you confirm or
+  change them. It takes **None of these** to say that an ingredient has no kinds. Until you answer
+  for that very ingredient it stays unknown, and then the form saves what's ticked.
+- A name shows no other kinds. "Light coconut milk" starts with nothing, a diet's name or "celiac"
+  ticks nothing, and the pantry's chicken, lamb and the like are just meat.
+- An answer is for the ingredient that the question named when you pressed. If you were correcting
+  its name, it's as if you had answered first, and you're asked again if the new name is unknown.
+- The form tells a correction from a removal. Your kinds follow an ingredient, saved or not, until
+  you untick them or remove it, and go to no other. If you type several names in its place, the
+  first comma ends the correction, so only the first name gets them. If you paste several, each gets
+  them.
+- An ingredient is saved as it's typed. A suggestion counts only if it's clicked or moved to.
+- The pantry was written by hand, for typical products. pantry.tests has a second list, also by
+  hand, of the sources of each kind, and the two have to agree. A food that's missing from that list
+  could still be in the pantry as harmless.
+
+### Asks
+
+Each guest can have a **limit** on the servings that they cook in all: 0 to 999, or blank for none.
+0 shows as "Not cooking". The host has a limit for the dishes that are "from the host", apart from
+any that they have as a guest. A potluck also has a **largest dish** and a **smallest dish** to ask
+for, each from 1 to 999. A new one starts with 10 and 4, and with no limits.
+
+These are proved (asks.stet and gaps.stet):
+
+- **Everyone who'd go without a course is in exactly one of its asks, and nobody else is. If every
+  ask is brought as asked, the course is covered.**
+- An ask is due when the first of its guests eats, and its ideas suit them all.
+- No ask takes anyone past their limit, counting their dishes on the menu, or wants a dish before
+  its cook arrives. No ask that has a cook is larger than the largest dish.
+- For the guests who'd go without, no other choice of cooks leaves fewer servings with nobody to
+  bring them. Letting different guests go without might, as when a latecomer could cook for
+  themselves and free a serving. So "Nobody is free to bring it" doesn't mean that the course can't
+  be covered.
+- An ask is never for fewer than its guests. One that has a cook is rounded up to the smallest dish
+  and no further, and stops short only at the largest dish or its cook's limit. One that has no cook
+  isn't rounded up.
+- The smallest dish changes no plate and no course's count. Dividing a gap into asks ignores it, and
+  the rounding that follows changes only an ask's size.
+- The dish that **Put these on the menu** makes from an ask has its cook, its size and its first
+  idea's recipe, and isn't yet agreed.
+
+Who is asked for what is only tested, against a plain model in asks.tests. The missing servings of
 all courses are taken in order of when they'd be eaten, then by course, then guests with a
 restriction first, then by the guest list. Each goes to the first of these that's possible:
 
-1. An ask of that course that's smaller than the largest dish, and whose cook has a serving to
-   spare, counting all their dishes and asks.
-2. A new ask, from a guest who's there in time and has a serving to spare. That's whoever has fewest
+1. It joins an ask of that course that's smaller than the largest dish, and whose cook has room for
+   it, counting all their dishes and asks.
+2. It starts a new ask, from a guest who's there in time and has room. That's whoever has fewest
    dishes and asks, then one who isn't going without that course, then the first on the list.
-3. A new ask from the host, if they have a serving to spare.
-4. The course's one ask that says nobody is free to bring it, however large. It's in no request, and
-   its ideas open the form with the host as cook. It only means that nobody can cook for those
-   guests in time. Someone who comes later might still cook for another guest, and so free a serving.
+3. It starts a new ask from the host, if they have room.
+4. It joins the course's one ask that nobody is free to bring, however large. That's in no request,
+   and its ideas open the form with the host as cook.
 
-An ask has the needs of just its own guests, and is due when the first of them eats. It shows on the
-menu, in the order in which the asks were made, and goes in its cook's request. An idea that's on
-the menu, or that leads an earlier ask, is offered only if no other suits. Asks aren't food, and
-cover nothing.
+These are only tested too:
 
-**Nobody cooks for one.** The potluck has a smallest dish to ask for, from 1 to 999. New potlucks and
-the example start with 4, and older sheets open with 1. Once all the asks have been made as above,
-each that has a cook and is smaller than that is rounded up to it. It still names just those who'd
-go without, and says how many servings are over, as in "3 to spare". Once on the menu, those are
-food like any other. Dishes that you enter can be any size, and advice takes no notice of it.
+- An ask has the needs of just its own guests. It shows on the menu, in the order in which the asks
+  were made, and in its cook's request. It isn't food, and covers nothing.
+- A rounded ask keeps its cook, guests, time, needs and ideas, and says how many servings are over,
+  as in "3 to spare". Its size is the same on the menu, in the request and in the form that it
+  opens. If a cook has too little room to round up all their asks, the first that were made come
+  first.
+- An idea that's on the menu, or that leads an earlier ask, is offered only if no other suits.
+- **Put these on the menu** shows while an ask has a cook and an idea, and adds every such ask. It
+  says which it left, and one Undo takes it all back. The dishes count like any other, spare
+  servings and all. But each is marked "Not yet agreed", on its printed card too, until you save its
+  form, and stretching it doesn't count. The table says how many there are.
+- The smallest and largest dish don't bind a dish that you enter. One that goes past its cook's
+  limit is saved with a warning, and counts as food. The Guests tab shows servings against limits,
+  and counts only those on the menu.
 
-Rounding up never goes past the largest dish or the cook's limit, so an ask can stay below the
-smallest dish. It gets what fits. If a cook has too little room for all of their asks, those that
-were made first are rounded up first.
+### Advice
 
-**Advice** is for the whole course, and is shown once, with its last ask. It stretches a dish no
-further than the largest dish, or than its cook's limit allows, counting just their dishes. It
-offers what fits.
+It's proved that **more of a dish, or a later time, feeds exactly as many more as it says**
+(remedies.stet). No stretch goes past the largest dish or its cook's limit, counting just their
+dishes. No advice moves starters to later than mains, or any course to later than desserts, though
+the same time is fine.
 
-**Put these on the menu** turns every ask that has a cook and an idea into a dish: its first idea,
-with that cook and that many servings. It says which asks it left, and one Undo takes it all back.
-The button shows while there's such an ask. Those dishes count like any other, but each is marked
-"Not yet agreed", on its printed card too, until you save its form. Stretching one doesn't agree it.
-The table's verdict says how many there are, even beside "No gaps!".
+The rest is only tested. Advice is for the whole course. It is found whenever it would help, and
+offers the least stretch of a dish or the shortest wait that does the most good within those bounds.
+It takes no notice of the smallest dish. For an unlisted dish, it says how many a finished list may
+feed. A course shows at most three pieces of advice, with its last ask.
 
-So these must always hold:
+### On the day
 
-- No ask or advice takes anyone past their limit, or wants a dish before its cook arrives. Once it's
-  settled who goes without, no other choice of cooks within those bounds would leave fewer servings
-  with nobody to bring them.
-- Everyone who'd go without a course is in exactly one of its asks. If every ask is brought as
-  asked, the course is covered.
-- No ask that has a cook is larger than the largest dish.
-- An ask is never for fewer than its guests, and its size is the same on the menu, in the request,
-  in the form that it opens and in the dish that it becomes.
-- The smallest dish changes no plate and no course's count until a dish is added. With a smallest
-  dish of 1, nothing is rounded up.
+It's proved that **a guest's serving is put aside if they come after it goes out, or if they have a
+restriction and the others could finish all that they can have** (schedule.stet). This supposes that
+each guest takes one suitable serving, though they may wait for a late dish. Only the dish on their
+plate is put aside for them, and the order of events says so only when that dish goes out.
 
-## What's in an ingredient
+It's only tested that the order of events leaves none out, that no more is put aside than that, and
+that those who eat anything still get a serving of a covered course, if all eat on time. Printing is
+tested in Chromium alone: a long card isn't cut off, none of the example's is split between sheets,
+and the ink is dark even in dark mode.
 
-You're asked about each ingredient that the pantry doesn't know. Until you've answered, its dish
-counts for nobody with a restriction.
+### The sheet
 
-- **The question opens with the kinds that the name shows,** and says so. Those are the kinds of
-  each known ingredient or kind of food that it holds as whole words, read as a guest's entry is. So
-  "peanut sauce" starts with peanuts, and "light coconut milk" with nothing. A diet's name ticks
-  nothing, and nor does "celiac".
-- **Those ticks aren't an answer** until you confirm or change them. You may untick any, and are
-  then believed. It takes **None of these** to say that an ingredient has no kinds.
-- **Ticking meat ticks pork and beef too,** unless one of them is ticked already, and the word "meat"
-  in a name starts with all three. You may untick either. The pantry's chicken, lamb and the like
-  are just meat, also inside a longer name.
-- **An answer counts only for the ingredient that the question named when you pressed.** If you were
-  correcting its name, it's as if you had answered first. So the new name has what you ticked and all
-  that the pantry says of it, and you're asked again if the pantry doesn't know it.
-- **The kinds that you ticked follow an ingredient through corrections,** saved or not, until you
-  untick them or remove it. While its name is unknown, they're ticked in its question. If it's
-  corrected to a name that's listed already, that one gains them. If you type several names in its
-  place, they go to the first.
+These are proved (party.stet and older_sheets.stet):
 
-So these must always hold. An ingredient that the pantry doesn't know stays unknown until you answer
-for that very ingredient. And correcting names never silently loses a kind that you ticked.
+- No dish is expected from someone who isn't coming, and saving a guest or a dish loses no other.
+  Removing a guest removes just them and their dishes, and removing a dish just that.
+- Opening a sheet from an older version adds the known names in every guest's entries, and changes
+  no dish. The step that adds them never lets through a dish that was refused. The step after it
+  drops only an entry that has nothing to look for, such as "vegan!".
 
-## Anything else to avoid
+A sheet from storage or a file is checked each time that it's read. It's refused if it repeats an
+id, has a dish whose cook isn't coming, or has servings, limits or times out of range.
 
-1. **Punctuation and surrounding words never hide a food.** If an entry holds, as whole words, an
-   ingredient, kind of food or diet that the page knows, that counts as if it had been typed alone.
-   It ticks the kinds that it stands for, and is looked for in ingredients' names, except as below.
-   A kind that you untick stays so until you enter such a word again, listed or not. A longer known
-   name wins over its parts, so "coconut milk" doesn't mean dairy, though "coconut/milk" does. Only
-   spaces or a hyphen join a name's words in that way.
-2. **Wording that the page doesn't understand is put to you,** such as "halal", "GF" or "penuts".
-   The guest isn't saved until you remove it, or choose to keep it as a name to look for. Pressing
-   Save or Enter again isn't that choice. Filler such as "no", "severe" or "allergy" needs no
-   question, and a kept name isn't asked about again for that guest.
-3. **A diet counts only by the kinds that it ticks,** and so do "gluten", "dairy", "lactose",
-   "celiac" and "coeliac". They aren't looked for in names, so vegan butter can suit "vegan". With
-   all its kinds unticked, such a word restricts nothing.
-4. **Any other word that stands for kinds isn't found as just part of a word,** in an ingredient
-   that the pantry knows, if neither the pantry nor the dish gives it any of those kinds. So "egg"
-   passes eggplant. It still refuses eggnog, whatever was ticked, and "milk" refuses coconut milk.
-5. **"Nut" and "nuts" go unsaid** while peanuts and tree nuts are both ticked, in gaps and requests
-   too. The words of rule 3 are never said, since their kinds speak for them.
+These are only tested:
 
-So three things must always hold. A guest is never given a dish that's listed with a known ingredient
-that you named for them to avoid, whatever was typed around it, short of a longer name. Wording that
-the page doesn't understand is never accepted or dropped without your being told, unless it's filler.
-And a guest loses a ticked kind only when you untick a box that already showed its tick.
+- The names that are found in an older sheet tick their kinds, and its guests keep their other
+  details. A notice at the top of the page leads you to any wording that's still unclear. Settings
+  that it lacks open as no limits, a largest dish of 10 and a smallest dish of 1.
+- The last 100 changes can be undone until you reload, or another tab changes the sheet.
+- Escape or a reload asks before discarding a changed form, and text that's still being typed is a
+  change. Escape first closes a list of suggestions, or takes back a name's correction.
+- A form won't save if its guest, dish, times or limits have been edited elsewhere since it opened.
 
-**Matching by name has limits.** A name is only found where its letters appear in an ingredient's
-name, allowing for capitals, accents, regular plurals and the pantry's short list of other names, such
-as aubergine for eggplant. Regular means -s; -es after s, x, z, ch, sh or o; -y to -ies; and -f or -fe
-to -ves. That works both ways, and for kept names too. So "tomato" finds tomato paste but not ketchup,
-and a kept "citrus" or "penuts" finds no lemons or peanuts. Tick kinds of food, or name the
-ingredients, wherever you can. It also errs toward refusing: "apple" finds pineapple, "roses" finds
-prosciutto, a plain "pepper" may be any pepper, and "goat's milk" ticks meat. "Fish is fine" counts as
-fish to avoid, though you're asked about the rest.
+## Other limits
 
-An older sheet may have entries that weren't read this way. The known names in them count as soon as
-it's opened, and a notice at the top of the page leads you to any wording that's still unclear.
-
-## Where the brief was silent
-
-- Guests eat a course when it's served, or on arriving if that's later. A dish arrives with its
-  cook, and counts only for those who eat then or afterward. The host's dishes are always in time.
-- The day runs from 4 am to 4 am, so half past midnight comes after dinner.
-- Guests with a restriction are served first, and then the rest, each in order of arrival and then
-  of the list. How strict a restriction is doesn't count, so a vegan may go without while someone
-  who only avoids peanuts is served.
-- Advice never moves starters to later than mains, or any course to later than desserts, though the
-  same time is fine. Of the times that are left, it offers the shortest wait that does the most good,
-  or nothing if none helps. You can still set any times by hand.
-- The smallest dish may be set above the largest, and then asks are rounded up to the largest.
-- The host's limit is for the dishes that are "from the host". If you're on the guest list too, that
-  entry has a limit of its own.
-- The Guests tab counts the servings on the menu, and not those that are only asked for.
-- Removing a guest removes the dishes that they were bringing.
-- Dishes that have the same name are shown with their cooks, as in "Brownies (from Sam)".
-- An ingredient is saved as it's typed. A suggestion counts only if it's clicked or moved to.
+- **A sheet that can't be read isn't offered as a file.** You're told, and at the next change its
+  text moves to the storage key `party.unread`, which the page never shows. A browser that's killed
+  can also lose its last minute of saves.
+- **A long entry that the page doesn't understand makes the guest's form scroll sideways on a
+  phone,** as "anything fried in the same fryer as breaded things" does at 390 pixels.
+- **A large party is slow.** With short lists, a change takes about 0.1 s with 30 guests and 20
+  dishes, 1 s with 120 and 60, and 6 s with 200 and 120, where every course falls short. It can be
+  twice that if most guests have an entry. Hundreds of asks are slow too: 800, for 200 guests and a
+  largest dish of 1, take over 2 s.
+- **Long lists are far slower.** If ten guests avoid 30 foods each, and each dish has 15 ingredients
+  like "2 tbsp finely chopped basil", a change has taken up to 3 s with 30 guests and 20 dishes, and
+  10 to 20 s with 100 and 60.
 
 ## The code
 
 site/src/rules has the rules, with no vars or views. sheet.stet and dialogs.stet hold the state, and
-site/src/views draws it. Both forms draw MultiSelect through entry_field.stet, which reports the
-entries that the widget drops as repeats. The page uses Stet's look, data table, dialogs, tabs,
-menus, toasts, tooltips, shortcuts, MultiSelect, uploads, avatars, icons and undo. It leaves out
-extra/sortable, since there's no order of dishes for a host to choose, and a dish seldom changes
-course.
+site/src/views draws it. A file's tests are beside it, and they share the helpers in
+rules/samples.tests, rules/sample_entries.tests and views/steps.tests. Spec functions and slow
+models repeat the code on purpose, so keep them apart from what they check. The top of
+rules/older_sheets.stet lists each shape that an older version saved, and what happens to it.
+
+Both forms draw MultiSelect through views/entry_field.stet, which works out what was entered from
+that widget's events. The page also uses Stet's look, data table, dialogs, tabs, menus, toasts,
+tooltips, shortcuts, uploads, avatars, icons and undo. It leaves out extra/sortable, since there's
+no order of dishes for a host to choose, and a dish seldom changes course.

@@ -3,7 +3,7 @@ import ./rules/food { Diet, Food }
 import ./rules/party { Course, Dish }
 import ./rules/samples { guest, main_dish, party_of }
 import ./rules/spelling { plain }
-import ./views/steps { open_party }
+import ./views/steps { mains, open_party }
 
 with test_tabs
 
@@ -18,6 +18,40 @@ test "the table shows whose plates have gaps" {
   })
 
   expect missing == [0, 2, 3, 1]
+}
+
+test "README.md's walk through the example goes just as it says" {
+  tab = open_tab("/")
+  expect tab.is_visible("Harvest supper Example") and tab.is_visible("5 of 10 plates are whole")
+  tab.click("Priya's plate: no main or dessert")
+  expect tab.is_visible("No main") and tab.is_visible("No dessert")
+  tab.click("Close")
+
+  expect tab.is_visible("A vegan main for 4")
+  expect tab.texts(css(".hungry"))[0] == "Priya and Sam would go without. Ben could bring:"
+  tab.click("Chana masala")
+  tab.click("Save")
+  expect mains(tab) == "Covered" and tab.is_visible("6 of 10 plates are whole")
+
+  tab.click(css(".remedy", showing: "Or stretch the Green salad to 9"))
+  expect tab.is_visible("9 of 10 plates are whole")
+  expect tab.texts(css(".ask h3")) == ["A vegan dessert for 4"]
+
+  tab.click("Put these on the menu")
+  expect tab.texts(css(".dish:has(.unagreed) :is(h3, .cook)"))
+    == ["Mango sticky rice", "From Priya"]
+  expect tab.is_visible("No gaps!") and tab.is_visible("1 dish isn't yet agreed.")
+  tab.click("Edit Mango sticky rice")
+  tab.click("Save")
+  expect tab.count(css(".unagreed")) == 0
+
+  tab.click("Requests")
+  tab.click("Copy the request for Ben")
+  expect tab.copied() == """
+    Hi Ben! For Harvest supper, could you bring:
+    • Chana masala (chickpeas, tomatoes, onion, ginger, cumin, sunflower oil) for 4, by 7:00 pm. Please keep it vegan, for Priya and Sam.
+    If the ingredients change, let me know. Thank you!
+    """
 }
 
 // A quarter of the guests are vegan, and each course has 24 vegan servings and 96 with dairy.
