@@ -28,6 +28,8 @@ table Ending | from: Str | to: Str | shortest_stem: Size | makes_known: Bool {
   ves_to_fe  | "ves"     | "fe"    | 1                   | false
 }
 
+const known_endings = Ending.all.filter(ending => ending.makes_known)
+
 pub data Form { text: Text, makes_known: Bool }
 
 // A word in its plain form, and then what its singular or plural might be.
@@ -38,30 +40,15 @@ pub fn forms_of(word: Str) -> List<Form> {
       and has_form_in(result, name, false) == has_search_only_form(name, letters_of(word))
   }
 
-  typed = plain(word)
-  var found: List<Form> = [Form { text: typed, makes_known: true }]
-  for i, ending in Ending.all {
-    invariant found.size > 0 and found[0] == Form { text: typed, makes_known: true }
-    invariant every name: Text {
-      every makes_known: Bool {
-        has_form_in(found, name, makes_known)
-          == has_form_by(Ending.all[..i], name, typed, makes_known)
-      }
-    }
-
-    if typed.strip_suffix(ending.from) is some(stem) and stem.size >= ending.shortest_stem {
-      found.push(Form { text: "{stem}{ending.to}", makes_known: ending.makes_known })
-    }
-  }
-
   prove every name: Text {
-    has_form_by(Ending.all, name, typed, true) == has_known_form(name, typed)
-      and has_form_by(Ending.all, name, typed, false) == has_search_only_form(name, typed)
+    has_form_by(Ending.all, name, letters_of(word), true) == has_known_form(name, letters_of(word))
+      and has_form_by(Ending.all, name, letters_of(word), false)
+        == has_search_only_form(name, letters_of(word))
   } by {
-    the_table_is_as_specified(name, typed)
+    the_table_is_as_specified(name, letters_of(word))
   }
 
-  found
+  forms_by(word, Ending.all)
 }
 
 // The forms of a word that the page takes for the very same name.
@@ -71,7 +58,42 @@ pub fn spellings(word: Str) -> List<Text> {
     (any form in result { name.contains(form) }) == has_known_form(name, letters_of(word))
   }
 
-  forms_of(word).filter(form => form.makes_known).map(form => form.text)
+  prove every name: Text {
+    has_form_by(known_endings, name, letters_of(word), true)
+        == has_known_form(name, letters_of(word))
+      and not has_form_by(known_endings, name, letters_of(word), false)
+  } by {
+    the_table_is_as_specified(name, letters_of(word))
+  }
+
+  forms_by(word, known_endings).map(form => form.text)
+}
+
+fn forms_by(word: Str, endings: [Ending]) -> List<Form> {
+  claim result.size > 0 and result[0] == Form { text: plain(word), makes_known: true }
+  claim every name: Text {
+    every makes_known: Bool {
+      has_form_in(result, name, makes_known)
+        == has_form_by(endings, name, letters_of(word), makes_known)
+    }
+  }
+
+  typed = plain(word)
+  var found: List<Form> = [Form { text: typed, makes_known: true }]
+  for i, ending in endings {
+    invariant found.size > 0 and found[0] == Form { text: typed, makes_known: true }
+    invariant every name: Text {
+      every makes_known: Bool {
+        has_form_in(found, name, makes_known) == has_form_by(endings[..i], name, typed, makes_known)
+      }
+    }
+
+    if typed.strip_suffix(ending.from) is some(stem) and stem.size >= ending.shortest_stem {
+      found.push(Form { text: "{stem}{ending.to}", makes_known: ending.makes_known })
+    }
+  }
+
+  found
 }
 
 pub fn is_same_name(a: Str, b: Str) -> Bool {
@@ -82,7 +104,7 @@ spec fn has_form_in(forms: [Form], name: [u8], makes_known: Bool) -> Bool {
   any form in forms { form.makes_known == makes_known and name.contains(form.text) }
 }
 
-// What the loop in `forms_of` has found, once it has been through these endings.
+// What `forms_by` finds with these endings.
 spec fn has_form_by(endings: [Ending], name: [u8], word: [u8], makes_known: Bool) -> Bool {
   (makes_known and name.contains(word)) or any it in endings {
     it.makes_known == makes_known and has_respelled(name, word, it.from, it.to, it.shortest_stem)
@@ -92,6 +114,8 @@ spec fn has_form_by(endings: [Ending], name: [u8], word: [u8], makes_known: Bool
 proof fn the_table_is_as_specified(name: [u8], word: [u8]) {
   claim has_form_by(Ending.all, name, word, true) == has_known_form(name, word)
   claim has_form_by(Ending.all, name, word, false) == has_search_only_form(name, word)
+  claim has_form_by(known_endings, name, word, true) == has_known_form(name, word)
+  claim not has_form_by(known_endings, name, word, false)
 }
 
 // The spec functions from here on check `plain` and the table of endings, so they repeat those on
