@@ -59,6 +59,7 @@ pub proof fn none_feeds_more(buffet: Buffet, picks: [Size?], marked: [Bool], oth
     fed_inside(other, marked, end) <= fed_inside(picks, marked, end)
   } by {
     if end > 0 {
+      // Each sharing gains what it takes of the next dish.
       add_one_dish(other, marked, Size(end - 1))
       add_one_dish(picks, marked, Size(end - 1))
     }
@@ -75,6 +76,7 @@ pub proof fn none_feeds_more(buffet: Buffet, picks: [Size?], marked: [Bool], oth
       fed_inside(other, marked, end) + servings - taken(other, dish)
         <= fed_inside(picks, marked, end)
     } by {
+      // As above, both grow a dish at a time.
       add_one_dish(other, marked, Size(end - 1))
       add_one_dish(picks, marked, Size(end - 1))
     }
@@ -155,8 +157,9 @@ pub proof fn no_serving_helps_twice(least: Best, most: Best, dish: Size) {
     fed_outside(most.picks[..end], marked) <= fed_outside(least.picks[..end], marked)
   }
 
-  inside_or_outside(most.picks, marked)
+  // In each of them, those two parts add up to all who are fed.
   inside_or_outside(least.picks, marked)
+  inside_or_outside(most.picks, marked)
 }
 
 // How many eat a marked dish that comes before `end`.

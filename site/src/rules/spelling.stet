@@ -28,6 +28,7 @@ table Ending | from: Str | to: Str | shortest_stem: Size | makes_known: Bool {
   ves_to_fe  | "ves"     | "fe"    | 1                   | false
 }
 
+// The pantry looks up a great many names, and is quicker for trying only these.
 const known_endings = Ending.all.filter(ending => ending.makes_known)
 
 pub data Form { text: Text, makes_known: Bool }
